@@ -1,0 +1,70 @@
+// The route table: each route's entry signal, and where its points have to lie.
+
+pub type Position = normal | reverse
+pub data Need { point: Text, position: Position }
+pub data Route { name: Text, signal: Text, needs: List<Need> }
+
+// `signals` and `points` have every device that some route names. No name is in both.
+pub type Layout {
+  pub readonly routes: Map<Text, Route> = Map(),
+  pub readonly signals: Set<Text> = Set(),
+  pub readonly points: Set<Text> = Set(),
+}
+
+pub table Mistake | message: LogLine {
+  no_signal       | "expected ROUTE SIGNAL POINT=POSITION ..."
+  bad_name        | "a name can't be empty, or have an = or a control character"
+  bad_need        | "expected POINT=normal or POINT=reverse"
+  repeated_route  | "an earlier route has the same name"
+  repeated_point  | "the route names a point twice"
+  mixed_name      | "a point and a signal can't have the same name"
+}
+
+pub data BadLine { line_number: Int, mistake: Mistake }
+
+// Names are repeated in the output, so they have to be safe to print as one word.
+pub fn is_name(word: Str) -> Bool {
+  not word.is_empty()
+    and word.char_list().all(c => c != '=' and not c.is_space() and not c.is_unsafe_to_print())
+}
+
+// Reads a table that has a line such as "main S1 P1=normal P2=reverse" for each route.
+pub fn parse(text: Str) -> Layout {
+  var layout = Layout {}
+  for index, line in text.trim_prefix("\u{feff}").lines() {
+    (content, _) = line.cut('#')
+    if content.is_blank() { continue }
+    layout.add(parse_route(content)) catch mistake {
+      fail BadLine { line_number: index + 1, mistake }
+    }
+  }
+
+  layout
+}
+
+fn parse_route(line: Str) -> Route {
+  words = line.words().list()
+  [name, signal, ..] = words else fail Mistake.no_signal
+  if not is_name(name) or not is_name(signal) { fail Mistake.bad_name }
+  needs = words[2..].map(word => parse_need(word))
+  if Set.of(needs.map(need => need.point)).size < needs.size { fail Mistake.repeated_point }
+  Route { name, signal, needs }
+}
+
+fn parse_need(word: Str) -> Need {
+  (point, some(position)) = word.cut('=') else fail Mistake.bad_need
+  if not is_name(point) { fail Mistake.bad_name }
+  Need { point, position: Position.from_name(position) else fail Mistake.bad_need }
+}
+
+fn Layout.add(edit self, take route: Route) {
+  if @routes.has(route.name) { fail Mistake.repeated_route }
+  if @points.has(route.signal) { fail Mistake.mixed_name }
+  @signals.add(route.signal)
+  for need in route.needs {
+    if @signals.has(need.point) { fail Mistake.mixed_name }
+    @points.add(need.point)
+  }
+
+  @routes[route.name] = route
+}

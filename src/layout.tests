@@ -1,0 +1,31 @@
+test "a table has routes, comments and blank lines" {
+  layout = parse("\u{feff}# A junction\r\n\nmain\tS1  P1=normal P2=reverse # down\r\nplain S2")
+  expect layout.routes.keys() == ["main", "plain"]
+  expect layout.routes["main"] == Route {
+    name: "main",
+    signal: "S1",
+    needs: [Need { point: "P1", position: :normal }, Need { point: "P2", position: :reverse }],
+  }
+
+  expect layout.routes["plain"].needs.is_empty()
+  expect layout.signals.keys() == ["S1", "S2"] and layout.points.keys() == ["P1", "P2"]
+}
+
+fn mistake_in(text: Str) -> (Int, Mistake)? {
+  _ = parse(text) catch e { return (e.line_number, e.mistake) }
+  none
+}
+
+test mistake_in {
+  "a"                         => (1, :no_signal)
+  "a P1=normal"               => (1, :bad_name)
+  "a\u{1b} S1"                => (1, :bad_name)
+  "a S1 =normal"              => (1, :bad_name)
+  "a S1 P1"                   => (1, :bad_need)
+  "a S1 P1=left"              => (1, :bad_need)
+  "a S1\n\na S2"              => (3, :repeated_route)
+  "a S1 P1=normal P1=reverse" => (1, :repeated_point)
+  "a S1 S1=normal"            => (1, :mixed_name)
+  "a S1 P1=normal\nb P1"      => (2, :mixed_name)
+  "süd S1 W1=normal\nS1 S1"   => none
+}
