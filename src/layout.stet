@@ -23,7 +23,7 @@ pub table Mistake | message: LogLine {
 pub data BadLine { line_number: Int, mistake: Mistake }
 
 // Names are repeated in the output, so they have to be safe to print as one word.
-pub fn is_name(word: Str) -> Bool {
+fn is_name(word: Str) -> Bool {
   not word.is_empty()
     and word.char_list().all(c => c != '=' and not c.is_space() and not c.is_unsafe_to_print())
 }

@@ -1,0 +1,96 @@
+// The lines that the supervisor reads and writes. README.md describes each of them.
+import ./layout { Position }
+
+pub type Aspect = danger | clear
+
+// Where a point lies, or what a signal shows.
+pub type State = lies(Position) | shows(Aspect)
+
+// What a device says of itself. It has no `state` if its detection is lost, and no `number` unless
+// it's answering a command.
+pub data Report { device: Text, state: State?, number: Int? }
+
+pub type Input =
+  | request(route: Text)
+  | cancel(route: Text)
+  | retry(signal: Text)
+  | shutdown
+  | report(Report)
+
+// Why a route was given up.
+pub type Reason = canceled | shutdown | timeout(device: Text) | lost(device: Text)
+
+pub type Progress = waiting | setting | clear | stopping(Reason) | held | released | withdrawn
+
+pub table Refusal   | message: Str {
+  unreadable        | "not a message"
+  unknown_route     | "no such route"
+  unknown_device    | "no such point or signal"
+  already_requested | "the route is already requested"
+  not_requested     | "the route isn't requested"
+  no_alarm          | "there's no alarm for that signal"
+  shutting_down     | "shutting down"
+}
+
+pub type Output =
+  | set(device: Text, state: State, number: Int)
+  | check(device: Text, number: Int)
+  | route(name: Text, progress: Progress)
+  | alarm(signal: Text)
+  | alarm_over(signal: Text)
+  | refused(line_number: Int, refusal: Refusal)
+
+pub fn parse(line: Str) -> Input? {
+  words = line.words().list()
+  match words {
+    ["request", route] => :request(route)
+    ["cancel", route] => :cancel(route)
+    ["retry", signal] => :retry(signal)
+    ["shutdown"] => :shutdown
+    ["report", device, word] => :report(try parse_report(device, word, none))
+    ["report", device, word, digits] => {
+      :report(try parse_report(device, word, try digits.parse_digits(10)))
+    }
+    else => none
+  }
+}
+
+fn parse_report(device: Str, word: Str, number: Int?) -> Report? {
+  state: State? = match word {
+    "normal" => :lies(:normal)
+    "reverse" => :lies(:reverse)
+    "danger" => :shows(:danger)
+    "clear" => :shows(:clear)
+    "lost" => none
+    else => return none
+  }
+
+  Report { device, state, number }
+}
+
+pub fn Output.line(self) -> Text {
+  match self {
+    :set(device, :lies(position), number) => "set {device} {position.name} {number}"
+    :set(device, :shows(aspect), number) => "set {device} {aspect.name} {number}"
+    :check(device, number) => "check {device} {number}"
+    :route(name, progress) => "route {name} {progress.words()}"
+    :alarm(signal) => "alarm {signal} raised"
+    :alarm_over(signal) => "alarm {signal} over"
+    :refused(line_number, refusal) => "refused line {line_number}: {refusal.message}"
+  }
+}
+
+fn Progress.words(self) -> Text {
+  match self {
+    :waiting => "waiting"
+    :setting => "setting"
+    :clear => "clear"
+    :stopping(:canceled) => "stopping canceled"
+    :stopping(:shutdown) => "stopping shutdown"
+    :stopping(:timeout(device)) => "stopping timeout {device}"
+    :stopping(:lost(device)) => "stopping lost {device}"
+    :held => "held"
+    :released => "released"
+    :withdrawn => "withdrawn"
+  }
+}
