@@ -1,0 +1,88 @@
+// Getting one point or signal into one state: commanding it, retrying, and judging its replies.
+// Times are measured from the start of the run.
+import ./messages { Report, State }
+import ./outbox { Outbox }
+
+pub type Attempts = Int where it >= 1, "has to be at least 1"
+pub type Interval = Duration where it >= 1ms, "has to be at least 1ms"
+
+pub data Timing {
+  move_timeout: Interval,
+  reply_timeout: Interval,
+  check_every: Interval,
+  attempts: Attempts,
+}
+
+// What's wanted of a Device never changes. Asking for another state takes a new Device, so no reply
+// to an earlier command can be taken for it.
+pub type Device {
+  pub readonly name: Text,
+  pub readonly wanted: State,
+  // The command whose reply last showed the wanted state, if nothing has put that in doubt since.
+  pub readonly confirmed_by: Int? = none,
+  // The only command whose reply can confirm it now.
+  pub readonly awaited: Int? = none,
+  // How many commands have been sent since the last one that was answered as wanted.
+  pub readonly attempts: Int = 0,
+  // When it next has to send a command or give up. That's also the deadline for the awaited reply.
+  pub readonly due: Duration? = 0s,
+}
+
+pub fn Device.new(name: Str, wanted: State) -> Device { Device { name, wanted } }
+
+pub fn Device.is_confirmed(self) -> Bool { @confirmed_by is not none }
+
+pub fn Device.is_due(self, now: Duration) -> Bool { @due is some(due) and due <= now }
+
+// Whether it has used all its attempts, and the time for the last is up.
+pub fn Device.is_exhausted(self, now: Duration, timing: Timing) -> Bool {
+  @is_due(now) and @attempts >= timing.attempts
+}
+
+pub fn Device.has_given_up(self) -> Bool { @due is none and not @is_confirmed() }
+
+// Whether it's confirmed, and hasn't let a check go unanswered since.
+pub fn Device.is_answering(self) -> Bool { @is_confirmed() and @attempts <= 1 }
+
+pub fn Device.is_confirmed_by(self, report: Report, now: Duration) -> Bool {
+  report.state == @wanted
+    and report.number is some(number)
+    and @awaited == number
+    and @due is some(deadline)
+    and now < deadline
+}
+
+// Bad news counts even if it's late, unless it answers a command from before the one that we're
+// relying on.
+pub fn Device.is_contradicted_by(self, report: Report) -> Bool {
+  relied_on = @confirmed_by else @awaited else return false
+  report.state != @wanted and (report.number else relied_on) >= relied_on
+}
+
+pub fn Device.hear(edit self, report: Report, now: Duration, timing: Timing) {
+  if @is_confirmed_by(report, now) {
+    @confirmed_by = @awaited
+    @awaited = none
+    @attempts = 0
+    @due = if @wanted is :lies(_) { now + timing.check_every } else { none }
+  } else if @is_contradicted_by(report) {
+    // This report may have overtaken the awaited reply, so that can't be trusted when it comes.
+    if @is_confirmed() { @due = now }
+    @confirmed_by = none
+    @awaited = none
+  }
+}
+
+// Sends the command that's due, if any, or gives up.
+pub fn Device.advance(edit self, now: Duration, timing: Timing, edit outbox: Outbox) {
+  if @is_exhausted(now, timing) {
+    @confirmed_by = none
+    @awaited = none
+    @due = none
+  } else if @is_due(now) {
+    is_move = @wanted is :lies(_) and not @is_confirmed()
+    @awaited = if @is_confirmed() { outbox.check(@name) } else { outbox.set(@name, @wanted) }
+    @attempts += 1
+    @due = now + if is_move { timing.move_timeout } else { timing.reply_timeout }
+  }
+}
