@@ -59,6 +59,11 @@ pub fn Device.is_contradicted_by(self, report: Report) -> Bool {
   report.state != @wanted and (report.number else relied_on) >= relied_on
 }
 
+// Whether the report takes away a confirmation that it has.
+pub fn Device.is_lost_by(self, report: Report) -> Bool {
+  @is_confirmed() and @is_contradicted_by(report)
+}
+
 pub fn Device.hear(edit self, report: Report, now: Duration, timing: Timing) {
   if @is_confirmed_by(report, now) {
     @confirmed_by = @awaited
@@ -85,4 +90,9 @@ pub fn Device.advance(edit self, now: Duration, timing: Timing, edit outbox: Out
     @attempts += 1
     @due = now + if is_move { timing.move_timeout } else { timing.reply_timeout }
   }
+}
+
+// The earlier of two due times, where none is never.
+pub fn earlier(a: Duration?, b: Duration?) -> Duration? {
+  if a is some(first) and b is some(second) { min(first, second) } else { a else b }
 }

@@ -24,6 +24,13 @@ fn Outbox.take_number(edit self) -> Int {
   @next_number - 1
 }
 
+pub fn Outbox.tell(edit self, route: Str, progress: Progress) {
+  @unsent.push(:route(route, progress))
+}
+
+pub fn Outbox.raise_alarm(edit self, signal: Str) { @unsent.push(:alarm(signal)) }
+pub fn Outbox.end_alarm(edit self, signal: Str) { @unsent.push(:alarm_over(signal)) }
+
 // Removes the messages, and returns them as lines.
 pub fn Outbox.take_text(edit self) -> Text {
   var text = ""

@@ -1,0 +1,121 @@
+const timing = Timing { move_timeout: 5s, reply_timeout: 1s, check_every: 10s, attempts: 2 }
+
+type Bench { post: Post, outbox: Outbox = Outbox.new(1), now: Duration = 0s }
+
+// Each of these takes a step, and returns the lines that it causes.
+fn Bench.sent(edit self) -> List<Text> {
+  @post.advance(@now, timing, edit @outbox)
+  @outbox.take_text().lines().map(line => copy line)
+}
+
+fn Bench.hear(edit self, words: Str) -> List<Text> {
+  some(:report(report)) = messages.parse("report {words}") else panic("not a report")
+  @post.hear(report, @now, timing, edit @outbox)
+  @sent()
+}
+
+fn Bench.cancel(edit self) -> List<Text> {
+  @post.cancel(:canceled, edit @outbox)
+  @sent()
+}
+
+fn Bench.wait_until_due(edit self) -> List<Text> {
+  @now = @post.due() else panic("nothing is due")
+  @sent()
+}
+
+fn setting() -> Bench {
+  var bench = Bench { post: Post.new("S1") }
+  expect bench.sent() == ["set S1 danger 1"] and not bench.post.is_available()
+  expect bench.hear("S1 danger 1") == []
+  bench.post.reserve(layout.parse("main S1 P1=normal P2=reverse").routes["main"], edit bench.outbox)
+  expect bench.sent() == ["route main setting", "set P1 normal 2", "set P2 reverse 3"]
+  bench
+}
+
+fn clearing() -> Bench {
+  var bench = setting()
+  expect bench.hear("P2 reverse 3") == []
+  expect bench.hear("P1 normal 2") == ["set S1 clear 4"]
+  bench
+}
+
+fn clear() -> Bench {
+  var bench = clearing()
+  expect bench.hear("S1 clear 4") == ["route main clear"]
+  bench
+}
+
+test "a canceled route is released only by a fresh confirmation of danger" {
+  var bench = clear()
+  expect bench.cancel() == ["route main stopping canceled", "set S1 danger 5"]
+  expect bench.cancel() == []
+  expect bench.hear(each("S1 danger 1", "S1 danger 4", "S1 danger", "S1 clear 4")) == []
+  expect bench.post.holds("P1")
+  expect bench.hear("S1 danger 5") == ["route main released"]
+  expect bench.post.is_available() and not bench.post.holds("P1") and bench.post.due() is none
+}
+
+test "detections that come after a cancel don't clear the signal" {
+  var bench = setting()
+  expect bench.cancel() == ["route main stopping canceled", "set S1 danger 4"]
+  expect bench.hear("P1 normal 2") == [] and bench.hear("P2 reverse 3") == []
+}
+
+test "a stuck point is retried alone, and then the route times out" {
+  var bench = setting()
+  expect bench.hear("P1 normal 2") == [] and bench.hear("P2 normal 3") == []
+  expect bench.wait_until_due() == ["set P2 reverse 4"] and bench.now == 5s
+  expect bench.wait_until_due() == ["route main stopping timeout P2", "set S1 danger 5"]
+  expect bench.hear("S1 danger 5") == ["route main released"]
+}
+
+test "a signal that doesn't answer a clear is sent back to danger" {
+  var bench = clearing()
+  expect bench.wait_until_due() == ["set S1 clear 5"]
+  expect bench.wait_until_due() == ["route main stopping timeout S1", "set S1 danger 6"]
+}
+
+test "a lost detection stops the route, which is held until it's canceled" {
+  var bench = if each(true, false) { clear() } else { clearing() }
+  expect bench.hear(each("P2 lost", "P2 normal", "P2 lost 3"))
+    == ["route main stopping lost P2", "set S1 danger 5"]
+  expect bench.hear("S1 danger 5") == ["route main held"]
+  expect bench.hear("P2 reverse 3") == [] and bench.post.holds("P2") and bench.post.due() is none
+  expect bench.cancel() == ["route main stopping canceled", "set S1 danger 6"]
+  expect bench.hear("S1 danger 6") == ["route main released"]
+}
+
+test "a point that falls silent under a clear signal has lost its detection" {
+  var bench = clear()
+  expect bench.wait_until_due() == ["check P1 5", "check P2 6"] and bench.hear("P1 normal 5") == []
+  expect bench.wait_until_due() == ["check P2 7"]
+  expect bench.wait_until_due() == ["route main stopping lost P2", "set S1 danger 8"]
+  expect bench.hear("S1 danger 8") == ["route main held"]
+}
+
+test "a signal that changes by itself stops its route" {
+  var dropped = clear(), risen = setting()
+  expect dropped.hear("S1 danger") == ["route main stopping lost S1", "set S1 danger 5"]
+  expect risen.hear("S1 clear") == ["route main stopping lost S1", "set S1 danger 4"]
+}
+
+test "without a confirmation of danger, the points stay reserved under an alarm" {
+  var bench = clear()
+  _ = bench.cancel()
+  expect bench.wait_until_due() == ["set S1 danger 6"]
+  expect bench.wait_until_due() == ["alarm S1 raised"] and bench.post.due() is none
+  expect bench.hear("S1 danger 6") == [] and bench.post.holds("P1")
+  expect bench.cancel() == ["set S1 danger 7"]
+  expect bench.hear("S1 danger 7") == ["alarm S1 over", "route main released"]
+}
+
+test "the signal doesn't clear while a detected point has a check overdue" {
+  var bench = setting()
+  expect bench.hear("P1 normal 2") == []
+  bench.now = 9s
+  expect bench.sent() == ["set P2 reverse 4"]
+  expect bench.wait_until_due() == ["check P1 5"] and bench.wait_until_due() == ["check P1 6"]
+  expect bench.hear("P2 reverse 4") == []
+  expect bench.hear("P1 normal 6") == ["set S1 clear 7"]
+}
