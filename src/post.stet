@@ -16,7 +16,7 @@ pub type Post {
   pub readonly stage: Stage = :free,
   pub readonly route: Text? = none,
   pub readonly points: List<Device> = [],
-  has_alarm: Bool = false,
+  pub readonly has_alarm: Bool = false,
 }
 
 // Nothing is known of a signal at first, so it's sent to danger.

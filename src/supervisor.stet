@@ -1,0 +1,146 @@
+// The whole junction: which route holds which points, and the requests that wait for them.
+// It uses no ports. Its caller hands it each input, calls `advance`, and sends what's in the
+// outbox.
+import ./device { Timing }
+import ./layout { Layout, Route }
+import ./messages { Input, Refusal, Report }
+import ./outbox { Outbox }
+import ./post { Post }
+
+pub type Supervisor {
+  layout: Layout,
+  timing: Timing,
+  // Each signal's post, by the signal's name.
+  posts: Map<Text, Post>,
+  // For each point, the signal whose post reserved it last. That post may have released it since.
+  last_holder: Map<Text, Text> = Map(),
+  // The routes that are requested and not yet reserved, oldest first.
+  waiting: Set<Text> = Set(),
+  pub readonly is_shutting_down: Bool = false,
+}
+
+pub fn Supervisor.new(take junction: Layout, timing: Timing) -> Supervisor {
+  var posts = Map<Text, Post>()
+  for signal in junction.signals { posts[signal] = Post.new(signal) }
+  Supervisor { layout: junction, timing, posts }
+}
+
+// Fails with a Refusal, and changes nothing, if the input makes no sense now.
+pub fn Supervisor.handle(edit self, input: Input, now: Duration, edit outbox: Outbox) {
+  match input {
+    :request(route) => @request(route, edit outbox)
+    :cancel(route) => @cancel(route, edit outbox)
+    :retry(signal) => @retry(signal)
+    :shutdown => @shut_down(edit outbox)
+    :report(report) => @hear(report, now, edit outbox)
+  }
+}
+
+fn Supervisor.request(edit self, name: Str, edit outbox: Outbox) {
+  route = @layout.routes.get(name) else fail Refusal.unknown_route
+  if @is_shutting_down { fail Refusal.shutting_down }
+  if @waiting.has(name) or @posts[route.signal].route == name { fail Refusal.already_requested }
+  @waiting.add(name)
+  outbox.tell(name, :waiting)
+}
+
+fn Supervisor.cancel(edit self, name: Str, edit outbox: Outbox) {
+  route = @layout.routes.get(name) else fail Refusal.unknown_route
+  if @waiting.has(name) {
+    @waiting.retain(other => other != name)
+    outbox.tell(name, :withdrawn)
+  } else if @posts[route.signal].route == name {
+    @posts[route.signal].cancel(:canceled, edit outbox)
+  } else {
+    fail Refusal.not_requested
+  }
+}
+
+fn Supervisor.retry(edit self, signal: Str) {
+  edit post = @posts.get(signal) else fail Refusal.unknown_device
+  if not post.has_alarm { fail Refusal.no_alarm }
+  post.retry()
+}
+
+// Withdraws every request, and cancels every route. Asking again changes nothing, so it can't put
+// off the end.
+pub fn Supervisor.shut_down(edit self, edit outbox: Outbox) {
+  if @is_shutting_down { return }
+  @is_shutting_down = true
+  for name in @waiting { outbox.tell(name, :withdrawn) }
+  @waiting.clear()
+  for _, edit post in @posts { post.cancel(:shutdown, edit outbox) }
+}
+
+fn Supervisor.hear(edit self, report: Report, now: Duration, edit outbox: Outbox) {
+  if @posts.has(report.device) {
+    @posts[report.device].hear(report, now, @timing, edit outbox)
+  } else if @last_holder.get(report.device) is some(signal) {
+    @posts[signal].hear(report, now, @timing, edit outbox)
+  } else if not @layout.points.has(report.device) {
+    fail Refusal.unknown_device
+  }
+}
+
+// Reserves the waiting routes that can go ahead, and sends every command that's due.
+pub fn Supervisor.advance(edit self, now: Duration, edit outbox: Outbox) {
+  if not @waiting.is_empty() { @reserve_waiting(edit outbox) }
+  for _, edit post in @posts { post.advance(now, @timing, edit outbox) }
+}
+
+// A request that has to wait keeps later ones off its signal and points, so that it isn't starved.
+fn Supervisor.reserve_waiting(edit self, edit outbox: Outbox) {
+  var blocked = @unprotected_points(), still_waiting = Set<Text>()
+  for name in @waiting.keys() {
+    route = copy @layout.routes[name]
+    is_blocked = blocked.has(route.signal) or route.needs.any(need => blocked.has(need.point))
+    if is_blocked or not @try_reserve(route, edit outbox) {
+      still_waiting.add(name)
+      blocked.add(route.signal)
+      for need in route.needs { blocked.add(need.point) }
+    }
+  }
+
+  @waiting = still_waiting
+}
+
+// The points beyond each signal that has no route, and yet may be showing clear. A train could be
+// heading for any of them.
+fn Supervisor.unprotected_points(self) -> Set<Text> {
+  var points = Set<Text>()
+  for _, route in @layout.routes {
+    post = @posts[route.signal]
+    if post.stage is :free and not post.is_at_danger() {
+      for need in route.needs { points.add(need.point) }
+    }
+  }
+
+  points
+}
+
+// Reserves the signal and all the points, or else nothing.
+fn Supervisor.try_reserve(edit self, route: Route, edit outbox: Outbox) -> Bool {
+  if not @posts[route.signal].is_available() { return false }
+  if route.needs.any(need => @is_reserved(need.point)) { return false }
+  for need in route.needs { @last_holder[need.point] = route.signal }
+  @posts[route.signal].reserve(route, edit outbox)
+  true
+}
+
+fn Supervisor.is_reserved(self, point: Str) -> Bool {
+  @last_holder.get(point) is some(signal) and @posts[signal].holds(point)
+}
+
+// When `advance` next has something to do, unless an input comes first.
+pub fn Supervisor.due(self) -> Duration? {
+  var earliest: Duration? = none
+  for _, post in @posts { earliest = device.earlier(earliest, post.due()) }
+  earliest
+}
+
+// Whether it has shut down, and every signal has either confirmed danger or raised its alarm.
+pub fn Supervisor.is_finished(self) -> Bool { @is_shutting_down and @due() is none }
+
+pub fn Supervisor.posts_not_at_danger(self) -> List<Post> {
+  @posts.values().filter(post => not post.is_at_danger())
+}

@@ -1,0 +1,129 @@
+const timing = Timing { move_timeout: 5s, reply_timeout: 1s, check_every: 1h, attempts: 1 }
+
+// `both` competes with `west` and `east`, which don't compete with each other. `bay` shares only
+// its signal with `west`.
+const route_table = """
+  west S1 P1=normal
+  east S2 P2=normal
+  both S3 P1=normal P2=reverse
+  bay  S1 P3=normal
+  """
+
+type Bench { supervisor: Supervisor, outbox: Outbox = Outbox.new(1), now: Duration = 0s }
+
+// Hands it some lines at once, and returns the lines that it sends.
+fn Bench.say(edit self, lines: [Str]) -> List<Text> {
+  for line in lines {
+    @supervisor.handle(messages.parse(line) else panic("not a message"), @now, edit @outbox)
+  }
+
+  @supervisor.advance(@now, edit @outbox)
+  @outbox.take_text().lines().map(line => copy line)
+}
+
+fn Bench.wait_until_due(edit self) -> List<Text> {
+  @now = @supervisor.due() else panic("nothing is due")
+  @say([])
+}
+
+fn starting() -> Bench {
+  var bench = Bench { supervisor: Supervisor.new(layout.parse(route_table), timing) }
+  expect bench.say([]) == ["set S1 danger 1", "set S2 danger 2", "set S3 danger 3"]
+  bench
+}
+
+fn with_west_setting() -> Bench {
+  var bench = starting()
+  expect bench.say(["report S1 danger 1", "report S2 danger 2", "report S3 danger 3"]) == []
+  expect bench.say(["request west"])
+    == ["route west waiting", "route west setting", "set P1 normal 4"]
+  bench
+}
+
+test "routes that share nothing are set at the same time" {
+  var bench = with_west_setting()
+  expect bench.say(["request east"])
+    == ["route east waiting", "route east setting", "set P2 normal 5"]
+  expect bench.say(["report P2 normal 5"]) == ["set S2 clear 6"]
+  expect bench.say(["report P1 normal 4"]) == ["set S1 clear 7"]
+}
+
+test "a route waits for points, even in the same position, and no later request overtakes it" {
+  var bench = with_west_setting()
+  expect bench.say(["request both", "request east"]) == ["route both waiting", "route east waiting"]
+  expect bench.say(["cancel west"]) == ["route west stopping canceled", "set S1 danger 5"]
+  expect bench.say(["report S1 danger 5"])
+    == ["route west released", "route both setting", "set P1 normal 6", "set P2 reverse 7"]
+
+  // This answers west's command, so it does nothing for the new holder.
+  expect bench.say(["report P1 normal 4", "report P2 reverse 7"]) == []
+  expect bench.say(["report P1 normal 6"]) == ["set S3 clear 8"]
+}
+
+test "withdrawing a request lets those behind it go ahead" {
+  var bench = with_west_setting()
+  _ = bench.say(["request both", "request east"])
+  expect bench.say(["cancel both"])
+    == ["route both withdrawn", "route east setting", "set P2 normal 5"]
+}
+
+test "routes from one signal take turns" {
+  var bench = with_west_setting()
+  expect bench.say(["request bay"]) == ["route bay waiting"]
+  expect bench.wait_until_due() == ["route west stopping timeout P1", "set S1 danger 5"]
+  expect bench.say(["report S1 danger 5"])
+    == ["route west released", "route bay setting", "set P3 normal 6"]
+}
+
+test "no point moves beyond a signal that isn't known to be at danger" {
+  var bench = starting()
+  _ = bench.say(["report S2 danger 2", "report S3 danger 3"])
+  expect bench.wait_until_due() == ["alarm S1 raised"]
+  expect bench.say(["request both"]) == ["route both waiting"]
+  expect bench.say(["retry S1"]) == ["set S1 danger 4"]
+  expect bench.say(["report S1 danger 4"])
+    == ["alarm S1 over", "route both setting", "set P1 normal 5", "set P2 reverse 6"]
+}
+
+test "a loss that arrives with the last detection keeps the signal from clearing" {
+  var bench = with_west_setting()
+  expect bench.say(["report P1 normal 4", "report P1 lost"])
+    == ["route west stopping lost P1", "set S1 danger 5"]
+}
+
+test "a shutdown withdraws requests, and ends when each signal has confirmed or failed" {
+  var bench = with_west_setting()
+  _ = bench.say(["request east"])
+  expect bench.say(["request both", "shutdown"]) == [
+    "route both waiting",
+    "route both withdrawn",
+    "route west stopping shutdown",
+    "route east stopping shutdown",
+    "set S1 danger 6",
+    "set S2 danger 7",
+  ]
+  expect bench.say(["request bay"]) fails Refusal.shutting_down
+  expect bench.say(["report S2 danger 7"]) == ["route east released"]
+  expect not bench.supervisor.is_finished()
+  expect bench.wait_until_due() == ["alarm S1 raised"] and bench.say(["shutdown"]) == []
+  expect bench.supervisor.is_finished()
+  expect bench.supervisor.posts_not_at_danger().map(post => post.route else "") == ["west"]
+}
+
+fn refusal_of(line: Str) -> Refusal? {
+  var bench = with_west_setting()
+  _ = bench.say(["request both", line]) catch refusal { return refusal }
+  none
+}
+
+test refusal_of {
+  "request north"  => :unknown_route
+  "cancel north"   => :unknown_route
+  "request west"   => :already_requested
+  "request both"   => :already_requested
+  "cancel bay"     => :not_requested
+  "retry S1"       => :no_alarm
+  "retry P1"       => :unknown_device
+  "report P9 lost" => :unknown_device
+  "report P3 lost" => none
+}
