@@ -1,13 +1,23 @@
-// routes TABLE
+// routes TABLE [OPTIONS]
 //
-// Supervises the routes in TABLE.
+// Supervises the routes in TABLE. Requests and the equipment's reports come on standard input, and
+// commands and news go to standard output.
 import cli
 import io
+import sockets
+import ./device { Attempts, Interval, Timing }
 import ./layout
+import ./session { Session }
+import ./supervisor { Supervisor }
 
-// Sets routes through a junction.
+// Sets routes through a junction, and clears their signals once every point is detected.
 data Options {
-  table: cli.File,  // the route table
+  table: cli.File,               // the route table
+  move_timeout: Interval = 5s,   // how long a point has to move and answer
+  reply_timeout: Interval = 1s,  // how long any other command has to be answered
+  check_every: Interval = 1s,    // how soon a detected point is asked again
+  attempts: Attempts = 3,        // how many times a command is sent, in all
+  first_number: u32 = 1,         // the number of the first command
 }
 
 Options is cli.Cli { table as "TABLE" }
@@ -20,5 +30,32 @@ fn main() -> u8 {
   }
 
   if junction.routes.is_empty() { return io.report(2, "routes: {options.table} has no routes") }
-  0
+
+  timing = Timing {
+    move_timeout: options.move_timeout,
+    reply_timeout: options.reply_timeout,
+    check_every: options.check_every,
+    attempts: options.attempts,
+  }
+
+  var running = Session.new(Supervisor.new(junction, timing), options.first_number)
+  sockets.receive_signals([:int, :term, :hup], signals => running.run(signals)) catch e {
+    _ = report_alarms(running.supervisor)
+    return io.report(3, "routes: can't send commands: {e}")
+  }
+
+  has_alarms = report_alarms(running.supervisor)
+  if running.input_error is some(e) { return io.report(3, "routes: can't read the input: {e}") }
+  if has_alarms { 1 } else { 0 }
+}
+
+// Says on standard error what's being left unsafe, and returns whether anything is.
+fn report_alarms(supervisor: Supervisor) -> Bool {
+  posts = supervisor.posts_not_at_danger()
+  for post in posts {
+    reserved = if post.route is some(route) { ", so route {route} stays reserved" } else { "" }
+    io.print_error("routes: alarm: {post.signal.name} isn't confirmed at danger{reserved}")
+  }
+
+  not posts.is_empty()
 }

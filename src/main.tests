@@ -1,7 +1,36 @@
-// These tests run the real main on a simulated machine.
-import server/scenarios { CommandResult, run_command, write_file }
+// These tests run the real main on a simulated machine, and play the signaler and the equipment.
+import server/scenarios { CommandResult, HostProcess, run_command, start_command, wait, write_file }
 
-fn with_tool(scene: fn()) { scenarios.run(main, autostart: false, scene) }
+const route_table = "west S1 P1=normal P2=reverse\neast S2 P3=normal\n"
+
+fn with_tool(scene: fn()) {
+  scenarios.run(main, autostart: false, files: [("table", route_table)], scene)
+}
+
+type Desk { process: HostProcess, lines_seen: Size = 0 }
+
+// Returns the lines that have been printed since the last look, once that time has passed.
+fn Desk.after(edit self, time: Duration) -> List<Text> {
+  wait(time)
+  lines = @process.stdout().lines().map(line => copy line)
+  seen = replace(edit @lines_seen, lines.size)
+  copy lines[seen..]
+}
+
+fn Desk.say(edit self, lines: Str) -> List<Text> {
+  @process.type_text("{lines}\n")
+  @after(50ms)
+}
+
+fn with_west_clear(options: Str = "--check-every 1h") -> Desk {
+  var desk = Desk { process: start_command("table {options}") }
+  expect desk.after(50ms) == ["set S1 danger 1", "set S2 danger 2"]
+  expect desk.say("report S1 danger 1\nreport S2 danger 2\nrequest west")
+    == ["route west waiting", "route west setting", "set P1 normal 3", "set P2 reverse 4"]
+  expect desk.say("report P2 reverse 4\nreport P1 normal 3") == ["set S1 clear 5"]
+  expect desk.say("report S1 clear 5") == ["route west clear"]
+  desk
+}
 
 test "a table that can't be used is refused before any command is sent" with scenarios {
   with_tool(() => {
@@ -16,5 +45,111 @@ test "a table that can't be used is refused before any command is sent" with sce
 
     expect run_command("empty")
       == CommandResult { exit_code: 2, stderr: "routes: empty has no routes\n" }
+  })
+}
+
+test "a setting out of range is refused" with scenarios {
+  with_tool(() => {
+    option = each("--attempts 0", "--reply-timeout 0s", "--check-every 0s", "--first-number -1")
+    result = run_command("table {option}")
+    expect result.exit_code == 2 and result.stdout == ""
+  })
+}
+
+test "a shutdown waits for danger before it releases a route" with scenarios {
+  with_tool(() => {
+    var desk = with_west_clear()
+    match each("term", "int", "hup", "message") {
+      "term" => desk.process.signal(:term)
+      "int" => desk.process.signal(:int)
+      "hup" => desk.process.signal(:hup)
+      else => desk.process.type_text("shutdown\n")
+    }
+
+    expect desk.after(50ms) == ["route west stopping shutdown", "set S1 danger 6"]
+    desk.process.signal(:int)
+    expect desk.after(1s) == ["set S1 danger 7"]
+    expect desk.say("report S1 danger 6") == [] and desk.process.exit_code() is none
+    expect desk.say("report S1 danger 7") == ["route west released"]
+    expect desk.process.wait_for_exit(1s) == 0 and desk.process.stderr() == ""
+  })
+}
+
+test "when the input ends, the signal is sent to danger and an alarm is raised" with scenarios {
+  with_tool(() => {
+    var desk = with_west_clear()
+    desk.process.close_input()
+    expect desk.after(4s) == [
+      "route west stopping shutdown",
+      "set S1 danger 6",
+      "set S1 danger 7",
+      "set S1 danger 8",
+      "alarm S1 raised",
+    ]
+    expect desk.process.exit_code() == 1
+    expect desk.process.stderr()
+      == "routes: alarm: S1 isn't confirmed at danger, so route west stays reserved\n"
+  })
+}
+
+test "when the output is closed, the alarm goes to standard error" with scenarios {
+  with_tool(() => {
+    desk = with_west_clear()
+    desk.process.close_output()
+    desk.process.type_text("cancel west\n")
+    expect desk.process.wait_for_exit(1s) == 3
+    expect desk.process.stderr()
+      .starts_with("routes: alarm: S1 isn't confirmed at danger, so route west stays reserved\n")
+  })
+}
+
+test "silent points send a clear signal back to danger" with scenarios {
+  with_tool(() => {
+    var desk = with_west_clear("--check-every 2s --reply-timeout 500ms --attempts 1")
+    expect desk.after(2s) == ["check P1 6", "check P2 7"]
+    expect desk.after(500ms) == ["route west stopping lost P1", "set S1 danger 8"]
+    expect desk.say("report S1 danger 8") == ["route west held"]
+  })
+}
+
+test "one route is set while another's point is stuck" with scenarios {
+  with_tool(() => {
+    var desk = Desk {
+      process: start_command("table --move-timeout 2s --attempts 2 --check-every 1h"),
+    }
+
+    _ = desk.after(50ms)
+    _ = desk.say("report S1 danger 1\nreport S2 danger 2\nrequest west\nrequest east")
+    expect desk.say("report P1 normal 3\nreport P3 normal 5") == ["set S2 clear 6"]
+    expect desk.say("report S2 clear 6") == ["route east clear"]
+    expect desk.after(2s) == ["set P2 reverse 7"]
+    expect desk.after(2s) == ["route west stopping timeout P2", "set S1 danger 8"]
+    expect desk.say("report S1 danger 8") == ["route west released"]
+  })
+}
+
+test "a bad line is refused, and a line may come in pieces" with scenarios {
+  with_tool(() => {
+    var desk = with_west_clear()
+    desk.process.type_bytes([0xff, '\n'])
+    expect desk.say("\nhello\ncancel east") == [
+      "refused line 7: not a message",
+      "refused line 9: not a message",
+      "refused line 10: the route isn't requested",
+    ]
+    desk.process.type_text("cancel w")
+    expect desk.after(50ms) == []
+    expect desk.say("est\r") == ["route west stopping canceled", "set S1 danger 6"]
+  })
+}
+
+test "an earlier run's replies don't count if the numbers start above them" with scenarios {
+  with_tool(() => {
+    input = "report S1 danger 1\nreport S2 danger 101"
+    expect run_command("table --first-number 100 --attempts 1", input: input) == CommandResult {
+      exit_code: 1,
+      stdout: "set S1 danger 100\nset S2 danger 101\nalarm S1 raised\n",
+      stderr: "routes: alarm: S1 isn't confirmed at danger\n",
+    }
   })
 }

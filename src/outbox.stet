@@ -31,6 +31,10 @@ pub fn Outbox.tell(edit self, route: Str, progress: Progress) {
 pub fn Outbox.raise_alarm(edit self, signal: Str) { @unsent.push(:alarm(signal)) }
 pub fn Outbox.end_alarm(edit self, signal: Str) { @unsent.push(:alarm_over(signal)) }
 
+pub fn Outbox.refuse(edit self, line_number: Int, refusal: Refusal) {
+  @unsent.push(:refused(line_number, refusal))
+}
+
 // Removes the messages, and returns them as lines.
 pub fn Outbox.take_text(edit self) -> Text {
   var text = ""

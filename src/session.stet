@@ -1,0 +1,118 @@
+// The event loop. It waits for input, the next deadline and a request to stop, all at once.
+import io
+import sockets { SignalQueue }
+import streams
+import system
+import tasks
+import ./messages { Refusal }
+import ./outbox { Outbox }
+import ./supervisor { Supervisor }
+
+// How long a shutdown waits for a reader that has stopped taking the output.
+const patience = 5s
+
+pub type Session {
+  pub readonly supervisor: Supervisor,
+  outbox: Outbox,
+  started: MonotonicTime,
+  lines: streams.LineReader,
+  has_input_ended: Bool = false,
+  // Why the input ended, if that was a failure.
+  pub readonly input_error: LogLine? = none,
+}
+
+pub fn Session.new(take supervisor: Supervisor, first_number: Int) -> Session {
+  Session {
+    supervisor,
+    outbox: Outbox.new(first_number),
+    started: Clock.monotonic(),
+    lines: streams.LineReader.new(system.no_limit),
+  }
+}
+
+// Runs until a shutdown has finished. It fails if the output can't be written, since then no
+// command can reach the equipment.
+pub fn Session.run(edit self, stop_requests: SignalQueue) {
+  loop {
+    @supervisor.advance(@now(), edit @outbox)
+    is_stop_requested = @send(stop_requests)
+    if @supervisor.is_finished() { return }
+    if is_stop_requested { @supervisor.shut_down(edit @outbox) } else { @receive(stop_requests) }
+  }
+}
+
+fn Session.now(self) -> Duration { Clock.monotonic() - @started }
+
+// Writes what's in the outbox, and returns whether a request to stop came meanwhile. It waits for a
+// slow reader for as long as it takes, except in a shutdown.
+fn Session.send(edit self, stop_requests: SignalQueue) -> Bool {
+  text = @outbox.take_text()
+  if text.is_empty() { return false }
+  is_shutting_down = @supervisor.is_shutting_down
+  (error, is_stop_requested) = tasks.race(
+    () => write(text),
+    () => {
+      is_requested = not is_shutting_down and stop_requests.next() is not none
+      _ = tasks.sleep(patience)
+      is_requested
+    },
+  )
+
+  if error is some(e) { fail e }
+  is_stop_requested
+}
+
+fn write(text: Str) -> io.Error? {
+  io.write_stdout(text) catch e { return e }
+  none
+}
+
+// Waits for the next event, and hands it to the supervisor.
+fn Session.receive(edit self, stop_requests: SignalQueue) {
+  // Even an overdue deadline waits a moment, so that input that's already there is read first.
+  wait = if @supervisor.due() is some(due) { max(due - @now(), 1ms) } else { forever }
+  has_input_ended = @has_input_ended
+  (input, stop_request) =
+    tasks.race(() => read_input(has_input_ended), () => stop_requests.next(wait))
+  match input {
+    :ok(bytes) => @handle_lines(bytes)
+    :timed_out | :canceled => {}
+    :closed => @end_input(none)
+    :failed(e) => @end_input("{e}")
+    :malformed => @end_input("the read broke")
+  }
+
+  if stop_request is not none { @supervisor.shut_down(edit @outbox) }
+}
+
+fn read_input(has_ended: Bool) -> Stdin.read {
+  if not has_ended { return Stdin.read(65_536) }
+  _ = tasks.sleep(forever)
+  :canceled
+}
+
+// No confirmation can come now, but the signals are still sent to danger, with all their attempts.
+fn Session.end_input(edit self, error: LogLine?) {
+  @has_input_ended = true
+  @input_error = error
+  if error is none { @handle_lines([]) }
+  @supervisor.shut_down(edit @outbox)
+}
+
+fn Session.handle_lines(edit self, take bytes: List<u8>) {
+  var unread = bytes
+  now = @now()
+  while @lines.next_from_buffer(edit unread, @has_input_ended) catch _ {
+    panic("lines have no limit")
+  } {
+    handle_line(edit @supervisor, @lines.line(), now, edit @outbox) catch refusal {
+      @outbox.refuse(@lines.number, refusal)
+    }
+  }
+}
+
+fn handle_line(edit supervisor: Supervisor, line: [u8], now: Duration, edit outbox: Outbox) {
+  text = line.utf8() else fail Refusal.unreadable
+  if text.is_blank() { return }
+  supervisor.handle(messages.parse(text) else fail Refusal.unreadable, now, edit outbox)
+}
