@@ -1,0 +1,167 @@
+// Checks the rules in NOTES.md from the outside. It sees only the lines that go in and out, and
+// shares no code with the supervisor.
+
+pub data Plan { name: Text, signal: Text, positions: Map<Text, Text> }
+pub data Limits { move: Duration, reply: Duration, check_every: Duration, attempts: Int }
+
+data Command { number: Int, wanted: Text, deadline: Duration, is_spent: Bool = false }
+data Confirmation { number: Int, state: Text, at: Duration }
+
+pub type Inspector {
+  plans: List<Plan>,
+  limits: Limits,
+  last_number: Int = 0,
+  latest: Map<Text, Command> = Map(),
+  confirmed: Map<Text, Confirmation> = Map(),
+  unanswered: Map<Text, Int> = Map(),
+  waiting: List<Text> = [],
+  pub readonly reserved: Set<Text> = Set(),
+  stopped: Set<Text> = Set(),
+  pub readonly alarms: Set<Text> = Set(),
+}
+
+pub fn Inspector.new(plans: [Plan], limits: Limits) -> Inspector {
+  Inspector { plans: copy plans, limits }
+}
+
+fn Inspector.plan(self, name: Str) -> Plan {
+  @plans.first_where(plan => plan.name == name) else panic("no such route")
+}
+
+fn compete(a: Plan, b: Plan) -> Bool {
+  a.signal == b.signal or a.positions.keys().any(point => b.positions.has(point))
+}
+
+fn Inspector.shows(self, device: Str, state: Str) -> Bool { @confirmed.get(device)?.state == state }
+
+fn Inspector.is_detected(self, plan: Plan) -> Bool {
+  plan.positions.all((point, position) => @shows(point, position))
+}
+
+// Whatever was asked or heard of the device before no longer counts.
+fn Inspector.forget(edit self, device: Str) {
+  @confirmed.swap_remove(device)
+  @latest.swap_remove(device)
+  @unanswered.swap_remove(device)
+}
+
+pub fn Inspector.see_input(edit self, line: Str, now: Duration) {
+  match line.words().list() {
+    ["report", device, state] => @see_report(device, state, none, now)
+    ["report", device, state, number] => @see_report(device, state, number.to_int(), now)
+    // The signaler may give a signal that's under an alarm another round of attempts.
+    ["retry", signal] => @allow_retry(signal)
+    ["cancel", route] => @allow_retry(@plan(route).signal)
+    ["shutdown"] => for signal in @alarms.keys() { @allow_retry(signal) }
+    else => {}
+  }
+}
+
+fn Inspector.allow_retry(edit self, signal: Str) {
+  if @alarms.has(signal) { @unanswered.swap_remove(signal) }
+}
+
+fn Inspector.see_report(edit self, device: Str, state: Str, number: Int?, now: Duration) {
+  edit command = @latest.get(device) else return
+  if state != command.wanted {
+    oldest_news = @confirmed.get(device)?.number else command.number
+    if number is some(answered) and answered < oldest_news { return }
+    command.is_spent = true
+    @confirmed.swap_remove(device)
+  } else if number == command.number and now < command.deadline and not command.is_spent {
+    command.is_spent = true
+    @confirmed[device] = Confirmation { number: command.number, state, at: now }
+    @unanswered.swap_remove(device)
+  }
+}
+
+pub fn Inspector.see_output(edit self, line: Str, now: Duration) {
+  match line.words().list() {
+    ["set", signal, "danger", number] => @see_command(signal, "danger", number, now + @limits.reply)
+    ["set", signal, "clear", number] => {
+      expect @active().any(plan => plan.signal == signal and @is_detected(plan))
+      @see_command(signal, "clear", number, now + @limits.reply)
+    }
+    ["set", point, position, number] => {
+      expect @active().any(plan => {
+        plan.positions.get(point) == position and @latest[plan.signal].wanted == "danger"
+      })
+
+      @see_command(point, position, number, now + @limits.move)
+    }
+    ["check", point, number] => {
+      @see_command(point, copy @latest[point].wanted, number, now + @limits.reply)
+    }
+    ["route", name, news, ..] => @see_news(@plan(name), news)
+    ["alarm", signal, "raised"] => {
+      expect not @shows(signal, "danger")
+      @alarms.add(signal)
+    }
+    ["alarm", signal, "over"] => expect @alarms.swap_remove(signal) and @shows(signal, "danger")
+    else => panic("an unknown line: {line}")
+  }
+}
+
+// The routes that are reserved and haven't been stopped.
+fn Inspector.active(self) -> List<Plan> {
+  @plans.filter(plan => @reserved.has(plan.name) and not @stopped.has(plan.name))
+}
+
+fn Inspector.see_command(edit self, device: Str, wanted: Str, number: Str, deadline: Duration) {
+  @last_number += 1
+  expect number == "{@last_number}"
+  if @latest.get(device)?.wanted != wanted { @forget(device) }
+  @latest[device] = Command { number: @last_number, wanted, deadline }
+  @unanswered.increment(device)
+  expect @unanswered[device] <= @limits.attempts
+}
+
+fn Inspector.see_news(edit self, plan: Plan, news: Str) {
+  match news {
+    "waiting" => @waiting.push(plan.name)
+    "withdrawn" => @waiting.retain(name => name != plan.name)
+    "setting" => {
+      expect not @has_to_wait(plan)
+      @waiting.retain(name => name != plan.name)
+      @reserved.add(plan.name)
+      for point, _ in plan.positions { @forget(point) }
+    }
+    "clear" => expect @shows(plan.signal, "clear") and @is_detected(plan)
+    "stopping" => {
+      @stopped.add(plan.name)
+      @forget(plan.signal)
+    }
+    "held" => expect @shows(plan.signal, "danger")
+    "released" => {
+      expect @shows(plan.signal, "danger") and @stopped.swap_remove(plan.name)
+      expect @reserved.swap_remove(plan.name)
+    }
+    else => panic("unknown news: {news}")
+  }
+}
+
+fn Inspector.has_to_wait(self, plan: Plan) -> Bool {
+  place = @waiting.find(plan.name) else panic("{plan.name} wasn't requested")
+  @plans.any(other => {
+    is_ahead = @reserved.has(other.name) or @waiting[..place].has(other.name)
+    has_route = @reserved.keys().any(name => @plan(name).signal == other.signal)
+    is_unprotected = not has_route and not @shows(other.signal, "danger")
+    compete(plan, other) and (is_ahead or is_unprotected)
+  })
+}
+
+// Checks what has to be true whenever the supervisor has said all that it has to say.
+pub fn Inspector.see_pause(self, now: Duration) {
+  expect @waiting.all(name => @has_to_wait(@plan(name)))
+  longest_silence = @limits.check_every + @limits.reply * @limits.attempts
+  for signal in @plans.map(plan => plan.signal) {
+    command = @latest[signal]
+    if command.wanted == "clear" {
+      plan = @active().first_where(other => other.signal == signal) else panic("it has no route")
+      expect @is_detected(plan)
+      expect plan.positions.keys().all(point => now < @confirmed[point].at + longest_silence)
+    } else {
+      expect @shows(signal, "danger") or now < command.deadline or @alarms.has(signal)
+    }
+  }
+}

@@ -1,0 +1,206 @@
+// Runs the supervisor with a random signaler and faulty equipment, while the inspector watches.
+import random
+import ./device { Timing }
+import ./inspector { Inspector, Limits, Plan }
+import ./layout
+import ./messages
+import ./outbox { Outbox }
+import ./supervisor { Supervisor }
+
+type Attempts = Int where 1 <= it <= 3
+
+const signals = ["S1", "S2", "S3"]
+const points = ["P1", "P2", "P3", "P4"]
+
+type Railway {
+  rng: random.Rng,
+  plans: List<Plan>,
+  supervisor: Supervisor,
+  inspector: Inspector,
+  outbox: Outbox = Outbox.new(1),
+  now: Duration = 0s,
+  // How many in a hundred commands go wrong.
+  fault_rate: Int,
+  // What each device is really doing, and the replies that are still on their way.
+  actual: Map<Text, Text> = Map(),
+  replies: List<Text> = [],
+  // The route that each signal was last reserved for.
+  route_from: Map<Text, Text> = Map(),
+  times_cleared: Int = 0,
+}
+
+fn Railway.new(seed: u32, attempts: Attempts) -> Railway {
+  var rng = random.new(seed), plans = List<Plan>(), route_table = ""
+  for index in 0..6 {
+    var plan = Plan { name: "r{index}", signal: signals[index % 3], positions: Map() }
+    route_table.add("\n{plan.name} {plan.signal}")
+    for at, point in points {
+      if at != index and rng.below(3) > 0 { continue }
+      plan.positions[point] = if rng.below(2) == 0 { "normal" } else { "reverse" }
+      route_table.add(" {point}={plan.positions[point]}")
+    }
+
+    plans.push(plan)
+  }
+
+  timing = Timing { move_timeout: 3s, reply_timeout: 1s, check_every: 2s, attempts }
+  junction = layout.parse(route_table) catch _ { panic("the table is valid") }
+  fault_rate = [0, 5, 30][rng.below(3)]
+  var railway = Railway {
+    rng,
+    plans,
+    supervisor: Supervisor.new(junction, timing),
+    inspector: Inspector.new(plans, Limits { move: 3s, reply: 1s, check_every: 2s, attempts }),
+    fault_rate,
+  }
+
+  railway.advance()
+  railway
+}
+
+fn Railway.pick(edit self, choices: [Str]) -> Text { copy choices[@rng.below(choices.size)] }
+
+fn Railway.is_faulty(edit self) -> Bool { @rng.below(100) < @fault_rate }
+
+fn Railway.tell(edit self, line: Str) {
+  @inspector.see_input(line, @now)
+  input = messages.parse(line) else panic("not a message")
+  @supervisor.handle(input, @now, edit @outbox) catch _ { return }  // It refuses some of them.
+  @pass_on_output()
+}
+
+fn Railway.advance(edit self) {
+  @supervisor.advance(@now, edit @outbox)
+  @pass_on_output()
+  @inspector.see_pause(@now)
+}
+
+fn Railway.pass_on_output(edit self) {
+  for line in @outbox.take_text().lines() {
+    @inspector.see_output(line, @now)
+    match line.words().list() {
+      ["set", device, state, number] => {
+        if not @is_faulty() { @obey(device, state) }
+        @reply(device, number)
+      }
+      ["check", device, number] => @reply(device, number)
+      ["route", name, "setting"] => {
+        for plan in @plans.filter(plan => plan.name == name) { @route_from[plan.signal] = name }
+      }
+      ["route", _, "clear"] => @times_cleared += 1
+      else => {}
+    }
+  }
+}
+
+fn Railway.obey(edit self, device: Str, state: Str) {
+  // The harm itself: points never move under a signal that's really showing clear for them.
+  for plan in @plans {
+    if plan.positions.has(device) and @route_from.get(plan.signal) == plan.name {
+      expect @actual.get(plan.signal) != "clear"
+    }
+  }
+
+  @actual[device] = state
+}
+
+fn Railway.reply(edit self, device: Str, number: Str) {
+  if @is_faulty() { return }
+  @replies.push("report {device} {@actual.get(device) else "lost"} {number}")
+}
+
+// Delivers some of the replies, in any order. A faulty one stays behind to come again.
+fn Railway.deliver(edit self, count: Int) {
+  for _ in 0..min(count, @replies.size) {
+    reply = @replies.remove(@rng.below(@replies.size))
+    @tell(reply)
+    if @is_faulty() { @replies.push(reply) }
+  }
+
+  @advance()
+}
+
+// Lets time pass, and wakes the supervisor only when it has asked for that.
+fn Railway.wait(edit self, time: Duration) {
+  end = @now + time
+  while @supervisor.due() is some(due) and due <= end {
+    expect due > @now
+    @now = due
+    @advance()
+  }
+
+  @now = end
+  @inspector.see_pause(@now)
+}
+
+fn Railway.take_random_step(edit self) {
+  match @rng.below(20) {
+    0..=2 => @tell("request r{@rng.below(6)}")
+    3..=4 => @tell("cancel r{@rng.below(6)}")
+    5 => @tell("retry {@pick(signals)}")
+    6 => if @is_faulty() {
+      point = @pick(points)
+      @actual[point] = @pick(["lost", "normal", "reverse"])
+      if not @is_faulty() { @tell("report {point} {@actual[point]}") }
+    }
+    7 => if @is_faulty() {
+      @tell("report {@pick(signals)} {@pick(["lost", "clear", "danger"])}")
+    }
+    8..=11 => @wait(250ms * @rng.below(5))
+    else => @deliver(1 + @rng.below(4))
+  }
+
+  @advance()
+}
+
+fn Railway.run_without_faults(edit self, time: Duration) {
+  @fault_rate = 0
+  end = @now + time
+  while @now < end {
+    while not @replies.is_empty() { @deliver(1) }
+    @wait(500ms)
+  }
+}
+
+test "the rules hold whatever the equipment does, and a shutdown always ends" (
+  seed: u32,
+  attempts: Attempts,
+) {
+  var railway = Railway.new(seed, attempts)
+  for _ in 0..300 { railway.take_random_step() }
+  railway.tell("shutdown")
+  railway.advance()
+  railway.deliver(railway.rng.below(8))
+  railway.wait(1s * attempts)
+  expect railway.supervisor.is_finished()
+  for plan in railway.plans {
+    if railway.inspector.reserved.has(plan.name) {
+      expect railway.inspector.alarms.has(plan.signal)
+    }
+  }
+}
+
+test "once the equipment is mended, every route can be set again" (seed: u32, attempts: Attempts) {
+  var railway = Railway.new(seed, attempts)
+  for _ in 0..150 { railway.take_random_step() }
+  railway.run_without_faults(10s)
+  for signal in signals { railway.tell("retry {signal}") }
+  for plan in copy railway.plans { railway.tell("cancel {plan.name}") }
+  railway.advance()
+  railway.run_without_faults(2s)
+  expect railway.inspector.reserved.is_empty() and railway.inspector.alarms.is_empty()
+
+  // All are requested at once, and each is canceled in its turn.
+  before = railway.times_cleared
+  for plan in copy railway.plans { railway.tell("request {plan.name}") }
+  railway.advance()
+  for plan in copy railway.plans {
+    railway.run_without_faults(3s)
+    expect railway.actual[plan.signal] == "clear"
+    expect plan.positions.all((point, position) => railway.actual[point] == position)
+    railway.tell("cancel {plan.name}")
+    railway.advance()
+  }
+
+  expect railway.times_cleared == before + 6
+}
