@@ -27,6 +27,7 @@ pub type Device {
   // When it next has to send a command or give up. That's also the deadline for the awaited reply.
   pub readonly due: Duration? = 0s,
 }
+  claim every method { @name == old @name and @wanted == old @wanted }
 
 pub fn Device.new(name: Str, wanted: State) -> Device { Device { name, wanted } }
 
@@ -45,7 +46,8 @@ pub fn Device.has_given_up(self) -> Bool { @due is none and not @is_confirmed() 
 pub fn Device.is_answering(self) -> Bool { @is_confirmed() and @attempts <= 1 }
 
 pub fn Device.is_confirmed_by(self, report: Report, now: Duration) -> Bool {
-  report.state == @wanted
+  report.device == @name
+    and report.state == @wanted
     and report.number is some(number)
     and @awaited == number
     and @due is some(deadline)
@@ -56,7 +58,7 @@ pub fn Device.is_confirmed_by(self, report: Report, now: Duration) -> Bool {
 // relying on.
 pub fn Device.is_contradicted_by(self, report: Report) -> Bool {
   relied_on = @confirmed_by else @awaited else return false
-  report.state != @wanted and (report.number else relied_on) >= relied_on
+  report.device == @name and report.state != @wanted and (report.number else relied_on) >= relied_on
 }
 
 // Whether the report takes away a confirmation that it has.
@@ -64,7 +66,41 @@ pub fn Device.is_lost_by(self, report: Report) -> Bool {
   @is_confirmed() and @is_contradicted_by(report)
 }
 
+// The wanted state, from this device, with the number of its latest command, before the deadline.
+pub spec fn is_fresh_answer(device: Device, report: Report, now: Duration) -> Bool {
+  report.device == device.name
+    and report.state is some(state)
+    and state == device.wanted
+    and device.awaited is not none
+    and report.number == device.awaited
+    and device.due is some(deadline)
+    and now < deadline
+}
+
+// Anything but the wanted state, from a confirmed device, that's no older than its confirmation.
+pub spec fn is_bad_news(device: Device, report: Report) -> Bool {
+  report.device == device.name
+    and report.state != device.wanted
+    and device.confirmed_by is some(confirmation)
+    and not (report.number is some(number) and number < confirmation)
+}
+
 pub fn Device.hear(edit self, report: Report, now: Duration, timing: Timing) {
+  // The answer that it's waiting for confirms it. No other report does, or earns more attempts.
+  claim if is_fresh_answer(old self, report, now) {
+    @is_confirmed() and @confirmed_by == report.number and @awaited is none
+  } else {
+    (@confirmed_by is none or @confirmed_by == old @confirmed_by) and @attempts == old @attempts
+  }
+
+  // A stale reply that agrees changes nothing at all.
+  claim if report.state == @wanted and not is_fresh_answer(old self, report, now) {
+    identical(self, old self)
+  }
+
+  claim if is_bad_news(old self, report) { not @is_confirmed() }
+  claim @awaited is none or @awaited == old @awaited
+
   if @is_confirmed_by(report, now) {
     @confirmed_by = @awaited
     @awaited = none
@@ -80,6 +116,29 @@ pub fn Device.hear(edit self, report: Report, now: Duration, timing: Timing) {
 
 // Sends the command that's due, if any, or gives up.
 pub fn Device.advance(edit self, now: Duration, timing: Timing, edit outbox: Outbox) {
+  // It sends one command when that's due and within the limit, and otherwise none. The command has
+  // a new number, and from then on no earlier one is awaited.
+  claim if (old @due) is some(due) and due <= now and old @attempts < timing.attempts {
+    @attempts == old @attempts + 1
+      and @awaited == old outbox.next_number
+      and outbox.next_number == old outbox.next_number + 1
+      and outbox.unsent
+        == old outbox.unsent + [
+          if @is_confirmed() {
+            :check(@name, old outbox.next_number)
+          } else {
+            :set(@name, @wanted, old outbox.next_number)
+          },
+        ]
+  } else {
+    identical(outbox, old outbox)
+      and @attempts == old @attempts
+      and (@awaited is none or @awaited == old @awaited)
+  }
+
+  // Time alone confirms nothing.
+  claim @confirmed_by is none or @confirmed_by == old @confirmed_by
+
   if @is_exhausted(now, timing) {
     @confirmed_by = none
     @awaited = none

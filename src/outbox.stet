@@ -2,6 +2,8 @@
 import ./messages { Output, Progress, Refusal, State }
 
 pub type Outbox { pub readonly next_number: Int, pub readonly unsent: List<Output> = [] }
+  // No number is used twice.
+  claim every method { @next_number >= old @next_number }
 
 pub fn Outbox.new(first_number: Int) -> Outbox { Outbox { next_number: first_number } }
 
