@@ -53,7 +53,7 @@ fn main() -> u8 {
 fn report_alarms(supervisor: Supervisor) -> Bool {
   posts = supervisor.posts_not_at_danger()
   for post in posts {
-    reserved = if post.route is some(route) { ", so route {route} stays reserved" } else { "" }
+    reserved = if post.route is some(route) { ", so route {route.name} stays reserved" } else { "" }
     io.print_error("routes: alarm: {post.signal.name} isn't confirmed at danger{reserved}")
   }
 

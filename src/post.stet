@@ -1,7 +1,7 @@
 // A signal post: one signal, and the route that's reserved from it, if any.
-import ./device { Device, Timing }
+import ./device { Device, Timing, is_bad_news, is_fresh_answer }
 import ./layout { Route }
-import ./messages { Progress, Reason, Report }
+import ./messages { Output, Progress, Reason, Report }
 import ./outbox { Outbox }
 
 pub type Stage =
@@ -14,15 +14,45 @@ pub type Stage =
 pub type Post {
   pub readonly signal: Device,
   pub readonly stage: Stage = :free,
-  pub readonly route: Text? = none,
+  pub readonly route: Route? = none,
   pub readonly points: List<Device> = [],
   pub readonly has_alarm: Bool = false,
+}
+  // The signal is wanted clear only while every point that the route needs is detected in place.
+  claim @signal.wanted == :shows(if @stage is :cleared { :clear } else { :danger })
+  claim if @stage is :cleared {
+    every point in @points { point.is_confirmed() }
+  }
+  claim (@stage is :free) == (@route is none)
+  claim if @route is some(route) { are_points_of(route, @points) }
+  // Points are moved only behind a signal that's confirmed at danger.
+  claim if @stage is :setting { @signal.is_confirmed() }
+  // It never stops commanding an unconfirmed signal without an alarm.
+  claim if @signal.has_given_up() { @has_alarm and @stage is not :cleared }
+
+spec fn are_points_of(route: Route, points: [Device]) -> Bool {
+  points.size == route.needs.size and every at, need in route.needs {
+    points[at].name == need.point and points[at].wanted == :lies(need.position)
+  }
+}
+
+// Whether the report is a fresh answer to a command that sent the post's signal to danger.
+pub spec fn confirms_danger(post: Post, report: Report, now: Duration) -> Bool {
+  report.state == :shows(:danger) and is_fresh_answer(post.signal, report, now)
+}
+
+spec fn clears(outputs: [Output]) -> Int {
+  outputs.count(output => output is :set(_, :shows(:clear), _))
 }
 
 // Nothing is known of a signal at first, so it's sent to danger.
 pub fn Post.new(signal: Str) -> Post { Post { signal: Device.new(signal, :shows(:danger)) } }
 
-pub fn Post.holds(self, point: Str) -> Bool { @points.any(held => held.name == point) }
+pub fn Post.has_route(self, name: Str) -> Bool { @route is some(route) and route.name == name }
+
+pub fn Post.holds(self, point: Str) -> Bool {
+  @route is some(route) and route.needs.any(need => need.point == point)
+}
 
 pub fn Post.is_at_danger(self) -> Bool {
   @signal.wanted == :shows(:danger) and @signal.is_confirmed()
@@ -43,42 +73,58 @@ pub fn Post.due(self) -> Duration? {
 
 pub fn Post.reserve(edit self, route: Route, edit outbox: Outbox) {
   require @is_available()
+  claim @route == route
+
+  // No detection is left over from an earlier route.
+  claim every point in @points { point.confirmed_by is none and point.awaited is none }
 
   @stage = :setting
-  @route = route.name
+  @route = route
   @points = route.needs.map(need => Device.new(need.point, :lies(need.position)))
   @tell(:setting, edit outbox)
 }
 
 // Gives up the route, if there is one, and tries again if the signal has failed to go to danger.
 pub fn Post.cancel(edit self, reason: Reason, edit outbox: Outbox) {
+  claim @route == old @route and @stage is :free | :releasing
+
   if @stage is :free | :releasing { @retry() } else { @stop(:releasing, reason, edit outbox) }
 }
 
 // Gives a signal that has failed to go to danger another round of attempts.
 pub fn Post.retry(edit self) {
+  claim @route == old @route
+
   if @signal.has_given_up() { @signal = Device.new(@signal.name, :shows(:danger)) }
 }
 
 // Handles a report from its signal or one of its points, and ignores any other.
 pub fn Post.hear(edit self, report: Report, now: Duration, timing: Timing, edit outbox: Outbox) {
-  if report.device == @signal.name {
+  // Only a confirmation of danger releases the route, and it does if the route was given up.
+  claim @route
+    == if old @stage is :releasing and confirms_danger(old self, report, now) {
+      none
+    } else {
+      old @route
+    }
+
+  // A lost detection sends a clear signal back to danger at the next `advance`.
+  claim if old @stage is :cleared and any point in old @points { is_bad_news(point, report) } {
+    @stage is :holding and identical(@signal, Device.new(old @signal.name, :shows(:danger)))
+  }
+
+  is_loss = @signal.is_lost_by(report) or @points.any(point => point.is_lost_by(report))
+  if @is_working_points() and is_loss {
+    @stop(:holding, :lost(report.device), edit outbox)
+  } else if report.device == @signal.name {
     @hear_signal(report, now, timing, edit outbox)
   } else if @is_working_points() {
-    at = @points.find_where(point => point.name == report.device) else return
-    if @points[at].is_lost_by(report) {
-      @stop(:holding, :lost(report.device), edit outbox)
-    } else {
-      @points[at].hear(report, now, timing)
-    }
+    for edit point in @points { point.hear(report, now, timing) }
   }
 }
 
 fn Post.hear_signal(edit self, report: Report, now: Duration, timing: Timing, edit outbox: Outbox) {
-  if @is_working_points() and @signal.is_lost_by(report) {
-    @stop(:holding, :lost(report.device), edit outbox)
-    return
-  }
+  proved require not (@is_working_points() and @signal.is_lost_by(report))
 
   is_confirmation = @signal.is_confirmed_by(report, now)
   @signal.hear(report, now, timing)
@@ -101,6 +147,20 @@ fn Post.hear_signal(edit self, report: Report, now: Duration, timing: Timing, ed
 // Acts on the deadlines that have passed, and sends every command that's due. Nothing else sends
 // one, so all the reports that have been read are heard before a signal is told to clear.
 pub fn Post.advance(edit self, now: Duration, timing: Timing, edit outbox: Outbox) {
+  claim @route == old @route
+
+  // No clear is sent unless every point is detected.
+  claim if clears(outbox.unsent) > clears(old outbox.unsent) { @stage is :cleared }
+
+  // A signal that has just been sent back to danger gets its command now.
+  claim if old @stage is :holding | :releasing
+      and old @signal.is_due(now)
+      and old @signal.attempts == 0
+      and not (old @signal).is_confirmed() {
+    outbox.unsent
+      == old outbox.unsent + [:set(@signal.name, :shows(:danger), old outbox.next_number)]
+  }
+
   if @is_working_points() { @stop_if_exhausted(now, timing, edit outbox) }
   if @is_working_points() {
     for edit point in @points { point.advance(now, timing, edit outbox) }
@@ -120,6 +180,8 @@ pub fn Post.advance(edit self, now: Duration, timing: Timing, edit outbox: Outbo
 }
 
 fn Post.stop_if_exhausted(edit self, now: Duration, timing: Timing, edit outbox: Outbox) {
+  proved require @is_working_points()
+
   silent = @points.find_where(point => point.is_confirmed() and point.is_exhausted(now, timing))
   if silent is some(at) {
     @stop(:holding, :lost(@points[at].name), edit outbox)
@@ -132,11 +194,14 @@ fn Post.stop_if_exhausted(edit self, now: Duration, timing: Timing, edit outbox:
 
 // Sends the signal to danger. Even if it was there already, it has to confirm that afresh.
 fn Post.stop(edit self, next: Stage, reason: Reason, edit outbox: Outbox) {
+  proved require @stage is not :free and next is :holding | :releasing
+
   @stage = next
   @signal = Device.new(@signal.name, :shows(:danger))
   @tell(:stopping(reason), edit outbox)
 }
 
 fn Post.tell(self, progress: Progress, edit outbox: Outbox) {
-  outbox.tell(@route else panic("only a free post has no route"), progress)
+  route = @route else panic("only a free post has no route")
+  outbox.tell(route.name, progress)
 }

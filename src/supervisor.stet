@@ -39,7 +39,7 @@ pub fn Supervisor.handle(edit self, input: Input, now: Duration, edit outbox: Ou
 fn Supervisor.request(edit self, name: Str, edit outbox: Outbox) {
   route = @layout.routes.get(name) else fail Refusal.unknown_route
   if @is_shutting_down { fail Refusal.shutting_down }
-  if @waiting.has(name) or @posts[route.signal].route == name { fail Refusal.already_requested }
+  if @waiting.has(name) or @posts[route.signal].has_route(name) { fail Refusal.already_requested }
   @waiting.add(name)
   outbox.tell(name, :waiting)
 }
@@ -49,7 +49,7 @@ fn Supervisor.cancel(edit self, name: Str, edit outbox: Outbox) {
   if @waiting.has(name) {
     @waiting.retain(other => other != name)
     outbox.tell(name, :withdrawn)
-  } else if @posts[route.signal].route == name {
+  } else if @posts[route.signal].has_route(name) {
     @posts[route.signal].cancel(:canceled, edit outbox)
   } else {
     fail Refusal.not_requested
