@@ -5,7 +5,7 @@ import ./device { Timing }
 import ./layout { Layout, Route }
 import ./messages { Input, Refusal, Report }
 import ./outbox { Outbox }
-import ./post { Post }
+import ./post { Post, confirms_danger }
 
 pub type Supervisor {
   layout: Layout,
@@ -18,6 +18,34 @@ pub type Supervisor {
   waiting: Set<Text> = Set(),
   pub readonly is_shutting_down: Bool = false,
 }
+  // A route is only ever at its own signal's post, so two can't hold one signal.
+  claim every signal, post in @posts {
+    if post.route is some(route) { route.signal == signal }
+  }
+  claim every signal, post in @posts {
+    if post.route is some(route) {
+      every need in route.needs { @last_holder.get(need.point) == signal }
+    }
+  }
+
+// Two routes never hold the same point together.
+pub proof fn points_are_never_shared(supervisor: Supervisor, first: Text, second: Text) {
+  claim if first != second
+      and route_from(supervisor, first) is some(one)
+      and route_from(supervisor, second) is some(other) {
+    every mine in one.needs {
+      every theirs in other.needs { mine.point != theirs.point }
+    }
+  }
+}
+
+spec fn route_from(supervisor: Supervisor, signal: Text) -> Route? {
+  if supervisor.posts.get(signal) is some(post) { post.route } else { none }
+}
+
+spec fn keeps_routes(was: Supervisor, now: Supervisor) -> Bool {
+  every signal, post in was.posts { post.route is none or route_from(now, signal) == post.route }
+}
 
 pub fn Supervisor.new(take junction: Layout, timing: Timing) -> Supervisor {
   var posts = Map<Text, Post>()
@@ -27,6 +55,12 @@ pub fn Supervisor.new(take junction: Layout, timing: Timing) -> Supervisor {
 
 // Fails with a Refusal, and changes nothing, if the input makes no sense now.
 pub fn Supervisor.handle(edit self, input: Input, now: Duration, edit outbox: Outbox) {
+  // No input releases a route, except its own signal's confirmation of danger.
+  claim every signal, post in old @posts {
+    route_from(self, signal) == post.route
+      or (input is :report(report) and confirms_danger(post, report, now))
+  }
+
   match input {
     :request(route) => @request(route, edit outbox)
     :cancel(route) => @cancel(route, edit outbox)
@@ -65,6 +99,8 @@ fn Supervisor.retry(edit self, signal: Str) {
 // Withdraws every request, and cancels every route. Asking again changes nothing, so it can't put
 // off the end.
 pub fn Supervisor.shut_down(edit self, edit outbox: Outbox) {
+  claim every signal, post in old @posts { route_from(self, signal) == post.route }
+
   if @is_shutting_down { return }
   @is_shutting_down = true
   for name in @waiting { outbox.tell(name, :withdrawn) }
@@ -84,14 +120,27 @@ fn Supervisor.hear(edit self, report: Report, now: Duration, edit outbox: Outbox
 
 // Reserves the waiting routes that can go ahead, and sends every command that's due.
 pub fn Supervisor.advance(edit self, now: Duration, edit outbox: Outbox) {
+  // No deadline releases a route, and nor does another route's request.
+  claim keeps_routes(old self, self)
+
   if not @waiting.is_empty() { @reserve_waiting(edit outbox) }
+  @advance_posts(now, edit outbox)
+}
+
+fn Supervisor.advance_posts(edit self, now: Duration, edit outbox: Outbox) {
+  claim every signal, post in old @posts { route_from(self, signal) == post.route }
+
   for _, edit post in @posts { post.advance(now, @timing, edit outbox) }
 }
 
 // A request that has to wait keeps later ones off its signal and points, so that it isn't starved.
 fn Supervisor.reserve_waiting(edit self, edit outbox: Outbox) {
+  claim keeps_routes(old self, self)
+
   var blocked = @unprotected_points(), still_waiting = Set<Text>()
   for name in @waiting.keys() {
+    invariant keeps_routes(old self, self)
+
     route = copy @layout.routes[name]
     is_blocked = blocked.has(route.signal) or route.needs.any(need => blocked.has(need.point))
     if is_blocked or not @try_reserve(route, edit outbox) {
@@ -120,6 +169,8 @@ fn Supervisor.unprotected_points(self) -> Set<Text> {
 
 // Reserves the signal and all the points, or else nothing.
 fn Supervisor.try_reserve(edit self, route: Route, edit outbox: Outbox) -> Bool {
+  claim keeps_routes(old self, self)
+
   if not @posts[route.signal].is_available() { return false }
   if route.needs.any(need => @is_reserved(need.point)) { return false }
   for need in route.needs { @last_holder[need.point] = route.signal }
