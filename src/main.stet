@@ -41,7 +41,8 @@ fn main() -> u8 {
   var running = Session.new(Supervisor.new(junction, timing), options.first_number)
   sockets.receive_signals([:int, :term, :hup], signals => running.run(signals)) catch e {
     _ = report_alarms(running.supervisor)
-    return io.report(3, "routes: can't send commands: {e}")
+    reason: LogLine = if e.reason is :canceled { "nobody is reading them" } else { "{e}" }
+    return io.report(3, "routes: can't send commands: {reason}")
   }
 
   has_alarms = report_alarms(running.supervisor)

@@ -102,13 +102,15 @@ fn Session.end_input(edit self, error: LogLine?) {
 fn Session.handle_lines(edit self, take bytes: List<u8>) {
   var unread = bytes
   now = @now()
-  while @lines.next_from_buffer(edit unread, @has_input_ended) catch _ {
-    panic("lines have no limit")
-  } {
+  while @next_line(edit unread) {
     handle_line(edit @supervisor, @lines.line(), now, edit @outbox) catch refusal {
       @outbox.refuse(@lines.number, refusal)
     }
   }
+}
+
+fn Session.next_line(edit self, edit unread: List<u8>) -> Bool {
+  @lines.next_from_buffer(edit unread, @has_input_ended) catch _ { panic("lines have no limit") }
 }
 
 fn handle_line(edit supervisor: Supervisor, line: [u8], now: Duration, edit outbox: Outbox) {

@@ -1,0 +1,129 @@
+#!/usr/bin/env python3
+# Plays the signaler and the equipment for the built program, over real pipes and in real time.
+import os
+import signal
+import subprocess
+import threading
+import time
+from queue import Queue
+
+signal.alarm(120)  # A hang fails the test.
+PATIENT = ["--move-timeout", "1m", "--reply-timeout", "1m"]
+
+
+def start(table, *options):
+    with open("table", "w") as file:
+        file.write(table)
+    pipe = subprocess.PIPE
+    command = [os.environ["PROGRAM"], "table", *options]
+    return subprocess.Popen(command, stdin=pipe, stdout=pipe, stderr=pipe, text=True)
+
+
+def say(process, line):
+    process.stdin.write(line + "\n")
+    process.stdin.flush()
+
+
+def expect(process, *lines):
+    for line in lines:
+        got = process.stdout.readline()
+        assert got == line + "\n", f"expected {line!r}, but got {got!r}"
+
+
+def with_main_clear():
+    process = start("main S1 P1=normal P2=reverse\n", "--check-every", "1h", *PATIENT)
+    expect(process, "set S1 danger 1")
+    say(process, "report S1 danger 1\nrequest main")
+    expect(process, "route main waiting", "route main setting")
+    expect(process, "set P1 normal 2", "set P2 reverse 3")
+    say(process, "report P2 reverse 3\nreport P1 normal 2")
+    expect(process, "set S1 clear 4")
+    say(process, "report S1 clear 4")
+    expect(process, "route main clear")
+    return process
+
+
+def sigterm_restores_danger():
+    process = with_main_clear()
+    process.terminate()
+    expect(process, "route main stopping shutdown", "set S1 danger 5")
+    say(process, "report S1 danger 5")
+    expect(process, "route main released")
+    assert process.wait() == 0 and process.stderr.read() == ""
+
+
+def silent_equipment_raises_an_alarm():
+    process = start("main S1\n", "--reply-timeout", "100ms")
+    began = time.monotonic()
+    expect(process, "set S1 danger 1", "set S1 danger 2", "set S1 danger 3", "alarm S1 raised")
+    assert time.monotonic() - began >= 0.25
+    process.kill()
+    process.wait()
+
+
+def a_closed_output_raises_an_alarm():
+    process = with_main_clear()
+    process.stdout.close()
+    say(process, "cancel main")
+    assert process.wait() == 3
+    assert "so route main stays reserved" in process.stderr.read()
+
+
+def a_reader_that_stalls_does_not_hold_up_sigterm():
+    # Its first commands are more than a pipe holds, even once it has been enlarged to 1 MB.
+    process = start("".join(f"r{n} S{n}\n" for n in range(100_000)), *PATIENT)
+    expect(process, "set S0 danger 1")
+    process.terminate()
+    assert process.stderr.read().endswith("routes: can't send commands: nobody is reading them\n")
+    assert process.wait() == 3
+
+
+def a_large_junction(count=2_000):
+    # Each route shares a point with the next, and all are requested at once, the even ones first.
+    table = "".join(f"r{n} S{n} P{n}=normal P{n + 1}=reverse Q{n}=normal\n" for n in range(count))
+    process = start(table, *PATIENT)
+    replies = Queue()
+
+    def send_replies():
+        while line := replies.get():
+            say(process, line)
+
+    sender = threading.Thread(target=send_replies, daemon=True)
+    sender.start()
+    for n in [*range(0, count, 2), *range(1, count, 2)]:
+        replies.put(f"request r{n}")
+
+    states, reserved, cleared, released = {}, set(), 0, 0
+    while released < count:
+        match process.stdout.readline().split():
+            case ["set", device, state, number]:
+                states[device] = state
+                replies.put(f"report {device} {state} {number}")
+            case ["check", device, number]:
+                replies.put(f"report {device} {states[device]} {number}")
+            case ["route", name, "setting"]:
+                n = int(name[1:])
+                assert n - 1 not in reserved and n + 1 not in reserved
+                reserved.add(n)
+            case ["route", name, "clear"]:
+                cleared += 1
+                replies.put(f"cancel {name}")
+            case ["route", name, "released"]:
+                reserved.remove(int(name[1:]))
+                released += 1
+            case ["route", _, "waiting"] | ["route", _, "stopping", "canceled"]:
+                pass
+            case other:
+                raise AssertionError(other)
+
+    replies.put(None)
+    sender.join()
+    process.stdin.close()
+    assert cleared == count and process.wait() == 0
+
+
+sigterm_restores_danger()
+silent_equipment_raises_an_alarm()
+a_closed_output_raises_an_alarm()
+a_reader_that_stalls_does_not_hold_up_sigterm()
+a_large_junction()
