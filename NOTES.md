@@ -20,5 +20,26 @@
    the points stay reserved, and an alarm is raised.
 4. Two routes never hold the same point, or the same signal, together.
 5. An unanswered command is sent only a limited number of times.
-6. A request never waits for a route that it shares nothing with, unless it's behind an earlier
-   request that it does, and a later request never takes what it's waiting for.
+6. Competing requests are served in the order they came, and a request waits only while something
+   that it needs is reserved, wanted by an earlier request, or beyond an unconfirmed signal.
+
+## Other rules
+- Routes compete if they share a signal or any point, even in the same position. A route reserves all
+  that it needs at once, or nothing. A waiting request has no timeout.
+- While a signal with no route isn't confirmed at danger, as at the start, no route is reserved over
+  the points of any route from it. Routes that already hold those points carry on.
+- A detection that's lost while the route is still setting stops and holds it too. So does a signal
+  that reports a state other than the one it had confirmed. If that signal has no route, it's just
+  sent to danger.
+- A point that falls silent keeps its detection for at most `--check-every` plus `--attempts` times
+  `--reply-timeout`. A signal isn't newly cleared while one of its points has missed a check.
+- A report that disagrees with an unanswered command spends that attempt. The retry goes out at the
+  timeout, so a moving point should say nothing until it arrives or gives up.
+- Giving up a route always takes a new confirmation of danger, even if its signal never cleared.
+- An alarm ends only by a new round of attempts, which `retry`, a `cancel` of its route or the start
+  of a shutdown begins. Reservations aren't saved, so a new run begins by confirming every signal.
+- A route can't be requested again until it's released or withdrawn. A route may have no points.
+- A second request to shut down changes nothing. After the input ends no confirmation can come, so
+  any route that's still reserved ends in an alarm.
+- While its output is unread, the supervisor waits and reads nothing. In a shutdown, it gives up
+  after about 5 seconds of that.
