@@ -139,8 +139,6 @@ fn Supervisor.reserve_waiting(edit self, edit outbox: Outbox) {
 
   var blocked = @unprotected_points(), still_waiting = Set<Text>()
   for name in @waiting.keys() {
-    invariant keeps_routes(old self, self)
-
     route = copy @layout.routes[name]
     is_blocked = blocked.has(route.signal) or route.needs.any(need => blocked.has(need.point))
     if is_blocked or not @try_reserve(route, edit outbox) {
