@@ -79,8 +79,8 @@ higher number.
 ## What's proved
 - Two routes never hold the same point or the same signal.
 - A signal is told to clear only while every point of its route counts as detected where the route
-  needs it. A report that takes a detection away turns the order back to danger, and that command is
-  the next that the signal gets.
+  needs it. A report that takes a detection away stops the route and orders the signal to danger. A
+  stopped route doesn't clear again while it stays reserved.
 - A device is confirmed only by a timely reply to its latest command that shows the wanted state.
   Such a reply always confirms it, and any other reply with that state changes nothing in it.
 - No input or deadline releases a route, except such a confirmation of danger from its own signal.
@@ -89,7 +89,7 @@ higher number.
   count. That a new round starts only for a new order or at the signaler's word is only tested.
 
 These are about the supervisor's decisions. The rest is only tested: reading the table and the
-messages, passing each report to the right route, printing commands and alarms, waking at the
+messages, passing each input to the right route, printing commands and alarms, waking at the
 deadlines, noticing silent points, the order of waiting requests, keeping points still beyond an
 unconfirmed signal that has no route, and shutting down.
 

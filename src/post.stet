@@ -27,6 +27,10 @@ pub type Post {
   claim if @route is some(route) { are_points_of(route, @points) }
   // Points are moved only behind a signal that's confirmed at danger.
   claim if @stage is :setting { @signal.is_confirmed() }
+  // A route that has been stopped never starts again, so its old detections can't clear the signal.
+  claim every method {
+    if old @stage is :holding | :releasing { @stage is :holding | :releasing | :free }
+  }
   // It never stops commanding an unconfirmed signal without an alarm.
   claim if @signal.has_given_up() { @has_alarm and @stage is not :cleared }
 
@@ -108,8 +112,9 @@ pub fn Post.hear(edit self, report: Report, now: Duration, timing: Timing, edit 
       old @route
     }
 
-  // A lost detection sends a clear signal back to danger at the next `advance`.
-  claim if old @stage is :cleared and any point in old @points { is_bad_news(point, report) } {
+  // A lost detection stops the route, and the next `advance` sends the signal to danger.
+  claim if old @stage is :setting | :cleared
+      and any point in old @points { is_bad_news(point, report) } {
     @stage is :holding and identical(@signal, Device.new(old @signal.name, :shows(:danger)))
   }
 
