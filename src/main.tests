@@ -22,11 +22,22 @@ fn Desk.say(edit self, lines: Str) -> List<Text> {
   @after(50ms)
 }
 
-fn with_west_clear(options: Str = "--check-every 1h") -> Desk {
+// Expects silence until shortly before that time has passed, and returns the lines that come then.
+fn Desk.only_after(edit self, time: Duration) -> List<Text> {
+  expect @after(time - 100ms) == []
+  @after(100ms)
+}
+
+fn with_west_setting(options: Str) -> Desk {
   var desk = Desk { process: start_command("table {options}") }
   expect desk.after(50ms) == ["set S1 danger 1", "set S2 danger 2"]
   expect desk.say("report S1 danger 1\nreport S2 danger 2\nrequest west")
     == ["route west waiting", "route west setting", "set P1 normal 3", "set P2 reverse 4"]
+  desk
+}
+
+fn with_west_clear(options: Str = "--check-every 1h") -> Desk {
+  var desk = with_west_setting(options)
   expect desk.say("report P2 reverse 4\nreport P1 normal 3") == ["set S1 clear 5"]
   expect desk.say("report S1 clear 5") == ["route west clear"]
   desk
@@ -109,6 +120,25 @@ test "silent points send a clear signal back to danger" with scenarios {
     expect desk.after(2s) == ["check P1 6", "check P2 7"]
     expect desk.after(500ms) == ["route west stopping lost P1", "set S1 danger 8"]
     expect desk.say("report S1 danger 8") == ["route west held"]
+  })
+}
+
+test "by default, silent points keep a signal clear for four seconds" with scenarios {
+  with_tool(() => {
+    var desk = with_west_clear("")
+    expect desk.only_after(950ms) == ["check P1 6", "check P2 7"]
+    expect desk.only_after(1s) == ["check P1 8", "check P2 9"]
+    expect desk.only_after(1s) == ["check P1 10", "check P2 11"]
+    expect desk.only_after(1s) == ["route west stopping lost P1", "set S1 danger 12"]
+  })
+}
+
+test "by default, stuck points get three attempts of five seconds" with scenarios {
+  with_tool(() => {
+    var desk = with_west_setting("")
+    expect desk.only_after(5s) == ["set P1 normal 5", "set P2 reverse 6"]
+    expect desk.only_after(5s) == ["set P1 normal 7", "set P2 reverse 8"]
+    expect desk.only_after(5s) == ["route west stopping timeout P1", "set S1 danger 9"]
   })
 }
 
