@@ -1,10 +1,33 @@
 // These tests run the real main on a simulated machine, and play the signaler and the equipment.
+import system
+import tasks
 import server/scenarios { CommandResult, HostProcess, run_command, start_command, wait, write_file }
 
 const route_table = "west S1 P1=normal P2=reverse\neast S2 P3=normal\n"
 
 fn with_tool(scene: fn()) {
   scenarios.run(main, autostart: false, files: [("table", route_table)], scene)
+}
+
+// A reader that's slow to take a refusal, so that a test can stall the output with a bad line.
+type SlowReader { stall: Duration }
+
+SlowReader is Stdout {
+  forward write, flush
+
+  fn write_unbuffered(self, data: [u8], more_ms: Int) -> Stdout.write_unbuffered {
+    if data.contains("refused") and tasks.sleep(@stall) is not :woke { return :canceled }
+    Stdout.write_unbuffered(data, more_ms)
+  }
+}
+
+fn with_slow_reader(stall: Duration, scene: fn()) {
+  scenarios.run(
+    () => with Stdout = SlowReader { stall } { main() },
+    autostart: false,
+    files: [("table", route_table)],
+    scene,
+  )
 }
 
 type Desk { process: HostProcess, lines_seen: Size = 0 }
@@ -181,5 +204,65 @@ test "an earlier run's replies don't count if the numbers start above them" with
       stdout: "set S1 danger 100\nset S2 danger 101\nalarm S1 raised\n",
       stderr: "routes: alarm: S1 isn't confirmed at danger\n",
     }
+  })
+}
+
+test "a reply that's read after its deadline doesn't count, however early it was sent"
+    with scenarios {
+  with_slow_reader(6s, () => {
+    var desk = with_west_setting("--check-every 1h")
+    expect desk.say("stall") == [] and desk.say("report P1 normal 3\nreport P2 reverse 4") == []
+    expect desk.after(6s)
+      == ["refused line 4: not a message", "set P1 normal 5", "set P2 reverse 6"]
+    expect desk.say("report P1 normal 5\nreport P2 reverse 6") == ["set S1 clear 7"]
+  })
+}
+
+test "a confirmation of danger that's read after its deadline releases nothing" with scenarios {
+  with_slow_reader(2s, () => {
+    var desk = with_west_clear()
+    expect desk.say("cancel west") == ["route west stopping canceled", "set S1 danger 6"]
+    expect desk.say("stall") == [] and desk.say("report S1 danger 6") == []
+    expect desk.after(2s) == ["refused line 8: not a message", "set S1 danger 7"]
+  })
+}
+
+test "a loss that came during a stall is heard before the signal can clear" with scenarios {
+  with_slow_reader(2s, () => {
+    var desk = with_west_setting("--check-every 1h")
+    expect desk.say("report P1 normal 3\nstall") == []
+    expect desk.say("report P2 reverse 4") == [] and desk.say("report P1 lost") == []
+    expect desk.after(2s)
+      == ["refused line 5: not a message", "route west stopping lost P1", "set S1 danger 5"]
+  })
+}
+
+test "a request to stop that comes during a stall is obeyed when it ends" with scenarios {
+  with_slow_reader(1m, () => {
+    var desk = with_west_clear()
+    expect desk.say("stall") == [] and desk.after(56s) == []
+    desk.process.signal(:term)
+    expect desk.only_after(4s)
+      == ["refused line 7: not a message", "route west stopping shutdown", "set S1 danger 6"]
+    expect desk.say("report S1 danger 6") == ["route west released"]
+    expect desk.process.wait_for_exit(1s) == 0
+  })
+}
+
+test "a shutdown waits five seconds for a stalled reader" with scenarios {
+  with_slow_reader(1h, () => {
+    var desk = with_west_clear()
+    if each(true, false) {
+      expect desk.say("stall\nshutdown") == []
+    } else {
+      expect desk.say("stall") == []
+      desk.process.signal(:term)
+    }
+
+    expect desk.process.wait_for_exit(4900ms) is none and desk.process.wait_for_exit(200ms) == 3
+    expect desk.process.stderr().lines() == [
+      "routes: alarm: S1 isn't confirmed at danger, so route west stays reserved",
+      "routes: can't send commands: nobody is reading them",
+    ]
   })
 }

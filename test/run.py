@@ -9,6 +9,7 @@ from queue import Queue
 
 signal.alarm(120)  # A hang fails the test.
 PATIENT = ["--move-timeout", "1m", "--reply-timeout", "1m"]
+LONG_NAME = "r" * 2_000_000  # A line about this route is more than a pipe holds.
 
 
 def start(table, *options):
@@ -27,7 +28,7 @@ def say(process, line):
 def expect(process, *lines):
     for line in lines:
         got = process.stdout.readline()
-        assert got == line + "\n", f"expected {line!r}, but got {got!r}"
+        assert got == line + "\n", f"expected {line[-200:]!r}, but got {got[-200:]!r}"
 
 
 def with_main_clear():
@@ -78,6 +79,39 @@ def a_reader_that_stalls_does_not_hold_up_sigterm():
     assert process.wait() == 3
 
 
+def stalled_at_a_request(*options):
+    process = start(f"{LONG_NAME} S1 P1=normal\n", "--reply-timeout", "1m", *options)
+    expect(process, "set S1 danger 1")
+    say(process, f"report S1 danger 1\nrequest {LONG_NAME}")
+    assert process.stdout.read(6) == "route "
+    return process
+
+
+def resume_reading(process):
+    expect(process, f"{LONG_NAME} waiting", f"route {LONG_NAME} setting", "set P1 normal 2")
+
+
+def a_reply_that_waits_out_a_stall_is_late():
+    process = stalled_at_a_request("--move-timeout", "200ms", "--attempts", "1")
+    say(process, "report P1 normal 2")
+    time.sleep(0.4)
+    resume_reading(process)
+    expect(process, f"route {LONG_NAME} stopping timeout P1", "set S1 danger 3")
+    process.kill()
+    process.wait()
+
+
+def sigterm_outlasts_a_stall():
+    process = stalled_at_a_request("--move-timeout", "1m")
+    process.terminate()
+    time.sleep(0.2)
+    resume_reading(process)
+    expect(process, f"route {LONG_NAME} stopping shutdown", "set S1 danger 3")
+    say(process, "report S1 danger 3")
+    expect(process, f"route {LONG_NAME} released")
+    assert process.wait() == 0
+
+
 def a_large_junction(count=2_000):
     # Each route shares a point with the next, and all are requested at once, the even ones first.
     table = "".join(f"r{n} S{n} P{n}=normal P{n + 1}=reverse Q{n}=normal\n" for n in range(count))
@@ -126,4 +160,6 @@ sigterm_restores_danger()
 silent_equipment_raises_an_alarm()
 a_closed_output_raises_an_alarm()
 a_reader_that_stalls_does_not_hold_up_sigterm()
+a_reply_that_waits_out_a_stall_is_late()
+sigterm_outlasts_a_stall()
 a_large_junction()
