@@ -30,6 +30,27 @@ fn with_slow_reader(stall: Duration, scene: fn()) {
   )
 }
 
+// An input whose read goes wrong when a test types "break".
+type BrittleInput { failure: Stdin.read }
+
+BrittleInput is Stdin {
+  forward read_into, open_file, stat_file
+
+  fn read(self, max_bytes: Int) -> Stdin.read {
+    answer = Stdin.read(max_bytes)
+    if answer is :ok(bytes) and bytes.contains("break") { @failure } else { answer }
+  }
+}
+
+fn with_brittle_input(failure: Stdin.read, scene: fn()) {
+  scenarios.run(
+    () => with Stdin = BrittleInput { failure } { main() },
+    autostart: false,
+    files: [("table", route_table)],
+    scene,
+  )
+}
+
 type Desk { process: HostProcess, lines_seen: Size = 0 }
 
 // Returns the lines that have been printed since the last look, once that time has passed.
@@ -134,6 +155,44 @@ test "when the output is closed, the alarm goes to standard error" with scenario
     expect desk.process.wait_for_exit(1s) == 3
     expect desk.process.stderr()
       .starts_with("routes: alarm: S1 isn't confirmed at danger, so route west stays reserved\n")
+  })
+}
+
+test "when the output is closed, a signal that's left clear is named too" with scenarios {
+  with_tool(() => {
+    desk = with_west_clear()
+    desk.process.close_output()
+    desk.process.type_text("request east\n")
+    expect desk.process.wait_for_exit(1s) == 3
+    expect desk.process.stderr().lines() == [
+      "routes: alarm: S1 isn't confirmed at danger, so route west stays reserved",
+      "routes: can't send commands: \"standard output\": it's closed",
+    ]
+  })
+}
+
+test "when the input fails, the signal is sent to danger and the exit code is 3" with scenarios {
+  with_brittle_input(:failed(:other), () => {
+    var desk = with_west_clear("--check-every 1h --attempts 1")
+    expect desk.say("break") == ["route west stopping shutdown", "set S1 danger 6"]
+    expect desk.only_after(1s) == ["alarm S1 raised"] and desk.process.exit_code() == 3
+    expect desk.process.stderr().lines() == [
+      "routes: alarm: S1 isn't confirmed at danger, so route west stays reserved",
+      "routes: can't read the input: the system reported an error",
+    ]
+  })
+}
+
+test "a failed input exits with 3 even if every signal is at danger" with scenarios {
+  with_brittle_input(each(:failed(:other), :malformed), () => {
+    var desk = Desk { process: start_command("table") }
+    _ = desk.after(50ms)
+    expect desk.say("report S1 danger 1\nreport S2 danger 2") == []
+
+    // The line that the failure cut short isn't taken for a whole one.
+    desk.process.type_text("request west")
+    expect desk.after(50ms) == [] and desk.say("break") == [] and desk.process.exit_code() == 3
+    expect desk.process.stderr().starts_with("routes: can't read the input: ")
   })
 }
 

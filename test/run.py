@@ -12,12 +12,12 @@ PATIENT = ["--move-timeout", "1m", "--reply-timeout", "1m"]
 LONG_NAME = "r" * 2_000_000  # A line about this route is more than a pipe holds.
 
 
-def start(table, *options):
+def start(table, *options, stdin=subprocess.PIPE):
     with open("table", "w") as file:
         file.write(table)
     pipe = subprocess.PIPE
     command = [os.environ["PROGRAM"], "table", *options]
-    return subprocess.Popen(command, stdin=pipe, stdout=pipe, stderr=pipe, text=True)
+    return subprocess.Popen(command, stdin=stdin, stdout=pipe, stderr=pipe, text=True)
 
 
 def say(process, line):
@@ -68,6 +68,14 @@ def a_closed_output_raises_an_alarm():
     say(process, "cancel main")
     assert process.wait() == 3
     assert "so route main stays reserved" in process.stderr.read()
+
+
+def an_input_that_cannot_be_read_exits_with_3():
+    with open("input", "w") as write_only:
+        process = start("main S1\n", "--reply-timeout", "50ms", "--attempts", "1", stdin=write_only)
+    expect(process, "set S1 danger 1", "alarm S1 raised")
+    assert process.wait() == 3
+    assert "routes: can't read the input: " in process.stderr.read()
 
 
 def a_reader_that_stalls_does_not_hold_up_sigterm():
@@ -159,6 +167,7 @@ def a_large_junction(count=2_000):
 sigterm_restores_danger()
 silent_equipment_raises_an_alarm()
 a_closed_output_raises_an_alarm()
+an_input_that_cannot_be_read_exits_with_3()
 a_reader_that_stalls_does_not_hold_up_sigterm()
 a_reply_that_waits_out_a_stall_is_late()
 sigterm_outlasts_a_stall()
