@@ -18,6 +18,8 @@ pub type Inspector {
   pub readonly reserved: Set<Text> = Set(),
   stopped: Set<Text> = Set(),
   pub readonly alarms: Set<Text> = Set(),
+  // The signals whose last round of attempts has ended in an alarm.
+  given_up: Set<Text> = Set(),
 }
 
 pub fn Inspector.new(plans: [Plan], limits: Limits) -> Inspector {
@@ -43,22 +45,23 @@ fn Inspector.forget(edit self, device: Str) {
   @confirmed.swap_remove(device)
   @latest.swap_remove(device)
   @unanswered.swap_remove(device)
+  @given_up.swap_remove(device)
 }
 
 pub fn Inspector.see_input(edit self, line: Str, now: Duration) {
   match line.words().list() {
     ["report", device, state] => @see_report(device, state, none, now)
     ["report", device, state, number] => @see_report(device, state, number.to_int(), now)
-    // The signaler may give a signal that's under an alarm another round of attempts.
+    // The signaler may give a signal another round of attempts, once its last has ended.
     ["retry", signal] => @allow_retry(signal)
-    ["cancel", route] => @allow_retry(@plan(route).signal)
+    ["cancel", route] => if @reserved.has(route) { @allow_retry(@plan(route).signal) }
     ["shutdown"] => for signal in @alarms.keys() { @allow_retry(signal) }
     else => {}
   }
 }
 
 fn Inspector.allow_retry(edit self, signal: Str) {
-  if @alarms.has(signal) { @unanswered.swap_remove(signal) }
+  if @given_up.swap_remove(signal) { @unanswered.swap_remove(signal) }
 }
 
 fn Inspector.see_report(edit self, device: Str, state: Str, number: Int?, now: Duration) {
@@ -94,8 +97,10 @@ pub fn Inspector.see_output(edit self, line: Str, now: Duration) {
     }
     ["route", name, news, ..] => @see_news(@plan(name), news)
     ["alarm", signal, "raised"] => {
-      expect not @shows(signal, "danger")
+      expect not @shows(signal, "danger") and now >= @latest[signal].deadline
+      expect @unanswered[signal] == @limits.attempts
       @alarms.add(signal)
+      @given_up.add(signal)
     }
     ["alarm", signal, "over"] => expect @alarms.swap_remove(signal) and @shows(signal, "danger")
     else => panic("an unknown line: {line}")
@@ -161,7 +166,7 @@ pub fn Inspector.see_pause(self, now: Duration) {
       expect @is_detected(plan)
       expect plan.positions.keys().all(point => now < @confirmed[point].at + longest_silence)
     } else {
-      expect @shows(signal, "danger") or now < command.deadline or @alarms.has(signal)
+      expect @shows(signal, "danger") or now < command.deadline or @given_up.has(signal)
     }
   }
 }

@@ -29,8 +29,12 @@ pub type Post {
   claim if @stage is :setting { @signal.is_confirmed() }
   // A route that has been stopped never starts again, so its old detections can't clear the signal.
   claim every method {
-    if old @stage is :holding | :releasing { @stage is :holding | :releasing | :free }
+    if old @stage is :holding { @stage is :holding | :releasing }
   }
+  claim every method {
+    if old @stage is :releasing { @stage is :releasing | :free }
+  }
+  claim every method { keeps_count(old self, self) }
   // It never stops commanding an unconfirmed signal without an alarm.
   claim if @signal.has_given_up() { @has_alarm and @stage is not :cleared }
 
@@ -38,6 +42,16 @@ spec fn are_points_of(route: Route, points: [Device]) -> Bool {
   points.size == route.needs.size and every at, need in route.needs {
     points[at].name == need.point and points[at].wanted == :lies(need.position)
   }
+}
+
+// A round of attempts at the signal runs to its end. Its count starts again only with a
+// confirmation, at a new stage, or after the round has ended in an alarm.
+pub spec fn keeps_count(was: Post, now: Post) -> Bool {
+  now.signal.attempts >= was.signal.attempts
+    or was.signal.confirmed_by is not none
+    or now.signal.confirmed_by is not none
+    or now.stage != was.stage
+    or was.signal.has_given_up()
 }
 
 // Whether the report is a fresh answer to a command that sent the post's signal to danger.
@@ -98,6 +112,13 @@ pub fn Post.cancel(edit self, reason: Reason, edit outbox: Outbox) {
 // Gives a signal that has failed to go to danger another round of attempts.
 pub fn Post.retry(edit self) {
   claim @route == old @route
+
+  // A round that has ended is started again, and one that's under way is left alone.
+  claim if (old @signal).has_given_up() {
+    identical(@signal, Device.new(old @signal.name, :shows(:danger)))
+  } else {
+    identical(self, old self)
+  }
 
   if @signal.has_given_up() { @signal = Device.new(@signal.name, :shows(:danger)) }
 }
@@ -199,7 +220,8 @@ fn Post.stop_if_exhausted(edit self, now: Duration, timing: Timing, edit outbox:
 
 // Sends the signal to danger. Even if it was there already, it has to confirm that afresh.
 fn Post.stop(edit self, next: Stage, reason: Reason, edit outbox: Outbox) {
-  proved require @stage is not :free and next is :holding | :releasing
+  proved require @stage is not :free | :releasing and next is :holding | :releasing
+  proved require next != @stage
 
   @stage = next
   @signal = Device.new(@signal.name, :shows(:danger))

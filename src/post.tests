@@ -19,6 +19,12 @@ fn Bench.cancel(edit self) -> List<Text> {
   @sent()
 }
 
+fn Bench.ask_again(edit self, is_retry: Bool) -> List<Text> {
+  if not is_retry { return @cancel() }
+  @post.retry()
+  @sent()
+}
+
 fn Bench.wait_until_due(edit self) -> List<Text> {
   @now = @post.due() else panic("nothing is due")
   @sent()
@@ -108,6 +114,17 @@ test "without a confirmation of danger, the points stay reserved under an alarm"
   expect bench.hear("S1 danger 6") == [] and bench.post.holds("P1")
   expect bench.cancel() == ["set S1 danger 7"]
   expect bench.hear("S1 danger 7") == ["alarm S1 over", "route main released"]
+}
+
+test "asking again in the middle of a round earns no more attempts" {
+  var bench = clear()
+  _ = bench.cancel()
+  expect bench.wait_until_due() == ["set S1 danger 6"]
+  expect bench.wait_until_due() == ["alarm S1 raised"]
+  is_retry = each(true, false)
+  expect bench.ask_again(is_retry) == ["set S1 danger 7"] and bench.ask_again(is_retry) == []
+  expect bench.wait_until_due() == ["set S1 danger 8"] and bench.ask_again(is_retry) == []
+  expect bench.wait_until_due() == ["alarm S1 raised"] and bench.post.due() is none
 }
 
 test "the signal doesn't clear while a detected point has a check overdue" {

@@ -5,7 +5,7 @@ import ./device { Timing }
 import ./layout { Layout, Route }
 import ./messages { Input, Refusal, Report }
 import ./outbox { Outbox }
-import ./post { Post, confirms_danger }
+import ./post { Post, confirms_danger, keeps_count }
 
 pub type Supervisor {
   layout: Layout,
@@ -27,6 +27,10 @@ pub type Supervisor {
       every need in route.needs { @last_holder.get(need.point) == signal }
     }
   }
+  // No post is dropped, or swapped for a new one to give its signal more attempts.
+  claim every method {
+    every signal, was in old @posts { @posts.get(signal) is some(post) and keeps_count(was, post) }
+  }
 
 // Two routes never hold the same point together.
 pub proof fn points_are_never_shared(supervisor: Supervisor, first: Text, second: Text) {
@@ -45,6 +49,13 @@ spec fn route_from(supervisor: Supervisor, signal: Text) -> Route? {
 
 spec fn keeps_routes(was: Supervisor, now: Supervisor) -> Bool {
   every signal, post in was.posts { post.route is none or route_from(now, signal) == post.route }
+}
+
+// Only a post that has no route, and is confirmed at danger, may have changed.
+spec fn keeps_busy_posts(was: Supervisor, now: Supervisor) -> Bool {
+  every signal, post in was.posts {
+    now.posts.get(signal) is some(after) and (post.is_available() or identical(after, post))
+  }
 }
 
 pub fn Supervisor.new(take junction: Layout, timing: Timing) -> Supervisor {
@@ -135,7 +146,7 @@ fn Supervisor.advance_posts(edit self, now: Duration, edit outbox: Outbox) {
 
 // A request that has to wait keeps later ones off its signal and points, so that it isn't starved.
 fn Supervisor.reserve_waiting(edit self, edit outbox: Outbox) {
-  claim keeps_routes(old self, self)
+  claim keeps_busy_posts(old self, self)
 
   var blocked = @unprotected_points(), still_waiting = Set<Text>()
   for name in @waiting.keys() {
@@ -167,7 +178,7 @@ fn Supervisor.unprotected_points(self) -> Set<Text> {
 
 // Reserves the signal and all the points, or else nothing.
 fn Supervisor.try_reserve(edit self, route: Route, edit outbox: Outbox) -> Bool {
-  claim keeps_routes(old self, self)
+  claim keeps_busy_posts(old self, self)
 
   if not @posts[route.signal].is_available() { return false }
   if route.needs.any(need => @is_reserved(need.point)) { return false }
