@@ -6,6 +6,9 @@
   cancels, and the signal never clears again by itself.
 - **Is silence a lost detection?** Taken as yes. Detected points are checked at intervals, and one
   that answers none of its attempts has lost its detection.
+- **Does a detection outlast a stall?** No. If the supervisor is held up, as by unread output, for
+  longer than a point may be silent, the route is stopped and held when it resumes, even though the
+  point was never asked. Otherwise a signal could clear on a detection of any age.
 - **Is a late reply stale if it brings bad news?** A late reply never confirms anything. But one that
   disagrees, and is no older than the confirmation that it contradicts, takes that confirmation
   away. Ignoring it would leave a signal clear over points that are known to be wrong.
@@ -32,7 +35,9 @@
   that reports a state other than the one it had confirmed. If that signal has no route, it's just
   sent to danger.
 - A point that falls silent keeps its detection for at most `--check-every` plus `--attempts` times
-  `--reply-timeout`. A signal isn't newly cleared while one of its points has missed a check.
+  `--reply-timeout`. That time runs even while the supervisor is held up, so a check that goes out
+  late has only what's left of it. A signal isn't newly cleared while one of its points has missed a
+  check.
 - A report that disagrees with an unanswered command spends that attempt. The retry goes out at the
   timeout, so a moving point should say nothing until it arrives or gives up.
 - Giving up a route always takes a new confirmation of danger, even if its signal never cleared.

@@ -20,6 +20,8 @@ pub type Device {
   pub readonly wanted: State,
   // The command whose reply last showed the wanted state, if nothing has put that in doubt since.
   pub readonly confirmed_by: Int? = none,
+  // When that reply was read.
+  pub readonly confirmed_at: Duration = 0s,
   // The only command whose reply can confirm it now.
   pub readonly awaited: Int? = none,
   // How many commands have been sent since the last one that was answered as wanted.
@@ -35,9 +37,17 @@ pub fn Device.is_confirmed(self) -> Bool { @confirmed_by is not none }
 
 pub fn Device.is_due(self, now: Duration) -> Bool { @due is some(due) and due <= now }
 
-// Whether it has used all its attempts, and the time for the last is up.
+// When a point's detection runs out, unless a check renews it. It runs out even if the checks
+// couldn't be sent, as when the output is stalled.
+fn Device.expiry(self, timing: Timing) -> Duration? {
+  if @wanted is :shows(_) or not @is_confirmed() { return none }
+  @confirmed_at + timing.check_every + timing.reply_timeout * timing.attempts
+}
+
+// Whether the time for its last attempt is up, or its detection has run out.
 pub fn Device.is_exhausted(self, now: Duration, timing: Timing) -> Bool {
-  @is_due(now) and @attempts >= timing.attempts
+  (@is_due(now) and @attempts >= timing.attempts)
+    or (@expiry(timing) is some(expiry) and expiry <= now)
 }
 
 pub fn Device.has_given_up(self) -> Bool { @due is none and not @is_confirmed() }
@@ -85,12 +95,21 @@ pub spec fn is_bad_news(device: Device, report: Report) -> Bool {
     and not (report.number is some(number) and number < confirmation)
 }
 
+// A point's detection that's older than NOTES.md allows for a point that has fallen silent.
+pub spec fn is_too_old(device: Device, now: Duration, timing: Timing) -> Bool {
+  device.wanted is :lies(_)
+    and device.confirmed_by is not none
+    and now >= device.confirmed_at + timing.check_every + timing.reply_timeout * timing.attempts
+}
+
 pub fn Device.hear(edit self, report: Report, now: Duration, timing: Timing) {
   // The answer that it's waiting for confirms it. No other report does, or earns more attempts.
   claim if is_fresh_answer(old self, report, now) {
-    @is_confirmed() and @confirmed_by == report.number and @awaited is none
+    @is_confirmed() and @confirmed_by == report.number and @confirmed_at == now and @awaited is none
   } else {
-    (@confirmed_by is none or @confirmed_by == old @confirmed_by) and @attempts == old @attempts
+    (@confirmed_by is none or @confirmed_by == old @confirmed_by)
+      and @confirmed_at == old @confirmed_at
+      and @attempts == old @attempts
   }
 
   // A stale reply that agrees changes nothing at all.
@@ -103,6 +122,7 @@ pub fn Device.hear(edit self, report: Report, now: Duration, timing: Timing) {
 
   if @is_confirmed_by(report, now) {
     @confirmed_by = @awaited
+    @confirmed_at = now
     @awaited = none
     @attempts = 0
     @due = if @wanted is :lies(_) { now + timing.check_every } else { none }
@@ -118,7 +138,10 @@ pub fn Device.hear(edit self, report: Report, now: Duration, timing: Timing) {
 pub fn Device.advance(edit self, now: Duration, timing: Timing, edit outbox: Outbox) {
   // It sends one command when that's due and within the limit, and otherwise none. The command has
   // a new number, and from then on no earlier one is awaited.
-  claim if (old @due) is some(due) and due <= now and old @attempts < timing.attempts {
+  claim if (old @due) is some(due)
+      and due <= now
+      and old @attempts < timing.attempts
+      and not is_too_old(old self, now, timing) {
     @attempts == old @attempts + 1
       and @awaited == old outbox.next_number
       and outbox.next_number == old outbox.next_number + 1
@@ -138,6 +161,7 @@ pub fn Device.advance(edit self, now: Duration, timing: Timing, edit outbox: Out
 
   // Time alone confirms nothing.
   claim @confirmed_by is none or @confirmed_by == old @confirmed_by
+  claim @confirmed_at == old @confirmed_at
 
   if @is_exhausted(now, timing) {
     @confirmed_by = none
@@ -147,7 +171,8 @@ pub fn Device.advance(edit self, now: Duration, timing: Timing, edit outbox: Out
     is_move = @wanted is :lies(_) and not @is_confirmed()
     @awaited = if @is_confirmed() { outbox.check(@name) } else { outbox.set(@name, @wanted) }
     @attempts += 1
-    @due = now + if is_move { timing.move_timeout } else { timing.reply_timeout }
+    timeout = if is_move { timing.move_timeout } else { timing.reply_timeout }
+    @due = earlier(now + timeout, @expiry(timing))
   }
 }
 

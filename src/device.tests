@@ -56,6 +56,19 @@ test "a detected point is checked, and loses its detection if it falls silent" {
   expect point.sent_at(6s) == "" and not point.device.is_confirmed()
 }
 
+test "a detection runs out on time even if its checks go out late" {
+  var point = moving_point()
+  expect point.confirmed_after(1s, "P1 normal 1")
+  expect point.sent_at(5500ms) == "check P1 2\n" and point.device.due == 6s
+  if each(true, false) {
+    expect point.confirmed_after(5999ms, "P1 normal 2")
+    expect point.sent_at(6s) == "" and point.device.is_confirmed()
+  } else {
+    _ = point.confirmed_after(6s, "P1 normal 2")
+    expect point.sent_at(6s) == "" and not point.device.is_confirmed()
+  }
+}
+
 test "late bad news counts, unless it's older than the detection" {
   var point = moving_point()
   expect point.sent_at(5s) == "set P1 normal 2\n" and point.confirmed_after(6s, "P1 normal 2")

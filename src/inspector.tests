@@ -40,6 +40,10 @@ fn Inspector.is_detected(self, plan: Plan) -> Bool {
   plan.positions.all((point, position) => @shows(point, position))
 }
 
+fn Inspector.longest_silence(self) -> Duration {
+  @limits.check_every + @limits.reply * @limits.attempts
+}
+
 // Whatever was asked or heard of the device before no longer counts.
 fn Inspector.forget(edit self, device: Str) {
   @confirmed.swap_remove(device)
@@ -93,7 +97,8 @@ pub fn Inspector.see_output(edit self, line: Str, now: Duration) {
       @see_command(point, position, number, now + @limits.move)
     }
     ["check", point, number] => {
-      @see_command(point, copy @latest[point].wanted, number, now + @limits.reply)
+      deadline = min(now + @limits.reply, @confirmed[point].at + @longest_silence())
+      @see_command(point, copy @latest[point].wanted, number, deadline)
     }
     ["route", name, news, ..] => @see_news(@plan(name), news)
     ["alarm", signal, "raised"] => {
@@ -158,13 +163,12 @@ fn Inspector.has_to_wait(self, plan: Plan) -> Bool {
 // Checks what has to be true whenever the supervisor has said all that it has to say.
 pub fn Inspector.see_pause(self, now: Duration) {
   expect @waiting.all(name => @has_to_wait(@plan(name)))
-  longest_silence = @limits.check_every + @limits.reply * @limits.attempts
   for signal in @plans.map(plan => plan.signal) {
     command = @latest[signal]
     if command.wanted == "clear" {
       plan = @active().first_where(other => other.signal == signal) else panic("it has no route")
       expect @is_detected(plan)
-      expect plan.positions.keys().all(point => now < @confirmed[point].at + longest_silence)
+      expect plan.positions.keys().all(point => now < @confirmed[point].at + @longest_silence())
     } else {
       expect @shows(signal, "danger") or now < command.deadline or @given_up.has(signal)
     }

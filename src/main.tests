@@ -325,3 +325,12 @@ test "a shutdown waits five seconds for a stalled reader" with scenarios {
     ]
   })
 }
+
+test "a detection that has run out during a stall doesn't clear the signal" with scenarios {
+  with_slow_reader(1m, () => {
+    var desk = with_west_setting("--move-timeout 10m")
+    expect desk.say("report P1 normal 3\nstall") == [] and desk.say("report P2 reverse 4") == []
+    expect desk.after(1m)
+      == ["refused line 5: not a message", "route west stopping lost P1", "set S1 danger 5"]
+  })
+}

@@ -1,5 +1,5 @@
 // A signal post: one signal, and the route that's reserved from it, if any.
-import ./device { Device, Timing, is_bad_news, is_fresh_answer }
+import ./device { Device, Timing, is_bad_news, is_fresh_answer, is_too_old }
 import ./layout { Route }
 import ./messages { Output, Progress, Reason, Report }
 import ./outbox { Outbox }
@@ -177,6 +177,11 @@ pub fn Post.advance(edit self, now: Duration, timing: Timing, edit outbox: Outbo
 
   // No clear is sent unless every point is detected.
   claim if clears(outbox.unsent) > clears(old outbox.unsent) { @stage is :cleared }
+
+  // The signal isn't cleared, or left clear, on a detection that has run out.
+  claim if @stage is :cleared {
+    every point in @points { not is_too_old(point, now, timing) }
+  }
 
   // A signal that has just been sent back to danger gets its command now.
   claim if old @stage is :holding | :releasing

@@ -133,8 +133,14 @@ fn Railway.wait(edit self, time: Duration) {
   @inspector.see_pause(@now)
 }
 
+// Lets time pass without waking the supervisor, which then reads the replies that have piled up.
+fn Railway.stall(edit self, time: Duration) {
+  @now += time
+  @deliver(@replies.size)
+}
+
 fn Railway.take_random_step(edit self) {
-  match @rng.below(20) {
+  match @rng.below(21) {
     0..=2 => @tell("request r{@rng.below(6)}")
     3..=4 => @tell("cancel r{@rng.below(6)}")
     5 => @tell("retry {@pick(signals)}")
@@ -147,6 +153,7 @@ fn Railway.take_random_step(edit self) {
       @tell("report {@pick(signals)} {@pick(["lost", "clear", "danger"])}")
     }
     8..=11 => @wait(250ms * @rng.below(5))
+    20 => if @is_faulty() { @stall(250ms * @rng.below(28)) }
     else => @deliver(1 + @rng.below(4))
   }
 
