@@ -4,12 +4,18 @@ pub type Position = normal | reverse
 pub data Need { point: Text, position: Position }
 pub data Route { name: Text, signal: Text, needs: List<Need> }
 
-// `signals` and `points` have every device that some route names. No name is in both.
 pub type Layout {
   pub readonly routes: Map<Text, Route> = Map(),
   pub readonly signals: Set<Text> = Set(),
   pub readonly points: Set<Text> = Set(),
 }
+  // `signals` and `points` have every device that some route names. No name is in both.
+  claim every name, route in @routes {
+    route.name == name
+      and @signals.has(route.signal)
+      and every need in route.needs { @points.has(need.point) }
+  }
+  claim every signal in @signals { not @points.has(signal) }
 
 pub table Mistake | message: LogLine {
   no_signal       | "expected ROUTE SIGNAL POINT=POSITION ..."

@@ -1,9 +1,25 @@
 // Collects the messages to send, and gives each command a number of its own.
-import ./messages { Output, Progress, Refusal, State }
+import ./messages { Aspect, Output, Progress, Refusal, State }
 
 pub type Outbox { pub readonly next_number: Int, pub readonly unsent: List<Output> = [] }
   // No number is used twice.
   claim every method { @next_number >= old @next_number }
+
+// Whether one of the messages tells the signal to show that aspect.
+pub spec fn orders(outputs: [Output], signal: Text, aspect: Aspect) -> Bool {
+  any output in outputs {
+    output is :set(device, :shows(shown), _) and device == signal and shown == aspect
+  }
+}
+
+// Whether none of the messages tells a signal to clear or a point to move.
+pub spec fn is_harmless(outputs: [Output]) -> Bool {
+  every output in outputs { not needs_permission(output) }
+}
+
+pub spec fn needs_permission(output: Output) -> Bool {
+  output is :set(_, :shows(:clear) | :lies(_), _)
+}
 
 pub fn Outbox.new(first_number: Int) -> Outbox { Outbox { next_number: first_number } }
 

@@ -2,7 +2,7 @@
 import ./device { Device, Timing, is_bad_news, is_fresh_answer, is_too_old }
 import ./layout { Route }
 import ./messages { Output, Progress, Reason, Report }
-import ./outbox { Outbox }
+import ./outbox { Outbox, is_harmless, needs_permission }
 
 pub type Stage =
   | free       // There's no route.
@@ -34,7 +34,9 @@ pub type Post {
   claim every method {
     if old @stage is :releasing { @stage is :releasing | :free }
   }
-  claim every method { keeps_count(old self, self) }
+  claim every method {
+    @signal.name == old @signal.name and keeps_count(old self, self)
+  }
   // It never stops commanding an unconfirmed signal without an alarm.
   claim if @signal.has_given_up() { @has_alarm and @stage is not :cleared }
 
@@ -59,8 +61,30 @@ pub spec fn confirms_danger(post: Post, report: Report, now: Duration) -> Bool {
   report.state == :shows(:danger) and is_fresh_answer(post.signal, report, now)
 }
 
-spec fn clears(outputs: [Output]) -> Int {
-  outputs.count(output => output is :set(_, :shows(:clear), _))
+// Whether the report takes a detection from a route that's setting or clear.
+pub spec fn loses_detection(post: Post, report: Report) -> Bool {
+  post.stage is :setting | :cleared and any point in post.points { is_bad_news(point, report) }
+}
+
+// Whether its route has been stopped, and the command for danger has yet to be sent.
+pub spec fn owes_danger(post: Post) -> Bool {
+  post.stage is :holding | :releasing
+    and post.signal.due == 0s
+    and post.signal.attempts == 0
+    and post.signal.awaited is none
+    and post.signal.confirmed_by is none
+}
+
+// Whether the post calls for this clear, or this move of a point.
+pub spec fn calls_for(post: Post, output: Output) -> Bool {
+  match output {
+    :set(signal, :shows(:clear), _) => post.stage is :cleared and signal == post.signal.name
+    :set(name, :lies(position), _) => {
+      post.stage is :setting
+        and any point in post.points { point.name == name and point.wanted == :lies(position) }
+    }
+    else => false
+  }
 }
 
 // Nothing is known of a signal at first, so it's sent to danger.
@@ -92,6 +116,7 @@ pub fn Post.due(self) -> Duration? {
 pub fn Post.reserve(edit self, route: Route, edit outbox: Outbox) {
   require @is_available()
   claim @route == route
+  claim if is_harmless(old outbox.unsent) { is_harmless(outbox.unsent) }
 
   // No detection is left over from an earlier route.
   claim every point in @points { point.confirmed_by is none and point.awaited is none }
@@ -105,6 +130,7 @@ pub fn Post.reserve(edit self, route: Route, edit outbox: Outbox) {
 // Gives up the route, if there is one, and tries again if the signal has failed to go to danger.
 pub fn Post.cancel(edit self, reason: Reason, edit outbox: Outbox) {
   claim @route == old @route and @stage is :free | :releasing
+  claim if is_harmless(old outbox.unsent) { is_harmless(outbox.unsent) }
 
   if @stage is :free | :releasing { @retry() } else { @stop(:releasing, reason, edit outbox) }
 }
@@ -134,10 +160,11 @@ pub fn Post.hear(edit self, report: Report, now: Duration, timing: Timing, edit 
     }
 
   // A lost detection stops the route, and the next `advance` sends the signal to danger.
-  claim if old @stage is :setting | :cleared
-      and any point in old @points { is_bad_news(point, report) } {
+  claim if loses_detection(old self, report) {
     @stage is :holding and identical(@signal, Device.new(old @signal.name, :shows(:danger)))
   }
+
+  claim if is_harmless(old outbox.unsent) { is_harmless(outbox.unsent) }
 
   is_loss = @signal.is_lost_by(report) or @points.any(point => point.is_lost_by(report))
   if @is_working_points() and is_loss {
@@ -175,8 +202,12 @@ fn Post.hear_signal(edit self, report: Report, now: Duration, timing: Timing, ed
 pub fn Post.advance(edit self, now: Duration, timing: Timing, edit outbox: Outbox) {
   claim @route == old @route
 
-  // No clear is sent unless every point is detected.
-  claim if clears(outbox.unsent) > clears(old outbox.unsent) { @stage is :cleared }
+  // It only adds messages. A clear is for its own signal, with every point detected, and a move is
+  // for one of its own points, behind a signal that's at danger.
+  claim outbox.unsent.starts_with(old outbox.unsent)
+  claim every at in (old outbox.unsent).size..outbox.unsent.size {
+    if needs_permission(outbox.unsent[at]) { calls_for(self, outbox.unsent[at]) }
+  }
 
   // The signal isn't cleared, or left clear, on a detection that has run out.
   claim if @stage is :cleared {

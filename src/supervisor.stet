@@ -1,11 +1,11 @@
 // The whole junction: which route holds which points, and the requests that wait for them.
 // It uses no ports. Its caller hands it each input, calls `advance`, and sends what's in the
 // outbox.
-import ./device { Timing }
+import ./device { Timing, is_too_old }
 import ./layout { Layout, Route }
-import ./messages { Input, Refusal, Report }
-import ./outbox { Outbox }
-import ./post { Post, confirms_danger, keeps_count }
+import ./messages { Input, Output, Refusal, Report }
+import ./outbox { Outbox, is_harmless, needs_permission, orders }
+import ./post { Post, calls_for, confirms_danger, keeps_count, loses_detection, owes_danger }
 
 pub type Supervisor {
   layout: Layout,
@@ -18,6 +18,12 @@ pub type Supervisor {
   waiting: Set<Text> = Set(),
   pub readonly is_shutting_down: Bool = false,
 }
+  // Each of the table's signals has a post, and a post's route is as the table gives it.
+  claim every signal in @layout.signals { @posts.has(signal) }
+  claim every signal, post in @posts { post.signal.name == signal and @layout.signals.has(signal) }
+  claim every _, post in @posts {
+    if post.route is some(route) { @layout.routes.get(route.name) == route }
+  }
   // A route is only ever at its own signal's post, so two can't hold one signal.
   claim every signal, post in @posts {
     if post.route is some(route) { route.signal == signal }
@@ -31,6 +37,12 @@ pub type Supervisor {
   claim every method {
     every signal, was in old @posts { @posts.get(signal) is some(post) and keeps_count(was, post) }
   }
+  // Whatever else is heard first, a command for danger stays owed until `advance` sends it.
+  claim every method except [advance, advance_posts] {
+    every signal, was in old @posts {
+      if owes_danger(was) { owes_danger(@posts[signal]) }
+    }
+  }
 
 // Two routes never hold the same point together.
 pub proof fn points_are_never_shared(supervisor: Supervisor, first: Text, second: Text) {
@@ -41,6 +53,36 @@ pub proof fn points_are_never_shared(supervisor: Supervisor, first: Text, second
       every theirs in other.needs { mine.point != theirs.point }
     }
   }
+}
+
+// The rule for what goes out. A signal is told to clear only while every point that the table gives
+// for its route is detected in place, and recently. A point is told to move only for a route that
+// holds it, to where that route needs it, and while that route's signal is confirmed at danger.
+pub spec fn may_send(supervisor: Supervisor, output: Output, now: Duration) -> Bool {
+  match output {
+    :set(signal, :shows(:clear), _) => is_fully_detected(supervisor, signal, now)
+    :set(point, :lies(position), _) => any _, post in supervisor.posts {
+      post.signal.wanted == :shows(:danger)
+        and post.signal.confirmed_by is not none
+        and post.route is some(route)
+        and any need in route.needs { need.point == point and need.position == position }
+    }
+    else => true
+  }
+}
+
+spec fn is_fully_detected(supervisor: Supervisor, signal: Text, now: Duration) -> Bool {
+  supervisor.posts.get(signal) is some(post)
+    and post.route is some(route)
+    and route.signal == signal
+    and supervisor.layout.routes.get(route.name) == route
+    and post.points.size == route.needs.size
+    and every at, need in route.needs {
+      post.points[at].name == need.point
+        and post.points[at].wanted == :lies(need.position)
+        and post.points[at].confirmed_by is not none
+        and not is_too_old(post.points[at], now, supervisor.timing)
+    }
 }
 
 spec fn route_from(supervisor: Supervisor, signal: Text) -> Route? {
@@ -71,6 +113,25 @@ pub fn Supervisor.handle(edit self, input: Input, now: Duration, edit outbox: Ou
     route_from(self, signal) == post.route
       or (input is :report(report) and confirms_danger(post, report, now))
   }
+
+  // A confirmation of danger does reach a route that has been given up, and releases it.
+  claim every signal, post in old @posts {
+    if input is :report(report)
+        and post.stage is :releasing
+        and confirms_danger(post, report, now) {
+      succeeds and route_from(self, signal) is none
+    }
+  }
+
+  // A point's report reaches the route that holds it, so a loss always stops that route.
+  claim every signal, post in old @posts {
+    if input is :report(report) and loses_detection(post, report) {
+      succeeds and @posts[signal].stage is :holding and owes_danger(@posts[signal])
+    }
+  }
+
+  // No input clears a signal or moves a point before `advance` has looked at them all.
+  claim if is_harmless(old outbox.unsent) { is_harmless(outbox.unsent) }
 
   match input {
     :request(route) => @request(route, edit outbox)
@@ -111,6 +172,7 @@ fn Supervisor.retry(edit self, signal: Str) {
 // off the end.
 pub fn Supervisor.shut_down(edit self, edit outbox: Outbox) {
   claim every signal, post in old @posts { route_from(self, signal) == post.route }
+  claim if is_harmless(old outbox.unsent) { is_harmless(outbox.unsent) }
 
   if @is_shutting_down { return }
   @is_shutting_down = true
@@ -131,25 +193,63 @@ fn Supervisor.hear(edit self, report: Report, now: Duration, edit outbox: Outbox
 
 // Reserves the waiting routes that can go ahead, and sends every command that's due.
 pub fn Supervisor.advance(edit self, now: Duration, edit outbox: Outbox) {
+  require now >= 0s
+
   // No deadline releases a route, and nor does another route's request.
   claim keeps_routes(old self, self)
+
+  // Each route that has been stopped has its signal sent to danger now.
+  claim every signal, post in old @posts {
+    if owes_danger(post) { orders(outbox.unsent, signal, :danger) }
+  }
+
+  claim if is_harmless(old outbox.unsent) {
+    every output in outbox.unsent { may_send(self, output, now) }
+  }
 
   if not @waiting.is_empty() { @reserve_waiting(edit outbox) }
   @advance_posts(now, edit outbox)
 }
 
 fn Supervisor.advance_posts(edit self, now: Duration, edit outbox: Outbox) {
+  proved require now >= 0s
   claim every signal, post in old @posts { route_from(self, signal) == post.route }
+  claim every signal, post in old @posts {
+    if owes_danger(post) { orders(outbox.unsent, signal, :danger) }
+  }
 
-  for _, edit post in @posts { post.advance(now, @timing, edit outbox) }
+  claim if is_harmless(old outbox.unsent) {
+    every output in outbox.unsent { may_send(self, output, now) }
+  }
+
+  for _, edit post in @posts {
+    invariant if is_harmless(old outbox.unsent) {
+      every output in outbox.unsent {
+        if needs_permission(output) {
+          any signal, sender in @posts { not _rest.has(signal) and calls_for(sender, output) }
+        }
+      }
+    }
+
+    invariant every signal, sender in @posts {
+      if not _rest.has(signal) and sender.stage is :cleared {
+        every point in sender.points { not is_too_old(point, now, @timing) }
+      }
+    }
+
+    post.advance(now, @timing, edit outbox)
+  }
 }
 
 // A request that has to wait keeps later ones off its signal and points, so that it isn't starved.
 fn Supervisor.reserve_waiting(edit self, edit outbox: Outbox) {
   claim keeps_busy_posts(old self, self)
+  claim if is_harmless(old outbox.unsent) { is_harmless(outbox.unsent) }
 
   var blocked = @unprotected_points(), still_waiting = Set<Text>()
   for name in @waiting.keys() {
+    invariant if is_harmless(old outbox.unsent) { is_harmless(outbox.unsent) }
+
     route = copy @layout.routes[name]
     is_blocked = blocked.has(route.signal) or route.needs.any(need => blocked.has(need.point))
     if is_blocked or not @try_reserve(route, edit outbox) {
@@ -178,7 +278,9 @@ fn Supervisor.unprotected_points(self) -> Set<Text> {
 
 // Reserves the signal and all the points, or else nothing.
 fn Supervisor.try_reserve(edit self, route: Route, edit outbox: Outbox) -> Bool {
+  proved require @layout.routes.get(route.name) == route
   claim keeps_busy_posts(old self, self)
+  claim if is_harmless(old outbox.unsent) { is_harmless(outbox.unsent) }
 
   if not @posts[route.signal].is_available() { return false }
   if route.needs.any(need => @is_reserved(need.point)) { return false }

@@ -91,6 +91,16 @@ test "a loss that arrives with the last detection keeps the signal from clearing
     == ["route west stopping lost P1", "set S1 danger 5"]
 }
 
+test "a loss stops the route that holds the point now, and no other" {
+  var bench = with_west_setting()
+  _ = bench.say(["request both", "request bay", "cancel west"])
+  expect bench.say(["report S1 danger 5"]).last_items(3)
+    == ["set P3 normal 6", "set P1 normal 7", "set P2 reverse 8"]
+  expect bench.say(["report P3 normal 6", "report P1 normal 7", "report P2 reverse 8"])
+    == ["set S1 clear 9", "set S3 clear 10"]
+  expect bench.say(["report P1 lost"]) == ["route both stopping lost P1", "set S3 danger 11"]
+}
+
 test "a shutdown withdraws requests, and ends when each signal has confirmed or failed" {
   var bench = with_west_setting()
   _ = bench.say(["request east"])
