@@ -7,6 +7,7 @@ import io
 import sockets
 import ./device { Attempts, Interval, Timing }
 import ./layout
+import ./outbox
 import ./session { Session }
 import ./supervisor { Supervisor }
 
@@ -21,6 +22,17 @@ data Options {
 }
 
 Options is cli.Cli { table as "TABLE" }
+
+// Apart from the help, all that's printed has passed the rule on `take_lines`.
+claim before io.write_stdout(data) { last session.take_lines returned text and data == text.bytes }
+claim never uses Stdout except [io.write_stdout, cli.read, cli.report]
+claim never uses outbox.Outbox.take_text except [session.take_lines]
+
+// All that has been decided is written before the next input is read.
+claim before Stdin.read(_) {
+  last session.take_lines returned text
+    and (text.is_empty() or (last io.write_stdout(data) returned _ and data == text.bytes))
+}
 
 fn main() -> u8 {
   options = cli.read<Options>("routes") catch e { return cli.report(e) }

@@ -215,6 +215,7 @@ pub fn Post.advance(edit self, now: Duration, timing: Timing, edit outbox: Outbo
   }
 
   // A signal that has just been sent back to danger gets its command now.
+  claim if now >= 0s { not owes_danger(self) }
   claim if old @stage is :holding | :releasing
       and old @signal.is_due(now)
       and old @signal.attempts == 0

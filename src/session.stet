@@ -5,8 +5,8 @@ import streams
 import system
 import tasks
 import ./messages { Refusal }
-import ./outbox { Outbox }
-import ./supervisor { Supervisor }
+import ./outbox { Outbox, is_harmless }
+import ./supervisor { Supervisor, may_send, owes_nothing }
 
 // How long a shutdown waits for a reader that has stopped taking the output.
 const patience = 5s
@@ -20,6 +20,8 @@ pub type Session {
   // Why the input ended, if that was a failure.
   pub readonly input_error: LogLine? = none,
 }
+  // No clear or move waits in the outbox, where a report could make it wrong.
+  claim is_harmless(@outbox.unsent)
 
 pub fn Session.new(take supervisor: Supervisor, first_number: Int) -> Session {
   Session {
@@ -34,8 +36,8 @@ pub fn Session.new(take supervisor: Supervisor, first_number: Int) -> Session {
 // command can reach the equipment.
 pub fn Session.run(edit self, stop_requests: SignalQueue) {
   loop {
-    @supervisor.advance(@now(), edit @outbox)
-    is_stop_requested = @send(stop_requests)
+    text = @decide()
+    is_stop_requested = @send(text, stop_requests)
     if @supervisor.is_finished() { return }
     if is_stop_requested { @supervisor.shut_down(edit @outbox) } else { @receive(stop_requests) }
   }
@@ -43,10 +45,33 @@ pub fn Session.run(edit self, stop_requests: SignalQueue) {
 
 fn Session.now(self) -> Duration { Clock.monotonic() - @started }
 
-// Writes what's in the outbox, and returns whether a request to stop came meanwhile. It waits for a
-// slow reader for as long as it takes, except in a shutdown.
-fn Session.send(edit self, stop_requests: SignalQueue) -> Bool {
-  text = @outbox.take_text()
+// Acts on what has been heard and on the time, and returns the lines to send.
+fn Session.decide(edit self) -> Text {
+  claim @outbox.unsent.is_empty() and owes_nothing(@supervisor)
+  claim before take_lines(_, now, _) { is_current(now, old @started) }
+
+  now = @now()
+  @supervisor.advance(now, edit @outbox)
+  take_lines(@supervisor, now, edit @outbox)
+}
+
+// Whether the time was read from the clock during this call.
+spec fn is_current(now: Duration, started: MonotonicTime) -> Bool {
+  any Clock.monotonic returned time { now == time - started }
+}
+
+// The only way out of the outbox, as main.stet claims. So this rule holds whatever filled it.
+fn take_lines(supervisor: Supervisor, now: Duration, edit outbox: Outbox) -> Text {
+  proved require every output in outbox.unsent { may_send(supervisor, output, now) }
+
+  outbox.take_text()
+}
+
+// Writes the text, and returns whether a request to stop came meanwhile. It waits for a slow reader
+// for as long as it takes, except in a shutdown.
+fn Session.send(self, text: Str, stop_requests: SignalQueue) -> Bool {
+  claim if succeeds { text.is_empty() or io.write_stdout(text.bytes) returned _ }
+
   if text.is_empty() { return false }
   is_shutting_down = @supervisor.is_shutting_down
   (error, is_stop_requested) = tasks.race(
@@ -69,6 +94,9 @@ fn write(text: Str) -> io.Error? {
 
 // Waits for the next event, and hands it to the supervisor.
 fn Session.receive(edit self, stop_requests: SignalQueue) {
+  // It never waits with a command for danger still to send.
+  proved require @outbox.unsent.is_empty() and owes_nothing(@supervisor)
+
   // Even an overdue deadline waits a moment, so that input that's already there is read first.
   wait = if @supervisor.due() is some(due) { max(due - @now(), 1ms) } else { forever }
   has_input_ended = @has_input_ended
@@ -100,6 +128,9 @@ fn Session.end_input(edit self, error: LogLine?) {
 }
 
 fn Session.handle_lines(edit self, take bytes: List<u8>) {
+  // A reply is judged by when it's read, so one that has waited past its deadline is late.
+  claim before Supervisor.handle(_, _, now, _) { is_current(now, old @started) }
+
   var unread = bytes
   now = @now()
   while @next_line(edit unread) {

@@ -85,6 +85,10 @@ spec fn is_fully_detected(supervisor: Supervisor, signal: Text, now: Duration) -
     }
 }
 
+pub spec fn owes_nothing(supervisor: Supervisor) -> Bool {
+  every _, post in supervisor.posts { not owes_danger(post) }
+}
+
 spec fn route_from(supervisor: Supervisor, signal: Text) -> Route? {
   if supervisor.posts.get(signal) is some(post) { post.route } else { none }
 }
@@ -199,6 +203,7 @@ pub fn Supervisor.advance(edit self, now: Duration, edit outbox: Outbox) {
   claim keeps_routes(old self, self)
 
   // Each route that has been stopped has its signal sent to danger now.
+  claim owes_nothing(self)
   claim every signal, post in old @posts {
     if owes_danger(post) { orders(outbox.unsent, signal, :danger) }
   }
@@ -213,6 +218,7 @@ pub fn Supervisor.advance(edit self, now: Duration, edit outbox: Outbox) {
 
 fn Supervisor.advance_posts(edit self, now: Duration, edit outbox: Outbox) {
   proved require now >= 0s
+  claim owes_nothing(self)
   claim every signal, post in old @posts { route_from(self, signal) == post.route }
   claim every signal, post in old @posts {
     if owes_danger(post) { orders(outbox.unsent, signal, :danger) }
