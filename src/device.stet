@@ -180,3 +180,8 @@ pub fn Device.advance(edit self, now: Duration, timing: Timing, edit outbox: Out
 pub fn earlier(a: Duration?, b: Duration?) -> Duration? {
   if a is some(first) and b is some(second) { min(first, second) } else { a else b }
 }
+
+// Whether waking at that time misses no deadline, where none is never.
+pub spec fn is_in_time_for(wake: Duration?, due: Duration?) -> Bool {
+  if due is some(deadline) { wake is some(time) and time <= deadline } else { true }
+}

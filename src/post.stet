@@ -1,5 +1,5 @@
 // A signal post: one signal, and the route that's reserved from it, if any.
-import ./device { Device, Timing, is_bad_news, is_fresh_answer, is_too_old }
+import ./device { Device, Timing, is_bad_news, is_fresh_answer, is_in_time_for, is_too_old }
 import ./layout { Route }
 import ./messages { Output, Progress, Reason, Report }
 import ./outbox { Outbox, is_harmless, needs_permission }
@@ -27,6 +27,8 @@ pub type Post {
   claim if @route is some(route) { are_points_of(route, @points) }
   // Points are moved only behind a signal that's confirmed at danger.
   claim if @stage is :setting { @signal.is_confirmed() }
+  // A route that has been given up doesn't outlast the confirmation of danger.
+  claim if @stage is :releasing { not @signal.is_confirmed() }
   // A route that has been stopped never starts again, so its old detections can't clear the signal.
   claim every method {
     if old @stage is :holding { @stage is :holding | :releasing }
@@ -107,6 +109,8 @@ fn Post.is_working_points(self) -> Bool { @stage is :setting | :cleared }
 
 // When `advance` next has something to do.
 pub fn Post.due(self) -> Duration? {
+  claim is_in_time_for(result, @signal.due)
+
   if not @is_working_points() { return @signal.due }
   var earliest = @signal.due
   for point in @points { earliest = device.earlier(earliest, point.due) }
@@ -124,7 +128,7 @@ pub fn Post.reserve(edit self, route: Route, edit outbox: Outbox) {
   @stage = :setting
   @route = route
   @points = route.needs.map(need => Device.new(need.point, :lies(need.position)))
-  @tell(:setting, edit outbox)
+  tell(@route, :setting, edit outbox)
 }
 
 // Gives up the route, if there is one, and tries again if the signal has failed to go to danger.
@@ -186,10 +190,10 @@ fn Post.hear_signal(edit self, report: Report, now: Duration, timing: Timing, ed
   @has_alarm = false
   match @stage {
     :free | :setting => {}
-    :cleared => @tell(:clear, edit outbox)
-    :holding => @tell(:held, edit outbox)
+    :cleared => tell(@route, :clear, edit outbox)
+    :holding => tell(@route, :held, edit outbox)
     :releasing => {
-      @tell(:released, edit outbox)
+      tell(@route, :released, edit outbox)
       @stage = :free
       @route = none
       @points = []
@@ -222,6 +226,11 @@ pub fn Post.advance(edit self, now: Duration, timing: Timing, edit outbox: Outbo
       and not (old @signal).is_confirmed() {
     outbox.unsent
       == old outbox.unsent + [:set(@signal.name, :shows(:danger), old outbox.next_number)]
+  }
+
+  // Each time that it gives up on the signal, it says so.
+  claim if @signal.has_given_up() and not (old @signal).has_given_up() {
+    outbox.unsent.has(:alarm(@signal.name))
   }
 
   if @is_working_points() { @stop_if_exhausted(now, timing, edit outbox) }
@@ -262,10 +271,10 @@ fn Post.stop(edit self, next: Stage, reason: Reason, edit outbox: Outbox) {
 
   @stage = next
   @signal = Device.new(@signal.name, :shows(:danger))
-  @tell(:stopping(reason), edit outbox)
+  tell(@route, :stopping(reason), edit outbox)
 }
 
-fn Post.tell(self, progress: Progress, edit outbox: Outbox) {
-  route = @route else panic("only a free post has no route")
+fn tell(reserved: Route?, progress: Progress, edit outbox: Outbox) {
+  route = reserved else panic("only a free post has no route")
   outbox.tell(route.name, progress)
 }

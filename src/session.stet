@@ -6,7 +6,7 @@ import system
 import tasks
 import ./messages { Refusal }
 import ./outbox { Outbox, is_harmless }
-import ./supervisor { Supervisor, may_send, owes_nothing }
+import ./supervisor { Supervisor, is_safe_to_leave, may_send, owes_nothing }
 
 // How long a shutdown waits for a reader that has stopped taking the output.
 const patience = 5s
@@ -35,6 +35,8 @@ pub fn Session.new(take supervisor: Supervisor, first_number: Int) -> Session {
 // Runs until a shutdown has finished. It fails if the output can't be written, since then no
 // command can reach the equipment.
 pub fn Session.run(edit self, stop_requests: SignalQueue) {
+  claim if succeeds { is_safe_to_leave(@supervisor) }
+
   loop {
     text = @decide()
     is_stop_requested = @send(text, stop_requests)

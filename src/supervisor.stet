@@ -1,7 +1,7 @@
 // The whole junction: which route holds which points, and the requests that wait for them.
 // It uses no ports. Its caller hands it each input, calls `advance`, and sends what's in the
 // outbox.
-import ./device { Timing, is_too_old }
+import ./device { Timing, is_in_time_for, is_too_old }
 import ./layout { Layout, Route }
 import ./messages { Input, Output, Refusal, Report }
 import ./outbox { Outbox, is_harmless, needs_permission, orders }
@@ -33,6 +33,10 @@ pub type Supervisor {
       every need in route.needs { @last_holder.get(need.point) == signal }
     }
   }
+  // In a shutdown, every route has been given up, and no other can follow.
+  claim if @is_shutting_down {
+    @waiting.is_empty() and every _, post in @posts { post.stage is :free | :releasing }
+  }
   // No post is dropped, or swapped for a new one to give its signal more attempts.
   claim every method {
     every signal, was in old @posts { @posts.get(signal) is some(post) and keeps_count(was, post) }
@@ -62,8 +66,7 @@ pub spec fn may_send(supervisor: Supervisor, output: Output, now: Duration) -> B
   match output {
     :set(signal, :shows(:clear), _) => is_fully_detected(supervisor, signal, now)
     :set(point, :lies(position), _) => any _, post in supervisor.posts {
-      post.signal.wanted == :shows(:danger)
-        and post.signal.confirmed_by is not none
+      shows_danger(post)
         and post.route is some(route)
         and any need in route.needs { need.point == point and need.position == position }
     }
@@ -175,6 +178,7 @@ fn Supervisor.retry(edit self, signal: Str) {
 // Withdraws every request, and cancels every route. Asking again changes nothing, so it can't put
 // off the end.
 pub fn Supervisor.shut_down(edit self, edit outbox: Outbox) {
+  claim @is_shutting_down
   claim every signal, post in old @posts { route_from(self, signal) == post.route }
   claim if is_harmless(old outbox.unsent) { is_harmless(outbox.unsent) }
 
@@ -249,6 +253,7 @@ fn Supervisor.advance_posts(edit self, now: Duration, edit outbox: Outbox) {
 
 // A request that has to wait keeps later ones off its signal and points, so that it isn't starved.
 fn Supervisor.reserve_waiting(edit self, edit outbox: Outbox) {
+  proved require not @is_shutting_down
   claim keeps_busy_posts(old self, self)
   claim if is_harmless(old outbox.unsent) { is_harmless(outbox.unsent) }
 
@@ -284,7 +289,7 @@ fn Supervisor.unprotected_points(self) -> Set<Text> {
 
 // Reserves the signal and all the points, or else nothing.
 fn Supervisor.try_reserve(edit self, route: Route, edit outbox: Outbox) -> Bool {
-  proved require @layout.routes.get(route.name) == route
+  proved require not @is_shutting_down and @layout.routes.get(route.name) == route
   claim keeps_busy_posts(old self, self)
   claim if is_harmless(old outbox.unsent) { is_harmless(outbox.unsent) }
 
@@ -301,14 +306,34 @@ fn Supervisor.is_reserved(self, point: Str) -> Bool {
 
 // When `advance` next has something to do, unless an input comes first.
 pub fn Supervisor.due(self) -> Duration? {
+  claim every _, post in @posts { is_in_time_for(result, post.signal.due) }
+
   var earliest: Duration? = none
   for _, post in @posts { earliest = device.earlier(earliest, post.due()) }
   earliest
 }
 
 // Whether it has shut down, and every signal has either confirmed danger or raised its alarm.
-pub fn Supervisor.is_finished(self) -> Bool { @is_shutting_down and @due() is none }
+pub fn Supervisor.is_finished(self) -> Bool {
+  claim if result { is_safe_to_leave(self) }
+
+  @is_shutting_down and @due() is none
+}
+
+// Every signal is either confirmed at danger with its route released, or under an alarm.
+pub spec fn is_safe_to_leave(supervisor: Supervisor) -> Bool {
+  every _, post in supervisor.posts {
+    post.has_alarm or (post.route is none and shows_danger(post))
+  }
+}
+
+spec fn shows_danger(post: Post) -> Bool {
+  post.signal.wanted == :shows(:danger) and post.signal.confirmed_by is not none
+}
 
 pub fn Supervisor.posts_not_at_danger(self) -> List<Post> {
+  claim every _, post in @posts { shows_danger(post) or result.has(post) }
+  claim every post in result { not shows_danger(post) }
+
   @posts.values().filter(post => not post.is_at_danger())
 }
