@@ -105,7 +105,13 @@ test "a table that can't be used is refused before any command is sent" with sce
 
 test "a setting out of range is refused" with scenarios {
   with_tool(() => {
-    option = each("--attempts 0", "--reply-timeout 0s", "--check-every 0s", "--first-number -1")
+    option = each(
+      "--attempts 0",
+      "--reply-timeout 0s",
+      "--check-every 0s",
+      "--move-timeout 0.5ms",
+      "--first-number -1",
+    )
     result = run_command("table {option}")
     expect result.exit_code == 2 and result.stdout == ""
   })
@@ -290,7 +296,8 @@ test "a loss that came during a stall is heard before the signal can clear" with
   with_slow_reader(2s, () => {
     var desk = with_west_setting("--check-every 1h")
     expect desk.say("report P1 normal 3\nstall") == []
-    expect desk.say("report P2 reverse 4") == [] and desk.say("report P1 lost") == []
+    expect desk.say("report P2 reverse 4") == []
+    expect desk.say("report P3 lost\n".repeat(each(0, 1000)) + "report P1 lost") == []
     expect desk.after(2s)
       == ["refused line 5: not a message", "route west stopping lost P1", "set S1 danger 5"]
   })
@@ -332,5 +339,53 @@ test "a detection that has run out during a stall doesn't clear the signal" with
     expect desk.say("report P1 normal 3\nstall") == [] and desk.say("report P2 reverse 4") == []
     expect desk.after(1m)
       == ["refused line 5: not a message", "route west stopping lost P1", "set S1 danger 5"]
+  })
+}
+
+test "input that came during a stall is read before an overdue deadline is acted on"
+    with scenarios {
+  with_slow_reader(2s, () => {
+    var desk = with_west_clear("--check-every 1s")
+    expect desk.say("stall") == [] and desk.say("report P2 lost") == []
+    expect desk.after(2s)
+      == ["refused line 7: not a message", "route west stopping lost P2", "set S1 danger 6"]
+  })
+}
+
+test "a line and a request to stop that come together are both obeyed" with scenarios {
+  with_tool(() => {
+    var desk = with_west_clear()
+    desk.process.type_text("request north\n")
+    desk.process.signal(:term)
+    expect desk.after(50ms).sorted()
+      == ["refused line 7: no such route", "route west stopping shutdown", "set S1 danger 6"]
+  })
+}
+
+test "every signal that's left unconfirmed is named" with scenarios {
+  with_tool(() => {
+    result = run_command("table --attempts 1")
+    expect result.exit_code == 1
+      and result.stderr.lines() == [
+        "routes: alarm: S1 isn't confirmed at danger",
+        "routes: alarm: S2 isn't confirmed at danger",
+      ]
+  })
+}
+
+test "in a shutdown, a request is refused but an alarm can still be retried" with scenarios {
+  with_tool(() => {
+    var desk = Desk { process: start_command("table --attempts 1 --check-every 1h") }
+    _ = desk.after(50ms)
+    _ = desk.say("report S1 danger 1\nreport S2 danger 2\nrequest west\nrequest east")
+    expect desk.say("cancel west") == ["route west stopping canceled", "set S1 danger 6"]
+    expect desk.after(500ms) == []
+    expect desk.say("shutdown") == ["route east stopping shutdown", "set S2 danger 7"]
+    expect desk.after(500ms) == ["alarm S1 raised"]
+    expect desk.say("request west\nretry S1")
+      == ["refused line 7: shutting down", "set S1 danger 8"]
+    expect desk.say("report S1 danger 8\nreport S2 danger 7")
+      == ["alarm S1 over", "route west released", "route east released"]
+    expect desk.process.exit_code() == 0
   })
 }

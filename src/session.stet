@@ -99,6 +99,9 @@ fn Session.receive(edit self, stop_requests: SignalQueue) {
   // It never waits with a command for danger still to send.
   proved require @outbox.unsent.is_empty() and owes_nothing(@supervisor)
 
+  // A request to stop is obeyed, whatever came with it.
+  claim if SignalQueue.next returned some(_) { @supervisor.is_shutting_down }
+
   // Even an overdue deadline waits a moment, so that input that's already there is read first.
   wait = if @supervisor.due() is some(due) { max(due - @now(), 1ms) } else { forever }
   has_input_ended = @has_input_ended
