@@ -20,6 +20,7 @@ test mistake_in {
   "a"                         => (1, :no_signal)
   "a P1=normal"               => (1, :bad_name)
   "a\u{1b} S1"                => (1, :bad_name)
+  "a\u{a0}b S1"               => (1, :bad_name)
   "a S1 =normal"              => (1, :bad_name)
   "a S1 P1"                   => (1, :bad_need)
   "a S1 P1=left"              => (1, :bad_need)
@@ -28,4 +29,15 @@ test mistake_in {
   "a S1 S1=normal"            => (1, :mixed_name)
   "a S1 P1=normal\nb P1"      => (2, :mixed_name)
   "süd S1 W1=normal\nS1 S1"   => none
+}
+
+test "a route keeps every point that its line gives, however many" (extra: List<Position>) {
+  positions = List.filled(each(0, 200), Position.normal) + extra
+  var line = "main S1", needs = List<Need>()
+  for at, position in positions {
+    line.add(" P{at}={position.name}")
+    needs.push(Need { point: "P{at}", position })
+  }
+
+  expect parse(line).routes["main"] == Route { name: "main", signal: "S1", needs }
 }

@@ -31,3 +31,12 @@ test "commands end with their number, and news names its cause" {
   expect Output.route("main", :stopping(:lost("P1"))).line() == "route main stopping lost P1"
   expect Output.refused(3, :unknown_route).line() == "refused line 3: no such route"
 }
+
+test "a command that's echoed as a report has the same state and number" (
+  state: State,
+  number: Size,
+) {
+  echo = Output.set("D1", state, number).line().replace("set ", "report ")
+  expect parse(echo) == :report(Report { device: "D1", state, number })
+  expect Output.check("D1", number).line() == "check D1 {number}"
+}

@@ -55,6 +55,9 @@ pub fn Outbox.refuse(edit self, line_number: Int, refusal: Refusal) {
 
 // Removes the messages, and returns them as lines.
 pub fn Outbox.take_text(edit self) -> Text {
+  // Each message becomes one line, in order.
+  claim result.bytes == (old @unsent).flat_map(output => "{output.line()}\n".bytes)
+
   var text = ""
   for output in @unsent { text.add("{output.line()}\n") }
   @unsent.clear()

@@ -110,6 +110,9 @@ fn Post.is_working_points(self) -> Bool { @stage is :setting | :cleared }
 // When `advance` next has something to do.
 pub fn Post.due(self) -> Duration? {
   claim is_in_time_for(result, @signal.due)
+  claim if @stage is :setting | :cleared {
+    every point in @points { is_in_time_for(result, point.due) }
+  }
 
   if not @is_working_points() { return @signal.due }
   var earliest = @signal.due

@@ -102,8 +102,10 @@ test "a point that falls silent under a clear signal has lost its detection" {
 
 test "a signal that changes by itself stops its route" {
   var dropped = clear(), risen = setting()
-  expect dropped.hear("S1 danger") == ["route main stopping lost S1", "set S1 danger 5"]
-  expect risen.hear("S1 clear") == ["route main stopping lost S1", "set S1 danger 4"]
+  expect dropped.hear(each("S1 danger", "S1 lost"))
+    == ["route main stopping lost S1", "set S1 danger 5"]
+  expect risen.hear(each("S1 clear", "S1 lost"))
+    == ["route main stopping lost S1", "set S1 danger 4"]
 }
 
 test "without a confirmation of danger, the points stay reserved under an alarm" {
@@ -135,4 +137,29 @@ test "the signal doesn't clear while a detected point has a check overdue" {
   expect bench.wait_until_due() == ["check P1 5"] and bench.wait_until_due() == ["check P1 6"]
   expect bench.hear("P2 reverse 4") == []
   expect bench.hear("P1 normal 6") == ["set S1 clear 7"]
+}
+
+test "each point of a long route is waited for, checked and missed" {
+  var bench = Bench { post: Post.new("S1") }, line = "long S1"
+  for at in 0..40 { line.add(" P{at}=normal") }
+  _ = bench.sent()
+  _ = bench.hear("S1 danger 1")
+  bench.post.reserve(layout.parse(line).routes["long"], edit bench.outbox)
+  expect bench.sent().size == 41
+
+  // One point is detected first, and is the first to fall silent.
+  first = each(0..40)
+  expect bench.hear("P{first} normal {first + 2}") == []
+  bench.now = 4s
+  var sent = List<Text>()
+  for at in 0..40 {
+    if at == first { continue }
+    expect sent == []
+    sent = bench.hear("P{at} normal {at + 2}")
+  }
+
+  expect sent == ["set S1 clear 42"] and bench.hear("S1 clear 42") == ["route long clear"]
+  expect bench.wait_until_due() == ["check P{first} 43"] and bench.now == 10s
+  expect bench.wait_until_due() == ["check P{first} 44"]
+  expect bench.wait_until_due() == ["route long stopping lost P{first}", "set S1 danger 45"]
 }

@@ -307,6 +307,11 @@ fn Supervisor.is_reserved(self, point: Str) -> Bool {
 // When `advance` next has something to do, unless an input comes first.
 pub fn Supervisor.due(self) -> Duration? {
   claim every _, post in @posts { is_in_time_for(result, post.signal.due) }
+  claim every _, post in @posts {
+    if post.stage is :setting | :cleared {
+      every point in post.points { is_in_time_for(result, point.due) }
+    }
+  }
 
   var earliest: Duration? = none
   for _, post in @posts { earliest = device.earlier(earliest, post.due()) }
