@@ -63,6 +63,17 @@ pub spec fn confirms_danger(post: Post, report: Report, now: Duration) -> Bool {
   report.state == :shows(:danger) and is_fresh_answer(post.signal, report, now)
 }
 
+// Each detection that the post has is one that it had before, unless this report was a fresh
+// answer.
+pub spec fn trusts_only_fresh(was: Post, post: Post, report: Report, now: Duration) -> Bool {
+  post.points.size <= was.points.size and every at, point in post.points {
+    point.confirmed_by is none
+      or (point.confirmed_by == was.points[at].confirmed_by
+        and point.confirmed_at == was.points[at].confirmed_at)
+      or (is_fresh_answer(was.points[at], report, now) and point.confirmed_at == now)
+  }
+}
+
 // Whether the report takes a detection from a route that's setting or clear.
 pub spec fn loses_detection(post: Post, report: Report) -> Bool {
   post.stage is :setting | :cleared and any point in post.points { is_bad_news(point, report) }
@@ -165,6 +176,8 @@ pub fn Post.hear(edit self, report: Report, now: Duration, timing: Timing, edit 
     } else {
       old @route
     }
+
+  claim trusts_only_fresh(old self, self, report, now)
 
   // A lost detection stops the route, and the next `advance` sends the signal to danger.
   claim if loses_detection(old self, report) {

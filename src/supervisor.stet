@@ -5,7 +5,9 @@ import ./device { Timing, is_in_time_for, is_too_old }
 import ./layout { Layout, Route }
 import ./messages { Input, Output, Refusal, Report }
 import ./outbox { Outbox, is_harmless, needs_permission, orders }
-import ./post { Post, calls_for, confirms_danger, keeps_count, loses_detection, owes_danger }
+import ./post {
+  Post, calls_for, confirms_danger, keeps_count, loses_detection, owes_danger, trusts_only_fresh,
+}
 
 pub type Supervisor {
   layout: Layout,
@@ -128,6 +130,11 @@ pub fn Supervisor.handle(edit self, input: Input, now: Duration, edit outbox: Ou
         and confirms_danger(post, report, now) {
       succeeds and route_from(self, signal) is none
     }
+  }
+
+  // A stale report gives no route a detection, and renews none.
+  claim every signal, post in old @posts {
+    if input is :report(report) { trusts_only_fresh(post, @posts[signal], report, now) }
   }
 
   // A point's report reaches the route that holds it, so a loss always stops that route.
