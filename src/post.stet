@@ -2,7 +2,7 @@
 import ./device { Device, Timing, is_bad_news, is_fresh_answer, is_in_time_for, is_too_old }
 import ./layout { Route }
 import ./messages { Output, Progress, Reason, Report }
-import ./outbox { Outbox, is_harmless, needs_permission }
+import ./outbox { Outbox, is_harmless, needs_permission, orders }
 
 pub type Stage =
   | free       // There's no route.
@@ -77,6 +77,11 @@ pub spec fn trusts_only_fresh(was: Post, post: Post, report: Report, now: Durati
 // Whether the report takes a detection from a route that's setting or clear.
 pub spec fn loses_detection(post: Post, report: Report) -> Bool {
   post.stage is :setting | :cleared and any point in post.points { is_bad_news(point, report) }
+}
+
+// Whether its signal has been told to clear, on a detection that has since run out.
+pub spec fn has_silent_point(post: Post, now: Duration, timing: Timing) -> Bool {
+  post.stage is :cleared and any point in post.points { is_too_old(point, now, timing) }
 }
 
 // Whether its route has been stopped, and the command for danger has yet to be sent.
@@ -230,8 +235,9 @@ pub fn Post.advance(edit self, now: Duration, timing: Timing, edit outbox: Outbo
   }
 
   // The signal isn't cleared, or left clear, on a detection that has run out.
-  claim if @stage is :cleared {
-    every point in @points { not is_too_old(point, now, timing) }
+  claim not has_silent_point(self, now, timing)
+  claim if now >= 0s and has_silent_point(old self, now, timing) {
+    orders(outbox.unsent, @signal.name, :danger)
   }
 
   // A signal that has just been sent back to danger gets its command now.

@@ -6,7 +6,7 @@ import system
 import tasks
 import ./messages { Refusal }
 import ./outbox { Outbox, is_harmless }
-import ./supervisor { Supervisor, is_safe_to_leave, may_send, owes_nothing }
+import ./supervisor { Supervisor, is_safe_to_leave, may_send, orders_danger, owes_nothing }
 
 // How long a shutdown waits for a reader that has stopped taking the output.
 const patience = 5s
@@ -50,7 +50,11 @@ fn Session.now(self) -> Duration { Clock.monotonic() - @started }
 // Acts on what has been heard and on the time, and returns the lines to send.
 fn Session.decide(edit self) -> Text {
   claim @outbox.unsent.is_empty() and owes_nothing(@supervisor)
-  claim before take_lines(_, now, _) { is_current(now, old @started) }
+  claim before take_lines(_, now, outbox) {
+    is_current(now, old @started) and orders_danger(old @supervisor, outbox.unsent, now)
+  }
+
+  claim last take_lines returned text and text == result
 
   now = @now()
   @supervisor.advance(now, edit @outbox)
@@ -65,6 +69,7 @@ spec fn is_current(now: Duration, started: MonotonicTime) -> Bool {
 // The only way out of the outbox, as main.stet claims. So this rule holds whatever filled it.
 fn take_lines(supervisor: Supervisor, now: Duration, edit outbox: Outbox) -> Text {
   proved require every output in outbox.unsent { may_send(supervisor, output, now) }
+  claim result.bytes == (old outbox.unsent).flat_map(output => "{output.line()}\n".bytes)
 
   outbox.take_text()
 }
@@ -72,7 +77,9 @@ fn take_lines(supervisor: Supervisor, now: Duration, edit outbox: Outbox) -> Tex
 // Writes the text, and returns whether a request to stop came meanwhile. It waits for a slow reader
 // for as long as it takes, except in a shutdown.
 fn Session.send(self, text: Str, stop_requests: SignalQueue) -> Bool {
-  claim if succeeds { text.is_empty() or io.write_stdout(text.bytes) returned _ }
+  claim if succeeds {
+    text.is_empty() or (last io.write_stdout(data) returned _ and data == text.bytes)
+  }
 
   if text.is_empty() { return false }
   is_shutting_down = @supervisor.is_shutting_down

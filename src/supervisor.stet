@@ -6,7 +6,8 @@ import ./layout { Layout, Route }
 import ./messages { Input, Output, Refusal, Report }
 import ./outbox { Outbox, is_harmless, needs_permission, orders }
 import ./post {
-  Post, calls_for, confirms_danger, keeps_count, loses_detection, owes_danger, trusts_only_fresh,
+  Post, calls_for, confirms_danger, has_silent_point, keeps_count, loses_detection, owes_danger,
+  trusts_only_fresh,
 }
 
 pub type Supervisor {
@@ -88,6 +89,16 @@ spec fn is_fully_detected(supervisor: Supervisor, signal: Text, now: Duration) -
         and post.points[at].confirmed_by is not none
         and not is_too_old(post.points[at], now, supervisor.timing)
     }
+}
+
+// Whether the messages send to danger each signal that's owed that, and each that's clear on a
+// detection that has run out.
+pub spec fn orders_danger(supervisor: Supervisor, outputs: [Output], now: Duration) -> Bool {
+  every signal, post in supervisor.posts {
+    if owes_danger(post) or has_silent_point(post, now, supervisor.timing) {
+      orders(outputs, signal, :danger)
+    }
+  }
 }
 
 pub spec fn owes_nothing(supervisor: Supervisor) -> Bool {
@@ -213,11 +224,9 @@ pub fn Supervisor.advance(edit self, now: Duration, edit outbox: Outbox) {
   // No deadline releases a route, and nor does another route's request.
   claim keeps_routes(old self, self)
 
-  // Each route that has been stopped has its signal sent to danger now.
+  // Each route that has been stopped, or has a silent point, has its signal sent to danger now.
   claim owes_nothing(self)
-  claim every signal, post in old @posts {
-    if owes_danger(post) { orders(outbox.unsent, signal, :danger) }
-  }
+  claim orders_danger(old self, outbox.unsent, now)
 
   claim if is_harmless(old outbox.unsent) {
     every output in outbox.unsent { may_send(self, output, now) }
@@ -231,9 +240,7 @@ fn Supervisor.advance_posts(edit self, now: Duration, edit outbox: Outbox) {
   proved require now >= 0s
   claim owes_nothing(self)
   claim every signal, post in old @posts { route_from(self, signal) == post.route }
-  claim every signal, post in old @posts {
-    if owes_danger(post) { orders(outbox.unsent, signal, :danger) }
-  }
+  claim orders_danger(old self, outbox.unsent, now)
 
   claim if is_harmless(old outbox.unsent) {
     every output in outbox.unsent { may_send(self, output, now) }
@@ -249,9 +256,7 @@ fn Supervisor.advance_posts(edit self, now: Duration, edit outbox: Outbox) {
     }
 
     invariant every signal, sender in @posts {
-      if not _rest.has(signal) and sender.stage is :cleared {
-        every point in sender.points { not is_too_old(point, now, @timing) }
-      }
+      _rest.has(signal) or not has_silent_point(sender, now, @timing)
     }
 
     post.advance(now, @timing, edit outbox)
