@@ -77,22 +77,51 @@ replies. But its reports have to be true, and a device must never obey a command
 higher number.
 
 ## What's proved
+Of all that the program prints, whatever code asked for it:
+- A signal is told to clear only while every point that the table gives for its route counts as
+  detected in place, on a reply no older than `--check-every` plus `--attempts` times
+  `--reply-timeout`.
+- A point is told to move only to where a route that holds it needs it, and while that route's
+  signal is confirmed at danger.
+- A report that takes a detection from a route that's setting or clear reaches that route and stops
+  it. The command for danger is then printed before any more input is read, unless the output fails.
+  The same goes for a clear signal whose detection has grown too old by the time the supervisor
+  wakes.
+
+These hold at the moment when the lines are decided. They don't cover input that's still unread
+then, or how long the lines wait for their reader.
+
+Of the supervisor's decisions:
 - Two routes never hold the same point or the same signal.
-- A signal is told to clear only while every point of its route counts as detected where the route
-  needs it. A report that takes a detection away stops the route and orders the signal to danger. A
-  stopped route doesn't clear again while it stays reserved.
+- A stopped route doesn't clear again while it stays reserved.
 - A device is confirmed only by a timely reply to its latest command that shows the wanted state.
-  Such a reply always confirms it, and any other reply with that state changes nothing in it.
+  Such a reply confirms it once it's handed over, and any other reply with that state changes
+  nothing in it. A reply is judged by the clock after it has been read.
 - No input or deadline releases a route, except such a confirmation of danger from its own signal.
-  The supervisor never gives up on a signal without recording an alarm.
-- A round of attempts sends no more commands than `--attempts`, and only a confirmation resets the
-  count. That a new round starts only for a new order or at the signaler's word is only tested.
+  That always releases a route that has been given up. Each time the supervisor gives up on a
+  signal, it raises an alarm.
+- A round of attempts sends no more commands than `--attempts`. A signal's count goes back only with
+  a confirmation, when its route reaches a new stage, or after its round has ended in an alarm. So
+  repeating `retry` or `cancel` earns nothing in the middle of a round.
+- The time at which it asks to wake is no later than any deadline of a signal, or of a point whose
+  route is setting or clear.
+- Unless the output fails, it ends only when each signal is either confirmed at danger with its
+  route released, or under an alarm. The list of signals to name on standard error leaves out none
+  that isn't confirmed at danger.
 
-These are about the supervisor's decisions. The rest is only tested: reading the table and the
-messages, passing each input to the right route, printing commands and alarms, waking at the
-deadlines, noticing silent points, the order of waiting requests, keeping points still beyond an
-unconfirmed signal that has no route, and shutting down.
+The proofs rely on the clock never reading earlier than the start, which is checked at run time.
 
-src/railway.tests plays a random signaler and faulty equipment, while an independent inspector checks
-the rules in NOTES.md. src/main.tests runs the whole program in simulated time, and test/run.py runs
-the built one over real pipes.
+## What's only tested
+- Reading the table and the messages, and the wording of each line that's printed.
+- That a request is served at all: its points are commanded, their good replies reach it, and its
+  signal clears. Also the order of waiting requests.
+- The options and their defaults, how long each deadline is, and really waking at it.
+- That a point's count of attempts isn't started again, and that a route which times out, is
+  canceled or hears bad news from its signal is sent to danger.
+- Keeping points still beyond an unconfirmed signal that has no route.
+- That each way to ask for a shutdown starts one, even during a stalled output, and that it ends.
+- The exit codes, and what's written to standard error.
+
+src/railway.tests plays a random signaler, faulty equipment and stalls, while an independent
+inspector checks the rules in NOTES.md. src/main.tests runs the whole program in simulated time,
+also with a slow reader and a failing input, and test/run.py runs the built one over real pipes.
