@@ -260,6 +260,15 @@ pub fn Post.advance(edit self, now: Duration, timing: Timing, edit outbox: Outbo
     for edit point in @points { point.advance(now, timing, edit outbox) }
   }
 
+  // A point that has just been told to move isn't detected, so the signal can't clear in this step.
+  prove every at in (old outbox.unsent).size..outbox.unsent.size {
+    if needs_permission(outbox.unsent[at]) {
+      calls_for(self, outbox.unsent[at])
+        and @stage is :setting
+        and any point in @points { not point.is_confirmed() }
+    }
+  }
+
   if @stage is :setting and @points.all(point => point.is_answering()) {
     @stage = :cleared
     @signal = Device.new(@signal.name, :shows(:clear))
