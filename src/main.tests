@@ -51,6 +51,24 @@ fn with_brittle_input(failure: Stdin.read, scene: fn()) {
   )
 }
 
+// An input that hands over only so much in each read, as a terminal does with a line at a time.
+type NarrowInput { piece_size: Int }
+
+NarrowInput is Stdin {
+  forward read_into, open_file, stat_file
+
+  fn read(self, max_bytes: Int) -> Stdin.read { Stdin.read(min(max_bytes, @piece_size)) }
+}
+
+fn with_narrow_input(piece_size: Int, scene: fn()) {
+  scenarios.run(
+    () => with Stdin = NarrowInput { piece_size } { main() },
+    autostart: false,
+    files: [("table", route_table)],
+    scene,
+  )
+}
+
 type Desk { process: HostProcess, lines_seen: Size = 0 }
 
 // Returns the lines that have been printed since the last look, once that time has passed.
@@ -300,6 +318,26 @@ test "a loss that came during a stall is heard before the signal can clear" with
     expect desk.say("report P3 lost\n".repeat(each(0, 1000)) + "report P1 lost") == []
     expect desk.after(2s)
       == ["refused line 5: not a message", "route west stopping lost P1", "set S1 danger 5"]
+  })
+}
+
+// Reports that change nothing, and are more than one read can take.
+fn chatter() -> Text { "report P3 lost\n".repeat(10_000) }
+
+test "a loss that's waiting to be read keeps the signal from clearing" with scenarios {
+  (piece_size, between) = if each(true, false) { (18, "") } else { (65_536, chatter()) }
+  with_narrow_input(piece_size, () => {
+    var desk = with_west_setting("")
+    expect desk.say("report P1 normal 3\nreport P2 reverse 4\n{between}report P1 lost")
+      == ["route west stopping lost P1", "set S1 danger 5"]
+  })
+}
+
+test "a signal's bad news that's waiting to be read keeps its points still" with scenarios {
+  with_tool(() => {
+    var desk = with_west_setting("")
+    expect desk.say("request east\n{chatter()}report S2 clear")
+      == ["route east waiting", "set S2 danger 5"]
   })
 }
 
