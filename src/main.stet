@@ -34,6 +34,14 @@ claim before Stdin.read(_) {
     and (text.is_empty() or (last io.write_stdout(data) returned _ and data == text.bytes))
 }
 
+// A signal is told to clear, or a point to move, only once a read has found nothing more waiting.
+// No write comes after that read, since a write can stall.
+claim before session.take_lines(_, _, decided) {
+  outbox.is_harmless(decided.unsent)
+    or ((last Stdin.read returned :timed_out | :canceled)
+      and after io.write_stdout(_) returned _ { Stdin.read called })
+}
+
 fn main() -> u8 {
   options = cli.read<Options>("routes") catch e { return cli.report(e) }
   text = io.read_text(options.table.path()) catch e { return io.report(2, "routes: {e}") }
