@@ -46,5 +46,7 @@
 - A route can't be requested again until it's released or withdrawn. A route may have no points.
 - A second request to shut down changes nothing. After the input ends no confirmation can come, so
   any route that's still reserved ends in an alarm.
+- While more input is waiting to be read, no route is reserved, no point is moved and no signal is
+  cleared, since a loss may be among it. Checks and commands for danger still go out.
 - While its output is unread, the supervisor waits and reads nothing. In a shutdown, it gives up
   after about 5 seconds of that.

@@ -83,13 +83,14 @@ Of all that the program prints, whatever code asked for it:
   `--reply-timeout`.
 - A point is told to move only to where a route that holds it needs it, and while that route's
   signal is confirmed at danger.
+- Neither command goes out unless the latest read found no more input waiting.
 - A report that takes a detection from a route that's setting or clear reaches that route and stops
   it. The command for danger is then printed before any more input is read, unless the output fails.
   The same goes for a clear signal whose detection has grown too old by the time the supervisor
   wakes.
 
-These hold at the moment when the lines are decided. They don't cover input that's still unread
-then, or how long the lines wait for their reader.
+These hold at the moment when the lines are decided. They don't cover input that comes after
+that last read, or how long the lines wait for their reader.
 
 Of the supervisor's decisions:
 - Two routes never hold the same point or the same signal.

@@ -35,11 +35,8 @@ claim before Stdin.read(_) {
 }
 
 // A signal is told to clear, or a point to move, only once a read has found nothing more waiting.
-// No write comes after that read, since a write can stall.
 claim before session.take_lines(_, _, decided) {
-  outbox.is_harmless(decided.unsent)
-    or ((last Stdin.read returned :timed_out | :canceled)
-      and after io.write_stdout(_) returned _ { Stdin.read called })
+  outbox.is_harmless(decided.unsent) or session.has_read_everything()
 }
 
 fn main() -> u8 {

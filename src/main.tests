@@ -341,6 +341,15 @@ test "a signal's bad news that's waiting to be read keeps its points still" with
   })
 }
 
+test "a clear goes out once a backlog has been read, wherever that ends" with scenarios {
+  with_tool(() => {
+    var desk = with_west_setting("--check-every 1h")
+    replies = "report P1 normal 3\nreport P2 reverse 4"
+    size = each(32_767, 32_768, 32_769, 65_536, 150_000)
+    expect desk.say(replies.pad_end(size - 1)) == ["set S1 clear 5"]
+  })
+}
+
 test "a request to stop that comes during a stall is obeyed when it ends" with scenarios {
   with_slow_reader(1m, () => {
     var desk = with_west_clear()

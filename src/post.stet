@@ -223,15 +223,22 @@ fn Post.hear_signal(edit self, report: Report, now: Duration, timing: Timing, ed
 }
 
 // Acts on the deadlines that have passed, and sends every command that's due. Nothing else sends
-// one, so all the reports that have been read are heard before a signal is told to clear.
-pub fn Post.advance(edit self, now: Duration, timing: Timing, edit outbox: Outbox) {
+// one, so all the reports that have been read are heard before a signal is told to clear. While
+// others may be waiting to be read, a move or a clear stays due.
+pub fn Post.advance(
+  edit self,
+  now: Duration,
+  timing: Timing,
+  is_caught_up: Bool,
+  edit outbox: Outbox,
+) {
   claim @route == old @route
 
   // It only adds messages. A clear is for its own signal, with every point detected, and a move is
   // for one of its own points, behind a signal that's at danger.
   claim outbox.unsent.starts_with(old outbox.unsent)
   claim every at in (old outbox.unsent).size..outbox.unsent.size {
-    if needs_permission(outbox.unsent[at]) { calls_for(self, outbox.unsent[at]) }
+    if needs_permission(outbox.unsent[at]) { is_caught_up and calls_for(self, outbox.unsent[at]) }
   }
 
   // The signal isn't cleared, or left clear, on a detection that has run out.
@@ -257,18 +264,22 @@ pub fn Post.advance(edit self, now: Duration, timing: Timing, edit outbox: Outbo
 
   if @is_working_points() { @stop_if_exhausted(now, timing, edit outbox) }
   if @is_working_points() {
-    for edit point in @points { point.advance(now, timing, edit outbox) }
+    for edit point in @points {
+      if is_caught_up or point.is_confirmed() { point.advance(now, timing, edit outbox) }
+    }
   }
 
   // A point that has just been told to move isn't detected, so the signal can't clear in this step.
   prove every at in (old outbox.unsent).size..outbox.unsent.size {
     if needs_permission(outbox.unsent[at]) {
-      calls_for(self, outbox.unsent[at])
+      is_caught_up
+        and calls_for(self, outbox.unsent[at])
         and @stage is :setting
         and any point in @points { not point.is_confirmed() }
     }
   }
 
+  if @is_working_points() and not is_caught_up { return }
   if @stage is :setting and @points.all(point => point.is_answering()) {
     @stage = :cleared
     @signal = Device.new(@signal.name, :shows(:clear))

@@ -70,9 +70,15 @@ fn Railway.tell(edit self, line: Str) {
 }
 
 fn Railway.advance(edit self) {
-  @supervisor.advance(@now, edit @outbox)
+  @supervisor.advance(@now, is_caught_up: true, edit @outbox)
   @pass_on_output()
   @inspector.see_pause(@now)
+}
+
+// Lets the supervisor act in the middle of a backlog.
+fn Railway.advance_behind(edit self) {
+  @supervisor.advance(@now, is_caught_up: false, edit @outbox)
+  @pass_on_output()
 }
 
 fn Railway.pass_on_output(edit self) {
@@ -115,6 +121,7 @@ fn Railway.deliver(edit self, count: Int) {
     reply = @replies.remove(@rng.below(@replies.size))
     @tell(reply)
     if @is_faulty() { @replies.push(reply) }
+    if @is_faulty() { @advance_behind() }
   }
 
   @advance()

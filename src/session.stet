@@ -11,6 +11,10 @@ import ./supervisor { Supervisor, is_safe_to_leave, may_send, orders_danger, owe
 // How long a shutdown waits for a reader that has stopped taking the output.
 const patience = 5s
 
+// How much is read before it's acted on. That's less than a pipe holds, so a full pipe whose writer
+// has more to say isn't taken for all there is.
+const batch_size = 32_768
+
 pub type Session {
   pub readonly supervisor: Supervisor,
   outbox: Outbox,
@@ -37,27 +41,42 @@ pub fn Session.new(take supervisor: Supervisor, first_number: Int) -> Session {
 pub fn Session.run(edit self, stop_requests: SignalQueue) {
   claim if succeeds { is_safe_to_leave(@supervisor) }
 
+  var is_caught_up = false
   loop {
-    text = @decide()
+    invariant if is_caught_up { has_read_everything() }
+
+    text = @decide(is_caught_up)
     is_stop_requested = @send(text, stop_requests)
     if @supervisor.is_finished() { return }
-    if is_stop_requested { @supervisor.shut_down(edit @outbox) } else { @receive(stop_requests) }
+    if is_stop_requested {
+      @supervisor.shut_down(edit @outbox)
+      is_caught_up = false
+    } else {
+      is_caught_up = @receive(@time_to_wait(is_caught_up), stop_requests)
+    }
   }
+}
+
+// Whether the latest read found nothing waiting. No write has come since, as a write can stall.
+pub spec fn has_read_everything() -> Bool {
+  (last Stdin.read returned :timed_out | :canceled)
+    and after io.write_stdout(_) returned _ { Stdin.read called }
 }
 
 fn Session.now(self) -> Duration { Clock.monotonic() - @started }
 
 // Acts on what has been heard and on the time, and returns the lines to send.
-fn Session.decide(edit self) -> Text {
+fn Session.decide(edit self, is_caught_up: Bool) -> Text {
   claim @outbox.unsent.is_empty() and owes_nothing(@supervisor)
   claim before take_lines(_, now, outbox) {
     is_current(now, old @started) and orders_danger(old @supervisor, outbox.unsent, now)
   }
 
+  claim before take_lines(_, _, outbox) { is_caught_up or is_harmless(outbox.unsent) }
   claim last take_lines returned text and text == result
 
   now = @now()
-  @supervisor.advance(now, edit @outbox)
+  @supervisor.advance(now, is_caught_up, edit @outbox)
   take_lines(@supervisor, now, edit @outbox)
 }
 
@@ -101,34 +120,62 @@ fn write(text: Str) -> io.Error? {
   none
 }
 
-// Waits for the next event, and hands it to the supervisor.
-fn Session.receive(edit self, stop_requests: SignalQueue) {
+fn Session.time_to_wait(self, is_caught_up: Bool) -> Duration {
+  // Work that was held back for unread input goes ahead as soon as there turns out to be no more.
+  if not is_caught_up and not @supervisor.is_shutting_down { return 1ms }
+
+  // Even an overdue deadline waits a moment, so that input that's already there is read first.
+  if @supervisor.due() is some(due) { max(due - @now(), 1ms) } else { forever }
+}
+
+// Waits for the next event, and hands the supervisor a batch of what has come. Returns whether a
+// read then found nothing more waiting.
+fn Session.receive(edit self, wait: Duration, stop_requests: SignalQueue) -> Bool {
   // It never waits with a command for danger still to send.
   proved require @outbox.unsent.is_empty() and owes_nothing(@supervisor)
+
+  claim if result { last Stdin.read returned :timed_out | :canceled }
 
   // A request to stop is obeyed, whatever came with it.
   claim if SignalQueue.next returned some(_) { @supervisor.is_shutting_down }
 
-  // Even an overdue deadline waits a moment, so that input that's already there is read first.
-  wait = if @supervisor.due() is some(due) { max(due - @now(), 1ms) } else { forever }
-  has_input_ended = @has_input_ended
-  (input, stop_request) =
-    tasks.race(() => read_input(has_input_ended), () => stop_requests.next(wait))
-  match input {
-    :ok(bytes) => @handle_lines(bytes)
-    :timed_out | :canceled => {}
+  if @has_input_ended {
+    if stop_requests.next(wait) is not none { @supervisor.shut_down(edit @outbox) }
+    return false
+  }
+
+  (first, stop_request) = tasks.race(() => Stdin.read(batch_size), () => stop_requests.next(wait))
+  (bytes, last_read) = read_batch(first)
+  @handle_lines(bytes)
+  match last_read {
+    :ok(_) | :timed_out | :canceled => {}
     :closed => @end_input(none)
     :failed(e) => @end_input("{e}")
     :malformed => @end_input("the read broke")
   }
 
   if stop_request is not none { @supervisor.shut_down(edit @outbox) }
+  last_read is :timed_out | :canceled
 }
 
-fn read_input(has_ended: Bool) -> Stdin.read {
-  if not has_ended { return Stdin.read(65_536) }
-  _ = tasks.sleep(forever)
-  :canceled
+// Goes on from a first read until nothing is waiting or the batch is full. Returns all the bytes,
+// and the answer to the last read.
+fn read_batch(take first: Stdin.read) -> (List<u8>, Stdin.read) {
+  // Input may have come since a wait was canceled, as when the process was suspended.
+  var answer = if first is :timed_out | :canceled { read_waiting() } else { first }
+  var bytes = List<u8>()
+  while answer is :ok(piece) {
+    bytes.extend(piece)
+    if bytes.size >= batch_size { break }
+    answer = read_waiting()
+  }
+
+  (bytes, answer)
+}
+
+// Reads what has already come. It's :canceled if that's nothing.
+fn read_waiting() -> Stdin.read {
+  tasks.race(() => Stdin.read(batch_size), () => tasks.sleep(0s)).0
 }
 
 // No confirmation can come now, but the signals are still sent to danger, with all their attempts.

@@ -217,8 +217,9 @@ fn Supervisor.hear(edit self, report: Report, now: Duration, edit outbox: Outbox
   }
 }
 
-// Reserves the waiting routes that can go ahead, and sends every command that's due.
-pub fn Supervisor.advance(edit self, now: Duration, edit outbox: Outbox) {
+// Reserves the waiting routes that can go ahead, and sends every command that's due. Unless the
+// caller is caught up with its input, reservations, moves and clears are left for a later call.
+pub fn Supervisor.advance(edit self, now: Duration, is_caught_up: Bool, edit outbox: Outbox) {
   require now >= 0s
 
   // No deadline releases a route, and nor does another route's request.
@@ -229,28 +230,31 @@ pub fn Supervisor.advance(edit self, now: Duration, edit outbox: Outbox) {
   claim orders_danger(old self, outbox.unsent, now)
 
   claim if is_harmless(old outbox.unsent) {
-    every output in outbox.unsent { may_send(self, output, now) }
+    (is_caught_up or is_harmless(outbox.unsent))
+      and every output in outbox.unsent { may_send(self, output, now) }
   }
 
-  if not @waiting.is_empty() { @reserve_waiting(edit outbox) }
-  @advance_posts(now, edit outbox)
+  if is_caught_up and not @waiting.is_empty() { @reserve_waiting(edit outbox) }
+  @advance_posts(now, is_caught_up, edit outbox)
 }
 
-fn Supervisor.advance_posts(edit self, now: Duration, edit outbox: Outbox) {
+fn Supervisor.advance_posts(edit self, now: Duration, is_caught_up: Bool, edit outbox: Outbox) {
   proved require now >= 0s
   claim owes_nothing(self)
   claim every signal, post in old @posts { route_from(self, signal) == post.route }
   claim orders_danger(old self, outbox.unsent, now)
 
   claim if is_harmless(old outbox.unsent) {
-    every output in outbox.unsent { may_send(self, output, now) }
+    (is_caught_up or is_harmless(outbox.unsent))
+      and every output in outbox.unsent { may_send(self, output, now) }
   }
 
   for _, edit post in @posts {
     invariant if is_harmless(old outbox.unsent) {
       every output in outbox.unsent {
         if needs_permission(output) {
-          any signal, sender in @posts { not _rest.has(signal) and calls_for(sender, output) }
+          is_caught_up
+            and any signal, sender in @posts { not _rest.has(signal) and calls_for(sender, output) }
         }
       }
     }
@@ -259,7 +263,7 @@ fn Supervisor.advance_posts(edit self, now: Duration, edit outbox: Outbox) {
       _rest.has(signal) or not has_silent_point(sender, now, @timing)
     }
 
-    post.advance(now, @timing, edit outbox)
+    post.advance(now, @timing, is_caught_up, edit outbox)
   }
 }
 

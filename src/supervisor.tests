@@ -17,7 +17,7 @@ fn Bench.say(edit self, lines: [Str]) -> List<Text> {
     @supervisor.handle(messages.parse(line) else panic("not a message"), @now, edit @outbox)
   }
 
-  @supervisor.advance(@now, edit @outbox)
+  @supervisor.advance(@now, is_caught_up: true, edit @outbox)
   @outbox.take_text().lines().map(line => copy line)
 }
 

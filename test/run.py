@@ -1,6 +1,7 @@
 #!/usr/bin/env python3
 # Plays the signaler and the equipment for the built program, over real pipes and in real time.
 import os
+import pty
 import signal
 import subprocess
 import threading
@@ -120,6 +121,26 @@ def sigterm_outlasts_a_stall():
     assert process.wait() == 0
 
 
+def a_terminal_is_read_to_its_last_line_before_a_clear():
+    keyboard, terminal = pty.openpty()
+    process = start("main S1 P1=normal\n", *PATIENT, stdin=terminal)
+    expect(process, "set S1 danger 1")
+    os.write(keyboard, b"report S1 danger 1\nrequest main\n")
+    expect(process, "route main waiting", "route main setting", "set P1 normal 2")
+
+    # It's stopped meanwhile, so that both lines are waiting when it reads the first.
+    process.send_signal(signal.SIGSTOP)
+    os.waitpid(process.pid, os.WUNTRACED)
+    os.write(keyboard, b"report P1 normal 2\nreport P1 lost\n")
+    echo = b""
+    while b"lost\r\n" not in echo:
+        echo += os.read(keyboard, 4096)
+    process.send_signal(signal.SIGCONT)
+    expect(process, "route main stopping lost P1", "set S1 danger 3")
+    process.kill()
+    process.wait()
+
+
 def a_large_junction(count=2_000):
     # Each route shares a point with the next, and all are requested at once, the even ones first.
     table = "".join(f"r{n} S{n} P{n}=normal P{n + 1}=reverse Q{n}=normal\n" for n in range(count))
@@ -171,4 +192,5 @@ an_input_that_cannot_be_read_exits_with_3()
 a_reader_that_stalls_does_not_hold_up_sigterm()
 a_reply_that_waits_out_a_stall_is_late()
 sigterm_outlasts_a_stall()
+a_terminal_is_read_to_its_last_line_before_a_clear()
 a_large_junction()
