@@ -239,6 +239,16 @@ test "by default, silent points keep a signal clear for four seconds" with scena
   })
 }
 
+test "a clear isn't sent again while a point has missed a check" with scenarios {
+  with_tool(() => {
+    var desk = with_west_setting("")
+    expect desk.say("report P2 reverse 4\nreport P1 normal 3") == ["set S1 clear 5"]
+    expect desk.only_after(1s) == ["check P1 6", "check P2 7", "set S1 clear 8"]
+    expect desk.only_after(1s) == ["check P1 9", "check P2 10"]
+    expect desk.only_after(1s) == ["route west stopping timeout S1", "set S1 danger 11"]
+  })
+}
+
 test "by default, stuck points get three attempts of five seconds" with scenarios {
   with_tool(() => {
     var desk = with_west_setting("")
