@@ -102,6 +102,11 @@ pub spec fn is_too_old(device: Device, now: Duration, timing: Timing) -> Bool {
     and now >= device.confirmed_at + timing.check_every + timing.reply_timeout * timing.attempts
 }
 
+// A detected point that has had to be asked a second time.
+pub spec fn has_missed_check(device: Device) -> Bool {
+  device.confirmed_by is not none and device.attempts >= 2
+}
+
 pub fn Device.hear(edit self, report: Report, now: Duration, timing: Timing) {
   // The answer that it's waiting for confirms it. No other report does, or earns more attempts.
   claim if is_fresh_answer(old self, report, now) {

@@ -40,6 +40,12 @@ fn Inspector.is_detected(self, plan: Plan) -> Bool {
   plan.positions.all((point, position) => @shows(point, position))
 }
 
+fn Inspector.has_missed_check(self, plan: Plan, now: Duration) -> Bool {
+  plan.positions.keys().any(point => {
+    @unanswered.get(point) is some(count) and (count > 1 or now >= @latest[point].deadline)
+  })
+}
+
 fn Inspector.longest_silence(self) -> Duration {
   @limits.check_every + @limits.reply * @limits.attempts
 }
@@ -86,7 +92,10 @@ pub fn Inspector.see_output(edit self, line: Str, now: Duration) {
   match line.words().list() {
     ["set", signal, "danger", number] => @see_command(signal, "danger", number, now + @limits.reply)
     ["set", signal, "clear", number] => {
-      expect @active().any(plan => plan.signal == signal and @is_detected(plan))
+      expect @active().any(plan => {
+        plan.signal == signal and @is_detected(plan) and not @has_missed_check(plan, now)
+      })
+
       @see_command(signal, "clear", number, now + @limits.reply)
     }
     ["set", point, position, number] => {

@@ -1,7 +1,7 @@
 // The whole junction: which route holds which points, and the requests that wait for them.
 // It uses no ports. Its caller hands it each input, calls `advance`, and sends what's in the
 // outbox.
-import ./device { Timing, is_in_time_for, is_too_old }
+import ./device { Timing, has_missed_check, is_in_time_for, is_too_old }
 import ./layout { Layout, Route }
 import ./messages { Input, Output, Refusal, Report }
 import ./outbox { Outbox, is_harmless, needs_permission, orders }
@@ -63,8 +63,9 @@ pub proof fn points_are_never_shared(supervisor: Supervisor, first: Text, second
 }
 
 // The rule for what goes out. A signal is told to clear only while every point that the table gives
-// for its route is detected in place, and recently. A point is told to move only for a route that
-// holds it, to where that route needs it, and while that route's signal is confirmed at danger.
+// for its route is detected in place, recently, and has missed no check since. A point is told to
+// move only for a route that holds it, to where that route needs it, and while that route's signal
+// is confirmed at danger.
 pub spec fn may_send(supervisor: Supervisor, output: Output, now: Duration) -> Bool {
   match output {
     :set(signal, :shows(:clear), _) => is_fully_detected(supervisor, signal, now)
@@ -87,6 +88,7 @@ spec fn is_fully_detected(supervisor: Supervisor, signal: Text, now: Duration) -
       post.points[at].name == need.point
         and post.points[at].wanted == :lies(need.position)
         and post.points[at].confirmed_by is not none
+        and not has_missed_check(post.points[at])
         and not is_too_old(post.points[at], now, supervisor.timing)
     }
 }
