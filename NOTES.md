@@ -36,8 +36,8 @@
   sent to danger.
 - A point that falls silent keeps its detection for at most `--check-every` plus `--attempts` times
   `--reply-timeout`. That time runs even while the supervisor is held up, so a check that goes out
-  late has only what's left of it. A signal isn't newly cleared while one of its points has missed a
-  check.
+  late has only what's left of it. A signal isn't told to clear while one of its points has missed a
+  check. A retry that falls due then is skipped, and counts as an attempt.
 - A report that disagrees with an unanswered command spends that attempt. The retry goes out at the
   timeout, so a moving point should say nothing until it arrives or gives up.
 - Giving up a route always takes a new confirmation of danger, even if its signal never cleared.

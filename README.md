@@ -80,7 +80,7 @@ higher number.
 Of all that the program prints, whatever code asked for it:
 - A signal is told to clear only while every point that the table gives for its route counts as
   detected in place, on a reply no older than `--check-every` plus `--attempts` times
-  `--reply-timeout`.
+  `--reply-timeout`, and has missed no check since.
 - A point is told to move only to where a route that holds it needs it, and while that route's
   signal is confirmed at danger.
 - Neither command goes out unless the latest read found no more input waiting.

@@ -181,6 +181,14 @@ pub fn Device.advance(edit self, now: Duration, timing: Timing, edit outbox: Out
   }
 }
 
+// Spends a signal's attempt that's due without sending it, as if the command had been lost.
+pub fn Device.skip_attempt(edit self, now: Duration, timing: Timing) {
+  if not @is_due(now) { return }
+  @awaited = none
+  @attempts += 1
+  @due = now + timing.reply_timeout
+}
+
 // The earlier of two due times, where none is never.
 pub fn earlier(a: Duration?, b: Duration?) -> Duration? {
   if a is some(first) and b is some(second) { min(first, second) } else { a else b }

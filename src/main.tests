@@ -249,6 +249,17 @@ test "a clear isn't sent again while a point has missed a check" with scenarios 
   })
 }
 
+test "a clear is sent again once the point that missed a check has answered" with scenarios {
+  with_tool(() => {
+    var desk = with_west_setting("--attempts 4")
+    expect desk.say("report P2 reverse 4\nreport P1 normal 3") == ["set S1 clear 5"]
+    expect desk.after(2s).last_items(2) == ["check P1 9", "check P2 10"]
+    expect desk.say("report P1 normal 9\nreport P2 reverse 10\nreport S1 clear 8") == []
+    expect desk.only_after(910ms) == ["set S1 clear 11"]
+    expect desk.say("report S1 clear 11").has("route west clear")
+  })
+}
+
 test "by default, stuck points get three attempts of five seconds" with scenarios {
   with_tool(() => {
     var desk = with_west_setting("")

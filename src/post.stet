@@ -1,5 +1,7 @@
 // A signal post: one signal, and the route that's reserved from it, if any.
-import ./device { Device, Timing, is_bad_news, is_fresh_answer, is_in_time_for, is_too_old }
+import ./device {
+  Device, Timing, has_missed_check, is_bad_news, is_fresh_answer, is_in_time_for, is_too_old,
+}
 import ./layout { Route }
 import ./messages { Output, Progress, Reason, Report }
 import ./outbox { Outbox, is_harmless, needs_permission, orders }
@@ -96,7 +98,11 @@ pub spec fn owes_danger(post: Post) -> Bool {
 // Whether the post calls for this clear, or this move of a point.
 pub spec fn calls_for(post: Post, output: Output) -> Bool {
   match output {
-    :set(signal, :shows(:clear), _) => post.stage is :cleared and signal == post.signal.name
+    :set(signal, :shows(:clear), _) => {
+      post.stage is :cleared
+        and signal == post.signal.name
+        and every point in post.points { not has_missed_check(point) }
+    }
     :set(name, :lies(position), _) => {
       post.stage is :setting
         and any point in post.points { point.name == name and point.wanted == :lies(position) }
@@ -280,7 +286,8 @@ pub fn Post.advance(
   }
 
   if @is_working_points() and not is_caught_up { return }
-  if @stage is :setting and @points.all(point => point.is_answering()) {
+  may_clear = @points.all(point => point.is_answering())
+  if @stage is :setting and may_clear {
     @stage = :cleared
     @signal = Device.new(@signal.name, :shows(:clear))
   }
@@ -290,7 +297,11 @@ pub fn Post.advance(
     outbox.raise_alarm(@signal.name)
   }
 
-  @signal.advance(now, timing, edit outbox)
+  if @stage is :cleared and not may_clear {
+    @signal.skip_attempt(now, timing)
+  } else {
+    @signal.advance(now, timing, edit outbox)
+  }
 }
 
 fn Post.stop_if_exhausted(edit self, now: Duration, timing: Timing, edit outbox: Outbox) {
