@@ -13,12 +13,11 @@ PATIENT = ["--move-timeout", "1m", "--reply-timeout", "1m"]
 LONG_NAME = "r" * 2_000_000  # A line about this route is more than a pipe holds.
 
 
-def start(table, *options, stdin=subprocess.PIPE):
+def start(table, *options, stdin=subprocess.PIPE, stderr=subprocess.PIPE):
     with open("table", "w") as file:
         file.write(table)
-    pipe = subprocess.PIPE
     command = [os.environ["PROGRAM"], "table", *options]
-    return subprocess.Popen(command, stdin=stdin, stdout=pipe, stderr=pipe, text=True)
+    return subprocess.Popen(command, stdin=stdin, stdout=subprocess.PIPE, stderr=stderr, text=True)
 
 
 def say(process, line):
@@ -88,8 +87,8 @@ def a_reader_that_stalls_does_not_hold_up_sigterm():
     assert process.wait() == 3
 
 
-def stalled_at_a_request(*options):
-    process = start(f"{LONG_NAME} S1 P1=normal\n", "--reply-timeout", "1m", *options)
+def stalled_at_a_request(*options, **streams):
+    process = start(f"{LONG_NAME} S1 P1=normal\n", "--reply-timeout", "1m", *options, **streams)
     expect(process, "set S1 danger 1")
     say(process, f"report S1 danger 1\nrequest {LONG_NAME}")
     assert process.stdout.read(6) == "route "
@@ -119,6 +118,22 @@ def sigterm_outlasts_a_stall():
     say(process, "report S1 danger 3")
     expect(process, f"route {LONG_NAME} released")
     assert process.wait() == 0
+
+
+def a_shutdown_ends_even_if_standard_error_is_stalled_too():
+    # The two streams share a pipe, as after 2>&1.
+    options = ["--move-timeout", "1m"]
+    processes = [stalled_at_a_request(*options, stderr=subprocess.STDOUT) for _ in range(2)]
+    by_signal, by_message = processes
+    try:
+        for process in processes:
+            resume_reading(process)
+        by_signal.terminate()
+        say(by_message, "shutdown")
+        assert [process.wait(timeout=30) for process in processes] == [3, 3]
+    finally:
+        for process in processes:
+            process.kill()
 
 
 def a_terminal_is_read_to_its_last_line_before_a_clear():
@@ -192,5 +207,6 @@ an_input_that_cannot_be_read_exits_with_3()
 a_reader_that_stalls_does_not_hold_up_sigterm()
 a_reply_that_waits_out_a_stall_is_late()
 sigterm_outlasts_a_stall()
+a_shutdown_ends_even_if_standard_error_is_stalled_too()
 a_terminal_is_read_to_its_last_line_before_a_clear()
 a_large_junction()
