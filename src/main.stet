@@ -3,6 +3,7 @@
 // Supervises the routes in TABLE. Requests and the equipment's reports come on standard input, and
 // commands and news go to standard output.
 import cli
+import exec
 import io
 import sockets
 import ./device { Attempts, Interval, Timing }
@@ -37,6 +38,14 @@ claim before Stdin.read(_) {
 // A signal is told to clear, or a point to move, only once a read has found nothing more waiting.
 claim before session.take_lines(_, _, decided) {
   outbox.is_harmless(decided.unsent) or session.has_read_everything()
+}
+
+// These two wait for their reader without limit, and could keep a shutdown from ending. So once it
+// has begun to supervise, they're used only if there's no other way to reach standard error.
+claim before Log.line(_) { Session.run never called }
+
+claim before Stderr.write(_) {
+  Session.run never called or last Exec.standard_stream returned :failed(_)
 }
 
 fn main() -> u8 {
