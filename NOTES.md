@@ -49,4 +49,5 @@
 - While more input is waiting to be read, no route is reserved, no point is moved and no signal is
   cleared, since a loss may be among it. Checks and commands for danger still go out.
 - While its output is unread, the supervisor waits and reads nothing. In a shutdown, it gives up
-  after about 5 seconds of that.
+  on a write that hasn't finished after 5 to 7 seconds, even if the reader is only slow.
+- Its last words on standard error are dropped if nobody reads them for 5 seconds.

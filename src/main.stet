@@ -5,7 +5,9 @@
 import cli
 import exec
 import io
+import net
 import sockets
+import tasks
 import ./device { Attempts, Interval, Timing }
 import ./layout
 import ./outbox
@@ -66,23 +68,36 @@ fn main() -> u8 {
 
   var running = Session.new(Supervisor.new(junction, timing), options.first_number)
   sockets.receive_signals([:int, :term, :hup], signals => running.run(signals)) catch e {
-    _ = report_alarms(running.supervisor)
     reason: LogLine = if e.reason is :canceled { "nobody is reading them" } else { "{e}" }
-    return io.report(3, "routes: can't send commands: {reason}")
+    return finish(running.supervisor, "can't send commands: {reason}")
   }
 
-  has_alarms = report_alarms(running.supervisor)
-  if running.input_error is some(e) { return io.report(3, "routes: can't read the input: {e}") }
-  if has_alarms { 1 } else { 0 }
+  if running.input_error is some(e) {
+    return finish(running.supervisor, "can't read the input: {e}")
+  }
+
+  finish(running.supervisor, none)
 }
 
-// Says on standard error what's being left unsafe, and returns whether anything is.
-fn report_alarms(supervisor: Supervisor) -> Bool {
+// Says on standard error what's being left unsafe and what failed, and returns the exit code.
+fn finish(supervisor: Supervisor, failure: LogLine?) -> u8 {
   posts = supervisor.posts_not_at_danger()
+  var lines = List<Text>()
   for post in posts {
     reserved = if post.route is some(route) { ", so route {route.name} stays reserved" } else { "" }
-    io.print_error("routes: alarm: {post.signal.name} isn't confirmed at danger{reserved}")
+    lines.push("routes: alarm: {post.signal.name} isn't confirmed at danger{reserved}")
   }
 
-  not posts.is_empty()
+  if failure is some(reason) { lines.push("routes: {reason}") }
+  if not lines.is_empty() { print_last_words(lines.join("\n")) }
+  if failure is not none { 3 } else if posts.is_empty() { 0 } else { 1 }
+}
+
+// Prints to standard error, and gives up if nobody reads it. The exit code still tells the outcome.
+fn print_last_words(text: Str) {
+  match Exec.standard_stream(:error) {
+    :ok(stream) =>
+      _ = tasks.idle_write_timeout(session.patience, () => Net.write(stream, "{text}\n"))
+    :failed(_) => io.print_error(text)
+  }
 }

@@ -9,7 +9,7 @@ import ./outbox { Outbox, is_harmless }
 import ./supervisor { Supervisor, is_safe_to_leave, may_send, orders_danger, owes_nothing }
 
 // How long a shutdown waits for a reader that has stopped taking the output.
-const patience = 5s
+pub const patience = 5s
 
 // How much is read before it's acted on. That's less than a pipe holds, so a full pipe whose writer
 // has more to say isn't taken for all there is.
