@@ -29,6 +29,7 @@ Options is cli.Cli { table as "TABLE" }
 // Apart from the help, all that's printed has passed the rule on `take_lines`.
 claim before io.write_stdout(data) { last session.take_lines returned text and data == text.bytes }
 claim never uses Stdout except [io.write_stdout, cli.read, cli.report]
+claim before Exec.standard_stream(stream) { stream is :error }
 claim never uses outbox.Outbox.take_text except [session.take_lines]
 
 // All that has been decided is written before the next input is read.

@@ -65,12 +65,14 @@ pub proof fn points_are_never_shared(supervisor: Supervisor, first: Text, second
 // The rule for what goes out. A signal is told to clear only while every point that the table gives
 // for its route is detected in place, recently, and has missed no check since. A point is told to
 // move only for a route that holds it, to where that route needs it, and while that route's signal
-// is confirmed at danger.
+// is confirmed at danger. Neither is sent for a route that has been stopped, whose points still
+// have the detections from before.
 pub spec fn may_send(supervisor: Supervisor, output: Output, now: Duration) -> Bool {
   match output {
     :set(signal, :shows(:clear), _) => is_fully_detected(supervisor, signal, now)
     :set(point, :lies(position), _) => any _, post in supervisor.posts {
-      shows_danger(post)
+      post.stage is :setting
+        and shows_danger(post)
         and post.route is some(route)
         and any need in route.needs { need.point == point and need.position == position }
     }
@@ -80,6 +82,7 @@ pub spec fn may_send(supervisor: Supervisor, output: Output, now: Duration) -> B
 
 spec fn is_fully_detected(supervisor: Supervisor, signal: Text, now: Duration) -> Bool {
   supervisor.posts.get(signal) is some(post)
+    and post.stage is :cleared
     and post.route is some(route)
     and route.signal == signal
     and supervisor.layout.routes.get(route.name) == route
