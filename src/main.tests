@@ -69,6 +69,27 @@ fn with_narrow_input(piece_size: Int, scene: fn()) {
   )
 }
 
+// An input that logs a line for each read, so that a test can count them.
+type CountedInput {}
+
+CountedInput is Stdin {
+  forward read_into, open_file, stat_file
+
+  fn read(self, max_bytes: Int) -> Stdin.read {
+    Log.line("read")
+    Stdin.read(max_bytes)
+  }
+}
+
+fn with_counted_input(scene: fn()) {
+  scenarios.run(
+    () => with Stdin = CountedInput {} { main() },
+    autostart: false,
+    files: [("table", route_table)],
+    scene,
+  )
+}
+
 type Desk { process: HostProcess, lines_seen: Size = 0 }
 
 // Returns the lines that have been printed since the last look, once that time has passed.
@@ -368,6 +389,15 @@ test "a clear goes out once a backlog has been read, wherever that ends" with sc
     replies = "report P1 normal 3\nreport P2 reverse 4"
     size = each(32_767, 32_768, 32_769, 65_536, 150_000)
     expect desk.say(replies.pad_end(size - 1)) == ["set S1 clear 5"]
+  })
+}
+
+test "with nothing to do, it sleeps, even after a backlog" with scenarios {
+  with_counted_input(() => {
+    var desk = with_west_clear()
+    expect desk.say(chatter()) == []
+    reads = desk.process.stderr().lines().size
+    expect reads > 0 and desk.after(1s) == [] and desk.process.stderr().lines().size == reads
   })
 }
 
