@@ -1,6 +1,21 @@
 # Notes
 
 ## Open questions about the spec
+- **Should a signal that's stuck at clear block more than its own route?** It keeps only the points
+  that its route reserved. If one of them lies wrong, a train could run onto other points, which
+  another route may still move and clear over. A route that already holds points beyond a stuck
+  signal carries on too. Stopping all of those would be safer, but one fault would close more track.
+- **Should each run choose new command numbers by itself?** They start at 1 unless `--first-number`
+  says otherwise, so an earlier run's late reply can confirm a new command. Numbers taken from the
+  clock would prevent that, but no two runs would print the same lines.
+- **Should a slow reply to a move be checked before the signal clears?** It isn't. A detection's age
+  counts from when its reply is read, and that reply may have been on its way, or waiting out a
+  stall, for up to `--move-timeout`. A check would rule that out, for one more exchange.
+- **Should it go on reading while its output is unread?** It doesn't, so its memory stays bounded.
+  But a simulator that stops reading while it writes can deadlock with it, given thousands of
+  commands at once. And a clear that's being written can't be recalled, so danger follows it.
+- **Should a shutdown wait for a reader that's slow but still reading?** It doesn't, so it always
+  ends soon. Commands for danger may then go unsent, and their signals are named on standard error.
 - **Does a lost detection release the route?** The spec lists only timeout, cancellation and
   shutdown as releasing. A train may be on the points, so they stay reserved until the signaler
   cancels, and the signal never clears again by itself.
@@ -8,7 +23,7 @@
   that answers none of its attempts has lost its detection.
 - **Does a detection outlast a stall?** No. If the supervisor is held up, as by unread output, for
   longer than a point may be silent, the route is stopped and held when it resumes, even though the
-  point was never asked. Otherwise a signal could clear on a detection of any age.
+  point was never asked. That goes for detections that had been read before the stall.
 - **Is a late reply stale if it brings bad news?** A late reply never confirms anything. But one that
   disagrees, and is no older than the confirmation that it contradicts, takes that confirmation
   away. Ignoring it would leave a signal clear over points that are known to be wrong.
@@ -24,7 +39,8 @@
 4. Two routes never hold the same point, or the same signal, together.
 5. An unanswered command is sent only a limited number of times.
 6. Competing requests are served in the order they came, and a request waits only while something
-   that it needs is reserved, wanted by an earlier request, or beyond an unconfirmed signal.
+   that it needs is reserved, wanted by an earlier request, or beyond an unconfirmed signal, or
+   while there's input to read first.
 
 ## Other rules
 - Routes compete if they share a signal or any point, even in the same position. A route reserves all
@@ -35,9 +51,10 @@
   that reports a state other than the one it had confirmed. If that signal has no route, it's just
   sent to danger.
 - A point that falls silent keeps its detection for at most `--check-every` plus `--attempts` times
-  `--reply-timeout`. That time runs even while the supervisor is held up, so a check that goes out
-  late has only what's left of it. A signal isn't told to clear while one of its points has missed a
-  check. A retry that falls due then is skipped, and counts as an attempt.
+  `--reply-timeout`, from when its last reply was read. That time runs even while the supervisor is
+  held up, so a check that goes out late has only what's left of it.
+- A signal isn't told to clear while one of its points has missed a check. A retry that falls due
+  then is skipped, and counts as an attempt.
 - A report that disagrees with an unanswered command spends that attempt. The retry goes out at the
   timeout, so a moving point should say nothing until it arrives or gives up.
 - Giving up a route always takes a new confirmation of danger, even if its signal never cleared.

@@ -46,7 +46,7 @@ hand, give yourself time, and type the lines that are marked `>`:
 | `--reply-timeout` | 1s | How long any other command has to be answered |
 | `--check-every` | 1s | How soon a detected point is asked again |
 | `--attempts` | 3 | How many times a command is sent, in all |
-| `--first-number` | 1 | The first command's number. Start above an earlier run's if its replies may still arrive |
+| `--first-number` | 1 | The first command's number. Start above an earlier run's, unless the equipment has restarted too |
 
 It exits with 0 if every signal is confirmed at danger, 1 if one isn't, 2 for a bad table or option,
 and 3 if its input or output fails. Signals that aren't confirmed are named on standard error.
@@ -74,23 +74,24 @@ and 3 if its input or output fails. Signals that aren't confirmed are named on s
 Every command has a new number, even a retry. Only a reply with a device's latest number confirms
 it, and only before the timeout. The equipment may lose commands, and lose, repeat, delay or reorder
 replies. But its reports have to be true, and a device must never obey a command after one with a
-higher number.
+higher number. The simulator has to keep reading while it writes, or each could wait for the other.
 
 ## What's proved
 Of all that the program prints, whatever code asked for it:
 - A signal is told to clear only while every point that the table gives for its route counts as
-  detected in place, on a reply no older than `--check-every` plus `--attempts` times
-  `--reply-timeout`, and has missed no check since.
+  detected in place, and has missed no check. Each one's reply was read no longer ago than
+  `--check-every` plus `--attempts` times `--reply-timeout`.
 - A point is told to move only to where a route that holds it needs it, and while that route's
   signal is confirmed at danger.
-- Neither command goes out unless the latest read found no more input waiting.
+- Neither command goes out for a route that has been stopped, or unless the latest read found no
+  more input waiting.
 - A report that takes a detection from a route that's setting or clear reaches that route and stops
   it. The command for danger is then printed before any more input is read, unless the output fails.
   The same goes for a clear signal whose detection has grown too old by the time the supervisor
   wakes.
 
 These hold at the moment when the lines are decided. They don't cover input that comes after
-that last read, or how long the lines wait for their reader.
+that last read, how long a reply took to be read, or how long the lines wait for their reader.
 
 Of the supervisor's decisions:
 - Two routes never hold the same point or the same signal.
@@ -113,7 +114,8 @@ Of the supervisor's decisions:
 The proofs rely on the clock never reading earlier than the start, which is checked at run time.
 
 ## What's only tested
-- Reading the table and the messages, and the wording of each line that's printed.
+- Reading the table and the messages, handing each message to the supervisor, and the wording of
+  each line that's printed.
 - That a request is served at all: its points are commanded, their good replies reach it, and its
   signal clears. Also the order of waiting requests.
 - The options and their defaults, how long each deadline is, and really waking at it.
@@ -121,8 +123,9 @@ The proofs rely on the clock never reading earlier than the start, which is chec
   canceled or hears bad news from its signal is sent to danger.
 - Keeping points still beyond an unconfirmed signal that has no route.
 - That each way to ask for a shutdown starts one, even during a stalled output, and that it ends.
-- The exit codes, and what's written to standard error.
+- The exit codes, and what's written to standard error, or dropped if nobody reads it.
 
 src/railway.tests plays a random signaler, faulty equipment and stalls, while an independent
 inspector checks the rules in NOTES.md. src/main.tests runs the whole program in simulated time,
-also with a slow reader and a failing input, and test/run.py runs the built one over real pipes.
+also with a slow reader and a failing input, and test/run.py runs the built one over real pipes and
+a terminal.
