@@ -8,27 +8,6 @@
 - **Should each run choose new command numbers by itself?** They start at 1 unless `--first-number`
   says otherwise, so an earlier run's late reply can confirm a new command. Numbers taken from the
   clock would prevent that, but no two runs would print the same lines.
-- **Should a slow reply to a move be checked before the signal clears?** It isn't. A detection's age
-  counts from when its reply is read, and that reply may have been on its way, or waiting out a
-  stall, for up to `--move-timeout`. A check would rule that out, for one more exchange.
-- **Should it go on reading while its output is unread?** It doesn't, so its memory stays bounded.
-  But a simulator that stops reading while it writes can deadlock with it, given thousands of
-  commands at once. And a clear that's being written can't be recalled, so danger follows it.
-- **Should a shutdown wait for a reader that's slow but still reading?** It doesn't, so it always
-  ends soon. Commands for danger may then go unsent, and their signals are named on standard error.
-- **Does a lost detection release the route?** The spec lists only timeout, cancellation and
-  shutdown as releasing. A train may be on the points, so they stay reserved until the signaler
-  cancels, and the signal never clears again by itself.
-- **Is silence a lost detection?** Taken as yes. Detected points are checked at intervals, and one
-  that answers none of its attempts has lost its detection.
-- **Does a detection outlast a stall?** No. If the supervisor is held up, as by unread output, for
-  longer than a point may be silent, the route is stopped and held when it resumes, even though the
-  point was never asked. That goes for detections that had been read before the stall.
-- **Is a late reply stale if it brings bad news?** A late reply never confirms anything. But one that
-  disagrees, and is no older than the confirmation that it contradicts, takes that confirmation
-  away. Ignoring it would leave a signal clear over points that are known to be wrong.
-- **What do the signals show at the start?** An earlier run may have left one clear, so none is taken
-  to be at danger until it says so.
 
 ## Rules that must always hold
 1. A signal is told to clear, and left clear, only while every point of its route is detected where
@@ -45,14 +24,25 @@
 ## Other rules
 - Routes compete if they share a signal or any point, even in the same position. A route reserves all
   that it needs at once, or nothing. A waiting request has no timeout.
+- No signal is taken to be at danger at the start until it confirms that, since an earlier run may
+  have left it clear.
 - While a signal with no route isn't confirmed at danger, as at the start, no route is reserved over
   the points of any route from it. Routes that already hold those points carry on.
+- A lost detection doesn't release the route, since a train may be on the points. They stay reserved
+  until the signaler cancels, and the signal never clears again by itself.
 - A detection that's lost while the route is still setting stops and holds it too. So does a signal
   that reports a state other than the one it had confirmed. If that signal has no route, it's just
   sent to danger.
-- A point that falls silent keeps its detection for at most `--check-every` plus `--attempts` times
-  `--reply-timeout`, from when its last reply was read. That time runs even while the supervisor is
-  held up, so a check that goes out late has only what's left of it.
+- A late reply that disagrees, and is no older than the confirmation that it contradicts, takes that
+  confirmation away.
+- A timely reply to a move needs no further check before the signal clears. It may have been on its
+  way, or waiting out a stall, for up to `--move-timeout`.
+- Silence is a loss. Detected points are checked at intervals, and one that falls silent keeps its
+  detection for at most `--check-every` plus `--attempts` times `--reply-timeout`, from when its
+  last reply was read.
+- That time runs even while the supervisor is held up, as by unread output. So a check that goes out
+  late has only what's left of it. After a longer stall the route is stopped and held, even though
+  the point was never asked.
 - A signal isn't told to clear while one of its points has missed a check. A retry that falls due
   then is skipped, and counts as an attempt.
 - A report that disagrees with an unanswered command spends that attempt. The retry goes out at the
@@ -65,6 +55,9 @@
   any route that's still reserved ends in an alarm.
 - While more input is waiting to be read, no route is reserved, no point is moved and no signal is
   cleared, since a loss may be among it. Checks and commands for danger still go out.
-- While its output is unread, the supervisor waits and reads nothing. In a shutdown, it gives up
-  on a write that hasn't finished after 5 to 7 seconds, even if the reader is only slow.
+- While its output is unread, the supervisor waits and reads nothing. A clear that's being written
+  can't be recalled, so danger follows it.
+- In a shutdown, it gives up on a write that hasn't finished after 5 to 7 seconds, even if the
+  reader is only slow. Commands for danger may then go unsent, and their signals are named on
+  standard error.
 - Its last words on standard error are dropped if nobody reads them for 5 seconds.
