@@ -5,8 +5,20 @@ import server/scenarios { CommandResult, HostProcess, run_command, start_command
 
 const route_table = "west S1 P1=normal P2=reverse\neast S2 P3=normal\n"
 
+// P3 is beyond S1, whichever route is set from it.
+const junction = """
+  main    S1  P1=normal   P2=normal
+  branch  S1  P1=reverse  P3=reverse
+  siding  S2  P3=normal
+  """
+
 fn with_tool(scene: fn()) {
-  scenarios.run(main, autostart: false, files: [("table", route_table)], scene)
+  scenarios.run(
+    main,
+    autostart: false,
+    files: [("table", route_table), ("junction", junction)],
+    scene,
+  )
 }
 
 // A reader that's slow to take a refusal, so that a test can stall the output with a bad line.
@@ -485,5 +497,32 @@ test "in a shutdown, a request is refused but an alarm can still be retried" wit
     expect desk.say("report S1 danger 8\nreport S2 danger 7")
       == ["alarm S1 over", "route west released", "route east released"]
     expect desk.process.exit_code() == 0
+  })
+}
+
+fn at_junction(options: Str = "--attempts 1 --check-every 1h") -> Desk {
+  var desk = Desk { process: start_command("junction {options}") }
+  expect desk.after(50ms) == ["set S1 danger 1", "set S2 danger 2"]
+  expect desk.say("report S1 danger 1\nreport S2 danger 2") == []
+  desk
+}
+
+fn Desk.clear_main(edit self) {
+  expect @say("request main")
+    == ["route main waiting", "route main setting", "set P1 normal 3", "set P2 normal 4"]
+  expect @say("report P1 normal 3\nreport P2 normal 4") == ["set S1 clear 5"]
+  expect @say("report S1 clear 5") == ["route main clear"]
+}
+
+test "a request waits until the signal that leads to its points confirms danger" with scenarios {
+  with_tool(() => {
+    var desk = at_junction()
+    desk.clear_main()
+    expect desk.say("report P1 reverse") == ["route main stopping lost P1", "set S1 danger 6"]
+    expect desk.say("request siding") == ["route siding waiting"]
+    expect desk.only_after(950ms) == ["alarm S1 raised"]
+    expect desk.say("retry S1") == ["set S1 danger 7"]
+    expect desk.say("report S1 danger 7")
+      == ["alarm S1 over", "route main held", "route siding setting", "set P3 normal 8"]
   })
 }

@@ -137,3 +137,35 @@ test refusal_of {
   "report P9 lost" => :unknown_device
   "report P3 lost" => none
 }
+
+// `shunt` takes the point that `bay` would, so it's beyond S1 but doesn't compete with `west`.
+fn with_shunt() -> Bench {
+  junction = layout.parse("{route_table}\nshunt S4 P3=reverse\nspur S5 P3=normal")
+  var bench = Bench { supervisor: Supervisor.new(junction, timing) }
+  _ = bench.say([])
+  for number in 1..=5 { _ = bench.say(["report S{number} danger {number}"]) }
+  expect bench.say(["request west"]).last() == "set P1 normal 6"
+  bench
+}
+
+test "a request keeps its place beyond a signal that's sent to danger, whatever the reason" {
+  var bench = with_shunt()
+  cause = each("cancel west", "report S1 clear", "timeout")
+  stopping = if cause == "timeout" { bench.wait_until_due() } else { bench.say([cause]) }
+  expect stopping.last() == "set S1 danger 7"
+  expect bench.say(["request shunt", "request spur", "request east"]) == [
+    "route shunt waiting",
+    "route spur waiting",
+    "route east waiting",
+    "route east setting",
+    "set P2 normal 8",
+  ]
+  expect bench.say(["report S1 danger 7"])[1..] == ["route shunt setting", "set P3 reverse 9"]
+}
+
+test "a request waits if it comes just as a deadline sends that signal to danger" {
+  var bench = with_shunt()
+  bench.now = 5s
+  expect bench.say(["request shunt"])
+    == ["route shunt waiting", "route west stopping timeout P1", "set S1 danger 7"]
+}
