@@ -163,8 +163,8 @@ fn Inspector.has_to_wait(self, plan: Plan) -> Bool {
   place = @waiting.find(plan.name) else panic("{plan.name} wasn't requested")
   @plans.any(other => {
     is_ahead = @reserved.has(other.name) or @waiting[..place].has(other.name)
-    has_route = @reserved.keys().any(name => @plan(name).signal == other.signal)
-    is_unprotected = not has_route and not @shows(other.signal, "danger")
+    is_told_to_clear = @latest.get(other.signal)?.wanted == "clear"
+    is_unprotected = not is_told_to_clear and not @shows(other.signal, "danger")
     compete(plan, other) and (is_ahead or is_unprotected)
   })
 }

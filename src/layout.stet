@@ -17,6 +17,13 @@ pub type Layout {
   }
   claim every signal in @signals { not @points.has(signal) }
 
+// The points beyond a signal are all those of every route from it.
+pub spec fn is_beyond(layout: Layout, point: Text, signal: Text) -> Bool {
+  any _, route in layout.routes {
+    route.signal == signal and any need in route.needs { need.point == point }
+  }
+}
+
 pub table Mistake | message: LogLine {
   no_signal       | "expected ROUTE SIGNAL POINT=POSITION ..."
   bad_name        | "a name can't be empty, or have an = or a control character"

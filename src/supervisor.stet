@@ -2,7 +2,7 @@
 // It uses no ports. Its caller hands it each input, calls `advance`, and sends what's in the
 // outbox.
 import ./device { Timing, has_missed_check, is_in_time_for, is_too_old }
-import ./layout { Layout, Route }
+import ./layout { Layout, Route, is_beyond }
 import ./messages { Input, Output, Refusal, Report }
 import ./outbox { Outbox, is_harmless, needs_permission, orders }
 import ./post {
@@ -48,6 +48,15 @@ pub type Supervisor {
   claim every method except [advance, advance_posts] {
     every signal, was in old @posts {
       if owes_danger(was) { owes_danger(@posts[signal]) }
+    }
+  }
+  // No route is reserved beyond a signal that has been sent to danger and hasn't confirmed it, even
+  // if it's sent there later in the same step.
+  claim every method {
+    every signal, was in old @posts {
+      if route_from(self, signal) is some(route) and was.route != route {
+        is_protected(self, route)
+      }
     }
   }
 
@@ -108,6 +117,18 @@ pub spec fn orders_danger(supervisor: Supervisor, outputs: [Output], now: Durati
 
 pub spec fn owes_nothing(supervisor: Supervisor) -> Bool {
   every _, post in supervisor.posts { not owes_danger(post) }
+}
+
+// Each signal that leads to one of the route's points is either wanted clear, for a route of its
+// own, or confirmed at danger.
+spec fn is_protected(supervisor: Supervisor, route: Route) -> Bool {
+  every need in route.needs {
+    every signal, post in supervisor.posts {
+      if is_beyond(supervisor.layout, need.point, signal) {
+        post.stage is :cleared or shows_danger(post)
+      }
+    }
+  }
 }
 
 spec fn route_from(supervisor: Supervisor, signal: Text) -> Route? {
