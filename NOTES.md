@@ -20,14 +20,17 @@
 6. Competing requests are served in the order they came, and a request waits only while something
    that it needs is reserved, wanted by an earlier request, or beyond an unconfirmed signal, or
    while there's input to read first.
+7. No route is reserved over a point beyond a signal that has been sent to danger, for any reason,
+   and hasn't confirmed it. The points beyond a signal are all those of every route from it.
 
 ## Other rules
 - Routes compete if they share a signal or any point, even in the same position. A route reserves all
   that it needs at once, or nothing. A waiting request has no timeout.
 - No signal is taken to be at danger at the start until it confirms that, since an earlier run may
   have left it clear.
-- While a signal with no route isn't confirmed at danger, as at the start, no route is reserved over
-  the points of any route from it. Routes that already hold those points carry on.
+- A request that's held up by a signal that hasn't confirmed danger keeps its place, and goes ahead
+  after the confirmation. It also waits if a deadline sends that signal to danger at the same
+  moment. Routes that already hold points beyond the signal carry on.
 - A lost detection doesn't release the route, since a train may be on the points. They stay reserved
   until the signaler cancels, and the signal never clears again by itself.
 - A detection that's lost while the route is still setting stops and holds it too. So does a signal

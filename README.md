@@ -8,7 +8,8 @@ anything. Several routes can be under way at once.
     tmp/main junction.txt
 
 The table has a line for each route: its name, its entry signal, and `POINT=normal` or
-`POINT=reverse` for each of its points. `#` starts a comment.
+`POINT=reverse` for each of its points. `#` starts a comment. The points *beyond* a signal are all
+those of every route from it.
 
 The simulator writes the signaler's requests and the equipment's reports to standard input, and
 reads commands and news from standard output as they come, one on each line. To play both parts by
@@ -54,7 +55,7 @@ and 3 if its input or output fails. Signals that aren't confirmed are named on s
 ## Messages
 | In | Meaning |
 |-|-|
-| `request ROUTE` | Sets the route, once its signal and points are free. Competing requests go in the order they came |
+| `request ROUTE` | Sets the route, once its signal and points are free, and none is beyond a signal that has yet to confirm danger. Competing requests go in the order they came |
 | `cancel ROUTE` | Withdraws the request, or restores danger and then releases the route |
 | `retry SIGNAL` | Tries again to send a signal that's under an alarm to danger |
 | `shutdown` | Cancels everything, and exits. So do SIGINT, SIGTERM, SIGHUP and the end of the input |
@@ -95,6 +96,8 @@ that last read, how long a reply took to be read, or how long the lines wait for
 
 Of the supervisor's decisions:
 - Two routes never hold the same point or the same signal.
+- No route is reserved over a point beyond a signal that has been sent to danger and hasn't
+  confirmed it.
 - A stopped route doesn't clear again while it stays reserved.
 - A device is confirmed only by a timely reply to its latest command that shows the wanted state.
   Such a reply confirms it once it's handed over, and any other reply with that state changes
@@ -121,7 +124,6 @@ The proofs rely on the clock never reading earlier than the start, which is chec
 - The options and their defaults, how long each deadline is, and really waking at it.
 - That a point's count of attempts isn't started again, and that a route which times out, is
   canceled or hears bad news from its signal is sent to danger.
-- Keeping points still beyond an unconfirmed signal that has no route.
 - That each way to ask for a shutdown starts one, even during a stalled output, and that it ends.
 - The exit codes, and what's written to standard error, or dropped if nobody reads it.
 

@@ -29,6 +29,8 @@ pub type Device {
   // When it next has to send a command or give up. That's also the deadline for the awaited reply.
   pub readonly due: Duration? = 0s,
 }
+  // A signal that has confirmed has no deadline, so time alone never puts it in doubt.
+  claim if @wanted is :shows(_) and @confirmed_by is not none { @due is none }
   claim every method { @name == old @name and @wanted == old @wanted }
 
 pub fn Device.new(name: Str, wanted: State) -> Device { Device { name, wanted } }

@@ -24,6 +24,23 @@ pub spec fn is_beyond(layout: Layout, point: Text, signal: Text) -> Bool {
   }
 }
 
+// Each point that's beyond any of the signals, with one of them that it's beyond.
+pub fn Layout.points_beyond(self, signals: Set<Text>) -> Map<Text, Text> {
+  claim every _, route in @routes {
+    if signals.has(route.signal) {
+      every need in route.needs { result.has(need.point) }
+    }
+  }
+
+  var points = Map<Text, Text>()
+  for _, route in @routes {
+    if not signals.has(route.signal) { continue }
+    for need in route.needs { points[need.point] = route.signal }
+  }
+
+  points
+}
+
 pub table Mistake | message: LogLine {
   no_signal       | "expected ROUTE SIGNAL POINT=POSITION ..."
   bad_name        | "a name can't be empty, or have an = or a control character"

@@ -129,6 +129,13 @@ pub fn Post.is_available(self) -> Bool { @stage is :free and @is_at_danger() }
 // Whether its points are being moved and checked.
 fn Post.is_working_points(self) -> Bool { @stage is :setting | :cleared }
 
+// Whether its signal has yet to confirm a command for danger, counting one that a deadline is about
+// to call for. A train could then be heading for any point beyond it.
+pub fn Post.is_in_doubt(self, now: Duration, timing: Timing) -> Bool {
+  if not @is_working_points() { return not @is_at_danger() }
+  @signal.is_exhausted(now, timing) or @points.any(point => point.is_exhausted(now, timing))
+}
+
 // When `advance` next has something to do.
 pub fn Post.due(self) -> Duration? {
   claim is_in_time_for(result, @signal.due)
@@ -149,6 +156,7 @@ pub fn Post.reserve(edit self, route: Route, edit outbox: Outbox) {
 
   // No detection is left over from an earlier route.
   claim every point in @points { point.confirmed_by is none and point.awaited is none }
+  claim every point in @points { point.attempts == 0 }
 
   @stage = :setting
   @route = route
@@ -262,6 +270,9 @@ pub fn Post.advance(
     outbox.unsent
       == old outbox.unsent + [:set(@signal.name, :shows(:danger), old outbox.next_number)]
   }
+
+  // Only a signal that was already in doubt is left waiting to confirm danger.
+  claim (old self).is_in_doubt(now, timing) or @stage is :cleared or @is_at_danger()
 
   // Each time that it gives up on the signal, it says so.
   claim if @signal.has_given_up() and not (old @signal).has_given_up() {

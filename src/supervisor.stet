@@ -131,6 +131,16 @@ spec fn is_protected(supervisor: Supervisor, route: Route) -> Bool {
   }
 }
 
+spec fn is_out_of_doubt(supervisor: Supervisor, route: Route, now: Duration) -> Bool {
+  every need in route.needs {
+    every signal, post in supervisor.posts {
+      if is_beyond(supervisor.layout, need.point, signal) {
+        not post.is_in_doubt(now, supervisor.timing)
+      }
+    }
+  }
+}
+
 spec fn route_from(supervisor: Supervisor, signal: Text) -> Route? {
   if supervisor.posts.get(signal) is some(post) { post.route } else { none }
 }
@@ -260,7 +270,7 @@ pub fn Supervisor.advance(edit self, now: Duration, is_caught_up: Bool, edit out
       and every output in outbox.unsent { may_send(self, output, now) }
   }
 
-  if is_caught_up and not @waiting.is_empty() { @reserve_waiting(edit outbox) }
+  if is_caught_up and not @waiting.is_empty() { @reserve_waiting(now, edit outbox) }
   @advance_posts(now, is_caught_up, edit outbox)
 }
 
@@ -269,6 +279,11 @@ fn Supervisor.advance_posts(edit self, now: Duration, is_caught_up: Bool, edit o
   claim owes_nothing(self)
   claim every signal, post in old @posts { route_from(self, signal) == post.route }
   claim orders_danger(old self, outbox.unsent, now)
+  claim every signal, was in old @posts {
+    was.is_in_doubt(now, @timing)
+      or @posts[signal].stage is :cleared
+      or shows_danger(@posts[signal])
+  }
 
   claim if is_harmless(old outbox.unsent) {
     (is_caught_up or is_harmless(outbox.unsent))
@@ -294,17 +309,30 @@ fn Supervisor.advance_posts(edit self, now: Duration, is_caught_up: Bool, edit o
 }
 
 // A request that has to wait keeps later ones off its signal and points, so that it isn't starved.
-fn Supervisor.reserve_waiting(edit self, edit outbox: Outbox) {
+fn Supervisor.reserve_waiting(edit self, now: Duration, edit outbox: Outbox) {
   proved require not @is_shutting_down
   claim keeps_busy_posts(old self, self)
   claim if is_harmless(old outbox.unsent) { is_harmless(outbox.unsent) }
 
-  var blocked = @unprotected_points(), still_waiting = Set<Text>()
+  // No deadline that has passed is about to leave a new route unprotected.
+  claim every signal, was in old @posts {
+    if route_from(self, signal) is some(route) and was.route != route {
+      is_out_of_doubt(self, route, now)
+    }
+  }
+
+  in_doubt = @signals_in_doubt(now)
+  unprotected = @layout.points_beyond(in_doubt)
+  var blocked = Set<Text>(), still_waiting = Set<Text>()
   for name in @waiting.keys() {
     invariant if is_harmless(old outbox.unsent) { is_harmless(outbox.unsent) }
+    invariant every signal, post in @posts {
+      if post.is_in_doubt(now, @timing) { in_doubt.has(signal) }
+    }
 
     route = copy @layout.routes[name]
-    is_blocked = blocked.has(route.signal) or route.needs.any(need => blocked.has(need.point))
+    is_blocked = blocked.has(route.signal)
+      or route.needs.any(need => blocked.has(need.point) or unprotected.has(need.point))
     if is_blocked or not @try_reserve(route, edit outbox) {
       still_waiting.add(name)
       blocked.add(route.signal)
@@ -315,23 +343,32 @@ fn Supervisor.reserve_waiting(edit self, edit outbox: Outbox) {
   @waiting = still_waiting
 }
 
-// The points beyond each signal that has no route, and yet may be showing clear. A train could be
-// heading for any of them.
-fn Supervisor.unprotected_points(self) -> Set<Text> {
-  var points = Set<Text>()
-  for _, route in @layout.routes {
-    post = @posts[route.signal]
-    if post.stage is :free and not post.is_at_danger() {
-      for need in route.needs { points.add(need.point) }
-    }
+fn Supervisor.signals_in_doubt(self, now: Duration) -> Set<Text> {
+  claim every signal, post in @posts {
+    if post.is_in_doubt(now, @timing) { result.has(signal) }
   }
 
-  points
+  var signals = Set<Text>()
+  for signal, post in @posts {
+    if post.is_in_doubt(now, @timing) { signals.add(signal) }
+  }
+
+  signals
 }
 
 // Reserves the signal and all the points, or else nothing.
 fn Supervisor.try_reserve(edit self, route: Route, edit outbox: Outbox) -> Bool {
   proved require not @is_shutting_down and @layout.routes.get(route.name) == route
+  proved require is_protected(self, route)
+
+  // It changes no other post, and puts no signal in doubt.
+  claim every signal, post in @posts {
+    identical(post, (old @posts)[signal])
+      or (post.route == route
+        and post.stage is :setting
+        and every point in post.points { point.attempts == 0 and point.confirmed_by is none })
+  }
+
   claim keeps_busy_posts(old self, self)
   claim if is_harmless(old outbox.unsent) { is_harmless(outbox.unsent) }
 
