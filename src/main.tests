@@ -526,3 +526,50 @@ test "a request waits until the signal that leads to its points confirms danger"
       == ["alarm S1 over", "route main held", "route siding setting", "set P3 normal 8"]
   })
 }
+
+fn with_main_and_siding_clear() -> Desk {
+  var desk = at_junction()
+  desk.clear_main()
+  expect desk.say("request siding")
+    == ["route siding waiting", "route siding setting", "set P3 normal 6"]
+  expect desk.say("report P3 normal 6") == ["set S2 clear 7"]
+  expect desk.say("report S2 clear 7") == ["route siding clear"]
+  desk
+}
+
+test "an alarm stops and holds a clear route beyond its signal" with scenarios {
+  with_tool(() => {
+    var desk = with_main_and_siding_clear()
+    expect desk.say("report P1 reverse") == ["route main stopping lost P1", "set S1 danger 8"]
+    expect desk.only_after(1s)
+      == ["alarm S1 raised", "route siding stopping alarm S1", "set S2 danger 9"]
+    expect desk.say("report S2 danger 9") == ["route siding held"]
+    expect desk.say("retry S1") == ["set S1 danger 10"]
+    expect desk.say("report S1 danger 10") == ["alarm S1 over", "route main held"]
+    expect desk.after(1m) == []
+  })
+}
+
+test "a route beyond a signal that confirms danger in time stays clear" with scenarios {
+  with_tool(() => {
+    var desk = with_main_and_siding_clear()
+    expect desk.say("report P1 reverse") == ["route main stopping lost P1", "set S1 danger 8"]
+    expect desk.say("report S1 danger 8") == ["route main held"] and desk.after(1m) == []
+  })
+}
+
+test "the alarm of a signal with no route closes the track beyond it too" with scenarios {
+  with_tool(() => {
+    var desk = at_junction()
+    expect desk.say("request siding").last() == "set P3 normal 3"
+    expect desk.say("report P3 normal 3") == ["set S2 clear 4"]
+    expect desk.say("report S2 clear 4") == ["route siding clear"]
+    expect desk.say("report S1 clear") == ["set S1 danger 5"]
+    expect desk.only_after(1s)
+      == ["alarm S1 raised", "route siding stopping alarm S1", "set S2 danger 6"]
+    expect desk.say("report S2 danger 6") == ["route siding held"]
+    expect desk.say("cancel siding") == ["route siding stopping canceled", "set S2 danger 7"]
+    expect desk.say("report S2 danger 7") == ["route siding released"]
+    expect desk.say("request siding") == ["route siding waiting"] and desk.after(1m) == []
+  })
+}

@@ -169,3 +169,61 @@ test "a request waits if it comes just as a deadline sends that signal to danger
   expect bench.say(["request shunt"])
     == ["route shunt waiting", "route west stopping timeout P1", "set S1 danger 7"]
 }
+
+// P1 is beyond S2, and P2 is beyond S1. Each of `one`, `two` and `far` is setting.
+fn with_chain() -> Bench {
+  junction = layout.parse("""
+    one    S1 P1=normal
+    to_two S1 P2=reverse
+    to_one S2 P1=reverse
+    two    S3 P2=normal
+    far    S4 P3=normal
+    """)
+  var bench = Bench { supervisor: Supervisor.new(junction, timing) }
+  _ = bench.say([])
+  for number in 1..=4 { _ = bench.say(["report S{number} danger {number}"]) }
+  expect bench.say(["request one", "request two", "request far"]).last_items(3)
+    == ["set P1 normal 5", "set P2 normal 6", "set P3 normal 7"]
+  bench
+}
+
+test "an alarm spreads from signal to signal, and leaves other routes alone" {
+  var bench = with_chain()
+  expect bench.say(["report S2 lost"]) == ["set S2 danger 8"]
+  expect bench.wait_until_due()
+    == ["alarm S2 raised", "route one stopping alarm S2", "set S1 danger 9"]
+
+  // Until the next alarm, `two` carries on.
+  expect bench.say(["report P2 normal 6"]) == ["set S3 clear 10"]
+  expect bench.say(["report S3 clear 10"]) == ["route two clear"]
+  expect bench.wait_until_due()
+    == ["alarm S1 raised", "route two stopping alarm S1", "set S3 danger 11"]
+  expect bench.wait_until_due() == ["alarm S3 raised"]
+  expect bench.say(["report P3 normal 7"]) == ["set S4 clear 12"]
+}
+
+test "an alarm leaves a route that has already been stopped as it is" {
+  var bench = with_chain()
+  expect bench.say(["report S2 lost"]) == ["set S2 danger 8"]
+  bench.now = 500ms
+  (cause, outcome) = each(("cancel one", "released"), ("report S1 lost", "held"))
+  expect bench.say([cause]).last() == "set S1 danger 9"
+  expect bench.wait_until_due() == ["alarm S2 raised"]
+  expect bench.say(["report S1 danger 9"]) == ["route one {outcome}"]
+}
+
+test "a signal doesn't clear in the same step as an alarm, wherever it is in the table" {
+  var bench = with_chain()
+  expect bench.say(["report S2 lost"]) == ["set S2 danger 8"]
+  bench.now = 1s
+  expect bench.say(["report P1 normal 5"])
+    == ["alarm S2 raised", "route one stopping alarm S2", "set S1 danger 9"]
+}
+
+test "an alarm stops a route even while there's input to read" {
+  var bench = with_chain()
+  expect bench.say(["report S2 lost"]) == ["set S2 danger 8"]
+  bench.supervisor.advance(1s, is_caught_up: false, edit bench.outbox)
+  expect bench.outbox.take_text()
+    == "alarm S2 raised\nroute one stopping alarm S2\nset S1 danger 9\n"
+}
