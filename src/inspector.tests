@@ -34,6 +34,14 @@ fn compete(a: Plan, b: Plan) -> Bool {
   a.signal == b.signal or a.positions.keys().any(point => b.positions.has(point))
 }
 
+fn Inspector.is_beyond(self, point: Str, signal: Str) -> Bool {
+  @plans.any(plan => plan.signal == signal and plan.positions.has(point))
+}
+
+fn Inspector.runs_beyond_alarm(self, plan: Plan) -> Bool {
+  plan.positions.keys().any(point => @alarms.any(signal => @is_beyond(point, signal)))
+}
+
 fn Inspector.shows(self, device: Str, state: Str) -> Bool { @confirmed.get(device)?.state == state }
 
 fn Inspector.is_detected(self, plan: Plan) -> Bool {
@@ -93,7 +101,10 @@ pub fn Inspector.see_output(edit self, line: Str, now: Duration) {
     ["set", signal, "danger", number] => @see_command(signal, "danger", number, now + @limits.reply)
     ["set", signal, "clear", number] => {
       expect @active().any(plan => {
-        plan.signal == signal and @is_detected(plan) and not @has_missed_check(plan, now)
+        plan.signal == signal
+          and @is_detected(plan)
+          and not @has_missed_check(plan, now)
+          and not @runs_beyond_alarm(plan)
       })
 
       @see_command(signal, "clear", number, now + @limits.reply)
@@ -103,11 +114,17 @@ pub fn Inspector.see_output(edit self, line: Str, now: Duration) {
         plan.positions.get(point) == position and @latest[plan.signal].wanted == "danger"
       })
 
+      expect not @alarms.any(signal => @is_beyond(point, signal))
       @see_command(point, position, number, now + @limits.move)
     }
     ["check", point, number] => {
       deadline = min(now + @limits.reply, @confirmed[point].at + @longest_silence())
       @see_command(point, copy @latest[point].wanted, number, deadline)
+    }
+    ["route", name, "stopping", "alarm", signal] => {
+      expect @alarms.has(signal) and @active().any(plan => plan.name == name)
+      expect @plan(name).positions.keys().any(point => @is_beyond(point, signal))
+      @see_news(@plan(name), "stopping")
     }
     ["route", name, news, ..] => @see_news(@plan(name), news)
     ["alarm", signal, "raised"] => {
@@ -172,6 +189,7 @@ fn Inspector.has_to_wait(self, plan: Plan) -> Bool {
 // Checks what has to be true whenever the supervisor has said all that it has to say.
 pub fn Inspector.see_pause(self, now: Duration) {
   expect @waiting.all(name => @has_to_wait(@plan(name)))
+  expect not @active().any(plan => @runs_beyond_alarm(plan))
   for signal in @plans.map(plan => plan.signal) {
     command = @latest[signal]
     if command.wanted == "clear" {

@@ -43,6 +43,11 @@ pub type Post {
   }
   // It never stops commanding an unconfirmed signal without an alarm.
   claim if @signal.has_given_up() { @has_alarm and @stage is not :cleared }
+  // An alarm lasts until the signal confirms danger, and no longer.
+  claim if @has_alarm { @stage is not :cleared and not @signal.is_confirmed() }
+  claim every method {
+    if old @has_alarm and not @has_alarm { @is_at_danger() }
+  }
 
 spec fn are_points_of(route: Route, points: [Device]) -> Bool {
   points.size == route.needs.size and every at, need in route.needs {

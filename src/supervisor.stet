@@ -36,6 +36,12 @@ pub type Supervisor {
       every need in route.needs { @last_holder.get(need.point) == signal }
     }
   }
+  // No route is setting or clear over a point beyond a signal that's under an alarm.
+  claim every _, post in @posts {
+    if post.stage is :setting | :cleared {
+      every point in post.points { not is_beyond_alarm(@layout, @posts, point.name) }
+    }
+  }
   // In a shutdown, every route has been given up, and no other can follow.
   claim if @is_shutting_down {
     @waiting.is_empty() and every _, post in @posts { post.stage is :free | :releasing }
@@ -75,18 +81,28 @@ pub proof fn points_are_never_shared(supervisor: Supervisor, first: Text, second
 // for its route is detected in place, recently, and has missed no check since. A point is told to
 // move only for a route that holds it, to where that route needs it, and while that route's signal
 // is confirmed at danger. Neither is sent for a route that has been stopped, whose points still
-// have the detections from before.
+// have the detections from before, or for a point beyond a signal that's under an alarm.
 pub spec fn may_send(supervisor: Supervisor, output: Output, now: Duration) -> Bool {
   match output {
-    :set(signal, :shows(:clear), _) => is_fully_detected(supervisor, signal, now)
+    :set(signal, :shows(:clear), _) => {
+      is_fully_detected(supervisor, signal, now)
+        and every point in supervisor.posts[signal].points {
+          not is_beyond_alarm(supervisor.layout, supervisor.posts, point.name)
+        }
+    }
     :set(point, :lies(position), _) => any _, post in supervisor.posts {
       post.stage is :setting
+        and not is_beyond_alarm(supervisor.layout, supervisor.posts, point)
         and shows_danger(post)
         and post.route is some(route)
         and any need in route.needs { need.point == point and need.position == position }
     }
     else => true
   }
+}
+
+spec fn is_beyond_alarm(junction: Layout, posts: Map<Text, Post>, point: Text) -> Bool {
+  any signal, post in posts { post.has_alarm and is_beyond(junction, point, signal) }
 }
 
 spec fn is_fully_detected(supervisor: Supervisor, signal: Text, now: Duration) -> Bool {
