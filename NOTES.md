@@ -1,10 +1,6 @@
 # Notes
 
 ## Open questions about the spec
-- **Should a signal that's stuck at clear block more than its own route?** It keeps only the points
-  that its route reserved. If one of them lies wrong, a train could run onto other points, which
-  another route may still move and clear over. A route that already holds points beyond a stuck
-  signal carries on too. Stopping all of those would be safer, but one fault would close more track.
 - **Should each run choose new command numbers by itself?** They start at 1 unless `--first-number`
   says otherwise, so an earlier run's late reply can confirm a new command. Numbers taken from the
   clock would prevent that, but no two runs would print the same lines.
@@ -22,6 +18,8 @@
    while there's input to read first.
 7. No route is reserved over a point beyond a signal that has been sent to danger, for any reason,
    and hasn't confirmed it. The points beyond a signal are all those of every route from it.
+8. While a signal is under an alarm, no point beyond it is told to move, and no signal is told to
+   clear, or left clear, over such a point.
 
 ## Other rules
 - Routes compete if they share a signal or any point, even in the same position. A route reserves all
@@ -30,7 +28,13 @@
   have left it clear.
 - A request that's held up by a signal that hasn't confirmed danger keeps its place, and goes ahead
   after the confirmation. It also waits if a deadline sends that signal to danger at the same
-  moment. Routes that already hold points beyond the signal carry on.
+  moment.
+- Routes that already hold points beyond such a signal carry on until its alarm is raised, whether or
+  not it has a route. Then each that's setting or clear is stopped and held, as after a loss, and
+  doesn't clear again when the alarm is over. If its own signal doesn't confirm, that signal's alarm
+  does the same in turn. A route that has already been stopped is left alone.
+- Alarms that fall due together are all raised first, before any other deadline or command. A route
+  that's beyond several of them is stopped once, and names one.
 - A lost detection doesn't release the route, since a train may be on the points. They stay reserved
   until the signaler cancels, and the signal never clears again by itself.
 - A detection that's lost while the route is still setting stops and holds it too. So does a signal

@@ -67,9 +67,9 @@ and 3 if its input or output fails. Signals that aren't confirmed are named on s
 | `check POINT NUMBER` | Report, without moving |
 | `route ROUTE waiting`, `withdrawn` | The request is in the queue, or has left it unserved |
 | `route ROUTE setting`, `clear` | Its points are reserved and moving, or its signal is confirmed clear |
-| `route ROUTE stopping REASON` | Its signal is being sent to danger: `canceled`, `shutdown`, `timeout DEVICE` or `lost DEVICE` |
-| `route ROUTE held`, `released` | Danger is confirmed. After `lost`, the points are held until a cancel |
-| `alarm SIGNAL raised`, `over` | Danger wasn't confirmed, so the points stay reserved, or now it has been |
+| `route ROUTE stopping REASON` | Its signal is being sent to danger: `canceled`, `shutdown`, `timeout DEVICE`, `lost DEVICE` or `alarm SIGNAL` |
+| `route ROUTE held`, `released` | Danger is confirmed. After `lost` or `alarm`, the points are held until a cancel |
+| `alarm SIGNAL raised`, `over` | Danger wasn't confirmed, so the points stay reserved and the routes beyond the signal are stopped, or now it has been |
 | `refused line N: WHY` | That line of input changed nothing |
 
 Every command has a new number, even a retry. Only a reply with a device's latest number confirms
@@ -86,6 +86,9 @@ Of all that the program prints, whatever code asked for it:
   signal is confirmed at danger.
 - Neither command goes out for a route that has been stopped, or unless the latest read found no
   more input waiting.
+- While a signal is under an alarm, no point beyond it is told to move, and no signal is told to
+  clear over such a point. Each route that was setting or clear over one is stopped, and the command
+  for danger is printed with the alarm.
 - A report that takes a detection from a route that's setting or clear reaches that route and stops
   it. The command for danger is then printed before any more input is read, unless the output fails.
   The same goes for a clear signal whose detection has grown too old by the time the supervisor
@@ -122,6 +125,7 @@ The proofs rely on the clock never reading earlier than the start, which is chec
 - That a request is served at all: its points are commanded, their good replies reach it, and its
   signal clears. Also the order of waiting requests.
 - The options and their defaults, how long each deadline is, and really waking at it.
+- That an alarm stops no other route, and that the routes it stops are held and name that signal.
 - That a point's count of attempts isn't started again, and that a route which times out, is
   canceled or hears bad news from its signal is sent to danger.
 - That each way to ask for a shutdown starts one, even during a stalled output, and that it ends.

@@ -24,7 +24,7 @@ pub spec fn is_beyond(layout: Layout, point: Text, signal: Text) -> Bool {
   }
 }
 
-// Each point that's beyond any of the signals, with one of them that it's beyond.
+// Each point that's beyond any of the signals, with the first in the table that it's beyond.
 pub fn Layout.points_beyond(self, signals: Set<Text>) -> Map<Text, Text> {
   claim every _, route in @routes {
     if signals.has(route.signal) {
@@ -35,7 +35,7 @@ pub fn Layout.points_beyond(self, signals: Set<Text>) -> Map<Text, Text> {
   var points = Map<Text, Text>()
   for _, route in @routes {
     if not signals.has(route.signal) { continue }
-    for need in route.needs { points[need.point] = route.signal }
+    for need in route.needs { _ = points.get_or_insert(need.point, route.signal) }
   }
 
   points

@@ -18,7 +18,12 @@ pub type Input =
   | report(Report)
 
 // Why a route was given up.
-pub type Reason = canceled | shutdown | timeout(device: Text) | lost(device: Text)
+pub type Reason =
+  | canceled
+  | shutdown
+  | timeout(device: Text)
+  | lost(device: Text)
+  | alarm(signal: Text)
 
 pub type Progress = waiting | setting | clear | stopping(Reason) | held | released | withdrawn
 
@@ -89,6 +94,7 @@ fn Progress.words(self) -> Text {
     :stopping(:shutdown) => "stopping shutdown"
     :stopping(:timeout(device)) => "stopping timeout {device}"
     :stopping(:lost(device)) => "stopping lost {device}"
+    :stopping(:alarm(signal)) => "stopping alarm {signal}"
     :held => "held"
     :released => "released"
     :withdrawn => "withdrawn"

@@ -65,6 +65,13 @@ pub spec fn keeps_count(was: Post, now: Post) -> Bool {
     or was.signal.has_given_up()
 }
 
+// No alarm has begun or ended, and a round of attempts at danger has only gone forward.
+pub spec fn keeps_round(was: Post, now: Post) -> Bool {
+  now.has_alarm == was.has_alarm
+    and (was.stage is :setting | :cleared
+      or (now.stage == was.stage and now.signal.attempts >= was.signal.attempts))
+}
+
 // Whether the report is a fresh answer to a command that sent the post's signal to danger.
 pub spec fn confirms_danger(post: Post, report: Report, now: Duration) -> Bool {
   report.state == :shows(:danger) and is_fresh_answer(post.signal, report, now)
@@ -241,9 +248,43 @@ fn Post.hear_signal(edit self, report: Report, now: Duration, timing: Timing, ed
   }
 }
 
-// Acts on the deadlines that have passed, and sends every command that's due. Nothing else sends
-// one, so all the reports that have been read are heard before a signal is told to clear. While
-// others may be waiting to be read, a move or a clear stays due.
+// Whether its signal's last attempt to go to danger has run out.
+pub fn Post.is_alarm_due(self, now: Duration, timing: Timing) -> Bool {
+  not @is_working_points() and @signal.is_exhausted(now, timing)
+}
+
+// Gives up on the signal, and says so.
+pub fn Post.raise_alarm(edit self, now: Duration, timing: Timing, edit outbox: Outbox) {
+  proved require @is_alarm_due(now, timing)
+  claim @has_alarm and @signal.has_given_up() and not @is_alarm_due(now, timing)
+  claim outbox.unsent == old outbox.unsent + [:alarm(@signal.name)]
+
+  @has_alarm = true
+  outbox.raise_alarm(@signal.name)
+  @signal.advance(now, timing, edit outbox)
+}
+
+// Stops and holds a route that's setting or clear over any of these points. Each comes with the
+// signal under an alarm that it's beyond.
+pub fn Post.stop_if_over(edit self, closed: Map<Text, Text>, edit outbox: Outbox) {
+  claim @route == old @route
+  claim if old @stage is :setting | :cleared
+      and any point in old @points { closed.has(point.name) } {
+    @stage is :holding and owes_danger(self) and @has_alarm == old @has_alarm
+  } else {
+    identical(self, old self)
+  }
+
+  claim if is_harmless(old outbox.unsent) { is_harmless(outbox.unsent) }
+
+  if not @is_working_points() { return }
+  at = @points.find_where(point => closed.has(point.name)) else return
+  @stop(:holding, :alarm(closed[@points[at].name]), edit outbox)
+}
+
+// Acts on the route's deadlines, and sends every command that's due. Nothing else sends one, so all
+// the reports that have been read are heard before a signal is told to clear. While others may be
+// waiting to be read, a move or a clear stays due.
 pub fn Post.advance(
   edit self,
   now: Duration,
@@ -251,6 +292,7 @@ pub fn Post.advance(
   is_caught_up: Bool,
   edit outbox: Outbox,
 ) {
+  proved require not @is_alarm_due(now, timing)
   claim @route == old @route
 
   // It only adds messages. A clear is for its own signal, with every point detected, and a move is
@@ -279,10 +321,9 @@ pub fn Post.advance(
   // Only a signal that was already in doubt is left waiting to confirm danger.
   claim (old self).is_in_doubt(now, timing) or @stage is :cleared or @is_at_danger()
 
-  // Each time that it gives up on the signal, it says so.
-  claim if @signal.has_given_up() and not (old @signal).has_given_up() {
-    outbox.unsent.has(:alarm(@signal.name))
-  }
+  // It never gives up on the signal. That's for `raise_alarm`, which says so.
+  claim @signal.has_given_up() == (old @signal).has_given_up()
+  claim keeps_round(old self, self)
 
   if @is_working_points() { @stop_if_exhausted(now, timing, edit outbox) }
   if @is_working_points() {
@@ -306,11 +347,6 @@ pub fn Post.advance(
   if @stage is :setting and may_clear {
     @stage = :cleared
     @signal = Device.new(@signal.name, :shows(:clear))
-  }
-
-  if @signal.is_exhausted(now, timing) {
-    @has_alarm = true
-    outbox.raise_alarm(@signal.name)
   }
 
   if @stage is :cleared and not may_clear {

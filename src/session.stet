@@ -6,7 +6,9 @@ import system
 import tasks
 import ./messages { Refusal }
 import ./outbox { Outbox, is_harmless }
-import ./supervisor { Supervisor, is_safe_to_leave, may_send, orders_danger, owes_nothing }
+import ./supervisor {
+  Supervisor, closes_track, is_safe_to_leave, may_send, orders_danger, owes_nothing,
+}
 
 // How long a shutdown waits for a reader that has stopped taking the output.
 pub const patience = 5s
@@ -70,6 +72,10 @@ fn Session.decide(edit self, is_caught_up: Bool) -> Text {
   claim @outbox.unsent.is_empty() and owes_nothing(@supervisor)
   claim before take_lines(_, now, outbox) {
     is_current(now, old @started) and orders_danger(old @supervisor, outbox.unsent, now)
+  }
+
+  claim before take_lines(decided, _, outbox) {
+    closes_track(old @supervisor, decided, outbox.unsent)
   }
 
   claim before take_lines(_, _, outbox) { is_caught_up or is_harmless(outbox.unsent) }

@@ -6,8 +6,8 @@ import ./layout { Layout, Route, is_beyond }
 import ./messages { Input, Output, Refusal, Report }
 import ./outbox { Outbox, is_harmless, needs_permission, orders }
 import ./post {
-  Post, calls_for, confirms_danger, has_silent_point, keeps_count, loses_detection, owes_danger,
-  trusts_only_fresh,
+  Post, calls_for, confirms_danger, has_silent_point, keeps_count, keeps_round, loses_detection,
+  owes_danger, trusts_only_fresh,
 }
 
 pub type Supervisor {
@@ -126,6 +126,16 @@ spec fn is_fully_detected(supervisor: Supervisor, signal: Text, now: Duration) -
 pub spec fn orders_danger(supervisor: Supervisor, outputs: [Output], now: Duration) -> Bool {
   every signal, post in supervisor.posts {
     if owes_danger(post) or has_silent_point(post, now, supervisor.timing) {
+      orders(outputs, signal, :danger)
+    }
+  }
+}
+
+// Whether the messages send to danger the signal of each route that an alarm has just stopped.
+pub spec fn closes_track(was: Supervisor, now: Supervisor, outputs: [Output]) -> Bool {
+  every signal, post in was.posts {
+    if post.stage is :setting | :cleared
+        and any point in post.points { is_beyond_alarm(now.layout, now.posts, point.name) } {
       orders(outputs, signal, :danger)
     }
   }
@@ -269,8 +279,9 @@ fn Supervisor.hear(edit self, report: Report, now: Duration, edit outbox: Outbox
   }
 }
 
-// Reserves the waiting routes that can go ahead, and sends every command that's due. Unless the
-// caller is caught up with its input, reservations, moves and clears are left for a later call.
+// Raises alarms, reserves the waiting routes that can go ahead, and sends every command that's due.
+// Unless the caller is caught up with its input, reservations, moves and clears are left for a
+// later call.
 pub fn Supervisor.advance(edit self, now: Duration, is_caught_up: Bool, edit outbox: Outbox) {
   require now >= 0s
 
@@ -280,20 +291,86 @@ pub fn Supervisor.advance(edit self, now: Duration, is_caught_up: Bool, edit out
   // Each route that has been stopped, or has a silent point, has its signal sent to danger now.
   claim owes_nothing(self)
   claim orders_danger(old self, outbox.unsent, now)
+  claim closes_track(old self, self, outbox.unsent)
 
   claim if is_harmless(old outbox.unsent) {
     (is_caught_up or is_harmless(outbox.unsent))
       and every output in outbox.unsent { may_send(self, output, now) }
   }
 
+  @raise_alarms(now, edit outbox)
   if is_caught_up and not @waiting.is_empty() { @reserve_waiting(now, edit outbox) }
+  prove every signal, was in old @posts {
+    was.is_available() or is_same_but_for_alarms(was, @posts[signal])
+  }
+
+  prove every signal, was in old @posts {
+    if was.stage is :setting | :cleared
+        and any point in was.points { is_beyond_alarm(@layout, @posts, point.name) } {
+      owes_danger(@posts[signal])
+    }
+  }
+
+  prove every signal, was in old @posts {
+    if route_from(self, signal) is some(route) and was.route != route {
+      is_out_of_doubt(self, route, now)
+    }
+  }
+
   @advance_posts(now, is_caught_up, edit outbox)
+  prove every signal, was in old @posts { keeps_count(was, @posts[signal]) }
+}
+
+// Raises each alarm that's due, and stops the routes beyond its signal. This comes before any
+// command, so that no move or clear for those routes goes out together with the alarm.
+fn Supervisor.raise_alarms(edit self, now: Duration, edit outbox: Outbox) {
+  claim is_no_alarm_due(self, now)
+  claim every signal, was in old @posts { is_same_but_for_alarms(was, @posts[signal]) }
+  claim if is_harmless(old outbox.unsent) { is_harmless(outbox.unsent) }
+
+  var raised = Set<Text>()
+  for signal, edit post in @posts {
+    invariant every name, other in @posts {
+      _rest.has(name) or not other.is_alarm_due(now, @timing)
+    }
+
+    invariant every name, other in @posts {
+      identical(other, (old @posts)[name])
+        or (raised.has(name) and (old @posts)[name].is_alarm_due(now, @timing))
+    }
+
+    if not post.is_alarm_due(now, @timing) { continue }
+    post.raise_alarm(now, @timing, edit outbox)
+    raised.add(signal)
+  }
+
+  if raised.is_empty() { return }
+  closed = @layout.points_beyond(raised)
+  for _, edit post in @posts { post.stop_if_over(closed, edit outbox) }
+}
+
+// The post is as it was, or has given up on its signal, or has had its route stopped and held.
+spec fn is_same_but_for_alarms(was: Post, post: Post) -> Bool {
+  post.route == was.route
+    and (identical(post, was)
+      or if was.stage is :setting | :cleared {
+        post.stage is :holding and owes_danger(post)
+      } else {
+        post.stage == was.stage
+          and post.signal.attempts == was.signal.attempts > 0
+          and post.signal.has_given_up()
+      })
+}
+
+spec fn is_no_alarm_due(supervisor: Supervisor, now: Duration) -> Bool {
+  every _, post in supervisor.posts { not post.is_alarm_due(now, supervisor.timing) }
 }
 
 fn Supervisor.advance_posts(edit self, now: Duration, is_caught_up: Bool, edit outbox: Outbox) {
-  proved require now >= 0s
+  proved require now >= 0s and is_no_alarm_due(self, now)
   claim owes_nothing(self)
   claim every signal, post in old @posts { route_from(self, signal) == post.route }
+  claim every signal, was in old @posts { keeps_round(was, @posts[signal]) }
   claim orders_danger(old self, outbox.unsent, now)
   claim every signal, was in old @posts {
     was.is_in_doubt(now, @timing)
@@ -318,6 +395,18 @@ fn Supervisor.advance_posts(edit self, now: Duration, is_caught_up: Bool, edit o
 
     invariant every signal, sender in @posts {
       _rest.has(signal) or not has_silent_point(sender, now, @timing)
+    }
+
+    invariant every signal, was in old @posts {
+      if not _rest.has(signal) and (owes_danger(was) or has_silent_point(was, now, @timing)) {
+        orders(outbox.unsent, signal, :danger)
+      }
+    }
+
+    invariant every signal, sender in @posts { _rest.has(signal) or not owes_danger(sender) }
+
+    invariant every signal, was in old @posts {
+      keeps_count(was, @posts[signal]) and keeps_round(was, @posts[signal])
     }
 
     post.advance(now, @timing, is_caught_up, edit outbox)
