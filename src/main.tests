@@ -344,6 +344,39 @@ test "an earlier run's replies don't count if the numbers start above them" with
   })
 }
 
+test "the numbers can start from the clock in microseconds" with scenarios {
+  with_tool(() => {
+    command = "junction --first-number 1799226910000000"
+    opening = "set S1 danger 1799226910000000\nset S2 danger 1799226910000001\n"
+    rest = "report S2 danger 1799226910000001\nshutdown\n"
+    expect run_command("{command} --attempts 3", input: "report S1 danger 1799226910000000\n{rest}")
+      == CommandResult { exit_code: 0, stdout: opening }
+    expect run_command("{command} --attempts 2", input: "report S1 danger 1\n{rest}")
+      == CommandResult {
+        exit_code: 1,
+        stdout: "{opening}set S1 danger 1799226910000002\nalarm S1 raised\n",
+        stderr: "routes: alarm: S1 isn't confirmed at danger\n",
+      }
+  })
+}
+
+test "the numbers count on from the highest start, and a higher one is refused" with scenarios {
+  with_tool(() => {
+    highest = "1000000000000000000"
+    input = "report S1 danger {highest}\nreport S2 danger {highest}\nshutdown\n"
+    expect run_command("junction --first-number {highest} --attempts 1", input: input)
+      == CommandResult {
+        exit_code: 1,
+        stdout: "set S1 danger {highest}\nset S2 danger 1000000000000000001\nalarm S2 raised\n",
+        stderr: "routes: alarm: S2 isn't confirmed at danger\n",
+      }
+
+    refused = run_command("junction --first-number 1000000000000000001 --attempts 1")
+    expect refused.exit_code == 2 and refused.stdout == ""
+    expect refused.stderr.contains("--first-number")
+  })
+}
+
 test "a reply that's read after its deadline doesn't count, however early it was sent"
     with scenarios {
   with_slow_reader(6s, () => {
