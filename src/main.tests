@@ -377,6 +377,23 @@ test "the numbers count on from the highest start, and a higher one is refused" 
   })
 }
 
+type AllowedStart = Int where 0 <= it <= 1_000_000_000_000_000_000
+
+test "from any allowed start, the numbers count on and only the exact one confirms" (
+  first: AllowedStart,
+) with scenarios {
+  with_tool(() => {
+    input = "report S1 danger {first}\nreport S2 danger {first}"
+    expect run_command("table --first-number {first} --attempts 2", input: input).stdout.lines()
+      == [
+        "set S1 danger {first}",
+        "set S2 danger {first + 1}",
+        "set S2 danger {first + 2}",
+        "alarm S2 raised",
+      ]
+  })
+}
+
 test "a reply that's read after its deadline doesn't count, however early it was sent"
     with scenarios {
   with_slow_reader(6s, () => {
