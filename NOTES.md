@@ -1,9 +1,7 @@
 # Notes
 
 ## Open questions about the spec
-- **Should each run choose new command numbers by itself?** They start at 1 unless `--first-number`
-  says otherwise, so an earlier run's late reply can confirm a new command. Numbers taken from the
-  clock would prevent that, but no two runs would print the same lines.
+None.
 
 ## Rules that must always hold
 1. A signal is told to clear, and left clear, only while every point of its route is detected where

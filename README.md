@@ -47,7 +47,13 @@ hand, give yourself time, and type the lines that are marked `>`:
 | `--reply-timeout` | 1s | How long any other command has to be answered |
 | `--check-every` | 1s | How soon a detected point is asked again |
 | `--attempts` | 3 | How many times a command is sent, in all |
-| `--first-number` | 1 | The first command's number. Start above an earlier run's, unless the equipment has restarted too |
+| `--first-number` | 1 | The first command's number, from 0 to 1000000000000000000 |
+
+With the default, every run uses the same numbers, so an earlier run's reply can confirm a new
+command. Unless the equipment has restarted too, start above the earlier run's numbers. The clock in
+microseconds does that, so long as it hasn't been set back:
+
+    tmp/main junction.txt --first-number "$(date +%s%6N)"
 
 It exits with 0 if every signal is confirmed at danger, 1 if one isn't, 2 for a bad table or option,
 and 3 if its input or output fails. Signals that aren't confirmed are named on standard error.

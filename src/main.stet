@@ -14,14 +14,16 @@ import ./outbox
 import ./session { Session }
 import ./supervisor { Supervisor }
 
+type FirstNumber = Int where 0 <= it <= 1_000_000_000_000_000_000
+
 // Sets routes through a junction, and clears their signals once every point is detected.
 data Options {
-  table: cli.File,               // the route table
-  move_timeout: Interval = 5s,   // how long a point has to move and answer
-  reply_timeout: Interval = 1s,  // how long any other command has to be answered
-  check_every: Interval = 1s,    // how soon a detected point is asked again
-  attempts: Attempts = 3,        // how many times a command is sent, in all
-  first_number: u32 = 1,         // the number of the first command
+  table: cli.File,                // the route table
+  move_timeout: Interval = 5s,    // how long a point has to move and answer
+  reply_timeout: Interval = 1s,   // how long any other command has to be answered
+  check_every: Interval = 1s,     // how soon a detected point is asked again
+  attempts: Attempts = 3,         // how many times a command is sent, in all
+  first_number: FirstNumber = 1,  // the number of the first command
 }
 
 Options is cli.Cli { table as "TABLE" }
