@@ -134,10 +134,12 @@ The proofs rely on the clock never reading earlier than the start, which is chec
 - That an alarm stops no other route, and that the routes it stops are held and name that signal.
 - That a point's count of attempts isn't started again, and that a route which times out, is
   canceled or hears bad news from its signal is sent to danger.
+- That checks keep going out during a flood of input. It's proved only that each route sends the
+  checks that are due whenever it gets its turn.
 - That each way to ask for a shutdown starts one, even during a stalled output, and that it ends.
 - The exit codes, and what's written to standard error, or dropped if nobody reads it.
 
 src/railway.tests plays a random signaler, faulty equipment and stalls, while an independent
 inspector checks the rules in NOTES.md. src/main.tests runs the whole program in simulated time,
-also with a slow reader and a failing input, and test/run.py runs the built one over real pipes and
-a terminal.
+also with a slow reader, a flood and a failing input, and test/run.py runs the built one over real
+pipes and a terminal.

@@ -186,8 +186,23 @@ fn Inspector.has_to_wait(self, plan: Plan) -> Bool {
   })
 }
 
+// Checks that no detected point is overdue for a check, which holds even in a backlog.
+pub fn Inspector.see_checks_sent(self, now: Duration) {
+  for plan in @active() {
+    for point, _ in plan.positions {
+      detection = @confirmed.get(point) else continue
+      if @unanswered.has(point) {
+        expect now < @latest[point].deadline
+      } else {
+        expect now < detection.at + @limits.check_every
+      }
+    }
+  }
+}
+
 // Checks what has to be true whenever the supervisor has said all that it has to say.
 pub fn Inspector.see_pause(self, now: Duration) {
+  @see_checks_sent(now)
   expect @waiting.all(name => @has_to_wait(@plan(name)))
   expect not @active().any(plan => @runs_beyond_alarm(plan))
   for signal in @plans.map(plan => plan.signal) {

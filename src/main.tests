@@ -1,4 +1,5 @@
 // These tests run the real main on a simulated machine, and play the signaler and the equipment.
+import sim
 import system
 import tasks
 import server/scenarios { CommandResult, HostProcess, run_command, start_command, wait, write_file }
@@ -77,6 +78,31 @@ fn with_narrow_input(piece_size: Int, scene: fn()) {
     () => with Stdin = NarrowInput { piece_size } { main() },
     autostart: false,
     files: [("table", route_table)],
+    scene,
+  )
+}
+
+// An input that takes time to hand over a full read, so that a backlog can last.
+type SlowInput { read_time: Duration }
+
+SlowInput is Stdin {
+  forward read_into, open_file, stat_file
+
+  fn read(self, max_bytes: Int) -> Stdin.read {
+    answer = Stdin.read(max_bytes)
+    if answer is :ok(bytes) and bytes.size == max_bytes {
+      _ = as_cleanup(() => tasks.sleep(@read_time))
+    }
+
+    answer
+  }
+}
+
+fn with_slow_input(read_time: Duration, scene: fn()) {
+  scenarios.run(
+    () => with Stdin = SlowInput { read_time } { main() },
+    autostart: false,
+    files: [("junction", junction)],
     scene,
   )
 }
@@ -621,5 +647,33 @@ test "the alarm of a signal with no route closes the track beyond it too" with s
     expect desk.say("cancel siding") == ["route siding stopping canceled", "set S2 danger 7"]
     expect desk.say("report S2 danger 7") == ["route siding released"]
     expect desk.say("request siding") == ["route siding waiting"] and desk.after(1m) == []
+  })
+}
+
+test "points are checked on time during a flood of input, so their route stays clear"
+    with scenarios {
+  sim.set_max_delay(0ms)  // Slower reads would let the backlog grow, and the replies fall behind.
+  with_slow_input(50ms, () => {
+    var desk = at_junction("")
+    desk.clear_main()
+
+    // This is a little more than a full read, and one is sent for each that's taken. The request
+    // can't be served while input is waiting, so it would show any gap in the flood.
+    flood = "report P3 normal\n".repeat(1940)
+    desk.process.type_text("request siding\n{flood}")
+    var checks = Map<Text, Int>(), others = List<Text>(), replies = ""
+    for _ in 0..120 {
+      for line in desk.say(flood + replace(edit replies, "")) {
+        if line.words().list() is ["check", point, number] {
+          checks.increment(point)
+          replies.add("report {point} normal {number}\n")
+        } else {
+          others.push(line)
+        }
+      }
+    }
+
+    expect others == ["route siding waiting"]
+    expect checks == Map.of_pairs([("P1", 5), ("P2", 5)])
   })
 }

@@ -12,6 +12,11 @@ pub spec fn orders(outputs: [Output], signal: Text, aspect: Aspect) -> Bool {
   }
 }
 
+// Whether one of the messages checks the point.
+pub spec fn asks(outputs: [Output], point: Text) -> Bool {
+  any output in outputs { output is :check(device, _) and device == point }
+}
+
 // Whether none of the messages tells a signal to clear or a point to move.
 pub spec fn is_harmless(outputs: [Output]) -> Bool {
   every output in outputs { not needs_permission(output) }

@@ -4,7 +4,7 @@ import ./device {
 }
 import ./layout { Route }
 import ./messages { Output, Progress, Reason, Report }
-import ./outbox { Outbox, is_harmless, needs_permission, orders }
+import ./outbox { Outbox, asks, is_harmless, needs_permission, orders }
 
 pub type Stage =
   | free       // There's no route.
@@ -300,6 +300,13 @@ pub fn Post.advance(
   claim outbox.unsent.starts_with(old outbox.unsent)
   claim every at in (old outbox.unsent).size..outbox.unsent.size {
     if needs_permission(outbox.unsent[at]) { is_caught_up and calls_for(self, outbox.unsent[at]) }
+  }
+
+  // Each check that's due goes out, whether or not input is waiting, unless the route is stopped.
+  claim if @stage is :setting | :cleared {
+    every point in old @points {
+      if point.is_confirmed() and point.is_due(now) { asks(outbox.unsent, point.name) }
+    }
   }
 
   // The signal isn't cleared, or left clear, on a detection that has run out.

@@ -79,6 +79,7 @@ fn Railway.advance(edit self) {
 fn Railway.advance_behind(edit self) {
   @supervisor.advance(@now, is_caught_up: false, edit @outbox)
   @pass_on_output()
+  @inspector.see_checks_sent(@now)
 }
 
 fn Railway.pass_on_output(edit self) {
