@@ -200,6 +200,30 @@ def a_large_junction(count=2_000):
     assert cleared == count and process.wait() == 0
 
 
+def one_alarm_closes_a_large_junction(count=20_000):
+    # Every route's point is also beyond G. The numbers start from the clock, as README.md shows.
+    table = "".join(f"r{n} S{n} P{n}=normal\ng{n} G P{n}=reverse\n" for n in range(count))
+    first = time.time_ns() // 1000
+    options = ["--attempts", "1", "--reply-timeout", "5s", "--move-timeout", "1m"]
+    process = start(table, *options, "--first-number", str(first))
+    commands = [process.stdout.readline() for _ in range(count + 1)]
+    lines = [command.replace("set", "report").strip() for command in commands]
+    lines += [f"request r{n}" for n in range(count)]
+    sender = threading.Thread(target=say, args=(process, "\n".join(lines)), daemon=True)
+    sender.start()
+    news = [process.stdout.readline() for _ in range(3 * count)]
+    assert sum(line.endswith(" setting\n") for line in news) == count
+    sender.join()
+
+    say(process, "report G clear")
+    number = first + 2 * count + 1
+    expect(process, f"set G danger {number}", "alarm G raised")
+    expect(process, *(f"route r{n} stopping alarm G" for n in range(count)))
+    expect(process, *(f"set S{n} danger {number + 1 + n}" for n in range(count)))
+    process.kill()
+    process.wait()
+
+
 sigterm_restores_danger()
 silent_equipment_raises_an_alarm()
 a_closed_output_raises_an_alarm()
@@ -210,3 +234,4 @@ sigterm_outlasts_a_stall()
 a_shutdown_ends_even_if_standard_error_is_stalled_too()
 a_terminal_is_read_to_its_last_line_before_a_clear()
 a_large_junction()
+one_alarm_closes_a_large_junction()
