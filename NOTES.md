@@ -27,8 +27,8 @@ None.
 - A request that's held up by a signal that hasn't confirmed danger keeps its place, and goes ahead
   after the confirmation. It also waits if a deadline sends that signal to danger at the same
   moment.
-- Routes that already hold points beyond such a signal carry on until its alarm is raised, whether or
-  not it has a route. Then each that's setting or clear is stopped and held, as after a loss, and
+- Routes that already hold points beyond such a signal carry on until its alarm is raised, whether
+  or not it has a route. Then each that's setting or clear is stopped and held, as after a loss, and
   doesn't clear again when the alarm is over. If its own signal doesn't confirm, that signal's alarm
   does the same in turn. A route that has already been stopped is left alone.
 - Alarms that fall due together are all raised first, before any other deadline or command. A route

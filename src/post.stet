@@ -261,7 +261,7 @@ pub fn Post.raise_alarm(edit self, now: Duration, timing: Timing, edit outbox: O
 
   @has_alarm = true
   outbox.raise_alarm(@signal.name)
-  @signal.advance(now, timing, edit outbox)
+  @signal.advance(now, timing, edit outbox)  // It has no attempts left, so this sends nothing.
 }
 
 // Stops and holds a route that's setting or clear over any of these points. Each comes with the

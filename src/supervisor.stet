@@ -157,6 +157,7 @@ spec fn is_protected(supervisor: Supervisor, route: Route) -> Bool {
   }
 }
 
+// The route is protected, and no deadline that has passed is about to change that.
 spec fn is_out_of_doubt(supervisor: Supervisor, route: Route, now: Duration) -> Bool {
   every need in route.needs {
     every signal, post in supervisor.posts {
