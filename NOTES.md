@@ -9,25 +9,30 @@ None.
 2. A stale reply never counts: only an answer to a device's latest command, in time, confirms it.
 3. No point is released until its route's signal is confirmed at danger. Without that confirmation
    the points stay reserved, and an alarm is raised.
-4. Two routes never hold the same point, or the same signal, together.
+4. Two routes never hold the same point, section or signal together.
 5. An unanswered command is sent only a limited number of times.
 6. Competing requests are served in the order they came, and a request waits only while something
-   that it needs is reserved, wanted by an earlier request, or beyond an unconfirmed signal, or
-   while there's input to read first.
-7. No route is reserved over a point beyond a signal that has been sent to danger, for any reason,
-   and hasn't confirmed it. The points beyond a signal are all those of every route from it.
+   that it needs is reserved, not vacant, wanted by an earlier request, or beyond an unconfirmed
+   signal, or while there's input to read first. A request lets later ones by only while one of its
+   sections, which no route holds, is occupied or lost.
+7. No route is reserved over a point or section beyond a signal that has been sent to danger, for
+   any reason, and hasn't confirmed it. Those beyond a signal are all those of every route from it.
 8. While a signal is under an alarm, no point beyond it is told to move, and no signal is told to
-   clear, or left clear, over such a point.
+   clear, or left clear, over a point or section beyond it.
+9. No point is told to move, and no signal is told to clear or left clear, unless every section of
+   its route is vacant.
+10. No section, or point in one, is released while an earlier section that its route holds isn't
+    vacant, or while its signal isn't confirmed at danger.
 
 ## Other rules
-- Routes compete if they share a signal or any point, even in the same position. A route reserves all
-  that it needs at once, or nothing. A waiting request has no timeout.
+- Routes compete if they share a signal, a section or any point, even in the same position. A route
+  reserves all that it needs at once, or nothing. A waiting request has no timeout.
 - No signal is taken to be at danger at the start until it confirms that, since an earlier run may
   have left it clear.
 - A request that's held up by a signal that hasn't confirmed danger keeps its place, and goes ahead
   after the confirmation. It also waits if a deadline sends that signal to danger at the same
   moment.
-- Routes that already hold points beyond such a signal carry on until its alarm is raised, whether
+- Routes that already hold track beyond such a signal carry on until its alarm is raised, whether
   or not it has a route. Then each that's setting or clear is stopped and held, as after a loss, and
   doesn't clear again when the alarm is over. If its own signal doesn't confirm, that signal's alarm
   does the same in turn. A route that has already been stopped is left alone.
@@ -53,11 +58,13 @@ None.
 - A report that disagrees with an unanswered command spends that attempt. The retry goes out at the
   timeout, so a moving point should say nothing until it arrives or gives up.
 - Giving up a route always takes a new confirmation of danger, even if its signal never cleared.
-- An alarm ends only by a new round of attempts, which `retry`, a `cancel` of its route or the start
-  of a shutdown begins. Reservations aren't saved, so a new run begins by confirming every signal.
+- A signal's alarm ends only by a new round of attempts, which `retry`, a `cancel` of its route or
+  the start of a shutdown begins. Reservations aren't saved, so a new run begins by confirming every
+  signal.
 - A route can't be requested again until it's released or withdrawn. A route may have no points.
 - A second request to shut down changes nothing. After the input ends no confirmation can come, so
-  any route that's still reserved ends in an alarm.
+  any route that's still reserved ends in an alarm, unless it was given up and only waits for its
+  sections.
 - While more input is waiting to be read, no route is reserved, no point is moved and no signal is
   cleared, since a loss may be among it. Checks and commands for danger still go out.
 - While its output is unread, the supervisor waits and reads nothing. A clear that's being written
@@ -66,3 +73,36 @@ None.
   reader is only slow. Commands for danger may then go unsent, and their signals are named on
   standard error.
 - Its last words on standard error are dropped if nobody reads them for 5 seconds.
+
+### Detecting trains
+- Every section is checked at the start, in table order after the signals' commands, and again
+  `--check-every` after each timely answer, whatever that says. Until its first report or its alarm
+  it's neither vacant, occupied nor lost, so a request for it waits and lets nobody by.
+- Only a timely `vacant` that answers its latest check makes it vacant, and not if `occupied` or
+  `lost` has counted since that check went out. Those count at once, unless they're numbered before
+  the check that last made it vacant.
+- A state that doesn't fit its device counts as `lost`. That goes for `vacant` or `occupied` from a
+  point or a signal too, in any table.
+- Vacancy runs out as a point's detection does, and the section then counts as lost. That raises no
+  alarm, and a check that went out late still has all of `--reply-timeout` to be answered. So a
+  silent section's alarm may come just after its route is stopped.
+- After `--attempts` unanswered checks a section is lost, and under an alarm. Only `retry` starts
+  its checks again, and any timely answer ends the alarm.
+- An unnumbered `vacant`, from a section that isn't vacant, brings its next check forward. So does
+  the confirmation of danger after a cancel or a timeout, for each held section but the last.
+- A check that's brought forward goes out at once, and counts as an attempt. But it waits for one
+  that's under way if that could still do its job, or is the last of its round.
+
+### Routes with sections
+- Once a signal has been told to clear, `occupied` from its route's first section is a train. Any
+  other loss of vacancy stops a route that's setting or clear, and holds it until a cancel.
+- Behind a train, sections are released in order, each with its points. One goes when it's vacant,
+  and an `occupied` from the next has counted since the route was reserved. When only the last is
+  left, the whole route is released.
+- After a cancel or a timeout, what the route still holds is released together, once each of those
+  sections but the last is vacant by a check sent after the latest confirmation of danger. Another
+  cancel doesn't hurry that.
+- A confirmation of danger prints `held` unless it releases the route, after any `passed` lines.
+- A shutdown releases routes in the same way as a cancel, even those that were already waiting for
+  checks, but by the vacancy that's known. Reports still count, and vacancy still runs out. It checks
+  no section, raises no alarm for one and waits for no train. Sections never change the exit code.
