@@ -1,21 +1,30 @@
-// The route table: each route's entry signal, and where its points have to lie.
+// The route table: each route's entry signal, its sections, and where its points have to lie.
 
 pub type Position = normal | reverse
-pub data Need { point: Text, position: Position }
-pub data Route { name: Text, signal: Text, needs: List<Need> }
+
+// `section_at` is the place in its route of the section that the point is in, or 0 if there's none.
+pub data Need { point: Text, position: Position, section_at: Size = 0 }
+
+// Its sections are in running order.
+pub data Route { name: Text, signal: Text, needs: List<Need>, sections: List<Text> = [] }
 
 pub type Layout {
   pub readonly routes: Map<Text, Route> = Map(),
   pub readonly signals: Set<Text> = Set(),
   pub readonly points: Set<Text> = Set(),
+  pub readonly sections: Set<Text> = Set(),
+  // The section of each point that's in one.
+  section_of: Map<Text, Text> = Map(),
 }
-  // `signals` and `points` have every device that some route names. No name is in both.
+  // The three sets have every device that some route names. No name is in two of them.
   claim every name, route in @routes {
     route.name == name
       and @signals.has(route.signal)
       and every need in route.needs { @points.has(need.point) }
+      and every section in route.sections { @sections.has(section) }
   }
   claim every signal in @signals { not @points.has(signal) }
+  claim every section in @sections { not @points.has(section) and not @signals.has(section) }
 
 // The points beyond a signal are all those of every route from it.
 pub spec fn is_beyond(layout: Layout, point: Text, signal: Text) -> Bool {
@@ -41,13 +50,18 @@ pub fn Layout.points_beyond(self, signals: Set<Text>) -> Map<Text, Text> {
   points
 }
 
-pub table Mistake | message: LogLine {
-  no_signal       | "expected ROUTE SIGNAL POINT=POSITION ..."
-  bad_name        | "a name can't be empty, or have an = or a control character"
-  bad_need        | "expected POINT=normal or POINT=reverse"
-  repeated_route  | "an earlier route has the same name"
-  repeated_point  | "the route names a point twice"
-  mixed_name      | "a point and a signal can't have the same name"
+pub table Mistake  | message: LogLine {
+  no_signal        | "expected ROUTE SIGNAL POINT=POSITION ..."
+  bad_name         | "a name can't be empty, or have an = or a control character"
+  bad_need         | "expected POINT=normal or POINT=reverse"
+  repeated_route   | "an earlier route has the same name"
+  repeated_point   | "the route names a point twice"
+  mixed_name       | "a point and a signal can't have the same name"
+  bad_section      | "expected [SECTION]"
+  repeated_section | "the route names a section twice"
+  early_point      | "a point comes before the route's first section"
+  mixed_section    | "a section can't have the same name as a point or a signal"
+  moved_point      | "an earlier line disagrees on which section a point is in"
 }
 
 pub data BadLine { line_number: Int, mistake: Mistake }
@@ -58,7 +72,7 @@ fn is_name(word: Str) -> Bool {
     and word.char_list().all(c => c != '=' and not c.is_space() and not c.is_unsafe_to_print())
 }
 
-// Reads a table that has a line such as "main S1 P1=normal P2=reverse" for each route.
+// Reads a table that has a line such as "main S1 [T1] P1=normal P2=reverse [T2]" for each route.
 pub fn parse(text: Str) -> Layout {
   var layout = Layout {}
   for index, line in text.trim_prefix("\u{feff}").lines() {
@@ -76,23 +90,55 @@ fn parse_route(line: Str) -> Route {
   words = line.words().list()
   [name, signal, ..] = words else fail Mistake.no_signal
   if not is_name(name) or not is_name(signal) { fail Mistake.bad_name }
-  needs = words[2..].map(word => parse_need(word))
+  var needs = List<Need>(), sections = List<Text>()
+  for word in words[2..] {
+    // A point's name may begin with a bracket too.
+    if word.starts_with("[") and not word.has('=') {
+      section = parse_section(word)
+      if sections.is_empty() and not needs.is_empty() { fail Mistake.early_point }
+      sections.push(section)
+    } else {
+      needs.push(parse_need(word, max(sections.size - 1, 0)))
+    }
+  }
+
   if Set.of(needs.map(need => need.point)).size < needs.size { fail Mistake.repeated_point }
-  Route { name, signal, needs }
+  if Set.of(sections).size < sections.size { fail Mistake.repeated_section }
+  Route { name, signal, needs, sections }
 }
 
-fn parse_need(word: Str) -> Need {
+fn parse_section(word: Str) -> Text {
+  name = word.trim_prefix("[").strip_suffix("]") else fail Mistake.bad_section
+  if name.has('[') or name.has(']') { fail Mistake.bad_section }
+  if not is_name(name) { fail Mistake.bad_name }
+  name
+}
+
+fn parse_need(word: Str, section_at: Size) -> Need {
   (point, some(position)) = word.cut('=') else fail Mistake.bad_need
   if not is_name(point) { fail Mistake.bad_name }
-  Need { point, position: Position.from_name(position) else fail Mistake.bad_need }
+  Need { point, position: Position.from_name(position) else fail Mistake.bad_need, section_at }
 }
 
 fn Layout.add(edit self, take route: Route) {
   if @routes.has(route.name) { fail Mistake.repeated_route }
   if @points.has(route.signal) { fail Mistake.mixed_name }
+  if @sections.has(route.signal) { fail Mistake.mixed_section }
   @signals.add(route.signal)
+  for section in route.sections {
+    if @signals.has(section) or @points.has(section) { fail Mistake.mixed_section }
+    @sections.add(section)
+  }
+
   for need in route.needs {
     if @signals.has(need.point) { fail Mistake.mixed_name }
+    if @sections.has(need.point) { fail Mistake.mixed_section }
+    section = route.sections.get(need.section_at)
+    if @points.has(need.point) and @section_of.get(need.point) != section {
+      fail Mistake.moved_point
+    }
+
+    if section is some(name) { @section_of[need.point] = name }
     @points.add(need.point)
   }
 

@@ -17,18 +17,40 @@ fn mistake_in(text: Str) -> (Int, Mistake)? {
 }
 
 test mistake_in {
-  "a"                         => (1, :no_signal)
-  "a P1=normal"               => (1, :bad_name)
-  "a\u{1b} S1"                => (1, :bad_name)
-  "a\u{a0}b S1"               => (1, :bad_name)
-  "a S1 =normal"              => (1, :bad_name)
-  "a S1 P1"                   => (1, :bad_need)
-  "a S1 P1=left"              => (1, :bad_need)
-  "a S1\n\na S2"              => (3, :repeated_route)
-  "a S1 P1=normal P1=reverse" => (1, :repeated_point)
-  "a S1 S1=normal"            => (1, :mixed_name)
-  "a S1 P1=normal\nb P1"      => (2, :mixed_name)
-  "süd S1 W1=normal\nS1 S1"   => none
+  "a"                                   => (1, :no_signal)
+  "a P1=normal"                         => (1, :bad_name)
+  "a\u{1b} S1"                          => (1, :bad_name)
+  "a\u{a0}b S1"                         => (1, :bad_name)
+  "a S1 =normal"                        => (1, :bad_name)
+  "a S1 P1"                             => (1, :bad_need)
+  "a S1 P1=left"                        => (1, :bad_need)
+  "a S1\n\na S2"                        => (3, :repeated_route)
+  "a S1 P1=normal P1=reverse"           => (1, :repeated_point)
+  "a S1 S1=normal"                      => (1, :mixed_name)
+  "a S1 P1=normal\nb P1"                => (2, :mixed_name)
+  "süd S1 W1=normal\nS1 S1"             => none
+  "a S1 [T1"                            => (1, :bad_section)
+  "a S1 [T1][T2]"                       => (1, :bad_section)
+  "a S1 []"                             => (1, :bad_name)
+  "a S1 [T1] [T2] [T1]"                 => (1, :repeated_section)
+  "a S1 P1=normal [T1]"                 => (1, :early_point)
+  "a S1 [S1]"                           => (1, :mixed_section)
+  "a S1 [T1] P1=normal [P1]"            => (1, :mixed_section)
+  "a S1 [T1]\nb T1"                     => (2, :mixed_section)
+  "a S1 [T1]\nb S2 T1=normal"           => (2, :mixed_section)
+  "a S1 P1=normal\nb S2 [P1]"           => (2, :mixed_section)
+  "a S1 [T1] P1=normal\nb S2 [T1] [T2] P1=normal" => (2, :moved_point)
+  "a S1 [T1] P1=normal\nb S2 P1=normal" => (2, :moved_point)
+  "a S1 P1=normal\nb S2 [T1] P1=normal" => (2, :moved_point)
+  "T1 S1 [T1] P1=normal\nb S2 [T2] [T1] P1=reverse" => none
+  "[a] [S1] [P1]=normal"                => none
+}
+
+test "sections come in running order, each followed by its points" {
+  layout = parse("up S1 [T2] [T1] P1=normal P2=reverse [T3] P3=normal\ndown S2 [T4] [T1]")
+  expect layout.routes["up"].sections == ["T2", "T1", "T3"]
+  expect layout.routes["up"].needs.map(need => need.section_at) == [1, 1, 2]
+  expect layout.sections.keys() == ["T2", "T1", "T3", "T4"]
 }
 
 test "a route keeps every point that its line gives, however many" (extra: List<Position>) {

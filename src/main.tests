@@ -677,3 +677,17 @@ test "points are checked on time during a flood of input, so their route stays c
     expect checks == Map.of_pairs([("P1", 5), ("P2", 5)])
   })
 }
+
+test "a table that disagrees on a point's section is refused" with scenarios {
+  with_tool(() => {
+    main_line = "main S1 [T1] P1=normal [T2] P2=normal [T3]"
+    (text, line_number) = each(
+      ("{main_line}\nbay S2 [T4] P1=reverse [T5]\n", 2),
+      ("siding S4 P3=normal\n{main_line}\nbay S2 P1=reverse\n", 3),
+    )
+    write_file("bad", text)
+    mistake = "an earlier line disagrees on which section a point is in"
+    expect run_command("bad")
+      == CommandResult { exit_code: 2, stderr: "routes: bad: line {line_number}: {mistake}\n" }
+  })
+}
