@@ -26,28 +26,39 @@ pub type Layout {
   claim every signal in @signals { not @points.has(signal) }
   claim every section in @sections { not @points.has(section) and not @signals.has(section) }
 
-// The points beyond a signal are all those of every route from it.
-pub spec fn is_beyond(layout: Layout, point: Text, signal: Text) -> Bool {
-  any _, route in layout.routes {
-    route.signal == signal and any need in route.needs { need.point == point }
-  }
+// A part of the track is a point or a section.
+pub spec fn runs_over(route: Route, part: Text) -> Bool {
+  route.sections.has(part) or any need in route.needs { need.point == part }
 }
 
-// Each point that's beyond any of the signals, with the first in the table that it's beyond.
-pub fn Layout.points_beyond(self, signals: Set<Text>) -> Map<Text, Text> {
+// The parts beyond a signal are all those of every route from it.
+pub spec fn is_beyond(layout: Layout, part: Text, signal: Text) -> Bool {
+  any _, route in layout.routes { route.signal == signal and runs_over(route, part) }
+}
+
+// Whether any of the route's track is beyond the signal.
+pub spec fn runs_beyond(layout: Layout, route: Route, signal: Text) -> Bool {
+  (any need in route.needs { is_beyond(layout, need.point, signal) })
+    or any section in route.sections { is_beyond(layout, section, signal) }
+}
+
+// Each part that's beyond any of the signals, with the first in the table that it's beyond.
+pub fn Layout.track_beyond(self, signals: Set<Text>) -> Map<Text, Text> {
   claim every _, route in @routes {
     if signals.has(route.signal) {
-      every need in route.needs { result.has(need.point) }
+      (every need in route.needs { result.has(need.point) })
+        and every section in route.sections { result.has(section) }
     }
   }
 
-  var points = Map<Text, Text>()
+  var parts = Map<Text, Text>()
   for _, route in @routes {
     if not signals.has(route.signal) { continue }
-    for need in route.needs { _ = points.get_or_insert(need.point, route.signal) }
+    for need in route.needs { _ = parts.get_or_insert(need.point, route.signal) }
+    for section in route.sections { _ = parts.get_or_insert(section, route.signal) }
   }
 
-  points
+  parts
 }
 
 pub table Mistake  | message: LogLine {

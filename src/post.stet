@@ -128,8 +128,9 @@ pub fn Post.new(signal: Str) -> Post { Post { signal: Device.new(signal, :shows(
 
 pub fn Post.has_route(self, name: Str) -> Bool { @route is some(route) and route.name == name }
 
-pub fn Post.holds(self, point: Str) -> Bool {
-  @route is some(route) and route.needs.any(need => need.point == point)
+pub fn Post.holds(self, part: Str) -> Bool {
+  @route is some(route)
+    and (route.sections.has(part) or route.needs.any(need => need.point == part))
 }
 
 pub fn Post.is_at_danger(self) -> Bool {
@@ -264,12 +265,14 @@ pub fn Post.raise_alarm(edit self, now: Duration, timing: Timing, edit outbox: O
   @signal.advance(now, timing, edit outbox)  // It has no attempts left, so this sends nothing.
 }
 
-// Stops and holds a route that's setting or clear over any of these points. Each comes with the
-// signal under an alarm that it's beyond.
+// Stops and holds a route that's setting or clear over any of these points and sections. Each comes
+// with the signal under an alarm that it's beyond.
 pub fn Post.stop_if_over(edit self, closed: Map<Text, Text>, edit outbox: Outbox) {
   claim @route == old @route
   claim if old @stage is :setting | :cleared
-      and any point in old @points { closed.has(point.name) } {
+      and @route is some(route)
+      and ((any need in route.needs { closed.has(need.point) })
+        or any section in route.sections { closed.has(section) }) {
     @stage is :holding and owes_danger(self) and @has_alarm == old @has_alarm
   } else {
     identical(self, old self)
@@ -278,8 +281,12 @@ pub fn Post.stop_if_over(edit self, closed: Map<Text, Text>, edit outbox: Outbox
   claim if is_harmless(old outbox.unsent) { is_harmless(outbox.unsent) }
 
   if not @is_working_points() { return }
-  at = @points.find_where(point => closed.has(point.name)) else return
-  @stop(:holding, :alarm(closed[@points[at].name]), edit outbox)
+  route = @route else panic("only a free post has no route")
+  if route.needs.find_where(need => closed.has(need.point)) is some(at) {
+    @stop(:holding, :alarm(closed[route.needs[at].point]), edit outbox)
+  } else if route.sections.find_where(section => closed.has(section)) is some(at) {
+    @stop(:holding, :alarm(closed[route.sections[at]]), edit outbox)
+  }
 }
 
 // Acts on the route's deadlines, and sends every command that's due. Nothing else sends one, so all

@@ -1,8 +1,8 @@
-// The whole junction: which route holds which points, and the requests that wait for them.
+// The whole junction: which route holds which track, and the requests that wait for it.
 // It uses no ports. Its caller hands it each input, calls `advance`, and sends what's in the
 // outbox.
 import ./device { Timing, has_missed_check, is_in_time_for, is_too_old }
-import ./layout { Layout, Route, is_beyond }
+import ./layout { Layout, Route, is_beyond, runs_beyond }
 import ./messages { Input, Output, Refusal, Report }
 import ./outbox { Outbox, is_harmless, needs_permission, orders }
 import ./post {
@@ -15,7 +15,8 @@ pub type Supervisor {
   timing: Timing,
   // Each signal's post, by the signal's name.
   posts: Map<Text, Post>,
-  // For each point, the signal whose post reserved it last. That post may have released it since.
+  // For each point and section, the signal whose post reserved it last. That post may have released
+  // it since.
   last_holder: Map<Text, Text> = Map(),
   // The routes that are requested and not yet reserved, oldest first.
   waiting: Set<Text> = Set(),
@@ -33,14 +34,13 @@ pub type Supervisor {
   }
   claim every signal, post in @posts {
     if post.route is some(route) {
-      every need in route.needs { @last_holder.get(need.point) == signal }
+      (every need in route.needs { @last_holder.get(need.point) == signal })
+        and every section in route.sections { @last_holder.get(section) == signal }
     }
   }
-  // No route is setting or clear over a point beyond a signal that's under an alarm.
+  // No route is setting or clear over track beyond a signal that's under an alarm.
   claim every _, post in @posts {
-    if post.stage is :setting | :cleared {
-      every point in post.points { not is_beyond_alarm(@layout, @posts, point.name) }
-    }
+    if post.stage is :setting | :cleared { not runs_beyond_alarm(@layout, @posts, post.route) }
   }
   // In a shutdown, every route has been given up, and no other can follow.
   claim if @is_shutting_down {
@@ -81,14 +81,16 @@ pub proof fn points_are_never_shared(supervisor: Supervisor, first: Text, second
 // for its route is detected in place, recently, and has missed no check since. A point is told to
 // move only for a route that holds it, to where that route needs it, and while that route's signal
 // is confirmed at danger. Neither is sent for a route that has been stopped, whose points still
-// have the detections from before, or for a point beyond a signal that's under an alarm.
+// have the detections from before, or for track beyond a signal that's under an alarm.
 pub spec fn may_send(supervisor: Supervisor, output: Output, now: Duration) -> Bool {
   match output {
     :set(signal, :shows(:clear), _) => {
       is_fully_detected(supervisor, signal, now)
-        and every point in supervisor.posts[signal].points {
-          not is_beyond_alarm(supervisor.layout, supervisor.posts, point.name)
-        }
+        and not runs_beyond_alarm(
+          supervisor.layout,
+          supervisor.posts,
+          supervisor.posts[signal].route,
+        )
     }
     :set(point, :lies(position), _) => any _, post in supervisor.posts {
       post.stage is :setting
@@ -101,8 +103,13 @@ pub spec fn may_send(supervisor: Supervisor, output: Output, now: Duration) -> B
   }
 }
 
-spec fn is_beyond_alarm(junction: Layout, posts: Map<Text, Post>, point: Text) -> Bool {
-  any signal, post in posts { post.has_alarm and is_beyond(junction, point, signal) }
+spec fn is_beyond_alarm(junction: Layout, posts: Map<Text, Post>, part: Text) -> Bool {
+  any signal, post in posts { post.has_alarm and is_beyond(junction, part, signal) }
+}
+
+spec fn runs_beyond_alarm(junction: Layout, posts: Map<Text, Post>, reserved: Route?) -> Bool {
+  reserved is some(route)
+    and any signal, post in posts { post.has_alarm and runs_beyond(junction, route, signal) }
 }
 
 spec fn is_fully_detected(supervisor: Supervisor, signal: Text, now: Duration) -> Bool {
@@ -134,8 +141,7 @@ pub spec fn orders_danger(supervisor: Supervisor, outputs: [Output], now: Durati
 // Whether the messages send to danger the signal of each route that an alarm has just stopped.
 pub spec fn closes_track(was: Supervisor, now: Supervisor, outputs: [Output]) -> Bool {
   every signal, post in was.posts {
-    if post.stage is :setting | :cleared
-        and any point in post.points { is_beyond_alarm(now.layout, now.posts, point.name) } {
+    if post.stage is :setting | :cleared and runs_beyond_alarm(now.layout, now.posts, post.route) {
       orders(outputs, signal, :danger)
     }
   }
@@ -145,25 +151,21 @@ pub spec fn owes_nothing(supervisor: Supervisor) -> Bool {
   every _, post in supervisor.posts { not owes_danger(post) }
 }
 
-// Each signal that leads to one of the route's points is either wanted clear, for a route of its
+// Each signal that leads to any of the route's track is either wanted clear, for a route of its
 // own, or confirmed at danger.
 spec fn is_protected(supervisor: Supervisor, route: Route) -> Bool {
-  every need in route.needs {
-    every signal, post in supervisor.posts {
-      if is_beyond(supervisor.layout, need.point, signal) {
-        post.stage is :cleared or shows_danger(post)
-      }
+  every signal, post in supervisor.posts {
+    if runs_beyond(supervisor.layout, route, signal) {
+      post.stage is :cleared or shows_danger(post)
     }
   }
 }
 
 // The route is protected, and no deadline that has passed is about to change that.
 spec fn is_out_of_doubt(supervisor: Supervisor, route: Route, now: Duration) -> Bool {
-  every need in route.needs {
-    every signal, post in supervisor.posts {
-      if is_beyond(supervisor.layout, need.point, signal) {
-        not post.is_in_doubt(now, supervisor.timing)
-      }
+  every signal, post in supervisor.posts {
+    if runs_beyond(supervisor.layout, route, signal) {
+      not post.is_in_doubt(now, supervisor.timing)
     }
   }
 }
@@ -306,8 +308,7 @@ pub fn Supervisor.advance(edit self, now: Duration, is_caught_up: Bool, edit out
   }
 
   prove every signal, was in old @posts {
-    if was.stage is :setting | :cleared
-        and any point in was.points { is_beyond_alarm(@layout, @posts, point.name) } {
+    if was.stage is :setting | :cleared and runs_beyond_alarm(@layout, @posts, was.route) {
       owes_danger(@posts[signal])
     }
   }
@@ -346,7 +347,7 @@ fn Supervisor.raise_alarms(edit self, now: Duration, edit outbox: Outbox) {
   }
 
   if raised.is_empty() { return }
-  closed = @layout.points_beyond(raised)
+  closed = @layout.track_beyond(raised)
   for _, edit post in @posts { post.stop_if_over(closed, edit outbox) }
 }
 
@@ -414,7 +415,7 @@ fn Supervisor.advance_posts(edit self, now: Duration, is_caught_up: Bool, edit o
   }
 }
 
-// A request that has to wait keeps later ones off its signal and points, so that it isn't starved.
+// A request that has to wait keeps later ones off its signal and track, so that it isn't starved.
 fn Supervisor.reserve_waiting(edit self, now: Duration, edit outbox: Outbox) {
   proved require not @is_shutting_down
   claim keeps_busy_posts(old self, self)
@@ -428,7 +429,7 @@ fn Supervisor.reserve_waiting(edit self, now: Duration, edit outbox: Outbox) {
   }
 
   in_doubt = @signals_in_doubt(now)
-  unprotected = @layout.points_beyond(in_doubt)
+  unprotected = @layout.track_beyond(in_doubt)
   var blocked = Set<Text>(), still_waiting = Set<Text>()
   for name in @waiting.keys() {
     invariant if is_harmless(old outbox.unsent) { is_harmless(outbox.unsent) }
@@ -439,10 +440,12 @@ fn Supervisor.reserve_waiting(edit self, now: Duration, edit outbox: Outbox) {
     route = copy @layout.routes[name]
     is_blocked = blocked.has(route.signal)
       or route.needs.any(need => blocked.has(need.point) or unprotected.has(need.point))
+      or route.sections.any(section => blocked.has(section) or unprotected.has(section))
     if is_blocked or not @try_reserve(route, edit outbox) {
       still_waiting.add(name)
       blocked.add(route.signal)
       for need in route.needs { blocked.add(need.point) }
+      blocked.extend(route.sections)
     }
   }
 
@@ -462,7 +465,7 @@ fn Supervisor.signals_in_doubt(self, now: Duration) -> Set<Text> {
   signals
 }
 
-// Reserves the signal and all the points, or else nothing.
+// Reserves the signal and all the points and sections, or else nothing.
 fn Supervisor.try_reserve(edit self, route: Route, edit outbox: Outbox) -> Bool {
   proved require not @is_shutting_down and @layout.routes.get(route.name) == route
   proved require is_protected(self, route)
@@ -480,13 +483,15 @@ fn Supervisor.try_reserve(edit self, route: Route, edit outbox: Outbox) -> Bool 
 
   if not @posts[route.signal].is_available() { return false }
   if route.needs.any(need => @is_reserved(need.point)) { return false }
+  if route.sections.any(section => @is_reserved(section)) { return false }
   for need in route.needs { @last_holder[need.point] = route.signal }
+  for section in route.sections { @last_holder[section] = route.signal }
   @posts[route.signal].reserve(route, edit outbox)
   true
 }
 
-fn Supervisor.is_reserved(self, point: Str) -> Bool {
-  @last_holder.get(point) is some(signal) and @posts[signal].holds(point)
+fn Supervisor.is_reserved(self, part: Str) -> Bool {
+  @last_holder.get(part) is some(signal) and @posts[signal].holds(part)
 }
 
 // When `advance` next has something to do, unless an input comes first.
