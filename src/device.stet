@@ -13,6 +13,9 @@ pub data Timing {
   attempts: Attempts,
 }
 
+// How long a point's detection or a section's vacancy lasts without a new answer.
+pub fn Timing.longest_silence(self) -> Duration { @check_every + @reply_timeout * @attempts }
+
 // What's wanted of a Device never changes. Asking for another state takes a new Device, so no reply
 // to an earlier command can be taken for it.
 pub type Device {
@@ -43,7 +46,7 @@ pub fn Device.is_due(self, now: Duration) -> Bool { @due is some(due) and due <=
 // couldn't be sent, as when the output is stalled.
 fn Device.expiry(self, timing: Timing) -> Duration? {
   if @wanted is :shows(_) or not @is_confirmed() { return none }
-  @confirmed_at + timing.check_every + timing.reply_timeout * timing.attempts
+  @confirmed_at + timing.longest_silence()
 }
 
 // Whether the time for its last attempt is up, or its detection has run out.

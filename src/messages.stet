@@ -3,8 +3,8 @@ import ./layout { Position }
 
 pub type Aspect = danger | clear
 
-// Where a point lies, or what a signal shows.
-pub type State = lies(Position) | shows(Aspect)
+// Where a point lies, what a signal shows, or whether there's a train in a section.
+pub type State = lies(Position) | shows(Aspect) | vacant | occupied
 
 // What a device says of itself. It has no `state` if its detection is lost, and no `number` unless
 // it's answering a command.
@@ -41,8 +41,8 @@ pub type Output =
   | set(device: Text, state: State, number: Int)
   | check(device: Text, number: Int)
   | route(name: Text, progress: Progress)
-  | alarm(signal: Text)
-  | alarm_over(signal: Text)
+  | alarm(device: Text)
+  | alarm_over(device: Text)
   | refused(line_number: Int, refusal: Refusal)
 
 pub fn parse(line: Str) -> Input? {
@@ -66,6 +66,8 @@ fn parse_report(device: Str, word: Str, number: Int?) -> Report? {
     "reverse" => :lies(:reverse)
     "danger" => :shows(:danger)
     "clear" => :shows(:clear)
+    "vacant" => :vacant
+    "occupied" => :occupied
     "lost" => none
     else => return none
   }
@@ -75,13 +77,21 @@ fn parse_report(device: Str, word: Str, number: Int?) -> Report? {
 
 pub fn Output.line(self) -> Text {
   match self {
-    :set(device, :lies(position), number) => "set {device} {position.name} {number}"
-    :set(device, :shows(aspect), number) => "set {device} {aspect.name} {number}"
+    :set(device, state, number) => "set {device} {state.word()} {number}"
     :check(device, number) => "check {device} {number}"
     :route(name, progress) => "route {name} {progress.words()}"
-    :alarm(signal) => "alarm {signal} raised"
-    :alarm_over(signal) => "alarm {signal} over"
+    :alarm(device) => "alarm {device} raised"
+    :alarm_over(device) => "alarm {device} over"
     :refused(line_number, refusal) => "refused line {line_number}: {refusal.message}"
+  }
+}
+
+fn State.word(self) -> Str {
+  match self {
+    :lies(position) => position.name
+    :shows(aspect) => aspect.name
+    :vacant => "vacant"
+    :occupied => "occupied"
   }
 }
 

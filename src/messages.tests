@@ -8,6 +8,8 @@ test parse {
   "report P1 lost"     => :report(Report { device: "P1", state: none, number: none })
   "report S1 danger 9" => :report(Report { device: "S1", state: :shows(:danger), number: 9 })
   "report S1 clear 9"  => :report(Report { device: "S1", state: :shows(:clear), number: 9 })
+  "report T1 vacant 9" => :report(Report { device: "T1", state: :vacant, number: 9 })
+  "report T1 occupied" => :report(Report { device: "T1", state: :occupied, number: none })
 }
 
 test "a line that isn't exactly a message is refused" {

@@ -51,8 +51,8 @@ pub fn Outbox.tell(edit self, route: Str, progress: Progress) {
   @unsent.push(:route(route, progress))
 }
 
-pub fn Outbox.raise_alarm(edit self, signal: Str) { @unsent.push(:alarm(signal)) }
-pub fn Outbox.end_alarm(edit self, signal: Str) { @unsent.push(:alarm_over(signal)) }
+pub fn Outbox.raise_alarm(edit self, device: Str) { @unsent.push(:alarm(device)) }
+pub fn Outbox.end_alarm(edit self, device: Str) { @unsent.push(:alarm_over(device)) }
 
 pub fn Outbox.refuse(edit self, line_number: Int, refusal: Refusal) {
   @unsent.push(:refused(line_number, refusal))
