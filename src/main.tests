@@ -13,11 +13,17 @@ const junction = """
   siding  S2  P3=normal
   """
 
+const station = """
+  main S1 [T1] P1=normal [T2] P2=normal [T3]
+  bay  S2 [T1] P1=reverse [T4]
+  back S3 [T2] P2=normal [T1] P1=normal [T4]
+  """
+
 fn with_tool(scene: fn()) {
   scenarios.run(
     main,
     autostart: false,
-    files: [("table", route_table), ("junction", junction)],
+    files: [("table", route_table), ("junction", junction), ("station", station)],
     scene,
   )
 }
@@ -689,5 +695,62 @@ test "a table that disagrees on a point's section is refused" with scenarios {
     mistake = "an earlier line disagrees on which section a point is in"
     expect run_command("bad")
       == CommandResult { exit_code: 2, stderr: "routes: bad: line {line_number}: {mistake}\n" }
+  })
+}
+
+const station_opening = """
+  set S1 danger 1
+  set S2 danger 2
+  set S3 danger 3
+  check T1 4
+  check T2 5
+  check T3 6
+  check T4 7
+  """
+
+test "every section is checked at the start, after the signals" with scenarios {
+  with_tool(() => {
+    input = """
+      report S1 danger 1
+      report S2 danger 2
+      report S3 danger 3
+      report T1 vacant 4
+      report T2 vacant 5
+      report T3 occupied 6
+      report T4 vacant
+      request main
+      request bay
+      shutdown
+      """
+    news = "route main waiting\nroute bay waiting\nroute main withdrawn\nroute bay withdrawn\n"
+    expect run_command("station", input: "{input}\n")
+      == CommandResult { exit_code: 0, stdout: "{station_opening}\n{news}" }
+  })
+}
+
+test "a shutdown checks no section, and raises no alarm for one" with scenarios {
+  with_tool(() => {
+    input = "report S1 danger 1\nreport S2 danger 2\nshutdown\n"
+    expect run_command("station --attempts 2", input: input) == CommandResult {
+      exit_code: 1,
+      stdout: "{station_opening}\nset S3 danger 8\nalarm S3 raised\n",
+      stderr: "routes: alarm: S3 isn't confirmed at danger\n",
+    }
+  })
+}
+
+test "a silent section's alarm can be retried, and doesn't change the exit code" with scenarios {
+  with_tool(() => {
+    write_file("spur", "spur S1 [T1]\n")
+    var desk = Desk { process: start_command("spur --attempts 1") }
+    expect desk.after(50ms) == ["set S1 danger 1", "check T1 2"]
+    expect desk.say("report S1 danger 1\nretry T1")
+      == ["refused line 2: there's no alarm for that signal"]
+    expect desk.only_after(950ms) == ["alarm T1 raised"] and desk.after(1m) == []
+    expect desk.say("retry T1") == ["check T1 3"]
+    expect desk.say("report T1 occupied 3") == ["alarm T1 over"]
+    expect desk.only_after(1s) == ["check T1 4"] and desk.only_after(1s) == ["alarm T1 raised"]
+    expect desk.say("retry T1\nshutdown") == []
+    expect desk.process.exit_code() == 0 and desk.process.stderr() == ""
   })
 }

@@ -13,7 +13,7 @@ pub data Report { device: Text, state: State?, number: Int? }
 pub type Input =
   | request(route: Text)
   | cancel(route: Text)
-  | retry(signal: Text)
+  | retry(device: Text)
   | shutdown
   | report(Report)
 
@@ -50,7 +50,7 @@ pub fn parse(line: Str) -> Input? {
   match words {
     ["request", route] => :request(route)
     ["cancel", route] => :cancel(route)
-    ["retry", signal] => :retry(signal)
+    ["retry", device] => :retry(device)
     ["shutdown"] => :shutdown
     ["report", device, word] => :report(try parse_report(device, word, none))
     ["report", device, word, digits] => {

@@ -9,12 +9,14 @@ import ./post {
   Post, calls_for, confirms_danger, has_silent_point, keeps_count, keeps_round, loses_detection,
   owes_danger, trusts_only_fresh,
 }
+import ./section { Section }
 
 pub type Supervisor {
   layout: Layout,
   timing: Timing,
   // Each signal's post, by the signal's name.
   posts: Map<Text, Post>,
+  sections: Map<Text, Section>,
   // For each point and section, the signal whose post reserved it last. That post may have released
   // it since.
   last_holder: Map<Text, Text> = Map(),
@@ -188,7 +190,9 @@ spec fn keeps_busy_posts(was: Supervisor, now: Supervisor) -> Bool {
 pub fn Supervisor.new(take junction: Layout, timing: Timing) -> Supervisor {
   var posts = Map<Text, Post>()
   for signal in junction.signals { posts[signal] = Post.new(signal) }
-  Supervisor { layout: junction, timing, posts }
+  var sections = Map<Text, Section>()
+  for name in junction.sections { sections[name] = Section.new(name) }
+  Supervisor { layout: junction, timing, posts, sections }
 }
 
 // Fails with a Refusal, and changes nothing, if the input makes no sense now.
@@ -226,7 +230,7 @@ pub fn Supervisor.handle(edit self, input: Input, now: Duration, edit outbox: Ou
   match input {
     :request(route) => @request(route, edit outbox)
     :cancel(route) => @cancel(route, edit outbox)
-    :retry(signal) => @retry(signal)
+    :retry(name) => @retry(name)
     :shutdown => @shut_down(edit outbox)
     :report(report) => @hear(report, now, edit outbox)
   }
@@ -252,8 +256,14 @@ fn Supervisor.cancel(edit self, name: Str, edit outbox: Outbox) {
   }
 }
 
-fn Supervisor.retry(edit self, signal: Str) {
-  edit post = @posts.get(signal) else fail Refusal.unknown_device
+fn Supervisor.retry(edit self, name: Str) {
+  if edit @sections.get(name) is some(section) {
+    if not section.has_alarm { fail Refusal.no_alarm }
+    section.retry()
+    return
+  }
+
+  edit post = @posts.get(name) else fail Refusal.unknown_device
   if not post.has_alarm { fail Refusal.no_alarm }
   post.retry()
 }
@@ -275,6 +285,8 @@ pub fn Supervisor.shut_down(edit self, edit outbox: Outbox) {
 fn Supervisor.hear(edit self, report: Report, now: Duration, edit outbox: Outbox) {
   if @posts.has(report.device) {
     @posts[report.device].hear(report, now, @timing, edit outbox)
+  } else if @sections.has(report.device) {
+    @sections[report.device].hear(report, now, @timing, edit outbox)
   } else if @last_holder.get(report.device) is some(signal) {
     @posts[signal].hear(report, now, @timing, edit outbox)
   } else if not @layout.points.has(report.device) {
@@ -302,6 +314,7 @@ pub fn Supervisor.advance(edit self, now: Duration, is_caught_up: Bool, edit out
   }
 
   @raise_alarms(now, edit outbox)
+  if not @is_shutting_down { @expire_sections(now, edit outbox) }
   if is_caught_up and not @waiting.is_empty() { @reserve_waiting(now, edit outbox) }
   prove every signal, was in old @posts {
     was.is_available() or is_same_but_for_alarms(was, @posts[signal])
@@ -320,7 +333,16 @@ pub fn Supervisor.advance(edit self, now: Duration, is_caught_up: Bool, edit out
   }
 
   @advance_posts(now, is_caught_up, edit outbox)
+  if not @is_shutting_down { @check_sections(now, edit outbox) }
   prove every signal, was in old @posts { keeps_count(was, @posts[signal]) }
+}
+
+fn Supervisor.expire_sections(edit self, now: Duration, edit outbox: Outbox) {
+  for _, edit section in @sections { _ = section.expire(now, @timing, edit outbox) }
+}
+
+fn Supervisor.check_sections(edit self, now: Duration, edit outbox: Outbox) {
+  for _, edit section in @sections { section.send_check(now, @timing, edit outbox) }
 }
 
 // Raises each alarm that's due, and stops the routes beyond its signal. This comes before any
@@ -505,6 +527,11 @@ pub fn Supervisor.due(self) -> Duration? {
 
   var earliest: Duration? = none
   for _, post in @posts { earliest = device.earlier(earliest, post.due()) }
+  if @is_shutting_down { return earliest }
+  for _, section in @sections {
+    earliest = device.earlier(earliest, section.next_deadline(@timing))
+  }
+
   earliest
 }
 
