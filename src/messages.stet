@@ -23,6 +23,7 @@ pub type Reason =
   | shutdown
   | timeout(device: Text)
   | lost(device: Text)
+  | occupied(section: Text)
   | alarm(signal: Text)
 
 pub type Progress = waiting | setting | clear | stopping(Reason) | held | released | withdrawn
@@ -104,6 +105,7 @@ fn Progress.words(self) -> Text {
     :stopping(:shutdown) => "stopping shutdown"
     :stopping(:timeout(device)) => "stopping timeout {device}"
     :stopping(:lost(device)) => "stopping lost {device}"
+    :stopping(:occupied(section)) => "stopping occupied {section}"
     :stopping(:alarm(signal)) => "stopping alarm {signal}"
     :held => "held"
     :released => "released"

@@ -5,6 +5,7 @@ import ./device {
 import ./layout { Route }
 import ./messages { Output, Progress, Reason, Report }
 import ./outbox { Outbox, asks, is_harmless, needs_permission, orders }
+import ./section { Section }
 
 pub type Stage =
   | free       // There's no route.
@@ -246,6 +247,19 @@ fn Post.hear_signal(edit self, report: Report, now: Duration, timing: Timing, ed
       @route = none
       @points = []
     }
+  }
+}
+
+// Stops a route that's setting or clear, unless all its sections are vacant.
+pub fn Post.stop_unless_vacant(edit self, sections: Map<Text, Section>, edit outbox: Outbox) {
+  if not @is_working_points() { return }
+  route = @route else panic("only a free post has no route")
+  at = route.sections.find_where(name => sections[name].occupancy is not :vacant) else return
+  section = sections[route.sections[at]]
+  if section.occupancy is :occupied {
+    @stop(:holding, :occupied(section.name), edit outbox)
+  } else {
+    @stop(:holding, :lost(section.name), edit outbox)
   }
 }
 

@@ -11,12 +11,16 @@ type Station {
   now: Duration = 0s,
   // What each device would answer to a check. Sections start vacant.
   actual: Map<Text, Text> = Map(),
-  silent: Set<Text> = Set(),
+  silent: Set<Text>,
 }
 
-fn Station.new(route_table: Str, attempts: Attempts = 3) -> Station {
+fn Station.new(route_table: Str, attempts: Attempts = 3, silent: [Text] = []) -> Station {
   timing = Timing { move_timeout: 5s, reply_timeout: 1s, check_every: 1s, attempts }
-  var station = Station { supervisor: Supervisor.new(layout.parse(route_table), timing) }
+  var station = Station {
+    supervisor: Supervisor.new(layout.parse(route_table), timing),
+    silent: Set.of(silent),
+  }
+
   _ = station.settle()
   station
 }
@@ -78,6 +82,7 @@ const plain_line = """
   down  S2 [T3] [T2]
   aside S1 [T4]
   spur  S3 [T4]
+  away  S4 [T3]
   """
 
 fn with_up_clear() -> Station {
@@ -117,4 +122,106 @@ test "an alarm stops a route over a section beyond its signal" {
   _ = station.say("cancel up")
   expect station.wait(1m)
     == ["alarm S1 raised", "route spur stopping alarm S1", "set S3 danger", "route spur held"]
+}
+
+const station_table = """
+  main S1 [T1] P1=normal [T2] P2=normal [T3]
+  bay  S2 [T1] P1=reverse [T4]
+  back S3 [T2] P2=normal [T1] P1=normal [T4]
+  """
+
+const main_is_set: List<Text> = [
+  "route main setting", "set P1 normal", "set P2 normal", "set S1 clear", "route main clear",
+]
+
+const bay_is_set: List<Text> = [
+  "route bay setting", "set P1 reverse", "set S2 clear", "route bay clear",
+]
+
+fn with_main_clear() -> Station {
+  var station = Station.new(station_table)
+  expect station.say("request main")[1..] == main_is_set
+  station
+}
+
+fn with_bay_waiting() -> Station {
+  var station = with_main_clear()
+  expect station.say("request bay") == ["route bay waiting"]
+  station
+}
+
+fn main_is_held(reason: Str) -> List<Text> {
+  ["route main stopping {reason}", "set S1 danger", "route main held"]
+}
+
+test "a train that's standing in a request's way is given a way out" {
+  var station = Station.new(station_table)
+  expect station.say(each("report T3 occupied", "report T3 lost")) == []
+  expect station.say("request main") == ["route main waiting"]
+  expect station.say("request back") == [
+    "route back waiting",
+    "route back setting",
+    "set P2 normal",
+    "set P1 normal",
+    "set S3 clear",
+    "route back clear",
+  ]
+  expect station.say("report T4 occupied")
+    == ["route back stopping occupied T4", "set S3 danger", "route back held"]
+  expect station.say("report T4 vacant") == [] and station.wait(1m) == []
+}
+
+test "a request that has let others by keeps its place" {
+  var station = Station.new(station_table)
+  for line in ["report T3 occupied", "request main", "request bay", "request back"] {
+    _ = station.say(line)
+  }
+
+  expect station.say("report T3 vacant") == []
+  expect station.say("cancel bay").last_items(5) == main_is_set
+}
+
+test "a request lets nobody by for a train that another route holds" {
+  var station = with_up_clear()
+  _ = station.say("report T2 occupied")
+  expect station.say("request down") == ["route down waiting"]
+  expect station.say("request away") == ["route away waiting"]
+}
+
+test "a request lets nobody by for a section that has yet to answer, until that's lost" {
+  var station = Station.new(station_table, silent: ["T3"])
+  expect station.say("request main") == ["route main waiting"]
+  expect station.say("request bay") == ["route bay waiting"]
+  expect station.say("report T3 vacant") == [] and station.wait(2999ms) == []
+  expect station.wait(1ms) == ["alarm T3 raised"] + bay_is_set
+}
+
+test "a section that's occupied while its route is setting keeps the points still" {
+  var station = Station.new(station_table, silent: ["P2"])
+  expect station.say("request main").last() == "set P2 normal"
+  section = each("T1", "T2", "T3")
+  expect station.say("report {section} occupied") == main_is_held("occupied {section}")
+  expect station.say("report {section} vacant") == [] and station.wait(1m) == []
+}
+
+test "a state that doesn't fit its device stops the route as a loss does" {
+  var station = with_bay_waiting()
+  (device, state) =
+    each(("T1", "lost"), ("T2", "normal"), ("T3", "clear"), ("P1", "occupied"), ("S1", "vacant"))
+  expect station.say("report {device} {state}") == main_is_held("lost {device}")
+}
+
+test "a silent section keeps a signal clear for four seconds" {
+  var station = with_main_clear()
+  station.silent.add("T2")
+  expect station.wait(3999ms) == []
+  expect station.wait(1ms) == ["alarm T2 raised"] + main_is_held("lost T2")
+}
+
+test "a vacancy that has run out during a stall stops its route, and reserves no other" {
+  var station = with_up_clear()
+  station.now = 2s
+  station.silent.add("T4")
+  expect station.say("request spur")
+    == ["route spur waiting", "route up stopping lost T1", "set S1 danger", "route up held"]
 }

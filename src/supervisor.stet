@@ -286,12 +286,18 @@ fn Supervisor.hear(edit self, report: Report, now: Duration, edit outbox: Outbox
   if @posts.has(report.device) {
     @posts[report.device].hear(report, now, @timing, edit outbox)
   } else if @sections.has(report.device) {
-    @sections[report.device].hear(report, now, @timing, edit outbox)
+    @hear_section(report, now, edit outbox)
   } else if @last_holder.get(report.device) is some(signal) {
     @posts[signal].hear(report, now, @timing, edit outbox)
   } else if not @layout.points.has(report.device) {
     fail Refusal.unknown_device
   }
+}
+
+fn Supervisor.hear_section(edit self, report: Report, now: Duration, edit outbox: Outbox) {
+  @sections[report.device].hear(report, now, @timing, edit outbox)
+  signal = @last_holder.get(report.device) else return
+  @posts[signal].stop_unless_vacant(@sections, edit outbox)
 }
 
 // Raises alarms, reserves the waiting routes that can go ahead, and sends every command that's due.
@@ -337,8 +343,15 @@ pub fn Supervisor.advance(edit self, now: Duration, is_caught_up: Bool, edit out
   prove every signal, was in old @posts { keeps_count(was, @posts[signal]) }
 }
 
+// Acts on the sections' deadlines, and stops the routes over those that are lost.
 fn Supervisor.expire_sections(edit self, now: Duration, edit outbox: Outbox) {
-  for _, edit section in @sections { _ = section.expire(now, @timing, edit outbox) }
+  var is_any_lost = false
+  for _, edit section in @sections {
+    if section.expire(now, @timing, edit outbox) { is_any_lost = true }
+  }
+
+  if not is_any_lost { return }
+  for _, edit post in @posts { post.stop_unless_vacant(@sections, edit outbox) }
 }
 
 fn Supervisor.check_sections(edit self, now: Duration, edit outbox: Outbox) {
@@ -438,6 +451,7 @@ fn Supervisor.advance_posts(edit self, now: Duration, is_caught_up: Bool, edit o
 }
 
 // A request that has to wait keeps later ones off its signal and track, so that it isn't starved.
+// But a train that's in its way may need one of them to get out.
 fn Supervisor.reserve_waiting(edit self, now: Duration, edit outbox: Outbox) {
   proved require not @is_shutting_down
   claim keeps_busy_posts(old self, self)
@@ -463,8 +477,10 @@ fn Supervisor.reserve_waiting(edit self, now: Duration, edit outbox: Outbox) {
     is_blocked = blocked.has(route.signal)
       or route.needs.any(need => blocked.has(need.point) or unprotected.has(need.point))
       or route.sections.any(section => blocked.has(section) or unprotected.has(section))
+      or not route.sections.all(section => @sections[section].is_vacant(now, @timing))
     if is_blocked or not @try_reserve(route, edit outbox) {
       still_waiting.add(name)
+      if route.sections.any(section => @may_have_standing_train(section)) { continue }
       blocked.add(route.signal)
       for need in route.needs { blocked.add(need.point) }
       blocked.extend(route.sections)
@@ -472,6 +488,10 @@ fn Supervisor.reserve_waiting(edit self, now: Duration, edit outbox: Outbox) {
   }
 
   @waiting = still_waiting
+}
+
+fn Supervisor.may_have_standing_train(self, section: Str) -> Bool {
+  @sections[section].occupancy is :occupied | :lost and not @is_reserved(section)
 }
 
 fn Supervisor.signals_in_doubt(self, now: Duration) -> Set<Text> {
