@@ -12,7 +12,7 @@ pub type Stage =
   | setting    // The points are moving, and the signal is confirmed at danger.
   | cleared    // The signal has been told to clear.
   | holding    // The signal has been sent back to danger, and the points stay until a cancel.
-  | releasing  // The signal has been sent back to danger, and the points go when it confirms.
+  | releasing  // The signal has been sent back to danger, and the route goes once that's safe.
 
 pub type Post {
   pub readonly signal: Device,
@@ -20,6 +20,8 @@ pub type Post {
   pub readonly route: Route? = none,
   pub readonly points: List<Device> = [],
   pub readonly has_alarm: Bool = false,
+  // Commands from this number on were sent after the signal last confirmed danger for its route.
+  pub readonly first_fresh_check: Int = 0,
 }
   // The signal is wanted clear only while every point that the route needs is detected in place.
   claim @signal.wanted == :shows(if @stage is :cleared { :clear } else { :danger })
@@ -30,8 +32,9 @@ pub type Post {
   claim if @route is some(route) { are_points_of(route, @points) }
   // Points are moved only behind a signal that's confirmed at danger.
   claim if @stage is :setting { @signal.is_confirmed() }
-  // A route that has been given up doesn't outlast the confirmation of danger.
-  claim if @stage is :releasing { not @signal.is_confirmed() }
+  claim every method {
+    if waits_only_for_sections(old self) { waits_only_for_sections(self) }
+  }
   // A route that has been stopped never starts again, so its old detections can't clear the signal.
   claim every method {
     if old @stage is :holding { @stage is :holding | :releasing }
@@ -53,6 +56,16 @@ pub type Post {
 spec fn are_points_of(route: Route, points: [Device]) -> Bool {
   points.size == route.needs.size and every at, need in route.needs {
     points[at].name == need.point and points[at].wanted == :lies(need.position)
+  }
+}
+
+// A route that has been given up outlasts the confirmation of danger only if it holds a section
+// before its last.
+pub spec fn waits_only_for_sections(post: Post) -> Bool {
+  if post.stage is :releasing and post.signal.confirmed_by is not none {
+    post.route is some(route) and route.sections.size > 1
+  } else {
+    true
   }
 }
 
@@ -201,14 +214,21 @@ pub fn Post.retry(edit self) {
 }
 
 // Handles a report from its signal or one of its points, and ignores any other.
-pub fn Post.hear(edit self, report: Report, now: Duration, timing: Timing, edit outbox: Outbox) {
-  // Only a confirmation of danger releases the route, and it does if the route was given up.
-  claim @route
-    == if old @stage is :releasing and confirms_danger(old self, report, now) {
-      none
-    } else {
-      old @route
-    }
+pub fn Post.hear(
+  edit self,
+  report: Report,
+  sections: Map<Text, Section>,
+  now: Duration,
+  timing: Timing,
+  edit outbox: Outbox,
+) {
+  // Only a confirmation of danger releases the route. It does if the route was given up, and has no
+  // section to wait for.
+  claim if old @stage is :releasing and confirms_danger(old self, report, now) {
+    @route is none or (@route == old @route and @route is some(route) and route.sections.size > 1)
+  } else {
+    @route == old @route
+  }
 
   claim trusts_only_fresh(old self, self, report, now)
 
@@ -223,13 +243,20 @@ pub fn Post.hear(edit self, report: Report, now: Duration, timing: Timing, edit 
   if @is_working_points() and is_loss {
     @stop(:holding, :lost(report.device), edit outbox)
   } else if report.device == @signal.name {
-    @hear_signal(report, now, timing, edit outbox)
+    @hear_signal(report, sections, now, timing, edit outbox)
   } else if @is_working_points() {
     for edit point in @points { point.hear(report, now, timing) }
   }
 }
 
-fn Post.hear_signal(edit self, report: Report, now: Duration, timing: Timing, edit outbox: Outbox) {
+fn Post.hear_signal(
+  edit self,
+  report: Report,
+  sections: Map<Text, Section>,
+  now: Duration,
+  timing: Timing,
+  edit outbox: Outbox,
+) {
   proved require not (@is_working_points() and @signal.is_lost_by(report))
 
   is_confirmation = @signal.is_confirmed_by(report, now)
@@ -242,12 +269,42 @@ fn Post.hear_signal(edit self, report: Report, now: Duration, timing: Timing, ed
     :cleared => tell(@route, :clear, edit outbox)
     :holding => tell(@route, :held, edit outbox)
     :releasing => {
-      tell(@route, :released, edit outbox)
-      @stage = :free
-      @route = none
-      @points = []
+      @first_fresh_check = outbox.next_number
+      @release(sections, now, timing, edit outbox)
+      if @stage is not :free { tell(@route, :held, edit outbox) }
     }
   }
+}
+
+// The sections that have to be vacant before a route that has been given up can go. A train may
+// stand in the last.
+pub fn Post.sections_to_vacate(self) -> [Text] {
+  if @stage is not :releasing { return [] }
+  route = @route else panic("only a free post has no route")
+  route.sections[..max(route.sections.size - 1, 0)]
+}
+
+// Releases a route that has been given up, if its signal and its sections allow that.
+pub fn Post.release(
+  edit self,
+  sections: Map<Text, Section>,
+  now: Duration,
+  timing: Timing,
+  edit outbox: Outbox,
+) {
+  if @stage is not :releasing or not @is_at_danger() { return }
+  if not @sections_to_vacate().all(name => @is_known_vacant(sections[name], now, timing)) { return }
+  tell(@route, :released, edit outbox)
+  @stage = :free
+  @route = none
+  @points = []
+}
+
+// A train may have passed the signal just before it went to danger, so an older check won't do.
+fn Post.is_known_vacant(self, section: Section, now: Duration, timing: Timing) -> Bool {
+  section.is_vacant(now, timing)
+    and section.vacated_by is some(check)
+    and check >= @first_fresh_check
 }
 
 // Stops a route that's setting or clear, unless all its sections are vacant.

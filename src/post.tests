@@ -11,7 +11,7 @@ fn Bench.sent(edit self) -> List<Text> {
 
 fn Bench.hear(edit self, words: Str) -> List<Text> {
   some(:report(report)) = messages.parse("report {words}") else panic("not a report")
-  @post.hear(report, @now, timing, edit @outbox)
+  @post.hear(report, Map(), @now, timing, edit @outbox)
   @sent()
 }
 

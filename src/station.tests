@@ -12,6 +12,8 @@ type Station {
   // What each device would answer to a check. Sections start vacant.
   actual: Map<Text, Text> = Map(),
   silent: Set<Text>,
+  // The number of each device's latest command.
+  latest: Map<Text, Text> = Map(),
 }
 
 fn Station.new(route_table: Str, attempts: Attempts = 3, silent: [Text] = []) -> Station {
@@ -51,6 +53,7 @@ fn Station.settle(edit self) -> List<Text> {
 }
 
 fn Station.answer(edit self, device: Str, number: Str) {
+  @latest[device] = number
   if @silent.has(device) { return }
   @hand_over("report {device} {@actual.get(device) else "vacant"} {number}")
 }
@@ -224,4 +227,63 @@ test "a vacancy that has run out during a stall stops its route, and reserves no
   station.silent.add("T4")
   expect station.say("request spur")
     == ["route spur waiting", "route up stopping lost T1", "set S1 danger", "route up held"]
+}
+
+test "a cancel checks the sections at once, and then releases the route" {
+  var station = with_bay_waiting()
+  station.silent.add("T3")
+  expect station.say("cancel main")
+    == main_is_held("canceled") + ["route main released"] + bay_is_set
+}
+
+test "a cancel that comes just too late holds the route until the train has gone through" {
+  var station = with_bay_waiting()
+  station.actual["T1"] = "occupied"
+  expect station.say("cancel main") == main_is_held("canceled")
+  for line in ["report T2 occupied", "report T1 vacant", "cancel main", "report T3 occupied"] {
+    expect station.say(line) == []
+  }
+
+  expect station.say("report T2 vacant") == ["route main released"] + bay_is_set
+}
+
+test "a route that times out is held for a train too" {
+  var station = Station.new(station_table, attempts: 1)
+  station.silent.add("S1")
+  expect station.wait(500ms) == [] and station.say("request main").last() == "set S1 clear"
+  expect station.wait(999ms) == []
+  station.silent.clear()
+  station.actual["T2"] = "occupied"
+  expect station.wait(1m) == main_is_held("timeout S1")
+  expect station.say("report T2 vacant") == ["route main released"]
+}
+
+test "a check that went out before danger was confirmed releases nothing" {
+  var station = Station.new(plain_line, attempts: each(1, 3))
+  _ = station.say("request up")
+  station.silent.add("T1")
+  expect station.wait(1s) == []
+  early = copy station.latest["T1"]
+  expect station.say("cancel up").last() == "route up held"
+  expect station.say("report T1 vacant {early}") == []
+  expect station.say("report T1 vacant {station.latest["T1"]}") == ["route up released"]
+}
+
+test "a signal that wavers has to confirm danger again, and the sections are checked again" {
+  var station = with_main_clear()
+  station.actual["T2"] = "occupied"
+  expect station.say("cancel main") == main_is_held("canceled")
+  station.silent.add("S1")
+  expect station.say("report S1 clear") == ["set S1 danger"]
+    and station.say("report T2 vacant") == []
+  station.actual["T1"] = "occupied"
+  expect station.say("report S1 danger {station.latest["S1"]}") == ["route main held"]
+  expect station.say("report T1 vacant") == ["route main released"]
+}
+
+test "a route with one section is released by the confirmation of danger" {
+  var station = Station.new(plain_line)
+  _ = station.say("request spur")
+  expect station.say("cancel spur")
+    == ["route spur stopping canceled", "set S3 danger", "route spur released"]
 }

@@ -7,7 +7,7 @@ import ./messages { Input, Output, Refusal, Report }
 import ./outbox { Outbox, is_harmless, needs_permission, orders }
 import ./post {
   Post, calls_for, confirms_danger, has_silent_point, keeps_count, keeps_round, loses_detection,
-  owes_danger, trusts_only_fresh,
+  owes_danger, trusts_only_fresh, waits_only_for_sections,
 }
 import ./section { Section }
 
@@ -44,6 +44,7 @@ pub type Supervisor {
   claim every _, post in @posts {
     if post.stage is :setting | :cleared { not runs_beyond_alarm(@layout, @posts, post.route) }
   }
+  claim every _, post in @posts { waits_only_for_sections(post) }
   // In a shutdown, every route has been given up, and no other can follow.
   claim if @is_shutting_down {
     @waiting.is_empty() and every _, post in @posts { post.stage is :free | :releasing }
@@ -284,20 +285,29 @@ pub fn Supervisor.shut_down(edit self, edit outbox: Outbox) {
 
 fn Supervisor.hear(edit self, report: Report, now: Duration, edit outbox: Outbox) {
   if @posts.has(report.device) {
-    @posts[report.device].hear(report, now, @timing, edit outbox)
+    @hear_signal(report, now, edit outbox)
   } else if @sections.has(report.device) {
     @hear_section(report, now, edit outbox)
   } else if @last_holder.get(report.device) is some(signal) {
-    @posts[signal].hear(report, now, @timing, edit outbox)
+    @posts[signal].hear(report, @sections, now, @timing, edit outbox)
   } else if not @layout.points.has(report.device) {
     fail Refusal.unknown_device
   }
+}
+
+fn Supervisor.hear_signal(edit self, report: Report, now: Duration, edit outbox: Outbox) {
+  edit post = @posts[report.device]
+  is_confirmation = post.signal.is_confirmed_by(report, now)
+  post.hear(report, @sections, now, @timing, edit outbox)
+  if not is_confirmation { return }
+  for name in post.sections_to_vacate() { @sections[name].ask_again() }
 }
 
 fn Supervisor.hear_section(edit self, report: Report, now: Duration, edit outbox: Outbox) {
   @sections[report.device].hear(report, now, @timing, edit outbox)
   signal = @last_holder.get(report.device) else return
   @posts[signal].stop_unless_vacant(@sections, edit outbox)
+  @posts[signal].release(@sections, now, @timing, edit outbox)
 }
 
 // Raises alarms, reserves the waiting routes that can go ahead, and sends every command that's due.
