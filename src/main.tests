@@ -754,3 +754,18 @@ test "a silent section's alarm can be retried, and doesn't change the exit code"
     expect desk.process.exit_code() == 0 and desk.process.stderr() == ""
   })
 }
+
+test "a shutdown waits for no train, and a route that ends held exits with 0" with scenarios {
+  with_tool(() => {
+    write_file("line", "up S1 [T1] [T2]\n")
+    var desk = Desk { process: start_command("line --check-every 1h") }
+    _ = desk.after(50ms)
+    expect desk.say("report S1 danger 1\nreport T1 vacant 2\nreport T2 vacant 3\nrequest up")
+      == ["route up waiting", "route up setting", "set S1 clear 4"]
+    expect desk.say("cancel up") == ["route up stopping canceled", "set S1 danger 5"]
+    expect desk.say("report S1 danger 5") == ["route up held", "check T1 6"]
+    expect desk.say("report T1 occupied 6") == []
+    if each(true, false) { desk.process.close_input() } else { desk.process.signal(:term) }
+    expect desk.after(50ms) == [] and desk.process.exit_code() == 0 and desk.process.stderr() == ""
+  })
+}

@@ -22,6 +22,7 @@ pub type Post {
   pub readonly has_alarm: Bool = false,
   // Commands from this number on were sent after the signal last confirmed danger for its route.
   pub readonly first_fresh_check: Int = 0,
+  pub readonly is_shutting_down: Bool = false,
 }
   // The signal is wanted clear only while every point that the route needs is detected in place.
   claim @signal.wanted == :shows(if @stage is :cleared { :clear } else { :danger })
@@ -196,6 +197,7 @@ pub fn Post.cancel(edit self, reason: Reason, edit outbox: Outbox) {
   claim @route == old @route and @stage is :free | :releasing
   claim if is_harmless(old outbox.unsent) { is_harmless(outbox.unsent) }
 
+  if reason is :shutdown { @is_shutting_down = true }
   if @stage is :free | :releasing { @retry() } else { @stop(:releasing, reason, edit outbox) }
 }
 
@@ -301,10 +303,11 @@ pub fn Post.release(
 }
 
 // A train may have passed the signal just before it went to danger, so an older check won't do.
+// But a shutdown sends no new ones.
 fn Post.is_known_vacant(self, section: Section, now: Duration, timing: Timing) -> Bool {
   section.is_vacant(now, timing)
     and section.vacated_by is some(check)
-    and check >= @first_fresh_check
+    and (check >= @first_fresh_check or @is_shutting_down)
 }
 
 // Stops a route that's setting or clear, unless all its sections are vacant.

@@ -51,7 +51,7 @@ pub fn Session.run(edit self, stop_requests: SignalQueue) {
     is_stop_requested = @send(text, stop_requests)
     if @supervisor.is_finished() { return }
     if is_stop_requested {
-      @supervisor.shut_down(edit @outbox)
+      @supervisor.shut_down(@now(), edit @outbox)
       is_caught_up = false
     } else {
       is_caught_up = @receive(@time_to_wait(is_caught_up), stop_requests)
@@ -146,7 +146,7 @@ fn Session.receive(edit self, wait: Duration, stop_requests: SignalQueue) -> Boo
   claim if SignalQueue.next returned some(_) { @supervisor.is_shutting_down }
 
   if @has_input_ended {
-    if stop_requests.next(wait) is not none { @supervisor.shut_down(edit @outbox) }
+    if stop_requests.next(wait) is not none { @supervisor.shut_down(@now(), edit @outbox) }
     return false
   }
 
@@ -160,7 +160,7 @@ fn Session.receive(edit self, wait: Duration, stop_requests: SignalQueue) -> Boo
     :malformed => @end_input("the read broke")
   }
 
-  if stop_request is not none { @supervisor.shut_down(edit @outbox) }
+  if stop_request is not none { @supervisor.shut_down(@now(), edit @outbox) }
   last_read is :timed_out | :canceled
 }
 
@@ -189,7 +189,7 @@ fn Session.end_input(edit self, error: LogLine?) {
   @has_input_ended = true
   @input_error = error
   if error is none { @handle_lines([]) }
-  @supervisor.shut_down(edit @outbox)
+  @supervisor.shut_down(@now(), edit @outbox)
 }
 
 fn Session.handle_lines(edit self, take bytes: List<u8>) {

@@ -287,3 +287,29 @@ test "a route with one section is released by the confirmation of danger" {
   expect station.say("cancel spur")
     == ["route spur stopping canceled", "set S3 danger", "route spur released"]
 }
+
+test "a shutdown releases a route by the vacancy that's already known" {
+  var station = with_main_clear()
+  station.silent.extend(["T1", "T2", "T3"])
+  expect station.say("shutdown")
+    == ["route main stopping shutdown", "set S1 danger", "route main released"]
+  expect station.supervisor.is_finished()
+}
+
+test "a shutdown releases a canceled route that was only waiting for checks" {
+  var station = with_main_clear()
+  station.silent.add("T1")
+  expect station.say("cancel main") == main_is_held("canceled")
+  expect station.say("shutdown") == ["route main released"] and station.supervisor.is_finished()
+}
+
+test "a shutdown leaves a route held if a vacancy ends before danger is confirmed" {
+  var station = with_main_clear()
+  station.silent.extend(["S1", "T2"])
+  expect station.wait(3500ms) == []
+  expect station.say("shutdown") == ["route main stopping shutdown", "set S1 danger"]
+  shown = if each(true, false) { station.wait(500ms) } else { station.say("report T1 occupied") }
+  expect shown == []
+    and station.say("report S1 danger {station.latest["S1"]}") == ["route main held"]
+  expect station.supervisor.is_finished()
+}

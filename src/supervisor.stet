@@ -232,7 +232,7 @@ pub fn Supervisor.handle(edit self, input: Input, now: Duration, edit outbox: Ou
     :request(route) => @request(route, edit outbox)
     :cancel(route) => @cancel(route, edit outbox)
     :retry(name) => @retry(name)
-    :shutdown => @shut_down(edit outbox)
+    :shutdown => @shut_down(now, edit outbox)
     :report(report) => @hear(report, now, edit outbox)
   }
 }
@@ -271,7 +271,7 @@ fn Supervisor.retry(edit self, name: Str) {
 
 // Withdraws every request, and cancels every route. Asking again changes nothing, so it can't put
 // off the end.
-pub fn Supervisor.shut_down(edit self, edit outbox: Outbox) {
+pub fn Supervisor.shut_down(edit self, now: Duration, edit outbox: Outbox) {
   claim @is_shutting_down
   claim every signal, post in old @posts { route_from(self, signal) == post.route }
   claim if is_harmless(old outbox.unsent) { is_harmless(outbox.unsent) }
@@ -280,7 +280,10 @@ pub fn Supervisor.shut_down(edit self, edit outbox: Outbox) {
   @is_shutting_down = true
   for name in @waiting { outbox.tell(name, :withdrawn) }
   @waiting.clear()
-  for _, edit post in @posts { post.cancel(:shutdown, edit outbox) }
+  for _, edit post in @posts {
+    post.cancel(:shutdown, edit outbox)
+    post.release(@sections, now, @timing, edit outbox)  // It may only have been waiting for checks.
+  }
 }
 
 fn Supervisor.hear(edit self, report: Report, now: Duration, edit outbox: Outbox) {
