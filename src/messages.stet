@@ -24,9 +24,18 @@ pub type Reason =
   | timeout(device: Text)
   | lost(device: Text)
   | occupied(section: Text)
+  | train
   | alarm(signal: Text)
 
-pub type Progress = waiting | setting | clear | stopping(Reason) | held | released | withdrawn
+pub type Progress =
+  | waiting
+  | setting
+  | clear
+  | stopping(Reason)
+  | held
+  | passed(section: Text)
+  | released
+  | withdrawn
 
 pub table Refusal   | message: Str {
   unreadable        | "not a message"
@@ -106,8 +115,10 @@ fn Progress.words(self) -> Text {
     :stopping(:timeout(device)) => "stopping timeout {device}"
     :stopping(:lost(device)) => "stopping lost {device}"
     :stopping(:occupied(section)) => "stopping occupied {section}"
+    :stopping(:train) => "stopping train"
     :stopping(:alarm(signal)) => "stopping alarm {signal}"
     :held => "held"
+    :passed(section) => "passed {section}"
     :released => "released"
     :withdrawn => "withdrawn"
   }

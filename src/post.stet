@@ -11,6 +11,7 @@ pub type Stage =
   | free       // There's no route.
   | setting    // The points are moving, and the signal is confirmed at danger.
   | cleared    // The signal has been told to clear.
+  | passing    // The signal has been sent back to danger, and the sections go behind a train.
   | holding    // The signal has been sent back to danger, and the points stay until a cancel.
   | releasing  // The signal has been sent back to danger, and the route goes once that's safe.
 
@@ -20,6 +21,10 @@ pub type Post {
   pub readonly route: Route? = none,
   pub readonly points: List<Device> = [],
   pub readonly has_alarm: Bool = false,
+  // How many of the route's sections have been released behind a train.
+  pub readonly passed: Size = 0,
+  // The sections that have been reported occupied since the route was reserved.
+  pub readonly entered: Set<Text> = Set(),
   // Commands from this number on were sent after the signal last confirmed danger for its route.
   pub readonly first_fresh_check: Int = 0,
   pub readonly is_shutting_down: Bool = false,
@@ -37,6 +42,9 @@ pub type Post {
     if waits_only_for_sections(old self) { waits_only_for_sections(self) }
   }
   // A route that has been stopped never starts again, so its old detections can't clear the signal.
+  claim every method {
+    if old @stage is :passing { @stage is :passing | :releasing | :free }
+  }
   claim every method {
     if old @stage is :holding { @stage is :holding | :releasing }
   }
@@ -115,7 +123,7 @@ pub spec fn has_silent_point(post: Post, now: Duration, timing: Timing) -> Bool 
 
 // Whether its route has been stopped, and the command for danger has yet to be sent.
 pub spec fn owes_danger(post: Post) -> Bool {
-  post.stage is :holding | :releasing
+  post.stage is :passing | :holding | :releasing
     and post.signal.due == 0s
     and post.signal.attempts == 0
     and post.signal.awaited is none
@@ -144,8 +152,9 @@ pub fn Post.new(signal: Str) -> Post { Post { signal: Device.new(signal, :shows(
 pub fn Post.has_route(self, name: Str) -> Bool { @route is some(route) and route.name == name }
 
 pub fn Post.holds(self, part: Str) -> Bool {
-  @route is some(route)
-    and (route.sections.has(part) or route.needs.any(need => need.point == part))
+  route = @route else return false
+  route.sections[@passed..].has(part)
+    or route.needs.any(need => need.point == part and need.section_at >= @passed)
 }
 
 pub fn Post.is_at_danger(self) -> Bool {
@@ -188,6 +197,8 @@ pub fn Post.reserve(edit self, route: Route, edit outbox: Outbox) {
 
   @stage = :setting
   @route = route
+  @passed = 0
+  @entered.clear()
   @points = route.needs.map(need => Device.new(need.point, :lies(need.position)))
   tell(@route, :setting, edit outbox)
 }
@@ -270,7 +281,7 @@ fn Post.hear_signal(
     :free | :setting => {}
     :cleared => tell(@route, :clear, edit outbox)
     :holding => tell(@route, :held, edit outbox)
-    :releasing => {
+    :passing | :releasing => {
       @first_fresh_check = outbox.next_number
       @release(sections, now, timing, edit outbox)
       if @stage is not :free { tell(@route, :held, edit outbox) }
@@ -283,10 +294,10 @@ fn Post.hear_signal(
 pub fn Post.sections_to_vacate(self) -> [Text] {
   if @stage is not :releasing { return [] }
   route = @route else panic("only a free post has no route")
-  route.sections[..max(route.sections.size - 1, 0)]
+  route.sections[@passed..max(route.sections.size - 1, 0)]
 }
 
-// Releases a route that has been given up, if its signal and its sections allow that.
+// Releases as much of a stopped route as its signal and its sections allow.
 pub fn Post.release(
   edit self,
   sections: Map<Text, Section>,
@@ -294,8 +305,19 @@ pub fn Post.release(
   timing: Timing,
   edit outbox: Outbox,
 ) {
-  if @stage is not :releasing or not @is_at_danger() { return }
-  if not @sections_to_vacate().all(name => @is_known_vacant(sections[name], now, timing)) { return }
+  if @stage is not :passing | :releasing or not @is_at_danger() { return }
+  route = @route else panic("only a free post has no route")
+  if @stage is :passing {
+    while route.sections.get(@passed + 1) is some(next) {
+      name = route.sections[@passed]
+      if not sections[name].is_vacant(now, timing) or not @entered.has(next) { return }
+      outbox.tell(route.name, :passed(name))
+      @passed += 1
+    }
+  } else if not @sections_to_vacate().all(name => @is_known_vacant(sections[name], now, timing)) {
+    return
+  }
+
   tell(@route, :released, edit outbox)
   @stage = :free
   @route = none
@@ -310,16 +332,33 @@ fn Post.is_known_vacant(self, section: Section, now: Duration, timing: Timing) -
     and (check >= @first_fresh_check or @is_shutting_down)
 }
 
+// Acts on a report that the named section has just heard.
+pub fn Post.follow_train(
+  edit self,
+  name: Str,
+  sections: Map<Text, Section>,
+  now: Duration,
+  timing: Timing,
+  edit outbox: Outbox,
+) {
+  occupancy = sections[name].occupancy
+  if occupancy is :occupied { @entered.add(name) }
+  if occupancy is not :vacant { @stop_unless_vacant(sections, edit outbox) }
+  @release(sections, now, timing, edit outbox)
+}
+
 // Stops a route that's setting or clear, unless all its sections are vacant.
 pub fn Post.stop_unless_vacant(edit self, sections: Map<Text, Section>, edit outbox: Outbox) {
   if not @is_working_points() { return }
   route = @route else panic("only a free post has no route")
   at = route.sections.find_where(name => sections[name].occupancy is not :vacant) else return
   section = sections[route.sections[at]]
-  if section.occupancy is :occupied {
-    @stop(:holding, :occupied(section.name), edit outbox)
-  } else {
+  if section.occupancy is not :occupied {
     @stop(:holding, :lost(section.name), edit outbox)
+  } else if at == 0 and @stage is :cleared {
+    @stop(:passing, :train, edit outbox)
+  } else {
+    @stop(:holding, :occupied(section.name), edit outbox)
   }
 }
 
@@ -398,7 +437,7 @@ pub fn Post.advance(
 
   // A signal that has just been sent back to danger gets its command now.
   claim if now >= 0s { not owes_danger(self) }
-  claim if old @stage is :holding | :releasing
+  claim if old @stage is :passing | :holding | :releasing
       and old @signal.is_due(now)
       and old @signal.attempts == 0
       and not (old @signal).is_confirmed() {
@@ -459,7 +498,7 @@ fn Post.stop_if_exhausted(edit self, now: Duration, timing: Timing, edit outbox:
 
 // Sends the signal to danger. Even if it was there already, it has to confirm that afresh.
 fn Post.stop(edit self, next: Stage, reason: Reason, edit outbox: Outbox) {
-  proved require @stage is not :free | :releasing and next is :holding | :releasing
+  proved require @stage is not :free | :releasing and next is :passing | :holding | :releasing
   proved require next != @stage
 
   @stage = next

@@ -309,8 +309,7 @@ fn Supervisor.hear_signal(edit self, report: Report, now: Duration, edit outbox:
 fn Supervisor.hear_section(edit self, report: Report, now: Duration, edit outbox: Outbox) {
   @sections[report.device].hear(report, now, @timing, edit outbox)
   signal = @last_holder.get(report.device) else return
-  @posts[signal].stop_unless_vacant(@sections, edit outbox)
-  @posts[signal].release(@sections, now, @timing, edit outbox)
+  @posts[signal].follow_train(report.device, @sections, now, @timing, edit outbox)
 }
 
 // Raises alarms, reserves the waiting routes that can go ahead, and sends every command that's due.
