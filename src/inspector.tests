@@ -1,11 +1,22 @@
 // Checks the rules in NOTES.md from the outside. It sees only the lines that go in and out, and
 // shares no code with the supervisor.
+import ./detector { Detector }
 
-pub data Plan { name: Text, signal: Text, positions: Map<Text, Text> }
+pub data Plan {
+  name: Text,
+  signal: Text,
+  positions: Map<Text, Text>,
+  sections: List<Text> = [],
+  section_of: Map<Text, Text> = Map(),
+}
+
+fn Plan.has(self, part: Str) -> Bool { @positions.has(part) or @sections.has(part) }
+fn Plan.track(self) -> List<Text> { @positions.keys() + @sections }
+
 pub data Limits { move: Duration, reply: Duration, check_every: Duration, attempts: Int }
 
 data Command { number: Int, wanted: Text, deadline: Duration, is_spent: Bool = false }
-data Confirmation { number: Int, state: Text, at: Duration }
+data Confirmation { number: Int, state: Text, at: Duration, next_number: Int }
 
 pub type Inspector {
   plans: List<Plan>,
@@ -15,37 +26,68 @@ pub type Inspector {
   confirmed: Map<Text, Confirmation> = Map(),
   unanswered: Map<Text, Int> = Map(),
   waiting: List<Text> = [],
-  pub readonly reserved: Set<Text> = Set(),
-  stopped: Set<Text> = Set(),
+  // What each reserved route still holds, and the reason why each stopped one last stopped.
+  pub readonly reserved: Map<Text, Plan> = Map(),
+  stopped: Map<Text, Text> = Map(),
+  detectors: Map<Text, Detector>,
+  // The sections that have been occupied since they were last reserved.
+  entered: Set<Text> = Set(),
+  is_shutting_down: Bool = false,
   pub readonly alarms: Set<Text> = Set(),
   // The signals whose last round of attempts has ended in an alarm.
   given_up: Set<Text> = Set(),
 }
 
 pub fn Inspector.new(plans: [Plan], limits: Limits) -> Inspector {
-  Inspector { plans: copy plans, limits }
+  detector = Detector.new(limits.check_every, limits.reply, limits.attempts)
+  detectors = Map.of(plans.flat_map(plan => plan.sections), section => (section, detector))
+  Inspector { plans: copy plans, limits, detectors }
 }
 
 fn Inspector.plan(self, name: Str) -> Plan {
   @plans.first_where(plan => plan.name == name) else panic("no such route")
 }
 
-fn compete(a: Plan, b: Plan) -> Bool {
-  a.signal == b.signal or a.positions.keys().any(point => b.positions.has(point))
-}
+fn compete(a: Plan, b: Plan) -> Bool { a.signal == b.signal or a.track().any(part => b.has(part)) }
 
-fn Inspector.is_beyond(self, point: Str, signal: Str) -> Bool {
-  @plans.any(plan => plan.signal == signal and plan.positions.has(point))
+fn Inspector.is_beyond(self, part: Str, signal: Str) -> Bool {
+  @plans.any(plan => plan.signal == signal and plan.has(part))
 }
 
 fn Inspector.runs_beyond_alarm(self, plan: Plan) -> Bool {
-  plan.positions.keys().any(point => @alarms.any(signal => @is_beyond(point, signal)))
+  @alarms.any(signal => plan.track().any(part => @is_beyond(part, signal)))
 }
 
-fn Inspector.shows(self, device: Str, state: Str) -> Bool { @confirmed.get(device)?.state == state }
+pub fn Inspector.shows(self, device: Str, state: Str) -> Bool {
+  @confirmed.get(device)?.state == state
+}
 
 fn Inspector.is_detected(self, plan: Plan) -> Bool {
   plan.positions.all((point, position) => @shows(point, position))
+}
+
+fn Inspector.is_vacant(self, sections: [Text], now: Duration) -> Bool {
+  sections.all(section => @detectors[section].state(now) == "vacant")
+}
+
+// Whether the first section that a route still holds can go.
+fn Inspector.may_pass(self, held: Plan, now: Duration) -> Bool {
+  @stopped.get(held.name) == "train"
+    and @shows(held.signal, "danger")
+    and held.sections.size > 1
+    and @is_vacant(held.sections[..1], now)
+    and @entered.has(held.sections[1])
+}
+
+fn Inspector.may_release(self, held: Plan, now: Duration) -> Bool {
+  reason = @stopped.get(held.name) else return false
+  if not @shows(held.signal, "danger") { return false }
+  if reason == "train" { return held.sections.size == 1 }
+  earlier = held.sections.first_items(max(held.sections.size - 1, 0))
+  first_check = if @is_shutting_down { 0 } else { @confirmed[held.signal].next_number }
+  reason is "canceled" | "timeout" | "shutdown"
+    and @is_vacant(earlier, now)
+    and earlier.all(section => @detectors[section].is_vacated_since(first_check))
 }
 
 fn Inspector.has_missed_check(self, plan: Plan, now: Duration) -> Bool {
@@ -71,9 +113,13 @@ pub fn Inspector.see_input(edit self, line: Str, now: Duration) {
     ["report", device, state] => @see_report(device, state, none, now)
     ["report", device, state, number] => @see_report(device, state, number.to_int(), now)
     // The signaler may give a signal another round of attempts, once its last has ended.
+    ["retry", section] if @detectors.has(section) => @detectors[section].see_retry(now)
     ["retry", signal] => @allow_retry(signal)
     ["cancel", route] => if @reserved.has(route) { @allow_retry(@plan(route).signal) }
-    ["shutdown"] => for signal in @alarms.keys() { @allow_retry(signal) }
+    ["shutdown"] => {
+      for signal in @alarms.keys() { @allow_retry(signal) }
+      @is_shutting_down = true
+    }
     else => {}
   }
 }
@@ -83,6 +129,11 @@ fn Inspector.allow_retry(edit self, signal: Str) {
 }
 
 fn Inspector.see_report(edit self, device: Str, state: Str, number: Int?, now: Duration) {
+  if edit @detectors.get(device) is some(detector) {
+    detector.see_report(state, number, now)
+    if detector.state(now) == "occupied" { @entered.add(device) }
+  }
+
   edit command = @latest.get(device) else return
   if state != command.wanted {
     oldest_news = @confirmed.get(device)?.number else command.number
@@ -91,7 +142,13 @@ fn Inspector.see_report(edit self, device: Str, state: Str, number: Int?, now: D
     @confirmed.swap_remove(device)
   } else if number == command.number and now < command.deadline and not command.is_spent {
     command.is_spent = true
-    @confirmed[device] = Confirmation { number: command.number, state, at: now }
+    @confirmed[device] = Confirmation {
+      number: command.number,
+      state,
+      at: now,
+      next_number: @last_number + 1,
+    }
+
     @unanswered.swap_remove(device)
   }
 }
@@ -103,6 +160,7 @@ pub fn Inspector.see_output(edit self, line: Str, now: Duration) {
       expect @active().any(plan => {
         plan.signal == signal
           and @is_detected(plan)
+          and @is_vacant(plan.sections, now)
           and not @has_missed_check(plan, now)
           and not @runs_beyond_alarm(plan)
       })
@@ -111,11 +169,18 @@ pub fn Inspector.see_output(edit self, line: Str, now: Duration) {
     }
     ["set", point, position, number] => {
       expect @active().any(plan => {
-        plan.positions.get(point) == position and @latest[plan.signal].wanted == "danger"
+        plan.positions.get(point) == position
+          and @latest[plan.signal].wanted == "danger"
+          and @is_vacant(plan.sections, now)
       })
 
       expect not @alarms.any(signal => @is_beyond(point, signal))
       @see_command(point, position, number, now + @limits.move)
+    }
+    ["check", section, number] if @detectors.has(section) => {
+      @last_number += 1
+      expect number == "{@last_number}" and not @is_shutting_down
+      @detectors[section].see_check(@last_number, now)
     }
     ["check", point, number] => {
       deadline = min(now + @limits.reply, @confirmed[point].at + @longest_silence())
@@ -123,10 +188,25 @@ pub fn Inspector.see_output(edit self, line: Str, now: Duration) {
     }
     ["route", name, "stopping", "alarm", signal] => {
       expect @alarms.has(signal) and @active().any(plan => plan.name == name)
-      expect @plan(name).positions.keys().any(point => @is_beyond(point, signal))
-      @see_news(@plan(name), "stopping")
+      expect @plan(name).track().any(part => @is_beyond(part, signal))
+      @see_stop(@plan(name), "alarm", now)
     }
-    ["route", name, news, ..] => @see_news(@plan(name), news)
+    ["route", name, "stopping", reason, section] if @detectors.has(section) => {
+      expect @plan(name).has(section) and @detectors[section].state(now) == reason
+      @see_stop(@plan(name), reason, now)
+    }
+    ["route", name, "stopping", reason, ..] => @see_stop(@plan(name), reason, now)
+    ["route", name, "passed", section] => {
+      expect @may_pass(@reserved[name], now)
+      edit held = @reserved[name]
+      expect held.sections.remove(0) == section
+      held.positions.retain((point, _) => held.section_of[point] != section)
+    }
+    ["route", name, news] => @see_news(@plan(name), news, now)
+    ["alarm", section, news] if @detectors.has(section) => {
+      expect news == "over" or not @is_shutting_down
+      @detectors[section].see_alarm(news, now)
+    }
     ["alarm", signal, "raised"] => {
       expect not @shows(signal, "danger") and now >= @latest[signal].deadline
       expect @unanswered[signal] == @limits.attempts
@@ -152,42 +232,61 @@ fn Inspector.see_command(edit self, device: Str, wanted: Str, number: Str, deadl
   expect @unanswered[device] <= @limits.attempts
 }
 
-fn Inspector.see_news(edit self, plan: Plan, news: Str) {
+fn Inspector.see_stop(edit self, plan: Plan, reason: Str, now: Duration) {
+  is_train = @latest.get(plan.signal)?.wanted == "clear"
+    and plan.sections.first() is some(first)
+    and @entered.has(first)
+  expect (reason == "train") == is_train
+  @stopped[plan.name] = reason
+  @forget(plan.signal)
+}
+
+fn Inspector.see_news(edit self, plan: Plan, news: Str, now: Duration) {
   match news {
     "waiting" => @waiting.push(plan.name)
     "withdrawn" => @waiting.retain(name => name != plan.name)
     "setting" => {
-      expect not @has_to_wait(plan)
+      expect not @has_to_wait(plan, now)
       @waiting.retain(name => name != plan.name)
-      @reserved.add(plan.name)
+      @reserved[plan.name] = plan
+      @entered.retain(section => not plan.has(section))
       for point, _ in plan.positions { @forget(point) }
     }
     "clear" => expect @shows(plan.signal, "clear") and @is_detected(plan)
-    "stopping" => {
-      @stopped.add(plan.name)
-      @forget(plan.signal)
-    }
-    "held" => expect @shows(plan.signal, "danger")
+    "held" => expect @shows(plan.signal, "danger") and not @may_release(@reserved[plan.name], now)
     "released" => {
-      expect @shows(plan.signal, "danger") and @stopped.swap_remove(plan.name)
-      expect @reserved.swap_remove(plan.name)
+      expect @may_release(@reserved[plan.name], now)
+      @stopped.swap_remove(plan.name)
+      @reserved.swap_remove(plan.name)
     }
     else => panic("unknown news: {news}")
   }
 }
 
-fn Inspector.has_to_wait(self, plan: Plan) -> Bool {
+fn Inspector.lets_others_by(self, plan: Plan, now: Duration) -> Bool {
+  plan.sections.any(section => {
+    @detectors[section].state(now) is "occupied" | "lost"
+      and not @reserved.any((_, held) => held.has(section))
+  })
+}
+
+fn Inspector.has_to_wait(self, plan: Plan, now: Duration) -> Bool {
   place = @waiting.find(plan.name) else panic("{plan.name} wasn't requested")
+  if not @is_vacant(plan.sections, now) or @reserved.any((_, held) => compete(plan, held)) {
+    return true
+  }
+
   @plans.any(other => {
-    is_ahead = @reserved.has(other.name) or @waiting[..place].has(other.name)
+    is_ahead = @waiting[..place].has(other.name) and not @lets_others_by(other, now)
     is_told_to_clear = @latest.get(other.signal)?.wanted == "clear"
     is_unprotected = not is_told_to_clear and not @shows(other.signal, "danger")
     compete(plan, other) and (is_ahead or is_unprotected)
   })
 }
 
-// Checks that no detected point is overdue for a check, which holds even in a backlog.
+// Checks that no section or detected point is overdue for a check, which holds even in a backlog.
 pub fn Inspector.see_checks_sent(self, now: Duration) {
+  expect @is_shutting_down or not @detectors.any((_, detector) => detector.is_overdue(now))
   for plan in @active() {
     for point, _ in plan.positions {
       detection = @confirmed.get(point) else continue
@@ -203,7 +302,9 @@ pub fn Inspector.see_checks_sent(self, now: Duration) {
 // Checks what has to be true whenever the supervisor has said all that it has to say.
 pub fn Inspector.see_pause(self, now: Duration) {
   @see_checks_sent(now)
-  expect @waiting.all(name => @has_to_wait(@plan(name)))
+  expect @waiting.all(name => @has_to_wait(@plan(name), now))
+  expect @active().all(plan => @is_vacant(plan.sections, now))
+  expect not @reserved.any((_, held) => @may_pass(held, now) or @may_release(held, now))
   expect not @active().any(plan => @runs_beyond_alarm(plan))
   for signal in @plans.map(plan => plan.signal) {
     command = @latest[signal]

@@ -1,4 +1,5 @@
-// Runs the supervisor with a random signaler and faulty equipment, while the inspector watches.
+// Runs the supervisor with a random signaler, trains and faulty equipment, while the inspector
+// watches.
 import random
 import ./device { Timing }
 import ./inspector { Inspector, Limits, Plan }
@@ -11,6 +12,12 @@ type Attempts = Int where 1 <= it <= 3
 
 const signals = ["S1", "S2", "S3"]
 const points = ["P1", "P2", "P3", "P4"]
+
+// If the table has sections, each point is in the one with its number.
+const sections = ["T1", "T2", "T3", "T4", "T5"]
+
+// It stands in the first `length` sections of what's left of its path.
+data Train { path: List<Text>, length: Size }
 
 type Railway {
   rng: random.Rng,
@@ -27,19 +34,32 @@ type Railway {
   // The route that each signal was last reserved for.
   route_from: Map<Text, Text> = Map(),
   times_cleared: Int = 0,
+  trains: List<Train> = [],
+  // Whether a train's move has gone unreported.
+  has_missed_train: Bool = false,
 }
 
-fn Railway.new(seed: u32, attempts: Attempts) -> Railway {
+fn Railway.new(seed: u32, attempts: Attempts, has_sections: Bool) -> Railway {
   var rng = random.new(seed), plans = List<Plan>(), route_table = ""
   for index in 0..6 {
     var plan = Plan { name: "r{index}", signal: signals[index % 3], positions: Map() }
-    route_table.add("\n{plan.name} {plan.signal}")
     for at, point in points {
       if at != index and rng.below(3) > 0 { continue }
       plan.positions[point] = if rng.below(2) == 0 { "normal" } else { "reverse" }
-      route_table.add(" {point}={plan.positions[point]}")
+      if has_sections { plan.section_of[point] = sections[at] }
     }
 
+    if has_sections {
+      for section in sections {
+        if plan.section_of.values().has(section) or rng.below(4) == 0 {
+          plan.sections.push(section)
+        }
+      }
+
+      rng.shuffle(edit plan.sections)
+    }
+
+    route_table.add("\n{table_line(plan)}")
     plans.push(plan)
   }
 
@@ -54,8 +74,24 @@ fn Railway.new(seed: u32, attempts: Attempts) -> Railway {
     fault_rate,
   }
 
+  for section in sections { railway.actual[section] = "vacant" }
   railway.advance()
   railway
+}
+
+fn table_line(plan: Plan) -> Text {
+  var line = "{plan.name} {plan.signal}{points_in(plan, none)}"
+  for section in plan.sections { line.add(" [{section}]{points_in(plan, section)}") }
+  line
+}
+
+fn points_in(plan: Plan, section: Text?) -> Text {
+  var words = ""
+  for point, position in plan.positions {
+    if plan.section_of.get(point) == section { words.add(" {point}={position}") }
+  }
+
+  words
 }
 
 fn Railway.pick(edit self, choices: [Str]) -> Text { copy choices[@rng.below(choices.size)] }
@@ -108,7 +144,41 @@ fn Railway.obey(edit self, device: Str, state: Str) {
     }
   }
 
+  // Nor do they move under a train, if every train has been reported.
+  if points.find(device) is some(at) { expect @has_missed_train or not @has_train_in(sections[at]) }
+
   @actual[device] = state
+}
+
+fn Railway.has_train_in(self, section: Str) -> Bool {
+  @trains.any(train => train.path[..train.length].has(section))
+}
+
+// Moves one end of a train, or lets a new one past a signal that's really clear.
+fn Railway.move_train(edit self) {
+  if @trains.is_empty() or @rng.below(3) == 0 {
+    signal = @pick(signals)
+    plan = @plans.first_where(plan => @route_from.get(signal) == plan.name) else return
+    if @actual.get(signal) != "clear" or plan.sections.is_empty() { return }
+    @trains.push(Train { path: plan.sections, length: 1 })
+  } else {
+    edit train = @trains[@rng.below(@trains.size)]
+    if train.length < train.path.size and (train.length == 1 or @rng.below(4) == 0) {
+      train.length += 1
+    } else {
+      _ = train.path.remove(0)
+      train.length -= 1
+    }
+
+    @trains.retain(other => other.length > 0)
+  }
+
+  for section in sections {
+    state = if @has_train_in(section) { "occupied" } else { "vacant" }
+    if @actual[section] == state { continue }
+    @actual[section] = state
+    if @is_faulty() { @has_missed_train = true } else { @tell("report {section} {state}") }
+  }
 }
 
 fn Railway.reply(edit self, device: Str, number: Str) {
@@ -148,7 +218,8 @@ fn Railway.stall(edit self, time: Duration) {
 }
 
 fn Railway.take_random_step(edit self) {
-  match @rng.below(21) {
+  has_sections = @plans.any(plan => not plan.sections.is_empty())
+  match @rng.below(if has_sections { 36 } else { 21 }) {
     0..=2 => @tell("request r{@rng.below(6)}")
     3..=4 => @tell("cancel r{@rng.below(6)}")
     5 => @tell("retry {@pick(signals)}")
@@ -162,6 +233,12 @@ fn Railway.take_random_step(edit self) {
     }
     8..=11 => @wait(250ms * @rng.below(5))
     20 => if @is_faulty() { @stall(250ms * @rng.below(28)) }
+    21..=26 => @move_train()
+    27 => @tell("retry {@pick(sections)}")
+    28 => if @is_faulty() {
+      @tell("report {@pick(sections)} {@pick(["lost", "occupied", "vacant", "normal"])}")
+    }
+    29..=35 => @deliver(@replies.size)  // The sections' checks take many more replies.
     else => @deliver(1 + @rng.below(4))
   }
 
@@ -181,25 +258,27 @@ test "the rules hold whatever the equipment does, and a shutdown always ends" (
   seed: u32,
   attempts: Attempts,
 ) {
-  var railway = Railway.new(seed, attempts)
+  var railway = Railway.new(seed, attempts, has_sections: each(false, true))
   for _ in 0..300 { railway.take_random_step() }
   railway.tell("shutdown")
   railway.advance()
   railway.deliver(railway.rng.below(8))
   railway.wait(1s * attempts)
   expect railway.supervisor.is_finished()
-  for plan in railway.plans {
-    if railway.inspector.reserved.has(plan.name) {
-      expect railway.inspector.alarms.has(plan.signal)
-    }
+  for _, held in railway.inspector.reserved {
+    is_held_for_train = held.sections.size > 1 and railway.inspector.shows(held.signal, "danger")
+    expect railway.inspector.alarms.has(held.signal) or is_held_for_train
   }
 }
 
 test "once the equipment is mended, every route can be set again" (seed: u32, attempts: Attempts) {
-  var railway = Railway.new(seed, attempts)
+  var railway = Railway.new(seed, attempts, has_sections: each(false, true))
   for _ in 0..150 { railway.take_random_step() }
+  railway.trains.clear()
+  for section in sections { railway.actual[section] = "vacant" }
   railway.run_without_faults(10s)
   for signal in signals { railway.tell("retry {signal}") }
+  for section in sections { railway.tell("retry {section}") }
   for plan in copy railway.plans { railway.tell("cancel {plan.name}") }
   railway.advance()
   railway.run_without_faults(2s)
