@@ -156,10 +156,8 @@ def a_terminal_is_read_to_its_last_line_before_a_clear():
     process.wait()
 
 
-def a_large_junction(count=2_000):
-    # Each route shares a point with the next, and all are requested at once, the even ones first.
-    table = "".join(f"r{n} S{n} P{n}=normal P{n + 1}=reverse Q{n}=normal\n" for n in range(count))
-    process = start(table, *PATIENT)
+def start_sender(process):
+    # It says each line that's put in the queue, until None.
     replies = Queue()
 
     def send_replies():
@@ -168,6 +166,14 @@ def a_large_junction(count=2_000):
 
     sender = threading.Thread(target=send_replies, daemon=True)
     sender.start()
+    return replies, sender
+
+
+def a_large_junction(count=2_000):
+    # Each route shares a point with the next, and all are requested at once, the even ones first.
+    table = "".join(f"r{n} S{n} P{n}=normal P{n + 1}=reverse Q{n}=normal\n" for n in range(count))
+    process = start(table, *PATIENT)
+    replies, sender = start_sender(process)
     for n in [*range(0, count, 2), *range(1, count, 2)]:
         replies.put(f"request r{n}")
 
@@ -224,6 +230,60 @@ def one_alarm_closes_a_large_junction(count=20_000):
     process.wait()
 
 
+def trains_pass_through_a_large_station(count=2_000):
+    # Each bay waits for the first section of its main route, and gets it behind a train.
+    table = "".join(
+        f"main{n} S{n} [A{n}] P{n}=normal [B{n}] [C{n}]\nbay{n} R{n} [A{n}] P{n}=reverse [D{n}]\n"
+        for n in range(count)
+    )
+    process = start(table, *PATIENT)
+    replies, sender = start_sender(process)
+    for n in range(count):
+        replies.put(f"request main{n}\nrequest bay{n}")
+
+    states, news, finished = {}, {}, 0
+
+    def move_train(ahead, behind):
+        states.update({ahead: "occupied", behind: "vacant"})
+        replies.put(f"report {ahead} occupied\nreport {behind} vacant")
+
+    for line in process.stdout:
+        match line.split():
+            case ["set", device, state, number]:
+                states[device] = state
+                replies.put(f"report {device} {state} {number}")
+            case ["check", device, number]:
+                replies.put(f"report {device} {states.get(device, 'vacant')} {number}")
+            case ["route", name, *words]:
+                kind = name.rstrip("0123456789")
+                n = name.removeprefix(kind)
+                news.setdefault(n, []).append(" ".join([kind, *words]))
+                match news[n][-1]:
+                    case "main clear":
+                        states[f"A{n}"] = "occupied"
+                        replies.put(f"report A{n} occupied")
+                    case "main held":
+                        move_train(f"B{n}", f"A{n}")
+                    case "bay clear":
+                        move_train(f"C{n}", f"B{n}")
+                    case "main released":
+                        finished += 1
+                        if finished == count:
+                            replies.put("shutdown")
+            case other:
+                raise AssertionError(other)
+
+    replies.put(None)
+    sender.join()
+    assert process.wait() == 0 and len(news) == count
+    for n, lines in news.items():
+        assert lines == [
+            "main waiting", "bay waiting", "main setting", "main clear", "main stopping train",
+            "main held", f"main passed A{n}", "bay setting", "bay clear", f"main passed B{n}",
+            "main released", "bay stopping shutdown", "bay released",
+        ], lines
+
+
 sigterm_restores_danger()
 silent_equipment_raises_an_alarm()
 a_closed_output_raises_an_alarm()
@@ -235,3 +295,4 @@ a_shutdown_ends_even_if_standard_error_is_stalled_too()
 a_terminal_is_read_to_its_last_line_before_a_clear()
 a_large_junction()
 one_alarm_closes_a_large_junction()
+trains_pass_through_a_large_station()
