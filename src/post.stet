@@ -23,8 +23,6 @@ pub type Post {
   pub readonly has_alarm: Bool = false,
   // How many of the route's sections have been released behind a train.
   pub readonly passed: Size = 0,
-  // The sections that have been reported occupied since the route was reserved.
-  pub readonly entered: Set<Text> = Set(),
   // Commands from this number on were sent after the signal last confirmed danger for its route.
   pub readonly first_fresh_check: Int = 0,
   pub readonly is_shutting_down: Bool = false,
@@ -198,7 +196,6 @@ pub fn Post.reserve(edit self, route: Route, edit outbox: Outbox) {
   @stage = :setting
   @route = route
   @passed = 0
-  @entered.clear()
   @points = route.needs.map(need => Device.new(need.point, :lies(need.position)))
   tell(@route, :setting, edit outbox)
 }
@@ -310,7 +307,7 @@ pub fn Post.release(
   if @stage is :passing {
     while route.sections.get(@passed + 1) is some(next) {
       name = route.sections[@passed]
-      if not sections[name].is_vacant(now, timing) or not @entered.has(next) { return }
+      if not sections[name].is_vacant(now, timing) or not sections[next].was_entered { return }
       outbox.tell(route.name, :passed(name))
       @passed += 1
     }
@@ -330,21 +327,6 @@ fn Post.is_known_vacant(self, section: Section, now: Duration, timing: Timing) -
   section.is_vacant(now, timing)
     and section.vacated_by is some(check)
     and (check >= @first_fresh_check or @is_shutting_down)
-}
-
-// Acts on a report that the named section has just heard.
-pub fn Post.follow_train(
-  edit self,
-  name: Str,
-  sections: Map<Text, Section>,
-  now: Duration,
-  timing: Timing,
-  edit outbox: Outbox,
-) {
-  occupancy = sections[name].occupancy
-  if occupancy is :occupied { @entered.add(name) }
-  if occupancy is not :vacant { @stop_unless_vacant(sections, edit outbox) }
-  @release(sections, now, timing, edit outbox)
 }
 
 // Stops a route that's setting or clear, unless all its sections are vacant.

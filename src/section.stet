@@ -12,6 +12,8 @@ pub type Section {
   // The check that last made it vacant, even if it isn't now, and when the answer was read.
   pub readonly vacated_by: Int? = none,
   pub readonly vacated_at: Duration = 0s,
+  // Whether it has counted as occupied since a route last reserved it.
+  pub readonly was_entered: Bool = false,
   // Its latest check, until that's answered.
   pub readonly awaited: Int? = none,
   // Whether it has counted as occupied or lost since its latest check went out.
@@ -52,6 +54,7 @@ pub fn Section.hear(edit self, report: Report, now: Duration, timing: Timing, ed
   is_answer = @awaited is not none and report.number == @awaited and not @is_due(now)
   if report.state != :vacant {
     @occupancy = if report.state == :occupied { :occupied } else { :lost }
+    if @occupancy is :occupied { @was_entered = true }
     @is_overtaken = true
   } else if is_answer and not @is_overtaken and not @has_run_out(now, timing) {
     @occupancy = :vacant
@@ -86,6 +89,8 @@ pub fn Section.expire(edit self, now: Duration, timing: Timing, edit outbox: Out
 
   true
 }
+
+pub fn Section.forget_trains(edit self) { @was_entered = false }
 
 // Starts its checks again, if they have stopped.
 pub fn Section.retry(edit self) {

@@ -309,7 +309,11 @@ fn Supervisor.hear_signal(edit self, report: Report, now: Duration, edit outbox:
 fn Supervisor.hear_section(edit self, report: Report, now: Duration, edit outbox: Outbox) {
   @sections[report.device].hear(report, now, @timing, edit outbox)
   signal = @last_holder.get(report.device) else return
-  @posts[signal].follow_train(report.device, @sections, now, @timing, edit outbox)
+  if @sections[report.device].occupancy is not :vacant {
+    @posts[signal].stop_unless_vacant(@sections, edit outbox)
+  }
+
+  @posts[signal].release(@sections, now, @timing, edit outbox)
 }
 
 // Raises alarms, reserves the waiting routes that can go ahead, and sends every command that's due.
@@ -540,6 +544,7 @@ fn Supervisor.try_reserve(edit self, route: Route, edit outbox: Outbox) -> Bool 
   if route.sections.any(section => @is_reserved(section)) { return false }
   for need in route.needs { @last_holder[need.point] = route.signal }
   for section in route.sections { @last_holder[section] = route.signal }
+  for section in route.sections { @sections[section].forget_trains() }
   @posts[route.signal].reserve(route, edit outbox)
   true
 }
