@@ -13,8 +13,10 @@ pub data Timing {
   attempts: Attempts,
 }
 
-// How long a point's detection or a section's vacancy lasts without a new answer.
-pub fn Timing.longest_silence(self) -> Duration { @check_every + @reply_timeout * @attempts }
+// When a point's detection or a section's vacancy runs out, if its last answer was read then.
+pub fn Timing.expiry(self, read_at: Duration) -> Duration {
+  read_at + @check_every + @reply_timeout * @attempts
+}
 
 // What's wanted of a Device never changes. Asking for another state takes a new Device, so no reply
 // to an earlier command can be taken for it.
@@ -45,8 +47,8 @@ pub fn Device.is_due(self, now: Duration) -> Bool { @due is some(due) and due <=
 // When a point's detection runs out, unless a check renews it. It runs out even if the checks
 // couldn't be sent, as when the output is stalled.
 fn Device.expiry(self, timing: Timing) -> Duration? {
-  if @wanted is :shows(_) or not @is_confirmed() { return none }
-  @confirmed_at + timing.longest_silence()
+  if @wanted is not :lies(_) or not @is_confirmed() { return none }
+  timing.expiry(@confirmed_at)
 }
 
 // Whether the time for its last attempt is up, or its detection has run out.

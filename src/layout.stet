@@ -53,12 +53,19 @@ pub fn Layout.track_beyond(self, signals: Set<Text>) -> Map<Text, Text> {
 
   var parts = Map<Text, Text>()
   for _, route in @routes {
-    if not signals.has(route.signal) { continue }
-    for need in route.needs { _ = parts.get_or_insert(need.point, route.signal) }
-    for section in route.sections { _ = parts.get_or_insert(section, route.signal) }
+    if signals.has(route.signal) { add_track(route, edit parts) }
   }
 
   parts
+}
+
+fn add_track(route: Route, edit parts: Map<Text, Text>) {
+  claim every need in route.needs { parts.has(need.point) }
+  claim every section in route.sections { parts.has(section) }
+  claim every part, _ in old parts { parts.has(part) }
+
+  for need in route.needs { _ = parts.get_or_insert(need.point, route.signal) }
+  for section in route.sections { _ = parts.get_or_insert(section, route.signal) }
 }
 
 pub table Mistake  | message: LogLine {

@@ -34,6 +34,8 @@ pub type Post {
   }
   claim (@stage is :free) == (@route is none)
   claim if @route is some(route) { are_points_of(route, @points) }
+  // Nothing of a route is released before it has been stopped.
+  claim if @stage is :setting | :cleared | :holding { @passed == 0 }
   // Points are moved only behind a signal that's confirmed at danger.
   claim if @stage is :setting { @signal.is_confirmed() }
   claim every method {
@@ -66,14 +68,15 @@ spec fn are_points_of(route: Route, points: [Device]) -> Bool {
   }
 }
 
-// A route that has been given up outlasts the confirmation of danger only if it holds a section
-// before its last.
+// Whether its route has been given up or taken by a train, and its signal is confirmed at danger.
+pub spec fn is_being_released(post: Post) -> Bool {
+  post.stage is :passing | :releasing and post.signal.confirmed_by is not none
+}
+
+// Such a route outlasts the confirmation of danger only if it holds a section before its last.
 pub spec fn waits_only_for_sections(post: Post) -> Bool {
-  if post.stage is :releasing and post.signal.confirmed_by is not none {
-    post.route is some(route) and route.sections.size > 1
-  } else {
-    true
-  }
+  not is_being_released(post)
+    or (post.route is some(route) and route.sections.size > post.passed + 1)
 }
 
 // A round of attempts at the signal runs to its end. Its count starts again only with a
@@ -128,6 +131,25 @@ pub spec fn owes_danger(post: Post) -> Bool {
     and post.signal.confirmed_by is none
 }
 
+// Whether its route was setting or clear, and has been stopped with nothing released.
+pub spec fn has_just_stopped(was: Post, post: Post) -> Bool {
+  was.stage is :setting | :cleared
+    and post.stage is :passing | :holding
+    and owes_danger(post)
+    and post.route == was.route
+    and post.passed == was.passed
+    and identical(post.points, was.points)
+    and post.has_alarm == was.has_alarm
+}
+
+// Whether its route is setting or clear over any of these points and sections.
+pub spec fn is_set_over(post: Post, parts: Map<Text, Text>) -> Bool {
+  post.stage is :setting | :cleared
+    and post.route is some(route)
+    and ((any need in route.needs { parts.has(need.point) })
+      or any section in route.sections { parts.has(section) })
+}
+
 // Whether the post calls for this clear, or this move of a point.
 pub spec fn calls_for(post: Post, output: Output) -> Bool {
   match output {
@@ -165,7 +187,7 @@ pub fn Post.is_available(self) -> Bool { @stage is :free and @is_at_danger() }
 fn Post.is_working_points(self) -> Bool { @stage is :setting | :cleared }
 
 // Whether its signal has yet to confirm a command for danger, counting one that a deadline is about
-// to call for. A train could then be heading for any point beyond it.
+// to call for. A train could then be heading for any track beyond it.
 pub fn Post.is_in_doubt(self, now: Duration, timing: Timing) -> Bool {
   if not @is_working_points() { return not @is_at_danger() }
   @signal.is_exhausted(now, timing) or @points.any(point => point.is_exhausted(now, timing))
@@ -202,16 +224,35 @@ pub fn Post.reserve(edit self, route: Route, edit outbox: Outbox) {
 
 // Gives up the route, if there is one, and tries again if the signal has failed to go to danger.
 pub fn Post.cancel(edit self, reason: Reason, edit outbox: Outbox) {
-  claim @route == old @route and @stage is :free | :releasing
+  claim @route == old @route and @passed == old @passed and @stage is :free | :releasing
   claim if is_harmless(old outbox.unsent) { is_harmless(outbox.unsent) }
 
-  if reason is :shutdown { @is_shutting_down = true }
   if @stage is :free | :releasing { @retry() } else { @stop(:releasing, reason, edit outbox) }
+}
+
+// Cancels the route, and from now on goes by the vacancy that's known. That may release a route
+// that was only waiting for checks.
+pub fn Post.shut_down(
+  edit self,
+  sections: Map<Text, Section>,
+  now: Duration,
+  timing: Timing,
+  edit outbox: Outbox,
+) {
+  claim @stage is :free | :releasing and @passed == old @passed
+  claim @route == old @route or (@route is none and is_being_released(old self))
+  claim if owes_danger(old self) { owes_danger(self) }
+  claim @has_alarm == old @has_alarm
+  claim if is_harmless(old outbox.unsent) { is_harmless(outbox.unsent) }
+
+  @is_shutting_down = true
+  @cancel(:shutdown, edit outbox)
+  @release(sections, now, timing, edit outbox)
 }
 
 // Gives a signal that has failed to go to danger another round of attempts.
 pub fn Post.retry(edit self) {
-  claim @route == old @route
+  claim @route == old @route and @passed == old @passed
 
   // A round that has ended is started again, and one that's under way is left alone.
   claim if (old @signal).has_given_up() {
@@ -232,12 +273,16 @@ pub fn Post.hear(
   timing: Timing,
   edit outbox: Outbox,
 ) {
-  // Only a confirmation of danger releases the route. It does if the route was given up, and has no
-  // section to wait for.
-  claim if old @stage is :releasing and confirms_danger(old self, report, now) {
-    @route is none or (@route == old @route and @route is some(route) and route.sections.size > 1)
+  // Only a confirmation of danger releases the route. It does if the route was given up or taken by
+  // a train, and has no section to wait for.
+  claim if old @stage is :passing | :releasing and confirms_danger(old self, report, now) {
+    @route is none
+      or (@route == old @route
+        and @passed >= old @passed
+        and @route is some(route)
+        and route.sections.size > @passed + 1)
   } else {
-    @route == old @route
+    @route == old @route and @passed == old @passed
   }
 
   claim trusts_only_fresh(old self, self, report, now)
@@ -302,6 +347,14 @@ pub fn Post.release(
   timing: Timing,
   edit outbox: Outbox,
 ) {
+  claim waits_only_for_sections(self)
+  claim old @stage is :passing or @passed == old @passed
+  claim is_being_released(old self) or identical(self, old self)
+  claim identical(@signal, old @signal) and @has_alarm == old @has_alarm and @passed >= old @passed
+  claim (@route is none and @points.is_empty())
+    or identical(self, Post { ..old self, passed: @passed })
+  claim if is_harmless(old outbox.unsent) { is_harmless(outbox.unsent) }
+
   if @stage is not :passing | :releasing or not @is_at_danger() { return }
   route = @route else panic("only a free post has no route")
   if @stage is :passing {
@@ -331,6 +384,9 @@ fn Post.is_known_vacant(self, section: Section, now: Duration, timing: Timing) -
 
 // Stops a route that's setting or clear, unless all its sections are vacant.
 pub fn Post.stop_unless_vacant(edit self, sections: Map<Text, Section>, edit outbox: Outbox) {
+  claim identical(self, old self) or has_just_stopped(old self, self)
+  claim if is_harmless(old outbox.unsent) { is_harmless(outbox.unsent) }
+
   if not @is_working_points() { return }
   route = @route else panic("only a free post has no route")
   at = route.sections.find_where(name => sections[name].occupancy is not :vacant) else return
@@ -363,12 +419,9 @@ pub fn Post.raise_alarm(edit self, now: Duration, timing: Timing, edit outbox: O
 // Stops and holds a route that's setting or clear over any of these points and sections. Each comes
 // with the signal under an alarm that it's beyond.
 pub fn Post.stop_if_over(edit self, closed: Map<Text, Text>, edit outbox: Outbox) {
-  claim @route == old @route
-  claim if old @stage is :setting | :cleared
-      and @route is some(route)
-      and ((any need in route.needs { closed.has(need.point) })
-        or any section in route.sections { closed.has(section) }) {
-    @stage is :holding and owes_danger(self) and @has_alarm == old @has_alarm
+  claim @route == old @route and @passed == old @passed
+  claim if is_set_over(old self, closed) {
+    @stage is :holding and has_just_stopped(old self, self)
   } else {
     identical(self, old self)
   }
@@ -395,7 +448,7 @@ pub fn Post.advance(
   edit outbox: Outbox,
 ) {
   proved require not @is_alarm_due(now, timing)
-  claim @route == old @route
+  claim @route == old @route and @passed == old @passed
 
   // It only adds messages. A clear is for its own signal, with every point detected, and a move is
   // for one of its own points, behind a signal that's at danger.
@@ -481,7 +534,7 @@ fn Post.stop_if_exhausted(edit self, now: Duration, timing: Timing, edit outbox:
 // Sends the signal to danger. Even if it was there already, it has to confirm that afresh.
 fn Post.stop(edit self, next: Stage, reason: Reason, edit outbox: Outbox) {
   proved require @stage is not :free | :releasing and next is :passing | :holding | :releasing
-  proved require next != @stage
+  proved require next is :releasing or @stage is :setting | :cleared
 
   @stage = next
   @signal = Device.new(@signal.name, :shows(:danger))

@@ -1,7 +1,7 @@
 // Knowing whether one track section is vacant: checking it, and judging its reports.
 import ./device { Timing, earlier }
 import ./messages { Report }
-import ./outbox { Outbox }
+import ./outbox { Outbox, is_harmless }
 
 pub type Occupancy = unknown | vacant | occupied | lost
 
@@ -27,11 +27,12 @@ pub type Section {
   is_said_to_be_vacant: Bool = false,
   needs_new_check: Bool = false,
 }
+  claim every method { @name == old @name }
 
 pub fn Section.new(name: Str) -> Section { Section { name } }
 
 fn Section.expiry(self, timing: Timing) -> Duration? {
-  if @occupancy is :vacant { @vacated_at + timing.longest_silence() } else { none }
+  if @occupancy is :vacant { timing.expiry(@vacated_at) } else { none }
 }
 
 fn Section.has_run_out(self, now: Duration, timing: Timing) -> Bool {
@@ -49,6 +50,8 @@ pub fn Section.next_deadline(self, timing: Timing) -> Duration? { earlier(@due, 
 
 // Handles one of its own reports.
 pub fn Section.hear(edit self, report: Report, now: Duration, timing: Timing, edit outbox: Outbox) {
+  claim if is_harmless(old outbox.unsent) { is_harmless(outbox.unsent) }
+
   if report.number is some(number) and @vacated_by is some(check) and number < check { return }
 
   is_answer = @awaited is not none and report.number == @awaited and not @is_due(now)
@@ -76,6 +79,8 @@ pub fn Section.hear(edit self, report: Report, now: Duration, timing: Timing, ed
 // Makes it lost if its vacancy has run out or its last check has gone unanswered, and returns
 // whether it did.
 pub fn Section.expire(edit self, now: Duration, timing: Timing, edit outbox: Outbox) -> Bool {
+  claim if is_harmless(old outbox.unsent) { is_harmless(outbox.unsent) }
+
   is_exhausted = @is_due(now) and @attempts >= timing.attempts
   if not is_exhausted and not @has_run_out(now, timing) { return false }
   @occupancy = :lost

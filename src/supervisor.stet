@@ -2,12 +2,13 @@
 // It uses no ports. Its caller hands it each input, calls `advance`, and sends what's in the
 // outbox.
 import ./device { Timing, has_missed_check, is_in_time_for, is_too_old }
-import ./layout { Layout, Route, is_beyond, runs_beyond }
+import ./layout { Layout, Route, is_beyond, runs_beyond, runs_over }
 import ./messages { Input, Output, Refusal, Report }
 import ./outbox { Outbox, is_harmless, needs_permission, orders }
 import ./post {
-  Post, calls_for, confirms_danger, has_silent_point, keeps_count, keeps_round, loses_detection,
-  owes_danger, trusts_only_fresh, waits_only_for_sections,
+  Post, calls_for, confirms_danger, has_just_stopped, has_silent_point, is_being_released,
+  is_set_over, keeps_count, keeps_round, loses_detection, owes_danger, trusts_only_fresh,
+  waits_only_for_sections,
 }
 import ./section { Section }
 
@@ -30,14 +31,23 @@ pub type Supervisor {
   claim every _, post in @posts {
     if post.route is some(route) { @layout.routes.get(route.name) == route }
   }
+  claim every name, section in @sections { section.name == name and @layout.sections.has(name) }
   // A route is only ever at its own signal's post, so two can't hold one signal.
   claim every signal, post in @posts {
     if post.route is some(route) { route.signal == signal }
   }
   claim every signal, post in @posts {
     if post.route is some(route) {
-      (every need in route.needs { @last_holder.get(need.point) == signal })
-        and every section in route.sections { @last_holder.get(section) == signal }
+      every need in route.needs {
+        need.section_at < post.passed or @last_holder.get(need.point) == signal
+      }
+    }
+  }
+  claim every signal, post in @posts {
+    if post.route is some(route) {
+      every at, section in route.sections {
+        at < post.passed or @last_holder.get(section) == signal
+      }
     }
   }
   // No route is setting or clear over track beyond a signal that's under an alarm.
@@ -75,7 +85,24 @@ pub proof fn points_are_never_shared(supervisor: Supervisor, first: Text, second
       and route_from(supervisor, first) is some(one)
       and route_from(supervisor, second) is some(other) {
     every mine in one.needs {
-      every theirs in other.needs { mine.point != theirs.point }
+      every theirs in other.needs {
+        mine.point != theirs.point
+          or mine.section_at < supervisor.posts[first].passed
+          or theirs.section_at < supervisor.posts[second].passed
+      }
+    }
+  }
+}
+
+// Nor do they hold the same section.
+pub proof fn sections_are_never_shared(supervisor: Supervisor, first: Text, second: Text) {
+  claim if first != second
+      and route_from(supervisor, first) is some(one)
+      and route_from(supervisor, second) is some(other) {
+    every mine in supervisor.posts[first].passed..one.sections.size {
+      every theirs in supervisor.posts[second].passed..other.sections.size {
+        one.sections[mine] != other.sections[theirs]
+      }
     }
   }
 }
@@ -198,18 +225,20 @@ pub fn Supervisor.new(take junction: Layout, timing: Timing) -> Supervisor {
 
 // Fails with a Refusal, and changes nothing, if the input makes no sense now.
 pub fn Supervisor.handle(edit self, input: Input, now: Duration, edit outbox: Outbox) {
-  // No input releases a route, except its own signal's confirmation of danger.
+  // No input releases a route before its own signal's confirmation of danger.
   claim every signal, post in old @posts {
     route_from(self, signal) == post.route
+      or is_being_released(post)
       or (input is :report(report) and confirms_danger(post, report, now))
   }
 
-  // A confirmation of danger does reach a route that has been given up, and releases it.
+  // A confirmation of danger does reach a route that has been given up, and releases it unless it
+  // has sections to wait for.
   claim every signal, post in old @posts {
     if input is :report(report)
         and post.stage is :releasing
         and confirms_danger(post, report, now) {
-      succeeds and route_from(self, signal) is none
+      succeeds and (route_from(self, signal) is none or is_being_released(@posts[signal]))
     }
   }
 
@@ -273,17 +302,17 @@ fn Supervisor.retry(edit self, name: Str) {
 // off the end.
 pub fn Supervisor.shut_down(edit self, now: Duration, edit outbox: Outbox) {
   claim @is_shutting_down
-  claim every signal, post in old @posts { route_from(self, signal) == post.route }
+  claim every signal, post in old @posts {
+    route_from(self, signal) == post.route or is_being_released(post)
+  }
+
   claim if is_harmless(old outbox.unsent) { is_harmless(outbox.unsent) }
 
   if @is_shutting_down { return }
   @is_shutting_down = true
   for name in @waiting { outbox.tell(name, :withdrawn) }
   @waiting.clear()
-  for _, edit post in @posts {
-    post.cancel(:shutdown, edit outbox)
-    post.release(@sections, now, @timing, edit outbox)  // It may only have been waiting for checks.
-  }
+  for _, edit post in @posts { post.shut_down(@sections, now, @timing, edit outbox) }
 }
 
 fn Supervisor.hear(edit self, report: Report, now: Duration, edit outbox: Outbox) {
@@ -361,6 +390,12 @@ pub fn Supervisor.advance(edit self, now: Duration, is_caught_up: Bool, edit out
 
 // Acts on the sections' deadlines, and stops the routes over those that are lost.
 fn Supervisor.expire_sections(edit self, now: Duration, edit outbox: Outbox) {
+  claim every signal, was in old @posts {
+    identical(@posts[signal], was) or has_just_stopped(was, @posts[signal])
+  }
+
+  claim if is_harmless(old outbox.unsent) { is_harmless(outbox.unsent) }
+
   var is_any_lost = false
   for _, edit section in @sections {
     if section.expire(now, @timing, edit outbox) { is_any_lost = true }
@@ -371,6 +406,12 @@ fn Supervisor.expire_sections(edit self, now: Duration, edit outbox: Outbox) {
 }
 
 fn Supervisor.check_sections(edit self, now: Duration, edit outbox: Outbox) {
+  // It only adds checks.
+  claim outbox.unsent.starts_with(old outbox.unsent)
+  claim every at in (old outbox.unsent).size..outbox.unsent.size {
+    outbox.unsent[at] is :check(_, _)
+  }
+
   for _, edit section in @sections { section.send_check(now, @timing, edit outbox) }
 }
 
@@ -399,7 +440,31 @@ fn Supervisor.raise_alarms(edit self, now: Duration, edit outbox: Outbox) {
 
   if raised.is_empty() { return }
   closed = @layout.track_beyond(raised)
-  for _, edit post in @posts { post.stop_if_over(closed, edit outbox) }
+  spec alarmed = @posts
+  for _, edit post in @posts {
+    invariant every name, other in @posts {
+      identical(other, alarmed[name])
+        or (other.stage is :holding and has_just_stopped(alarmed[name], other))
+    }
+
+    invariant every name, other in @posts { _rest.has(name) or not is_set_over(other, closed) }
+
+    post.stop_if_over(closed, edit outbox)
+  }
+
+  prove every name, other in @posts {
+    if other.has_alarm { raised.has(name) or (old @posts)[name].has_alarm }
+  }
+
+  prove every name, other in @posts {
+    if other.stage is :setting | :cleared { identical(other, (old @posts)[name]) }
+  }
+
+  prove every _, other in @posts {
+    if other.stage is :setting | :cleared and other.route is some(route) {
+      every signal in raised { not runs_beyond(@layout, route, signal) }
+    }
+  }
 }
 
 // The post is as it was, or has given up on its signal, or has had its route stopped and held.
@@ -407,7 +472,7 @@ spec fn is_same_but_for_alarms(was: Post, post: Post) -> Bool {
   post.route == was.route
     and (identical(post, was)
       or if was.stage is :setting | :cleared {
-        post.stage is :holding and owes_danger(post)
+        post.stage is :passing | :holding and owes_danger(post)
       } else {
         post.stage == was.stage
           and post.signal.attempts == was.signal.attempts > 0
@@ -542,11 +607,27 @@ fn Supervisor.try_reserve(edit self, route: Route, edit outbox: Outbox) -> Bool 
   if not @posts[route.signal].is_available() { return false }
   if route.needs.any(need => @is_reserved(need.point)) { return false }
   if route.sections.any(section => @is_reserved(section)) { return false }
-  for need in route.needs { @last_holder[need.point] = route.signal }
-  for section in route.sections { @last_holder[section] = route.signal }
+  prove every _, post in @posts {
+    if post.route is some(other) {
+      every need in other.needs {
+        need.section_at < post.passed or not runs_over(route, need.point)
+      }
+    }
+  }
+
+  record_holder(route, edit @last_holder)
   for section in route.sections { @sections[section].forget_trains() }
   @posts[route.signal].reserve(route, edit outbox)
   true
+}
+
+fn record_holder(route: Route, edit holders: Map<Text, Text>) {
+  claim every need in route.needs { holders.get(need.point) == route.signal }
+  claim every section in route.sections { holders.get(section) == route.signal }
+  claim every part, signal in old holders { runs_over(route, part) or holders.get(part) == signal }
+
+  for need in route.needs { holders[need.point] = route.signal }
+  for section in route.sections { holders[section] = route.signal }
 }
 
 fn Supervisor.is_reserved(self, part: Str) -> Bool {
@@ -579,10 +660,12 @@ pub fn Supervisor.is_finished(self) -> Bool {
   @is_shutting_down and @due() is none
 }
 
-// Every signal is either confirmed at danger with its route released, or under an alarm.
+// Every signal is either under an alarm, or confirmed at danger with its route released or waiting
+// only for its sections.
 pub spec fn is_safe_to_leave(supervisor: Supervisor) -> Bool {
   every _, post in supervisor.posts {
-    post.has_alarm or (post.route is none and shows_danger(post))
+    post.has_alarm
+      or (shows_danger(post) and post.stage is :free | :releasing and waits_only_for_sections(post))
   }
 }
 
