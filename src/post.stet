@@ -5,7 +5,7 @@ import ./device {
 import ./layout { Route }
 import ./messages { Output, Progress, Reason, Report }
 import ./outbox { Outbox, asks, is_harmless, needs_permission, orders }
-import ./section { Section }
+import ./section { Section, counts_as_vacant }
 
 pub type Stage =
   | free       // There's no route.
@@ -150,6 +150,25 @@ pub spec fn is_set_over(post: Post, parts: Map<Text, Text>) -> Bool {
       or any section in route.sections { parts.has(section) })
 }
 
+// Whether its route is setting or clear over a section that wasn't last found vacant.
+pub spec fn is_obstructed(post: Post, sections: Map<Text, Section>) -> Bool {
+  post.stage is :setting | :cleared and post.route is some(route) and any name in route.sections {
+    not (sections.get(name) is some(section) and section.occupancy is :vacant)
+  }
+}
+
+// Whether every section of its route is vacant now.
+pub spec fn is_route_vacant(
+  post: Post,
+  sections: Map<Text, Section>,
+  now: Duration,
+  timing: Timing,
+) -> Bool {
+  post.route is some(route) and every name in route.sections {
+    sections.get(name) is some(section) and counts_as_vacant(section, now, timing)
+  }
+}
+
 // Whether the post calls for this clear, or this move of a point.
 pub spec fn calls_for(post: Post, output: Output) -> Bool {
   match output {
@@ -285,6 +304,7 @@ pub fn Post.hear(
     @route == old @route and @passed == old @passed
   }
 
+  claim if confirms_danger(old self, report, now) and old @stage is not :setting { @is_at_danger() }
   claim trusts_only_fresh(old self, self, report, now)
 
   // A lost detection stops the route, and the next `advance` sends the signal to danger.
@@ -384,7 +404,12 @@ fn Post.is_known_vacant(self, section: Section, now: Duration, timing: Timing) -
 
 // Stops a route that's setting or clear, unless all its sections are vacant.
 pub fn Post.stop_unless_vacant(edit self, sections: Map<Text, Section>, edit outbox: Outbox) {
-  claim identical(self, old self) or has_just_stopped(old self, self)
+  claim if is_obstructed(old self, sections) {
+    has_just_stopped(old self, self)
+  } else {
+    identical(self, old self)
+  }
+
   claim if is_harmless(old outbox.unsent) { is_harmless(outbox.unsent) }
 
   if not @is_working_points() { return }

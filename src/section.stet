@@ -28,6 +28,41 @@ pub type Section {
   needs_new_check: Bool = false,
 }
   claim every method { @name == old @name }
+  // It never stops being checked without an alarm, and isn't vacant under one.
+  claim if @due is none { @has_alarm and @awaited is none }
+  claim if @has_alarm { @occupancy is not :vacant }
+  // Only a report can make it vacant or renew that.
+  claim every method except [hear] { gains_no_vacancy(old self, self) }
+  // Only a new check can outrank bad news.
+  claim every method except [send_check] { @is_overtaken or not old @is_overtaken }
+
+// It's vacant by an answer that's no older than NOTES.md allows.
+pub spec fn counts_as_vacant(section: Section, now: Duration, timing: Timing) -> Bool {
+  section.occupancy is :vacant
+    and now < section.vacated_at + timing.check_every + timing.reply_timeout * timing.attempts
+}
+
+pub spec fn gains_no_vacancy(was: Section, section: Section) -> Bool {
+  (was.occupancy is :vacant or section.occupancy is not :vacant)
+    and section.vacated_by == was.vacated_by
+    and section.vacated_at == was.vacated_at
+}
+
+// A timely `vacant` that answers its latest check, with no bad news since that went out.
+pub spec fn shows_vacancy(section: Section, report: Report, now: Duration) -> Bool {
+  report.state == :vacant
+    and report.number is not none
+    and report.number == section.awaited
+    and section.due is some(deadline)
+    and now < deadline
+    and not section.is_overtaken
+}
+
+// Anything but `vacant`, unless it's numbered before the check that last made the section vacant.
+pub spec fn ends_vacancy(section: Section, report: Report) -> Bool {
+  report.state != :vacant
+    and not (report.number is some(number) and section.vacated_by is some(check) and number < check)
+}
 
 pub fn Section.new(name: Str) -> Section { Section { name } }
 
@@ -50,12 +85,25 @@ pub fn Section.next_deadline(self, timing: Timing) -> Duration? { earlier(@due, 
 
 // Handles one of its own reports.
 pub fn Section.hear(edit self, report: Report, now: Duration, timing: Timing, edit outbox: Outbox) {
+  claim shows_vacancy(old self, report, now) or gains_no_vacancy(old self, self)
+  claim if shows_vacancy(old self, report, now) and not (old self).has_run_out(now, timing) {
+    @occupancy is :vacant and @vacated_by == report.number and @vacated_at == now
+  }
+
+  claim if ends_vacancy(old self, report) {
+    @occupancy is :occupied | :lost and @is_overtaken
+  } else {
+    @occupancy == old @occupancy or @occupancy is :vacant
+  }
+
+  claim @was_entered
+    == (old @was_entered or (ends_vacancy(old self, report) and report.state == :occupied))
   claim if is_harmless(old outbox.unsent) { is_harmless(outbox.unsent) }
 
-  if report.number is some(number) and @vacated_by is some(check) and number < check { return }
-
+  is_stale = report.number is some(number) and @vacated_by is some(check) and number < check
   is_answer = @awaited is not none and report.number == @awaited and not @is_due(now)
   if report.state != :vacant {
+    if is_stale { return }
     @occupancy = if report.state == :occupied { :occupied } else { :lost }
     if @occupancy is :occupied { @was_entered = true }
     @is_overtaken = true
@@ -79,6 +127,9 @@ pub fn Section.hear(edit self, report: Report, now: Duration, timing: Timing, ed
 // Makes it lost if its vacancy has run out or its last check has gone unanswered, and returns
 // whether it did.
 pub fn Section.expire(edit self, now: Duration, timing: Timing, edit outbox: Outbox) -> Bool {
+  claim if result { @occupancy is :lost } else { identical(self, old self) }
+  claim if @occupancy is :vacant { counts_as_vacant(self, now, timing) }
+  claim if @due is none and old @due is not none { outbox.unsent.has(:alarm(@name)) }
   claim if is_harmless(old outbox.unsent) { is_harmless(outbox.unsent) }
 
   is_exhausted = @is_due(now) and @attempts >= timing.attempts
@@ -115,6 +166,12 @@ fn Section.is_hurried(self) -> Bool {
 
 // Sends the check that's due or has been brought forward, if any.
 pub fn Section.send_check(edit self, now: Duration, timing: Timing, edit outbox: Outbox) {
+  // However it's hurried, a check stays within the limit, and is then the only one that's awaited.
+  claim (identical(self, old self) and identical(outbox, old outbox))
+    or (@attempts == old @attempts + 1 <= timing.attempts
+      and @awaited == old outbox.next_number
+      and outbox.unsent == old outbox.unsent + [:check(@name, old outbox.next_number)])
+
   if @due is none or @attempts >= timing.attempts { return }
   if not @is_due(now) and not @is_hurried() { return }
   @awaited = outbox.check(@name)

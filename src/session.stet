@@ -8,6 +8,7 @@ import ./messages { Refusal }
 import ./outbox { Outbox, is_harmless }
 import ./supervisor {
   Supervisor, closes_track, is_safe_to_leave, may_send, orders_danger, owes_nothing,
+  protects_trains,
 }
 
 // How long a shutdown waits for a reader that has stopped taking the output.
@@ -74,8 +75,9 @@ fn Session.decide(edit self, is_caught_up: Bool) -> Text {
     is_current(now, old @started) and orders_danger(old @supervisor, outbox.unsent, now)
   }
 
-  claim before take_lines(decided, _, outbox) {
+  claim before take_lines(decided, now, outbox) {
     closes_track(old @supervisor, decided, outbox.unsent)
+      and protects_trains(old @supervisor, decided, outbox.unsent, now)
   }
 
   claim before take_lines(_, _, outbox) { is_caught_up or is_harmless(outbox.unsent) }

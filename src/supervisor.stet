@@ -7,10 +7,10 @@ import ./messages { Input, Output, Refusal, Report }
 import ./outbox { Outbox, is_harmless, needs_permission, orders }
 import ./post {
   Post, calls_for, confirms_danger, has_just_stopped, has_silent_point, is_being_released,
-  is_set_over, keeps_count, keeps_round, loses_detection, owes_danger, trusts_only_fresh,
-  waits_only_for_sections,
+  is_obstructed, is_route_vacant, is_set_over, keeps_count, keeps_round, loses_detection,
+  owes_danger, trusts_only_fresh, waits_only_for_sections,
 }
-import ./section { Section }
+import ./section { Section, counts_as_vacant, ends_vacancy, gains_no_vacancy, shows_vacancy }
 
 pub type Supervisor {
   layout: Layout,
@@ -54,6 +54,9 @@ pub type Supervisor {
   claim every _, post in @posts {
     if post.stage is :setting | :cleared { not runs_beyond_alarm(@layout, @posts, post.route) }
   }
+  // Nor is one over a section that's occupied, lost or yet to answer.
+  claim every _, post in @posts { not is_obstructed(post, @sections) }
+  // Only its sections can keep a route that has been given up past the confirmation of danger.
   claim every _, post in @posts { waits_only_for_sections(post) }
   // In a shutdown, every route has been given up, and no other can follow.
   claim if @is_shutting_down {
@@ -111,11 +114,13 @@ pub proof fn sections_are_never_shared(supervisor: Supervisor, first: Text, seco
 // for its route is detected in place, recently, and has missed no check since. A point is told to
 // move only for a route that holds it, to where that route needs it, and while that route's signal
 // is confirmed at danger. Neither is sent for a route that has been stopped, whose points still
-// have the detections from before, or for track beyond a signal that's under an alarm.
+// have the detections from before, or for track beyond a signal that's under an alarm, or unless
+// every section of the route is vacant.
 pub spec fn may_send(supervisor: Supervisor, output: Output, now: Duration) -> Bool {
   match output {
     :set(signal, :shows(:clear), _) => {
       is_fully_detected(supervisor, signal, now)
+        and is_route_vacant(supervisor.posts[signal], supervisor.sections, now, supervisor.timing)
         and not runs_beyond_alarm(
           supervisor.layout,
           supervisor.posts,
@@ -126,6 +131,7 @@ pub spec fn may_send(supervisor: Supervisor, output: Output, now: Duration) -> B
       post.stage is :setting
         and not is_beyond_alarm(supervisor.layout, supervisor.posts, point)
         and shows_danger(post)
+        and is_route_vacant(post, supervisor.sections, now, supervisor.timing)
         and post.route is some(route)
         and any need in route.needs { need.point == point and need.position == position }
     }
@@ -177,6 +183,30 @@ pub spec fn closes_track(was: Supervisor, now: Supervisor, outputs: [Output]) ->
   }
 }
 
+// Whether the messages send to danger the signal of each route that was setting or clear, unless
+// all its sections are still vacant.
+pub spec fn protects_trains(
+  was: Supervisor,
+  decided: Supervisor,
+  outputs: [Output],
+  now: Duration,
+) -> Bool {
+  every signal, post in was.posts {
+    if post.stage is :setting | :cleared {
+      is_route_vacant(post, decided.sections, now, decided.timing)
+        or orders(outputs, signal, :danger)
+    }
+  }
+}
+
+spec fn are_set_routes_vacant(supervisor: Supervisor, now: Duration) -> Bool {
+  every _, post in supervisor.posts {
+    if post.stage is :setting | :cleared {
+      is_route_vacant(post, supervisor.sections, now, supervisor.timing)
+    }
+  }
+}
+
 pub spec fn owes_nothing(supervisor: Supervisor) -> Bool {
   every _, post in supervisor.posts { not owes_danger(post) }
 }
@@ -197,6 +227,24 @@ spec fn is_out_of_doubt(supervisor: Supervisor, route: Route, now: Duration) -> 
     if runs_beyond(supervisor.layout, route, signal) {
       not post.is_in_doubt(now, supervisor.timing)
     }
+  }
+}
+
+// Whether the report takes a section's vacancy from a route that's setting or clear.
+spec fn loses_vacancy(supervisor: Supervisor, post: Post, report: Report) -> Bool {
+  post.stage is :setting | :cleared
+    and post.route is some(route)
+    and route.sections.has(report.device)
+    and supervisor.sections.get(report.device) is some(section)
+    and ends_vacancy(section, report)
+}
+
+// No section has become vacant or stopped being so.
+spec fn keeps_vacancies(was: Supervisor, now: Supervisor) -> Bool {
+  every name, section in was.sections {
+    now.sections.get(name) is some(after)
+      and after.occupancy == section.occupancy
+      and after.vacated_at == section.vacated_at
   }
 }
 
@@ -252,6 +300,19 @@ pub fn Supervisor.handle(edit self, input: Input, now: Duration, edit outbox: Ou
     if input is :report(report) and loses_detection(post, report) {
       succeeds and @posts[signal].stage is :holding and owes_danger(@posts[signal])
     }
+  }
+
+  // So does a section's.
+  claim every signal, post in old @posts {
+    if input is :report(report) and loses_vacancy(old self, post, report) {
+      succeeds and owes_danger(@posts[signal])
+    }
+  }
+
+  // No input but a section's own good answer makes it vacant, or renews that.
+  claim every name, was in old @sections {
+    gains_no_vacancy(was, @sections[name])
+      or (input is :report(report) and report.device == name and shows_vacancy(was, report, now))
   }
 
   // No input clears a signal or moves a point before `advance` has looked at them all.
@@ -328,6 +389,12 @@ fn Supervisor.hear(edit self, report: Report, now: Duration, edit outbox: Outbox
 }
 
 fn Supervisor.hear_signal(edit self, report: Report, now: Duration, edit outbox: Outbox) {
+  claim every signal, was in old @posts {
+    if was.stage is :releasing and confirms_danger(was, report, now) {
+      route_from(self, signal) is none or is_being_released(@posts[signal])
+    }
+  }
+
   edit post = @posts[report.device]
   is_confirmation = post.signal.is_confirmed_by(report, now)
   post.hear(report, @sections, now, @timing, edit outbox)
@@ -358,6 +425,7 @@ pub fn Supervisor.advance(edit self, now: Duration, is_caught_up: Bool, edit out
   claim owes_nothing(self)
   claim orders_danger(old self, outbox.unsent, now)
   claim closes_track(old self, self, outbox.unsent)
+  claim protects_trains(old self, self, outbox.unsent, now)
 
   claim if is_harmless(old outbox.unsent) {
     (is_caught_up or is_harmless(outbox.unsent))
@@ -390,6 +458,7 @@ pub fn Supervisor.advance(edit self, now: Duration, is_caught_up: Bool, edit out
 
 // Acts on the sections' deadlines, and stops the routes over those that are lost.
 fn Supervisor.expire_sections(edit self, now: Duration, edit outbox: Outbox) {
+  claim are_set_routes_vacant(self, now)
   claim every signal, was in old @posts {
     identical(@posts[signal], was) or has_just_stopped(was, @posts[signal])
   }
@@ -406,6 +475,8 @@ fn Supervisor.expire_sections(edit self, now: Duration, edit outbox: Outbox) {
 }
 
 fn Supervisor.check_sections(edit self, now: Duration, edit outbox: Outbox) {
+  claim keeps_vacancies(old self, self)
+
   // It only adds checks.
   claim outbox.unsent.starts_with(old outbox.unsent)
   claim every at in (old outbox.unsent).size..outbox.unsent.size {
@@ -485,7 +556,7 @@ spec fn is_no_alarm_due(supervisor: Supervisor, now: Duration) -> Bool {
 }
 
 fn Supervisor.advance_posts(edit self, now: Duration, is_caught_up: Bool, edit outbox: Outbox) {
-  proved require now >= 0s and is_no_alarm_due(self, now)
+  proved require now >= 0s and is_no_alarm_due(self, now) and are_set_routes_vacant(self, now)
   claim owes_nothing(self)
   claim every signal, post in old @posts { route_from(self, signal) == post.route }
   claim every signal, was in old @posts { keeps_round(was, @posts[signal]) }
@@ -534,7 +605,8 @@ fn Supervisor.advance_posts(edit self, now: Duration, is_caught_up: Bool, edit o
 // A request that has to wait keeps later ones off its signal and track, so that it isn't starved.
 // But a train that's in its way may need one of them to get out.
 fn Supervisor.reserve_waiting(edit self, now: Duration, edit outbox: Outbox) {
-  proved require not @is_shutting_down
+  proved require not @is_shutting_down and are_set_routes_vacant(self, now)
+  claim are_set_routes_vacant(self, now) and keeps_vacancies(old self, self)
   claim keeps_busy_posts(old self, self)
   claim if is_harmless(old outbox.unsent) { is_harmless(outbox.unsent) }
 
@@ -549,6 +621,7 @@ fn Supervisor.reserve_waiting(edit self, now: Duration, edit outbox: Outbox) {
   unprotected = @layout.track_beyond(in_doubt)
   var blocked = Set<Text>(), still_waiting = Set<Text>()
   for name in @waiting.keys() {
+    invariant are_set_routes_vacant(self, now) and keeps_vacancies(old self, self)
     invariant if is_harmless(old outbox.unsent) { is_harmless(outbox.unsent) }
     invariant every signal, post in @posts {
       if post.is_in_doubt(now, @timing) { in_doubt.has(signal) }
@@ -592,6 +665,11 @@ fn Supervisor.signals_in_doubt(self, now: Duration) -> Set<Text> {
 fn Supervisor.try_reserve(edit self, route: Route, edit outbox: Outbox) -> Bool {
   proved require not @is_shutting_down and @layout.routes.get(route.name) == route
   proved require is_protected(self, route)
+  proved require every name in route.sections {
+    @sections.get(name) is some(section) and section.occupancy is :vacant
+  }
+
+  claim keeps_vacancies(old self, self)
 
   // It changes no other post, and puts no signal in doubt.
   claim every signal, post in @posts {
