@@ -79,6 +79,37 @@ pub spec fn waits_only_for_sections(post: Post) -> Bool {
     or (post.route is some(route) and route.sections.size > post.passed + 1)
 }
 
+// The rule for releasing. Whatever of the route has gone, went behind a signal that's confirmed at
+// danger, from the front, and with each section that went left by any train, apart from the last.
+pub spec fn releases_safely(
+  was: Post,
+  post: Post,
+  sections: Map<Text, Section>,
+  now: Duration,
+  timing: Timing,
+) -> Bool {
+  if post.route == was.route and post.passed == was.passed { return true }
+  route = was.route else return false
+  end = if post.route is none { route.sections.size - 1 } else { post.passed }
+  post.signal.wanted == :shows(:danger)
+    and post.signal.confirmed_by is not none
+    and was.stage is :passing | :releasing
+    and (post.route is none
+      or (was.stage is :passing
+        and post.route == route
+        and was.passed < post.passed < route.sections.size))
+    and every at in was.passed..end {
+      sections.get(route.sections[at]) is some(section)
+        and counts_as_vacant(section, now, timing)
+        and if was.stage is :passing {
+          sections.get(route.sections[at + 1]) is some(next) and next.was_entered
+        } else {
+          post.is_shutting_down
+            or (section.vacated_by is some(check) and check >= post.first_fresh_check)
+        }
+    }
+}
+
 // A round of attempts at the signal runs to its end. Its count starts again only with a
 // confirmation, at a new stage, or after the round has ended in an alarm.
 pub spec fn keeps_count(was: Post, now: Post) -> Bool {
@@ -260,6 +291,7 @@ pub fn Post.shut_down(
 ) {
   claim @stage is :free | :releasing and @passed == old @passed
   claim @route == old @route or (@route is none and is_being_released(old self))
+  claim releases_safely(old self, self, sections, now, timing)
   claim if owes_danger(old self) { owes_danger(self) }
   claim @has_alarm == old @has_alarm
   claim if is_harmless(old outbox.unsent) { is_harmless(outbox.unsent) }
@@ -305,6 +337,13 @@ pub fn Post.hear(
   }
 
   claim if confirms_danger(old self, report, now) and old @stage is not :setting { @is_at_danger() }
+  claim releases_safely(old self, self, sections, now, timing)
+
+  // No check that has been sent so far is fresh enough for the route to go.
+  claim if old @stage is :releasing and confirms_danger(old self, report, now) {
+    @first_fresh_check >= old outbox.next_number
+  }
+
   claim trusts_only_fresh(old self, self, report, now)
 
   // A lost detection stops the route, and the next `advance` sends the signal to danger.
@@ -367,6 +406,7 @@ pub fn Post.release(
   timing: Timing,
   edit outbox: Outbox,
 ) {
+  claim releases_safely(old self, self, sections, now, timing)
   claim waits_only_for_sections(self)
   claim old @stage is :passing or @passed == old @passed
   claim is_being_released(old self) or identical(self, old self)

@@ -1,5 +1,5 @@
 // Knowing whether one track section is vacant: checking it, and judging its reports.
-import ./device { Timing, earlier }
+import ./device { Timing, earlier, is_in_time_for }
 import ./messages { Report }
 import ./outbox { Outbox, is_harmless }
 
@@ -81,7 +81,17 @@ pub fn Section.is_vacant(self, now: Duration, timing: Timing) -> Bool {
 fn Section.is_due(self, now: Duration) -> Bool { @due is some(due) and due <= now }
 
 // When `expire` or `send_check` next has something to do.
-pub fn Section.next_deadline(self, timing: Timing) -> Duration? { earlier(@due, @expiry(timing)) }
+pub fn Section.next_deadline(self, timing: Timing) -> Duration? {
+  claim is_in_time_for(result, @due)
+  claim if @occupancy is :vacant {
+    is_in_time_for(
+      result,
+      @vacated_at + timing.check_every + timing.reply_timeout * timing.attempts,
+    )
+  }
+
+  earlier(@due, @expiry(timing))
+}
 
 // Handles one of its own reports.
 pub fn Section.hear(edit self, report: Report, now: Duration, timing: Timing, edit outbox: Outbox) {

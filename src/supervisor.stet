@@ -8,7 +8,7 @@ import ./outbox { Outbox, is_harmless, needs_permission, orders }
 import ./post {
   Post, calls_for, confirms_danger, has_just_stopped, has_silent_point, is_being_released,
   is_obstructed, is_route_vacant, is_set_over, keeps_count, keeps_round, loses_detection,
-  owes_danger, trusts_only_fresh, waits_only_for_sections,
+  owes_danger, releases_safely, trusts_only_fresh, waits_only_for_sections,
 }
 import ./section { Section, counts_as_vacant, ends_vacancy, gains_no_vacancy, shows_vacancy }
 
@@ -62,6 +62,7 @@ pub type Supervisor {
   claim if @is_shutting_down {
     @waiting.is_empty() and every _, post in @posts { post.stage is :free | :releasing }
   }
+  claim @is_shutting_down or every _, post in @posts { not post.is_shutting_down }
   // No post is dropped, or swapped for a new one to give its signal more attempts.
   claim every method {
     every signal, was in old @posts { @posts.get(signal) is some(post) and keeps_count(was, post) }
@@ -253,7 +254,17 @@ spec fn route_from(supervisor: Supervisor, signal: Text) -> Route? {
 }
 
 spec fn keeps_routes(was: Supervisor, now: Supervisor) -> Bool {
-  every signal, post in was.posts { post.route is none or route_from(now, signal) == post.route }
+  every signal, post in was.posts {
+    post.route is none
+      or (route_from(now, signal) == post.route and now.posts[signal].passed == post.passed)
+  }
+}
+
+spec fn keeps_rule_for_releasing(was: Supervisor, after: Supervisor, now: Duration) -> Bool {
+  every signal, before in was.posts {
+    after.posts.get(signal) is some(post)
+      and releases_safely(before, post, after.sections, now, after.timing)
+  }
 }
 
 // Only a post that has no route, and is confirmed at danger, may have changed.
@@ -279,6 +290,8 @@ pub fn Supervisor.handle(edit self, input: Input, now: Duration, edit outbox: Ou
       or is_being_released(post)
       or (input is :report(report) and confirms_danger(post, report, now))
   }
+
+  claim keeps_rule_for_releasing(old self, self, now)
 
   // A confirmation of danger does reach a route that has been given up, and releases it unless it
   // has sections to wait for.
@@ -363,6 +376,7 @@ fn Supervisor.retry(edit self, name: Str) {
 // off the end.
 pub fn Supervisor.shut_down(edit self, now: Duration, edit outbox: Outbox) {
   claim @is_shutting_down
+  claim keeps_rule_for_releasing(old self, self, now)
   claim every signal, post in old @posts {
     route_from(self, signal) == post.route or is_being_released(post)
   }
@@ -377,6 +391,13 @@ pub fn Supervisor.shut_down(edit self, now: Duration, edit outbox: Outbox) {
 }
 
 fn Supervisor.hear(edit self, report: Report, now: Duration, edit outbox: Outbox) {
+  claim keeps_rule_for_releasing(old self, self, now)
+  claim every signal, was in old @posts {
+    if loses_detection(was, report) {
+      succeeds and @posts[signal].stage is :holding and owes_danger(@posts[signal])
+    }
+  }
+
   if @posts.has(report.device) {
     @hear_signal(report, now, edit outbox)
   } else if @sections.has(report.device) {
@@ -389,6 +410,7 @@ fn Supervisor.hear(edit self, report: Report, now: Duration, edit outbox: Outbox
 }
 
 fn Supervisor.hear_signal(edit self, report: Report, now: Duration, edit outbox: Outbox) {
+  claim keeps_rule_for_releasing(old self, self, now)
   claim every signal, was in old @posts {
     if was.stage is :releasing and confirms_danger(was, report, now) {
       route_from(self, signal) is none or is_being_released(@posts[signal])
@@ -403,6 +425,8 @@ fn Supervisor.hear_signal(edit self, report: Report, now: Duration, edit outbox:
 }
 
 fn Supervisor.hear_section(edit self, report: Report, now: Duration, edit outbox: Outbox) {
+  claim keeps_rule_for_releasing(old self, self, now)
+
   @sections[report.device].hear(report, now, @timing, edit outbox)
   signal = @last_holder.get(report.device) else return
   if @sections[report.device].occupancy is not :vacant {
@@ -541,6 +565,7 @@ fn Supervisor.raise_alarms(edit self, now: Duration, edit outbox: Outbox) {
 // The post is as it was, or has given up on its signal, or has had its route stopped and held.
 spec fn is_same_but_for_alarms(was: Post, post: Post) -> Bool {
   post.route == was.route
+    and post.passed == was.passed
     and (identical(post, was)
       or if was.stage is :setting | :cleared {
         post.stage is :passing | :holding and owes_danger(post)
@@ -559,6 +584,7 @@ fn Supervisor.advance_posts(edit self, now: Duration, is_caught_up: Bool, edit o
   proved require now >= 0s and is_no_alarm_due(self, now) and are_set_routes_vacant(self, now)
   claim owes_nothing(self)
   claim every signal, post in old @posts { route_from(self, signal) == post.route }
+  claim every signal, was in old @posts { @posts[signal].passed == was.passed }
   claim every signal, was in old @posts { keeps_round(was, @posts[signal]) }
   claim orders_danger(old self, outbox.unsent, now)
   claim every signal, was in old @posts {
@@ -625,6 +651,12 @@ fn Supervisor.reserve_waiting(edit self, now: Duration, edit outbox: Outbox) {
     invariant if is_harmless(old outbox.unsent) { is_harmless(outbox.unsent) }
     invariant every signal, post in @posts {
       if post.is_in_doubt(now, @timing) { in_doubt.has(signal) }
+    }
+
+    invariant every signal, was in old @posts {
+      if route_from(self, signal) is some(reserved) and was.route != reserved {
+        every doubted in in_doubt { not runs_beyond(@layout, reserved, doubted) }
+      }
     }
 
     route = copy @layout.routes[name]
@@ -720,6 +752,9 @@ pub fn Supervisor.due(self) -> Duration? {
       every point in post.points { is_in_time_for(result, point.due) }
     }
   }
+
+  claim @is_shutting_down
+    or every _, section in @sections { is_in_time_for(result, section.next_deadline(@timing)) }
 
   var earliest: Duration? = none
   for _, post in @posts { earliest = device.earlier(earliest, post.due()) }
