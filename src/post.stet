@@ -79,8 +79,8 @@ pub spec fn waits_only_for_sections(post: Post) -> Bool {
     or (post.route is some(route) and route.sections.size > post.passed + 1)
 }
 
-// The rule for releasing. Whatever of the route has gone, went behind a signal that's confirmed at
-// danger, from the front, and with each section that went left by any train, apart from the last.
+// The rule for releasing. Track goes only from the start of a route, and behind a signal that's
+// confirmed at danger. Each section that goes is vacant, apart from the route's last.
 pub spec fn releases_safely(
   was: Post,
   post: Post,
@@ -448,6 +448,14 @@ pub fn Post.stop_unless_vacant(edit self, sections: Map<Text, Section>, edit out
     has_just_stopped(old self, self)
   } else {
     identical(self, old self)
+  }
+
+  // The route is held, unless a train has entered it past a signal that was told to clear.
+  claim if @stage is :passing and old @stage is not :passing {
+    old @stage is :cleared
+      and @route is some(reserved)
+      and reserved.sections.first() is some(first)
+      and sections.get(first)?.occupancy == :occupied
   }
 
   claim if is_harmless(old outbox.unsent) { is_harmless(outbox.unsent) }

@@ -484,7 +484,8 @@ pub fn Supervisor.advance(edit self, now: Duration, is_caught_up: Bool, edit out
 fn Supervisor.expire_sections(edit self, now: Duration, edit outbox: Outbox) {
   claim are_set_routes_vacant(self, now)
   claim every signal, was in old @posts {
-    identical(@posts[signal], was) or has_just_stopped(was, @posts[signal])
+    identical(@posts[signal], was)
+      or (@posts[signal].stage is :holding and has_just_stopped(was, @posts[signal]))
   }
 
   claim if is_harmless(old outbox.unsent) { is_harmless(outbox.unsent) }
@@ -495,6 +496,10 @@ fn Supervisor.expire_sections(edit self, now: Duration, edit outbox: Outbox) {
   }
 
   if not is_any_lost { return }
+  prove every name, section in @sections {
+    section.occupancy is :lost or section.occupancy == (old @sections)[name].occupancy
+  }
+
   for _, edit post in @posts { post.stop_unless_vacant(@sections, edit outbox) }
 }
 
@@ -568,7 +573,7 @@ spec fn is_same_but_for_alarms(was: Post, post: Post) -> Bool {
     and post.passed == was.passed
     and (identical(post, was)
       or if was.stage is :setting | :cleared {
-        post.stage is :passing | :holding and owes_danger(post)
+        post.stage is :holding and owes_danger(post)
       } else {
         post.stage == was.stage
           and post.signal.attempts == was.signal.attempts > 0
