@@ -1,7 +1,10 @@
 # Notes
 
 ## Open questions about the spec
-None.
+- After a cancel, should a section that's found occupied have those ahead of it checked again? Today
+  it doesn't, as the ticket words the rule. So if T2 answers `vacant`, a train moves on from T1, and
+  T2's `occupied` goes missing, T1's vacancy releases the route with the train in T2. Its points can
+  then be moved until T2's next check.
 
 ## Rules that must always hold
 1. A signal is told to clear, and left clear, only while every point of its route is detected where

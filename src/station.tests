@@ -396,3 +396,12 @@ test "a train that stands in the last section keeps its points still" {
     == ["route left stopping train", "set S1 danger", "route left released"]
   expect station.wait(1m) == [] and station.say("report T1 vacant").has("set P1 reverse")
 }
+
+// NOTES.md asks the owner about this.
+test "after a cancel, a section's vacancy counts even if a train has since left the one before" {
+  var station = with_main_clear()
+  station.actual["T1"] = "occupied"
+  expect station.say("cancel main") == main_is_held("canceled")
+  station.actual["T2"] = "occupied"
+  expect station.say("report T1 vacant") == ["route main released"]
+}
