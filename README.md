@@ -1,15 +1,17 @@
 # routes
 A route supervisor for a railway training simulator. It reserves a requested route's points, moves
 them in parallel, and clears the signal once all are detected. It restores danger before it releases
-anything. Several routes can be under way at once.
+anything. Several routes can be under way at once. With track sections, it follows each train and
+releases the route behind it.
 
 ## Running it
     stet build
     tmp/main junction.txt
 
 The table has a line for each route: its name, its entry signal, and `POINT=normal` or
-`POINT=reverse` for each of its points. `#` starts a comment. The points *beyond* a signal are all
-those of every route from it.
+`POINT=reverse` for each of its points. `#` starts a comment. A route may have
+[sections](#following-trains) too. The points and sections *beyond* a signal are all those of every
+route from it.
 
 The simulator writes the signaler's requests and the equipment's reports to standard input, and
 reads commands and news from standard output as they come, one on each line. To play both parts by
@@ -45,7 +47,7 @@ hand, give yourself time, and type the lines that are marked `>`:
 |-|-|-|
 | `--move-timeout` | 5s | How long a point has to move and answer |
 | `--reply-timeout` | 1s | How long any other command has to be answered |
-| `--check-every` | 1s | How soon a detected point is asked again |
+| `--check-every` | 1s | How soon a section or a detected point is asked again |
 | `--attempts` | 3 | How many times a command is sent, in all |
 | `--first-number` | 1 | The first command's number, from 0 to 1000000000000000000 |
 
@@ -58,24 +60,93 @@ microseconds does that, so long as it hasn't been set back:
 It exits with 0 if every signal is confirmed at danger, 1 if one isn't, 2 for a bad table or option,
 and 3 if its input or output fails. Signals that aren't confirmed are named on standard error.
 
+## Following trains
+A route's track sections go in brackets, in running order, each followed by its points. Every line
+has to agree on which section, if any, a point is in. This is station.txt:
+
+    main  S1  [T1] P1=normal   [T2] P2=normal  [T3]
+    bay   S2  [T1] P1=reverse  [T4]
+    back  S3  [T2] P2=normal   [T1] P1=normal  [T4]
+
+Here a train passes along `main`, and `bay` is set behind it:
+
+    tmp/main station.txt --move-timeout 10m --reply-timeout 10m --check-every 1h
+      set S1 danger 1
+      set S2 danger 2
+      set S3 danger 3
+      check T1 4
+      check T2 5
+      check T3 6
+      check T4 7
+    > report S1 danger 1
+    > report S2 danger 2
+    > report S3 danger 3
+    > report T1 vacant 4
+    > report T2 vacant 5
+    > report T3 vacant 6
+    > report T4 vacant 7
+    > request main
+      route main waiting
+      route main setting
+      set P1 normal 8
+      set P2 normal 9
+    > report P1 normal 8
+    > report P2 normal 9
+      set S1 clear 10
+    > report S1 clear 10
+      route main clear
+    > request bay
+      route bay waiting
+    > report T1 occupied
+      route main stopping train
+      set S1 danger 11
+    > report S1 danger 11
+      route main held
+    > report T2 occupied
+    > report T1 vacant
+      check T1 12
+    > report T1 vacant 12
+      route main passed T1
+      route bay setting
+      set P1 reverse 13
+    > report T3 occupied
+    > report T2 vacant
+      check T2 14
+    > report T2 vacant 14
+      route main passed T2
+      route main released
+
+The train may still be standing in T3, and no route is set over it until it's vacant. A route that's
+canceled or times out is held until new checks find each of its sections but the last vacant. A
+shutdown sends no such checks and waits for no train, so a route may end `held`. NOTES.md has the
+exact rules.
+
+**How old a vacancy can be.** Only an answer to a check makes a section vacant. That lasts for
+`--check-every` plus `--attempts` times `--reply-timeout` from when the answer was read, which is 4
+seconds by default. The answer may have been on its way for one more `--reply-timeout`. So if a
+report of `occupied` goes missing, a section can count as vacant for up to 5 seconds after a train
+has entered it.
+
 ## Messages
 | In | Meaning |
 |-|-|
-| `request ROUTE` | Sets the route, once its signal and points are free, and none is beyond a signal that has yet to confirm danger. Competing requests go in the order they came |
-| `cancel ROUTE` | Withdraws the request, or restores danger and then releases the route |
-| `retry SIGNAL` | Tries again to send a signal that's under an alarm to danger |
+| `request ROUTE` | Sets the route, once its signal, points and sections are free, its sections are vacant, and none is beyond a signal that has yet to confirm danger. Competing requests go in the order they came, but one lets others by while a section of it that no route holds is occupied or lost |
+| `cancel ROUTE` | Withdraws the request, or restores danger and then releases the route, once its sections allow |
+| `retry DEVICE` | After an alarm, tries again to send a signal to danger, or to check a section |
 | `shutdown` | Cancels everything, and exits. So do SIGINT, SIGTERM, SIGHUP and the end of the input |
-| `report DEVICE STATE [NUMBER]` | A point is `normal` or `reverse`, a signal shows `danger` or `clear`, or either is `lost`. NUMBER is the command that it answers |
+| `report DEVICE STATE [NUMBER]` | A point is `normal` or `reverse`, a signal shows `danger` or `clear`, a section is `vacant` or `occupied`, or any of them is `lost`. NUMBER is the command that it answers |
 
 | Out | Meaning |
 |-|-|
 | `set DEVICE STATE NUMBER` | Go to that state, and report on getting there or giving up |
-| `check POINT NUMBER` | Report, without moving |
+| `check DEVICE NUMBER` | A point or a section is to report, without moving |
 | `route ROUTE waiting`, `withdrawn` | The request is in the queue, or has left it unserved |
 | `route ROUTE setting`, `clear` | Its points are reserved and moving, or its signal is confirmed clear |
-| `route ROUTE stopping REASON` | Its signal is being sent to danger: `canceled`, `shutdown`, `timeout DEVICE`, `lost DEVICE` or `alarm SIGNAL` |
-| `route ROUTE held`, `released` | Danger is confirmed. After `lost` or `alarm`, the points are held until a cancel |
+| `route ROUTE stopping REASON` | Its signal is being sent to danger: `canceled`, `shutdown`, `timeout DEVICE`, `lost DEVICE`, `occupied SECTION`, `alarm SIGNAL` or `train` |
+| `route ROUTE held`, `released` | Danger is confirmed. After `lost`, `occupied` or `alarm`, the route is held until a cancel. Otherwise it's held only for its sections |
+| `route ROUTE passed SECTION` | The train has left that section, which is released with its points |
 | `alarm SIGNAL raised`, `over` | Danger wasn't confirmed, so the points stay reserved and the routes beyond the signal are stopped, or now it has been |
+| `alarm SECTION raised`, `over` | Its checks went unanswered, so it's lost and they stop until a `retry`, or now one has been answered |
 | `refused line N: WHY` | That line of input changed nothing |
 
 Every command has a new number, even a retry. Only a reply with a device's latest number confirms
@@ -92,36 +163,45 @@ Of all that the program prints, whatever code asked for it:
   signal is confirmed at danger.
 - Neither command goes out for a route that has been stopped, or unless the latest read found no
   more input waiting.
+- Neither goes out unless every section of the route counts as vacant, by an answer that was read
+  within that same time. If a section of a route that's setting or clear doesn't count as vacant
+  when the supervisor wakes, the command for danger is printed.
 - While a signal is under an alarm, no point beyond it is told to move, and no signal is told to
-  clear over such a point. Each route that was setting or clear over one is stopped, and the command
-  for danger is printed with the alarm.
-- A report that takes a detection from a route that's setting or clear reaches that route and stops
-  it. The command for danger is then printed before any more input is read, unless the output fails.
-  The same goes for a clear signal whose detection has grown too old by the time the supervisor
-  wakes.
+  clear over a point or section beyond it. Each route that was setting or clear over one is stopped,
+  and the command for danger is printed with the alarm.
+- A report that takes a detection or a vacancy from a route that's setting or clear reaches that
+  route and stops it. The command for danger is then printed before any more input is read, unless
+  the output fails. The same goes for a clear signal whose detection has grown too old by the time
+  the supervisor wakes.
 
 These hold at the moment when the lines are decided. They don't cover input that comes after
 that last read, how long a reply took to be read, or how long the lines wait for their reader.
 
 Of the supervisor's decisions:
-- Two routes never hold the same point or the same signal.
-- No route is reserved over a point beyond a signal that has been sent to danger and hasn't
-  confirmed it.
+- Two routes never hold the same point, section or signal.
+- No route is reserved over a point or section beyond a signal that has been sent to danger and
+  hasn't confirmed it.
 - A stopped route doesn't clear again while it stays reserved.
-- A device is confirmed only by a timely reply to its latest command that shows the wanted state.
-  Such a reply confirms it once it's handed over, and any other reply with that state changes
-  nothing in it. A reply is judged by the clock after it has been read.
-- No input or deadline releases a route, except such a confirmation of danger from its own signal.
-  That always releases a route that has been given up. Each time the supervisor gives up on a
-  signal, it raises an alarm.
+- A point or a signal is confirmed only by a timely reply to its latest command that shows the
+  wanted state. Such a reply confirms it once it's handed over, and any other reply with that state
+  changes nothing in it. A reply is judged by the clock after it has been read.
+- No input makes a section vacant, or renews that, except a timely `vacant` that answers its latest
+  check, with no `occupied` or `lost` counted since that check went out.
+- Nothing of a route is released unless its own signal is confirmed at danger, and no deadline
+  releases anything. That confirmation always releases a route that has been given up, unless it
+  holds more than one section.
+- A section or its points are released only while every earlier section that the route holds is
+  vacant, and so is that one unless it's the route's last.
+- Each time the supervisor gives up on a signal, it raises an alarm. A section whose checks have
+  stopped for want of an answer is under an alarm, and isn't vacant.
 - A round of attempts sends no more commands than `--attempts`. A signal's count goes back only with
   a confirmation, when its route reaches a new stage, or after its round has ended in an alarm. So
   repeating `retry` or `cancel` earns nothing in the middle of a round.
-- The time at which it asks to wake is no later than any deadline of a signal, or of a point whose
-  route is setting or clear.
-- Unless the output fails, it ends only when each signal is either confirmed at danger with its
-  route released, or under an alarm. The list of signals to name on standard error leaves out none
-  that isn't confirmed at danger.
+- The time at which it asks to wake is no later than any deadline of a signal, of a point whose
+  route is setting or clear, or, until a shutdown, of a section.
+- Unless the output fails, it ends only when each signal is either under an alarm, or confirmed at
+  danger with its route released or holding more than one section. The list of signals to name on
+  standard error leaves out none that isn't confirmed at danger.
 
 The proofs rely on the clock never reading earlier than the start, which is checked at run time.
 
@@ -129,17 +209,22 @@ The proofs rely on the clock never reading earlier than the start, which is chec
 - Reading the table and the messages, handing each message to the supervisor, and the wording of
   each line that's printed.
 - That a request is served at all: its points are commanded, their good replies reach it, and its
-  signal clears. Also the order of waiting requests.
+  signal clears. Also the order of waiting requests, and when one lets others by.
+- That sections are released as soon as they may be, in a shutdown too.
+- That a section behind a train waits for the next to be occupied, and that a canceled route waits
+  for new checks. It's proved that each release goes by the records of those, but keeping the
+  records from one report to the next is only tested.
+- When sections are checked, and that a shutdown checks none and raises no alarm for one.
 - The options and their defaults, how long each deadline is, and really waking at it.
 - That an alarm stops no other route, and that the routes it stops are held and name that signal.
-- That a point's count of attempts isn't started again, and that a route which times out, is
-  canceled or hears bad news from its signal is sent to danger.
+- That a point's or a section's count of attempts isn't started again, and that a route which times
+  out, is canceled or hears bad news from its signal is sent to danger.
 - That checks keep going out during a flood of input. It's proved only that each route sends the
   checks that are due whenever it gets its turn.
 - That each way to ask for a shutdown starts one, even during a stalled output, and that it ends.
 - The exit codes, and what's written to standard error, or dropped if nobody reads it.
 
-src/railway.tests plays a random signaler, faulty equipment and stalls, while an independent
-inspector checks the rules in NOTES.md. src/main.tests runs the whole program in simulated time,
-also with a slow reader, a flood and a failing input, and test/run.py runs the built one over real
-pipes and a terminal.
+src/railway.tests plays a random signaler, trains, faulty equipment and stalls, while an independent
+inspector checks the rules in NOTES.md. src/station.tests follows single trains. src/main.tests runs
+the whole program in simulated time, also with a slow reader, a flood and a failing input, and
+test/run.py runs the built one over real pipes and a terminal.

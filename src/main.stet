@@ -21,7 +21,7 @@ data Options {
   table: cli.File,                // the route table
   move_timeout: Interval = 5s,    // how long a point has to move and answer
   reply_timeout: Interval = 1s,   // how long any other command has to be answered
-  check_every: Interval = 1s,     // how soon a detected point is asked again
+  check_every: Interval = 1s,     // how soon a section or a detected point is asked again
   attempts: Attempts = 3,         // how many times a command is sent, in all
   first_number: FirstNumber = 1,  // the number of the first command
 }
