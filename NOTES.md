@@ -1,10 +1,12 @@
 # Notes
 
 ## Open questions about the spec
-- After a cancel, should a section that's found occupied have those ahead of it checked again? Today
-  it doesn't, as the ticket words the rule. So if T2 answers `vacant`, a train moves on from T1, and
-  T2's `occupied` goes missing, T1's vacancy releases the route with the train in T2. Its points can
-  then be moved until T2's next check.
+- The ticket names three reasons that "come first" for refusing a move by hand. Are these the right
+  others? A move is also refused while the point's own section isn't vacant, or the point is beyond
+  a signal that has yet to confirm danger, as rules 7 to 9 have it for routes. So a point in a
+  section whose detector has failed can't be swung.
+- Should a route lock a point that it doesn't name, in a section that it holds? Today it doesn't,
+  since its train doesn't run over that point. It can be moved by hand while the section is vacant.
 
 ## Rules that must always hold
 1. A signal is told to clear, and left clear, only while every point of its route is detected where
@@ -19,13 +21,18 @@
    signal, or while there's input to read first. A request lets later ones by only while one of its
    sections, which no route holds, is occupied or lost.
 7. No route is reserved over a point or section beyond a signal that has been sent to danger, for
-   any reason, and hasn't confirmed it. Those beyond a signal are all those of every route from it.
+   any reason, and hasn't confirmed it. Nor is such a point moved by hand. Those beyond a signal are
+   all those of every route from it.
 8. While a signal is under an alarm, no point beyond it is told to move, and no signal is told to
    clear, or left clear, over a point or section beyond it.
 9. No point is told to move, and no signal is told to clear or left clear, unless every section of
-   its route is vacant.
+   its route is vacant. A move by hand has no route, and needs the point's own section to be vacant.
 10. No section, or point in one, is released while an earlier section that its route holds isn't
     vacant, or while its signal isn't confirmed at danger.
+11. A move by hand never commands a point that a route holds.
+12. The answer to a move by hand never counts as a route's detection.
+13. After a cancel or a timeout, and outside a shutdown, a section's vacancy counts toward the
+    release only by a check sent after each earlier held section last turned vacant.
 
 ## Other rules
 - Routes compete if they share a signal, a section or any point, even in the same position. A route
@@ -105,7 +112,21 @@
 - After a cancel or a timeout, what the route still holds is released together, once each of those
   sections but the last is vacant by a check sent after the latest confirmation of danger. Another
   cancel doesn't hurry that.
+- When a section that such a route holds turns from not vacant to vacant, each one ahead of it but
+  the last needs a new check. Those are brought forward, even if danger has yet to be confirmed.
 - A confirmation of danger prints `held` unless it releases the route, after any `passed` lines.
 - A shutdown releases routes in the same way as a cancel, even those that were already waiting for
   checks, but by the vacancy that's known. Reports still count, and vacancy still runs out. It checks
   no section, raises no alarm for one and waits for no train. Sections never change the exit code.
+
+### Moving a point by hand
+- A move is judged when it's read, and again when its command is about to go out. If it can't be
+  made by then, it fails, and nothing is sent.
+- Its command waits while there's more input to read, but for less than `--move-timeout`, after
+  which it fails. Once it's sent, the point has all of `--move-timeout` to answer.
+- So a move that's read together with a request that takes its point, another move of that point or
+  a shutdown fails without a command.
+- Each move that's accepted prints one outcome. One that's refused leaves an earlier move under way,
+  and so does an alarm or a train that comes after the command has gone out.
+- Moves of different points that go out or fail together do so in no set order. A move never changes
+  the exit code.
