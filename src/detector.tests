@@ -11,6 +11,8 @@ pub type Detector {
   last_word: Text = "unknown",
   latest: Check? = none,
   vacancy: Vacancy? = none,
+  // The last command that had gone out, to any device, when it last turned vacant.
+  pub readonly turned_vacant_after: Int = 0,
   unanswered: Int = 0,
   // When the next check or the alarm has to have come.
   next_by: Duration? = 0s,
@@ -38,7 +40,7 @@ fn Detector.see_bad_news(edit self, word: Str) {
   if edit @latest is some(check) { check.is_doubted = true }
 }
 
-pub fn Detector.see_report(edit self, word: Str, number: Int?, now: Duration) {
+pub fn Detector.see_report(edit self, word: Str, number: Int?, last_number: Int, now: Duration) {
   if @has_run_out(now) { @see_bad_news("lost") }
   is_stale = number is some(answered) and @vacancy is some(vacancy) and answered < vacancy.number
   if word != "vacant" and not is_stale {
@@ -51,6 +53,7 @@ pub fn Detector.see_report(edit self, word: Str, number: Int?, now: Duration) {
   @unanswered = 0
   @next_by = now + @check_every
   if check.is_doubted { return }
+  if @last_word != "vacant" { @turned_vacant_after = last_number }
   @last_word = "vacant"
   @vacancy = Vacancy { number: check.number, until: now + @check_every + @reply * @attempts }
 }

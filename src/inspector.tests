@@ -88,6 +88,19 @@ fn Inspector.may_release(self, held: Plan, now: Duration) -> Bool {
   reason is "canceled" | "timeout" | "shutdown"
     and @is_vacant(earlier, now)
     and earlier.all(section => @detectors[section].is_vacated_since(first_check))
+    and (@is_shutting_down or @are_checked_in_turn(earlier))
+}
+
+// Whether each section was found vacant by a check sent after each earlier one last turned vacant.
+fn Inspector.are_checked_in_turn(self, sections: [Text]) -> Bool {
+  for at, behind in sections {
+    first_check = @detectors[behind].turned_vacant_after + 1
+    if not sections[at + 1..].all(ahead => @detectors[ahead].is_vacated_since(first_check)) {
+      return false
+    }
+  }
+
+  true
 }
 
 fn Inspector.has_missed_check(self, plan: Plan, now: Duration) -> Bool {
@@ -130,7 +143,7 @@ fn Inspector.allow_retry(edit self, signal: Str) {
 
 fn Inspector.see_report(edit self, device: Str, state: Str, number: Int?, now: Duration) {
   if edit @detectors.get(device) is some(detector) {
-    detector.see_report(state, number, now)
+    detector.see_report(state, number, @last_number, now)
     if detector.state(now) == "occupied" { @entered.add(device) }
   }
 

@@ -398,6 +398,13 @@ pub fn Post.sections_to_vacate(self) -> [Text] {
   route.sections[@passed..max(route.sections.size - 1, 0)]
 }
 
+// Those of them that a train could have run on to from this section.
+pub fn Post.sections_to_vacate_after(self, section: Str) -> [Text] {
+  names = @sections_to_vacate()
+  at = names.find(section) else return []
+  names[at + 1..]
+}
+
 // Releases as much of a stopped route as its signal and its sections allow.
 pub fn Post.release(
   edit self,
@@ -424,7 +431,7 @@ pub fn Post.release(
       outbox.tell(route.name, :passed(name))
       @passed += 1
     }
-  } else if not @sections_to_vacate().all(name => @is_known_vacant(sections[name], now, timing)) {
+  } else if not @is_known_vacant(sections, now, timing) {
     return
   }
 
@@ -434,12 +441,19 @@ pub fn Post.release(
   @points = []
 }
 
-// A train may have passed the signal just before it went to danger, so an older check won't do.
-// But a shutdown sends no new ones.
-fn Post.is_known_vacant(self, section: Section, now: Duration, timing: Timing) -> Bool {
-  section.is_vacant(now, timing)
-    and section.vacated_by is some(check)
-    and (check >= @first_fresh_check or @is_shutting_down)
+// Whether each section to vacate is vacant. A train may have passed the signal just before it went
+// to danger, or have come from an earlier section just before that turned vacant, so an older check
+// won't do. But a shutdown sends no new ones.
+fn Post.is_known_vacant(self, sections: Map<Text, Section>, now: Duration, timing: Timing) -> Bool {
+  var first_fresh = @first_fresh_check
+  for name in @sections_to_vacate() {
+    section = sections[name]
+    is_fresh = section.vacated_by is some(check) and (check >= first_fresh or @is_shutting_down)
+    if not is_fresh or not section.is_vacant(now, timing) { return false }
+    first_fresh = max(first_fresh, section.vacant_from)
+  }
+
+  true
 }
 
 // Stops a route that's setting or clear, unless all its sections are vacant.

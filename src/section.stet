@@ -12,6 +12,8 @@ pub type Section {
   // The check that last made it vacant, even if it isn't now, and when the answer was read.
   pub readonly vacated_by: Int? = none,
   pub readonly vacated_at: Duration = 0s,
+  // Commands from this number on were sent after it last turned from not vacant to vacant.
+  pub readonly vacant_from: Int = 0,
   // Whether it has counted as occupied since a route last reserved it.
   pub readonly was_entered: Bool = false,
   // Its latest check, until that's answered.
@@ -118,6 +120,7 @@ pub fn Section.hear(edit self, report: Report, now: Duration, timing: Timing, ed
     if @occupancy is :occupied { @was_entered = true }
     @is_overtaken = true
   } else if is_answer and not @is_overtaken and not @has_run_out(now, timing) {
+    if @occupancy is not :vacant { @vacant_from = outbox.next_number }
     @occupancy = :vacant
     @vacated_by = @awaited
     @vacated_at = now

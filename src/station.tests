@@ -397,11 +397,88 @@ test "a train that stands in the last section keeps its points still" {
   expect station.wait(1m) == [] and station.say("report T1 vacant").has("set P1 reverse")
 }
 
-// NOTES.md asks the owner about this.
-test "after a cancel, a section's vacancy counts even if a train has since left the one before" {
-  var station = with_main_clear()
-  station.actual["T1"] = "occupied"
+const crossing = """
+  main  S1 [T1] P1=normal [T2] P2=normal [T3]
+  cross S4 [T2] P2=reverse [T5]
+  """
+
+test "a train that moves on between a cancel's checks is found by a new one" {
+  var station = Station.new(crossing)
+  expect station.say("request main")[1..] == main_is_set
+  expect station.say("request cross") == ["route cross waiting"]
+  expect station.say("report T1 occupied") == main_is_held("train")
   expect station.say("cancel main") == main_is_held("canceled")
   station.actual["T2"] = "occupied"
-  expect station.say("report T1 vacant") == ["route main released"]
+  expect station.say("report T1 vacant") == [] and station.say("report T3 occupied") == []
+  expect station.say("report T2 vacant") == [
+    "route main released",
+    "route cross setting",
+    "set P2 reverse",
+    "set S4 clear",
+    "route cross clear",
+  ]
+}
+
+const long_line = "main S1 [T1] [T2] [T3] [T4] [T5]"
+
+// `main` has been canceled, and is held only because of what that section answers.
+fn with_main_canceled(section: Str, state: Str, attempts: Attempts = 3) -> Station {
+  var station = Station.new(long_line, attempts)
+  _ = station.say("request main")
+  station.actual[section] = state
+  expect station.say("cancel main") == main_is_held("canceled")
+  station
+}
+
+// The devices that have had a command since then.
+fn Station.asked_since(self, earlier: Station) -> List<Text> {
+  @latest.keys().filter(device => @latest[device] != earlier.latest[device])
+}
+
+test "a section that turns vacant has those ahead of it checked at once, but for the last" {
+  was = with_main_canceled("T2", each("occupied", "lost"))
+  var station = copy was
+  expect station.say("report T2 vacant") == ["route main released"]
+  expect station.asked_since(was) == ["T2", "T3", "T4"]
+}
+
+test "a check that went out before an earlier section turned vacant releases nothing" {
+  var station = with_main_canceled("T1", "occupied", attempts: each(1, 3))
+  ahead = each("T2", "T4")
+  station.silent.add(ahead)
+  station.silent.add("T1")
+  expect station.wait(1s) == []
+  early = copy station.latest[ahead]
+  expect station.say("report T1 vacant {station.latest["T1"]}") == []
+  expect station.say("report {ahead} vacant {early}") == []
+  expect station.say("report {ahead} vacant {station.latest[ahead]}") == ["route main released"]
+}
+
+test "a route that has timed out is checked again too" {
+  var station = Station.new(crossing, attempts: 1, silent: ["P1"])
+  _ = station.say("request main")
+  station.silent.add("S1")
+  expect station.wait(5s) == ["route main stopping timeout P1", "set S1 danger"]
+  station.actual["T1"] = "occupied"
+  expect station.say("report S1 danger {station.latest["S1"]}") == ["route main held"]
+  station.actual["T2"] = "occupied"
+  expect station.say("report T1 vacant") == []
+  expect station.say("report T2 vacant") == ["route main released"]
+}
+
+test "a section that the route has passed calls for no new checks" {
+  var station = Station.new(long_line)
+  for line in ["request main", "report T1 occupied", "report T2 occupied"] { _ = station.say(line) }
+  expect station.say("report T1 vacant") == ["route main passed T1"]
+  expect station.say("cancel main") == main_is_held("canceled")
+  was = copy station
+  expect station.say("report T1 occupied") == [] and station.say("report T1 vacant") == []
+  expect station.asked_since(was) == ["T1"]
+}
+
+test "a shutdown doesn't wait for the sections ahead to be checked again" {
+  var station = with_main_canceled("T1", "occupied")
+  station.silent.add("T3")
+  expect station.say("report T1 vacant") == []
+  expect station.say("shutdown") == ["route main released"]
 }

@@ -427,10 +427,15 @@ fn Supervisor.hear_signal(edit self, report: Report, now: Duration, edit outbox:
 fn Supervisor.hear_section(edit self, report: Report, now: Duration, edit outbox: Outbox) {
   claim keeps_rule_for_releasing(old self, self, now)
 
+  was_vacant = @sections[report.device].occupancy is :vacant
   @sections[report.device].hear(report, now, @timing, edit outbox)
   signal = @last_holder.get(report.device) else return
   if @sections[report.device].occupancy is not :vacant {
     @posts[signal].stop_unless_vacant(@sections, edit outbox)
+  } else if not was_vacant {
+    for name in @posts[signal].sections_to_vacate_after(report.device) {
+      @sections[name].ask_again()
+    }
   }
 
   @posts[signal].release(@sections, now, @timing, edit outbox)
