@@ -51,6 +51,8 @@ pub type Output =
   | set(device: Text, state: State, number: Int)
   | check(device: Text, number: Int)
   | route(name: Text, progress: Progress)
+  | moved(point: Text, position: Position)
+  | move_failed(point: Text)
   | alarm(device: Text)
   | alarm_over(device: Text)
   | refused(line_number: Int, refusal: Refusal)
@@ -90,6 +92,8 @@ pub fn Output.line(self) -> Text {
     :set(device, state, number) => "set {device} {state.word()} {number}"
     :check(device, number) => "check {device} {number}"
     :route(name, progress) => "route {name} {progress.words()}"
+    :moved(point, position) => "point {point} {position.name}"
+    :move_failed(point) => "point {point} failed"
     :alarm(device) => "alarm {device} raised"
     :alarm_over(device) => "alarm {device} over"
     :refused(line_number, refusal) => "refused line {line_number}: {refusal.message}"

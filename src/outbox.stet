@@ -1,4 +1,5 @@
 // Collects the messages to send, and gives each command a number of its own.
+import ./layout { Position }
 import ./messages { Aspect, Output, Progress, Refusal, State }
 
 pub type Outbox { pub readonly next_number: Int, pub readonly unsent: List<Output> = [] }
@@ -50,6 +51,12 @@ fn Outbox.take_number(edit self) -> Int {
 pub fn Outbox.tell(edit self, route: Str, progress: Progress) {
   @unsent.push(:route(route, progress))
 }
+
+pub fn Outbox.end_move(edit self, point: Str, position: Position) {
+  @unsent.push(:moved(point, position))
+}
+
+pub fn Outbox.fail_move(edit self, point: Str) { @unsent.push(:move_failed(point)) }
 
 pub fn Outbox.raise_alarm(edit self, device: Str) { @unsent.push(:alarm(device)) }
 pub fn Outbox.end_alarm(edit self, device: Str) { @unsent.push(:alarm_over(device)) }
