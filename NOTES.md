@@ -5,8 +5,9 @@
   others? A move is also refused while the point's own section isn't vacant, or the point is beyond
   a signal that has yet to confirm danger, as rules 7 to 9 have it for routes. So a point in a
   section whose detector has failed can't be swung.
-- Should a route lock a point that it doesn't name, in a section that it holds? Today it doesn't,
-  since its train doesn't run over that point. It can be moved by hand while the section is vacant.
+- Should a route lock a point that it doesn't name, in a section that it holds? Today it does, since
+  a train may be about to enter, and no other route could move that point either. But a move that
+  was sent before the route took the section carries on, and the route doesn't wait for it.
 
 ## Rules that must always hold
 1. A signal is told to clear, and left clear, only while every point of its route is detected where

@@ -14,7 +14,9 @@ pub type Layout {
   pub readonly points: Set<Text> = Set(),
   pub readonly sections: Set<Text> = Set(),
   // The section of each point that's in one.
-  section_of: Map<Text, Text> = Map(),
+  pub readonly section_of: Map<Text, Text> = Map(),
+  // For each point, the signal of every route over it.
+  pub readonly signals_before: Map<Text, List<Text>> = Map(),
 }
   // The three sets have every device that some route names. No name is in two of them.
   claim every name, route in @routes {
@@ -158,6 +160,7 @@ fn Layout.add(edit self, take route: Route) {
 
     if section is some(name) { @section_of[need.point] = name }
     @points.add(need.point)
+    @signals_before.get_or_insert(need.point, []).push(route.signal)
   }
 
   @routes[route.name] = route

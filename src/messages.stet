@@ -14,6 +14,7 @@ pub type Input =
   | request(route: Text)
   | cancel(route: Text)
   | retry(device: Text)
+  | move(point: Text, position: Position)
   | shutdown
   | report(Report)
 
@@ -45,6 +46,11 @@ pub table Refusal   | message: Str {
   not_requested     | "the route isn't requested"
   no_alarm          | "there's no alarm for that signal"
   shutting_down     | "shutting down"
+  unknown_point     | "no such point"
+  point_reserved    | "the point is reserved"
+  section_reserved  | "the point's section is reserved"
+  not_vacant        | "the point's section isn't vacant"
+  unprotected       | "the point is beyond a signal that hasn't confirmed danger"
 }
 
 pub type Output =
@@ -63,6 +69,7 @@ pub fn parse(line: Str) -> Input? {
     ["request", route] => :request(route)
     ["cancel", route] => :cancel(route)
     ["retry", device] => :retry(device)
+    ["move", point, word] => :move(point, try Position.from_name(word))
     ["shutdown"] => :shutdown
     ["report", device, word] => :report(try parse_report(device, word, none))
     ["report", device, word, digits] => {

@@ -2,6 +2,7 @@ test parse {
   "request main"       => :request("main")
   " cancel\tmain "     => :cancel("main")
   "retry S1"           => :retry("S1")
+  "move P1 reverse"    => :move("P1", :reverse)
   "shutdown"           => :shutdown
   "report P1 normal 4" => :report(Report { device: "P1", state: :lies(:normal), number: 4 })
   "report P1 reverse"  => :report(Report { device: "P1", state: :lies(:reverse), number: none })

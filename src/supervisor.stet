@@ -2,7 +2,8 @@
 // It uses no ports. Its caller hands it each input, calls `advance`, and sends what's in the
 // outbox.
 import ./device { Timing, has_missed_check, is_in_time_for, is_too_old }
-import ./layout { Layout, Route, is_beyond, runs_beyond, runs_over }
+import ./hand { HandMoves }
+import ./layout { Layout, Position, Route, is_beyond, runs_beyond, runs_over }
 import ./messages { Input, Output, Refusal, Report }
 import ./outbox { Outbox, is_harmless, needs_permission, orders }
 import ./post {
@@ -23,6 +24,7 @@ pub type Supervisor {
   last_holder: Map<Text, Text> = Map(),
   // The routes that are requested and not yet reserved, oldest first.
   waiting: Set<Text> = Set(),
+  moves: HandMoves = HandMoves.new(),
   pub readonly is_shutting_down: Bool = false,
 }
   // Each of the table's signals has a post, and a post's route is as the table gives it.
@@ -335,6 +337,7 @@ pub fn Supervisor.handle(edit self, input: Input, now: Duration, edit outbox: Ou
     :request(route) => @request(route, edit outbox)
     :cancel(route) => @cancel(route, edit outbox)
     :retry(name) => @retry(name)
+    :move(point, position) => @move(point, position, now, edit outbox)
     :shutdown => @shut_down(now, edit outbox)
     :report(report) => @hear(report, now, edit outbox)
   }
@@ -372,8 +375,28 @@ fn Supervisor.retry(edit self, name: Str) {
   post.retry()
 }
 
-// Withdraws every request, and cancels every route. Asking again changes nothing, so it can't put
-// off the end.
+fn Supervisor.move(edit self, point: Str, position: Position, now: Duration, edit outbox: Outbox) {
+  if @refusal_to_move(point, now) is some(refusal) { fail refusal }
+  @moves.accept(point, position, now, @timing, edit outbox)
+}
+
+// The first reason why the point can't be moved by hand now, if there is one.
+fn Supervisor.refusal_to_move(self, point: Str, now: Duration) -> Refusal? {
+  if not @layout.points.has(point) { return :unknown_point }
+  if @is_shutting_down { return :shutting_down }
+  if @is_reserved(point) { return :point_reserved }
+  if @layout.section_of.get(point) is some(section) {
+    if @is_reserved(section) { return :section_reserved }
+    if not @sections[section].is_vacant(now, @timing) { return :not_vacant }
+  }
+
+  signals = @layout.signals_before[point]
+  if signals.any(signal => @posts[signal].is_in_doubt(now, @timing)) { return :unprotected }
+  none
+}
+
+// Withdraws every request, fails every move by hand, and cancels every route. Asking again changes
+// nothing, so it can't put off the end.
 pub fn Supervisor.shut_down(edit self, now: Duration, edit outbox: Outbox) {
   claim @is_shutting_down
   claim keeps_rule_for_releasing(old self, self, now)
@@ -387,6 +410,7 @@ pub fn Supervisor.shut_down(edit self, now: Duration, edit outbox: Outbox) {
   @is_shutting_down = true
   for name in @waiting { outbox.tell(name, :withdrawn) }
   @waiting.clear()
+  @moves.abandon_all(edit outbox)
   for _, edit post in @posts { post.shut_down(@sections, now, @timing, edit outbox) }
 }
 
@@ -402,6 +426,8 @@ fn Supervisor.hear(edit self, report: Report, now: Duration, edit outbox: Outbox
     @hear_signal(report, now, edit outbox)
   } else if @sections.has(report.device) {
     @hear_section(report, now, edit outbox)
+  } else if @moves.by_point.has(report.device) {
+    @moves.hear(report, now, edit outbox)
   } else if @last_holder.get(report.device) is some(signal) {
     @posts[signal].hear(report, @sections, now, @timing, edit outbox)
   } else if not @layout.points.has(report.device) {
@@ -482,6 +508,7 @@ pub fn Supervisor.advance(edit self, now: Duration, is_caught_up: Bool, edit out
 
   @advance_posts(now, is_caught_up, edit outbox)
   if not @is_shutting_down { @check_sections(now, edit outbox) }
+  @advance_moves(now, is_caught_up, edit outbox)
   prove every signal, was in old @posts { keeps_count(was, @posts[signal]) }
 }
 
@@ -518,6 +545,19 @@ fn Supervisor.check_sections(edit self, now: Duration, edit outbox: Outbox) {
   }
 
   for _, edit section in @sections { section.send_check(now, @timing, edit outbox) }
+}
+
+// What has been read since a move was accepted may rule it out, so it's judged again.
+fn Supervisor.advance_moves(edit self, now: Duration, is_caught_up: Bool, edit outbox: Outbox) {
+  @moves.expire(now, edit outbox)
+  if not is_caught_up { return }
+  for point in @moves.unsent() {
+    if @refusal_to_move(point, now) is none {
+      @moves.send(point, now, @timing, edit outbox)
+    } else {
+      @moves.abandon(point, edit outbox)
+    }
+  }
 }
 
 // Raises each alarm that's due, and stops the routes beyond its signal. This comes before any
@@ -738,6 +778,7 @@ fn Supervisor.try_reserve(edit self, route: Route, edit outbox: Outbox) -> Bool 
   record_holder(route, edit @last_holder)
   for section in route.sections { @sections[section].forget_trains() }
   @posts[route.signal].reserve(route, edit outbox)
+  for need in route.needs { @moves.abandon(need.point, edit outbox) }
   true
 }
 
@@ -766,7 +807,7 @@ pub fn Supervisor.due(self) -> Duration? {
   claim @is_shutting_down
     or every _, section in @sections { is_in_time_for(result, section.next_deadline(@timing)) }
 
-  var earliest: Duration? = none
+  var earliest = @moves.due()
   for _, post in @posts { earliest = device.earlier(earliest, post.due()) }
   if @is_shutting_down { return earliest }
   for _, section in @sections {

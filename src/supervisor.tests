@@ -134,6 +134,8 @@ test refusal_of {
   "cancel bay"     => :not_requested
   "retry S1"       => :no_alarm
   "retry P1"       => :unknown_device
+  "move P1 normal" => :point_reserved
+  "move P2 normal" => none
   "report P9 lost" => :unknown_device
   "report P3 lost" => none
 }
