@@ -17,6 +17,7 @@ pub data Limits { move: Duration, reply: Duration, check_every: Duration, attemp
 
 data Command { number: Int, wanted: Text, deadline: Duration, is_spent: Bool = false }
 data Confirmation { number: Int, state: Text, at: Duration, next_number: Int }
+data HandMove { position: Text, number: Int?, deadline: Duration }
 
 pub type Inspector {
   plans: List<Plan>,
@@ -36,6 +37,9 @@ pub type Inspector {
   pub readonly alarms: Set<Text> = Set(),
   // The signals whose last round of attempts has ended in an alarm.
   given_up: Set<Text> = Set(),
+  // Each point's move by hand, and the outcome that has yet to be told of one that has ended.
+  moves: Map<Text, HandMove> = Map(),
+  outcomes: Map<Text, Text> = Map(),
 }
 
 pub fn Inspector.new(plans: [Plan], limits: Limits) -> Inspector {
@@ -131,10 +135,48 @@ pub fn Inspector.see_input(edit self, line: Str, now: Duration) {
     ["cancel", route] => if @reserved.has(route) { @allow_retry(@plan(route).signal) }
     ["shutdown"] => {
       for signal in @alarms.keys() { @allow_retry(signal) }
+      for point in @moves.keys() { @end_move(point, "failed") }
       @is_shutting_down = true
     }
     else => {}
   }
+}
+
+// Whether the signal has been sent to danger, and hasn't confirmed it.
+fn Inspector.is_unconfirmed(self, signal: Str) -> Bool {
+  @latest.get(signal)?.wanted != "clear" and not @shows(signal, "danger")
+}
+
+fn Inspector.may_move(self, point: Str, now: Duration) -> Bool {
+  plans = @plans.filter(plan => plan.positions.has(point))
+  sections = plans.filter_map(plan => copy plan.section_of.get(point))
+  not @is_shutting_down
+    and not @reserved.any(
+      (_, held) => held.has(point) or sections.any(section => held.has(section))
+    )
+    and @is_vacant(sections, now)
+    and not plans.any(plan => @is_unconfirmed(plan.signal) or @alarms.has(plan.signal))
+}
+
+pub fn Inspector.see_move(edit self, point: Str, position: Str, is_accepted: Bool, now: Duration) {
+  expect is_accepted == @may_move(point, now)
+  if not is_accepted { return }
+  @end_move(point, "failed")
+  @moves[point] = HandMove { position, number: none, deadline: now + @limits.move }
+}
+
+fn Inspector.end_move(edit self, point: Str, outcome: Str) {
+  if @moves.swap_remove(point) is not none { @outcomes[point] = outcome }
+}
+
+fn Inspector.see_outcome(edit self, point: Str, outcome: Str, now: Duration) {
+  if not @outcomes.has(point) {
+    move = @moves[point]
+    expect now >= move.deadline or (move.number is none and not @may_move(point, now))
+    @end_move(point, "failed")
+  }
+
+  expect @outcomes.swap_remove(point) == outcome
 }
 
 fn Inspector.allow_retry(edit self, signal: Str) {
@@ -145,6 +187,10 @@ fn Inspector.see_report(edit self, device: Str, state: Str, number: Int?, now: D
   if edit @detectors.get(device) is some(detector) {
     detector.see_report(state, number, @last_number, now)
     if detector.state(now) == "occupied" { @entered.add(device) }
+  }
+
+  if @moves.get(device) is some(move) and number is not none and number == move.number {
+    if state == move.position and now < move.deadline { @end_move(device, state) }
   }
 
   edit command = @latest.get(device) else return
@@ -180,6 +226,14 @@ pub fn Inspector.see_output(edit self, line: Str, now: Duration) {
 
       @see_command(signal, "clear", number, now + @limits.reply)
     }
+    ["set", point, position, number] if @moves.has(point) => {
+      move = @moves[point]
+      expect move.position == position and move.number is none and now < move.deadline
+      @last_number += 1
+      expect number == "{@last_number}" and @may_move(point, now)
+      @moves[point] = HandMove { position, number: @last_number, deadline: now + @limits.move }
+    }
+    ["point", point, outcome] => @see_outcome(point, outcome, now)
     ["set", point, position, number] => {
       expect @active().any(plan => {
         plan.positions.get(point) == position
@@ -263,7 +317,10 @@ fn Inspector.see_news(edit self, plan: Plan, news: Str, now: Duration) {
       @waiting.retain(name => name != plan.name)
       @reserved[plan.name] = plan
       @entered.retain(section => not plan.has(section))
-      for point, _ in plan.positions { @forget(point) }
+      for point, _ in plan.positions {
+        @forget(point)
+        @end_move(point, "failed")
+      }
     }
     "clear" => expect @shows(plan.signal, "clear") and @is_detected(plan)
     "held" => expect @shows(plan.signal, "danger") and not @may_release(@reserved[plan.name], now)
@@ -291,9 +348,7 @@ fn Inspector.has_to_wait(self, plan: Plan, now: Duration) -> Bool {
 
   @plans.any(other => {
     is_ahead = @waiting[..place].has(other.name) and not @lets_others_by(other, now)
-    is_told_to_clear = @latest.get(other.signal)?.wanted == "clear"
-    is_unprotected = not is_told_to_clear and not @shows(other.signal, "danger")
-    compete(plan, other) and (is_ahead or is_unprotected)
+    compete(plan, other) and (is_ahead or @is_unconfirmed(other.signal))
   })
 }
 
@@ -315,6 +370,8 @@ pub fn Inspector.see_checks_sent(self, now: Duration) {
 // Checks what has to be true whenever the supervisor has said all that it has to say.
 pub fn Inspector.see_pause(self, now: Duration) {
   @see_checks_sent(now)
+  expect @outcomes.is_empty()
+  expect @moves.all((_, move) => move.number is not none and now < move.deadline)
   expect @waiting.all(name => @has_to_wait(@plan(name), now))
   expect @active().all(plan => @is_vacant(plan.sections, now))
   expect not @reserved.any((_, held) => @may_pass(held, now) or @may_release(held, now))

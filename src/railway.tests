@@ -105,6 +105,15 @@ fn Railway.tell(edit self, line: Str) {
   @pass_on_output()
 }
 
+fn Railway.move_by_hand(edit self) {
+  point = @pick(points)
+  position = layout.Position.all[@rng.below(2)]
+  var is_accepted = true
+  @supervisor.handle(:move(point, position), @now, edit @outbox) catch _ { is_accepted = false }
+  @inspector.see_move(point, position.name, is_accepted, @now)
+  @pass_on_output()
+}
+
 fn Railway.advance(edit self) {
   @supervisor.advance(@now, is_caught_up: true, edit @outbox)
   @pass_on_output()
@@ -219,6 +228,9 @@ fn Railway.stall(edit self, time: Duration) {
 
 fn Railway.take_random_step(edit self) {
   has_sections = @plans.any(plan => not plan.sections.is_empty())
+
+  // A move is read together with whatever comes next, which may rule it out.
+  if @rng.below(6) == 0 { @move_by_hand() }
   match @rng.below(if has_sections { 36 } else { 21 }) {
     0..=2 => @tell("request r{@rng.below(6)}")
     3..=4 => @tell("cancel r{@rng.below(6)}")
@@ -231,7 +243,10 @@ fn Railway.take_random_step(edit self) {
     7 => if @is_faulty() {
       @tell("report {@pick(signals)} {@pick(["lost", "clear", "danger"])}")
     }
-    8..=11 => @wait(250ms * @rng.below(5))
+    8..=11 => {
+      @advance()
+      @wait(250ms * @rng.below(5))
+    }
     20 => if @is_faulty() { @stall(250ms * @rng.below(28)) }
     21..=26 => @move_train()
     27 => @tell("retry {@pick(sections)}")
