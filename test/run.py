@@ -284,6 +284,29 @@ def trains_pass_through_a_large_station(count=2_000):
         ], lines
 
 
+def every_point_of_a_large_yard_is_moved_by_hand(count=20_000):
+    # The odd points stick, so their moves are still under way when the input ends.
+    table = "".join(f"r{n} S{n} [T{n}] P{n}=normal\n" for n in range(count))
+    process = start(table, "--check-every", "1h", *PATIENT)
+    replies, sender = start_sender(process)
+    for _ in range(2 * count):
+        verb, device, *_, number = process.stdout.readline().split()
+        replies.put(f"report {device} {'danger' if verb == 'set' else 'vacant'} {number}")
+    replies.put("\n".join(f"move P{n} reverse" for n in range(count)))
+
+    numbers = dict(process.stdout.readline().rsplit(maxsplit=1) for _ in range(count))
+    assert numbers.keys() == {f"set P{n} reverse" for n in range(count)}
+    for n in range(0, count, 2):
+        replies.put(f"report P{n} reverse " + numbers[f"set P{n} reverse"])
+    expect(process, *(f"point P{n} reverse" for n in range(0, count, 2)))
+
+    replies.put(None)
+    sender.join()
+    process.stdin.close()
+    assert sorted(process.stdout) == sorted(f"point P{n} failed\n" for n in range(1, count, 2))
+    assert process.wait() == 0
+
+
 sigterm_restores_danger()
 silent_equipment_raises_an_alarm()
 a_closed_output_raises_an_alarm()
@@ -296,3 +319,4 @@ a_terminal_is_read_to_its_last_line_before_a_clear()
 a_large_junction()
 one_alarm_closes_a_large_junction()
 trains_pass_through_a_large_station()
+every_point_of_a_large_yard_is_moved_by_hand()
