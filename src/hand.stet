@@ -1,9 +1,9 @@
 // The moves by hand that are under way: sending each one's only command, and telling how it ended.
 // Whether a point may be moved is for the supervisor to say.
 import ./device { Timing, earlier }
-import ./layout { Position }
+import ./layout { Position, Route }
 import ./messages { Report }
-import ./outbox { Outbox }
+import ./outbox { Outbox, is_harmless }
 
 // It has no `number` until its command is sent. The deadline is for that, and then for the answer.
 pub data Move { position: Position, number: Int?, deadline: Duration }
@@ -50,6 +50,15 @@ pub fn HandMoves.abandon(edit self, point: Str, edit outbox: Outbox) {
   if @by_point.swap_remove(point) is not none { outbox.fail_move(point) }
 }
 
+// Fails the moves of the points that the route has taken.
+pub fn HandMoves.give_way(edit self, route: Route, edit outbox: Outbox) {
+  claim every need in route.needs { not @by_point.has(need.point) }
+  claim every point, _ in @by_point { (old @by_point).has(point) }
+  claim if is_harmless(old outbox.unsent) { is_harmless(outbox.unsent) }
+
+  for need in route.needs { @abandon(need.point, edit outbox) }
+}
+
 pub fn HandMoves.abandon_all(edit self, edit outbox: Outbox) {
   for point, _ in @by_point { outbox.fail_move(point) }
   @by_point.clear()
@@ -57,6 +66,15 @@ pub fn HandMoves.abandon_all(edit self, edit outbox: Outbox) {
 
 // Fails each move whose time is up.
 pub fn HandMoves.expire(edit self, now: Duration, edit outbox: Outbox) {
+  claim every point, move in @by_point {
+    now < move.deadline and (old @by_point).get(point) == move
+  }
+
+  claim outbox.unsent.starts_with(old outbox.unsent)
+  claim every at in (old outbox.unsent).size..outbox.unsent.size {
+    outbox.unsent[at] is :move_failed(_)
+  }
+
   for point, move in @by_point {
     if move.deadline <= now { outbox.fail_move(point) }
   }

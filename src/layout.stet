@@ -25,6 +25,11 @@ pub type Layout {
       and every need in route.needs { @points.has(need.point) }
       and every section in route.sections { @sections.has(section) }
   }
+  claim every _, route in @routes {
+    every need in route.needs {
+      @signals_before.get(need.point) is some(signals) and signals.has(route.signal)
+    }
+  }
   claim every signal in @signals { not @points.has(signal) }
   claim every section in @sections { not @points.has(section) and not @signals.has(section) }
 

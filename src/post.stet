@@ -426,6 +426,8 @@ pub fn Post.release(
   route = @route else panic("only a free post has no route")
   if @stage is :passing {
     while route.sections.get(@passed + 1) is some(next) {
+      invariant if is_harmless(old outbox.unsent) { is_harmless(outbox.unsent) }
+
       name = route.sections[@passed]
       if not sections[name].is_vacant(now, timing) or not sections[next].was_entered { return }
       outbox.tell(route.name, :passed(name))
@@ -445,8 +447,19 @@ pub fn Post.release(
 // to danger, or have come from an earlier section just before that turned vacant, so an older check
 // won't do. But a shutdown sends no new ones.
 fn Post.is_known_vacant(self, sections: Map<Text, Section>, now: Duration, timing: Timing) -> Bool {
+  claim if result and @stage is :releasing and @route is some(route) {
+    every at in @passed..route.sections.size - 1 {
+      sections.get(route.sections[at]) is some(section)
+        and counts_as_vacant(section, now, timing)
+        and (@is_shutting_down
+          or (section.vacated_by is some(check) and check >= @first_fresh_check))
+    }
+  }
+
   var first_fresh = @first_fresh_check
   for name in @sections_to_vacate() {
+    invariant first_fresh >= @first_fresh_check
+
     section = sections[name]
     is_fresh = section.vacated_by is some(check) and (check >= first_fresh or @is_shutting_down)
     if not is_fresh or not section.is_vacant(now, timing) { return false }

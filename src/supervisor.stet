@@ -52,6 +52,11 @@ pub type Supervisor {
       }
     }
   }
+  // No move by hand is under way for a point that a route holds, or in a shutdown.
+  claim every point, _ in @moves.by_point {
+    @layout.points.has(point) and not is_held(@posts, point)
+  }
+  claim if @is_shutting_down { @moves.by_point.is_empty() }
   // No route is setting or clear over track beyond a signal that's under an alarm.
   claim every _, post in @posts {
     if post.stage is :setting | :cleared { not runs_beyond_alarm(@layout, @posts, post.route) }
@@ -113,13 +118,52 @@ pub proof fn sections_are_never_shared(supervisor: Supervisor, first: Text, seco
   }
 }
 
-// The rule for what goes out. A signal is told to clear only while every point that the table gives
-// for its route is detected in place, recently, and has missed no check since. A point is told to
-// move only for a route that holds it, to where that route needs it, and while that route's signal
-// is confirmed at danger. Neither is sent for a route that has been stopped, whose points still
-// have the detections from before, or for track beyond a signal that's under an alarm, or unless
-// every section of the route is vacant.
+// The rule for what goes out.
 pub spec fn may_send(supervisor: Supervisor, output: Output, now: Duration) -> Bool {
+  may_send_for_routes(supervisor, output, now) or may_send_by_hand(supervisor, output, now)
+}
+
+// A move by hand that's under way calls for it, and its point is free to move.
+spec fn may_send_by_hand(supervisor: Supervisor, output: Output, now: Duration) -> Bool {
+  output is :set(point, :lies(position), _)
+    and supervisor.moves.by_point.get(point) is some(move)
+    and move.position == position
+    and is_free_to_move(supervisor, point, now)
+}
+
+// No route holds the point or its section, that section is vacant, and each signal that leads to
+// the point is either wanted clear, for a route of its own, or confirmed at danger.
+spec fn is_free_to_move(supervisor: Supervisor, point: Text, now: Duration) -> Bool {
+  not is_held(supervisor.posts, point)
+    and not is_beyond_alarm(supervisor.layout, supervisor.posts, point)
+    and (every signal, post in supervisor.posts {
+      if is_beyond(supervisor.layout, point, signal) {
+        post.stage is :cleared or shows_danger(post)
+      }
+    })
+    and if supervisor.layout.section_of.get(point) is some(name) {
+      not is_held(supervisor.posts, name)
+        and supervisor.sections.get(name) is some(section)
+        and counts_as_vacant(section, now, supervisor.timing)
+    }
+}
+
+// Whether any route holds this point or section.
+spec fn is_held(posts: Map<Text, Post>, part: Text) -> Bool {
+  any _, post in posts {
+    post.route is some(route)
+      and ((any need in route.needs { need.point == part and need.section_at >= post.passed })
+        or any at, section in route.sections { section == part and at >= post.passed })
+  }
+}
+
+// A signal is told to clear only while every point that the table gives for its route is detected
+// in place, recently, and has missed no check since. A point is told to move only for a route that
+// holds it, to where that route needs it, and while that route's signal is confirmed at danger.
+// Neither is sent for a route that has been stopped, whose points still have the detections from
+// before, or for track beyond a signal that's under an alarm, or unless every section of the route
+// is vacant.
+spec fn may_send_for_routes(supervisor: Supervisor, output: Output, now: Duration) -> Bool {
   match output {
     :set(signal, :shows(:clear), _) => {
       is_fully_detected(supervisor, signal, now)
@@ -382,6 +426,8 @@ fn Supervisor.move(edit self, point: Str, position: Position, now: Duration, edi
 
 // The first reason why the point can't be moved by hand now, if there is one.
 fn Supervisor.refusal_to_move(self, point: Str, now: Duration) -> Refusal? {
+  claim if result is none { is_free_to_move(self, point, now) }
+
   if not @layout.points.has(point) { return :unknown_point }
   if @is_shutting_down { return :shutting_down }
   if @is_reserved(point) { return :point_reserved }
@@ -549,9 +595,27 @@ fn Supervisor.check_sections(edit self, now: Duration, edit outbox: Outbox) {
 
 // What has been read since a move was accepted may rule it out, so it's judged again.
 fn Supervisor.advance_moves(edit self, now: Duration, is_caught_up: Bool, edit outbox: Outbox) {
+  claim outbox.unsent.starts_with(old outbox.unsent)
+
+  // Even where a route could send the same command, it commands only a point that's free.
+  claim every at in (old outbox.unsent).size..outbox.unsent.size {
+    if needs_permission(outbox.unsent[at]) {
+      is_caught_up and may_send_by_hand(self, outbox.unsent[at], now)
+    }
+  }
+
   @moves.expire(now, edit outbox)
   if not is_caught_up { return }
   for point in @moves.unsent() {
+    invariant outbox.unsent.starts_with(old outbox.unsent)
+    invariant every at in (old outbox.unsent).size..outbox.unsent.size {
+      if needs_permission(outbox.unsent[at]) {
+        outbox.unsent[at] is :set(sent, _, _)
+          and @refusal_to_move(sent, now) is none
+          and may_send_by_hand(self, outbox.unsent[at], now)
+      }
+    }
+
     if @refusal_to_move(point, now) is none {
       @moves.send(point, now, @timing, edit outbox)
     } else {
@@ -645,7 +709,7 @@ fn Supervisor.advance_posts(edit self, now: Duration, is_caught_up: Bool, edit o
 
   claim if is_harmless(old outbox.unsent) {
     (is_caught_up or is_harmless(outbox.unsent))
-      and every output in outbox.unsent { may_send(self, output, now) }
+      and every output in outbox.unsent { may_send_for_routes(self, output, now) }
   }
 
   for _, edit post in @posts {
@@ -778,7 +842,7 @@ fn Supervisor.try_reserve(edit self, route: Route, edit outbox: Outbox) -> Bool 
   record_holder(route, edit @last_holder)
   for section in route.sections { @sections[section].forget_trains() }
   @posts[route.signal].reserve(route, edit outbox)
-  for need in route.needs { @moves.abandon(need.point, edit outbox) }
+  @moves.give_way(route, edit outbox)
   true
 }
 
@@ -804,6 +868,7 @@ pub fn Supervisor.due(self) -> Duration? {
     }
   }
 
+  claim every _, move in @moves.by_point { is_in_time_for(result, move.deadline) }
   claim @is_shutting_down
     or every _, section in @sections { is_in_time_for(result, section.next_deadline(@timing)) }
 
