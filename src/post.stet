@@ -104,9 +104,24 @@ pub spec fn releases_safely(
         and if was.stage is :passing {
           sections.get(route.sections[at + 1]) is some(next) and next.was_entered
         } else {
-          post.is_shutting_down
-            or (section.vacated_by is some(check) and check >= post.first_fresh_check)
+          post.is_shutting_down or is_freshly_checked(post, route, at, sections)
         }
+    }
+}
+
+// The check that found that section of the route vacant was sent after danger was confirmed, and
+// after each earlier section that's still held last turned vacant.
+spec fn is_freshly_checked(
+  post: Post,
+  route: Route,
+  at: Int,
+  sections: Map<Text, Section>,
+) -> Bool {
+  sections.get(route.sections[at]) is some(section)
+    and section.vacated_by is some(check)
+    and check >= post.first_fresh_check
+    and every earlier in post.passed..at {
+      sections.get(route.sections[earlier]) is some(behind) and check >= behind.vacant_from
     }
 }
 
@@ -451,14 +466,20 @@ fn Post.is_known_vacant(self, sections: Map<Text, Section>, now: Duration, timin
     every at in @passed..route.sections.size - 1 {
       sections.get(route.sections[at]) is some(section)
         and counts_as_vacant(section, now, timing)
-        and (@is_shutting_down
-          or (section.vacated_by is some(check) and check >= @first_fresh_check))
+        and (@is_shutting_down or is_freshly_checked(self, route, at, sections))
     }
   }
 
   var first_fresh = @first_fresh_check
-  for name in @sections_to_vacate() {
+  for done, name in @sections_to_vacate() {
     invariant first_fresh >= @first_fresh_check
+    invariant if @route is some(route) {
+      every at in @passed..@passed + done {
+        sections.get(route.sections[at]) is some(behind)
+          and first_fresh >= behind.vacant_from
+          and (@is_shutting_down or is_freshly_checked(self, route, at, sections))
+      }
+    }
 
     section = sections[name]
     is_fresh = section.vacated_by is some(check) and (check >= first_fresh or @is_shutting_down)

@@ -48,6 +48,13 @@ pub spec fn gains_no_vacancy(was: Section, section: Section) -> Bool {
   (was.occupancy is :vacant or section.occupancy is not :vacant)
     and section.vacated_by == was.vacated_by
     and section.vacated_at == was.vacated_at
+    and section.vacant_from == was.vacant_from
+}
+
+// `vacant_from` becomes the next command's number when it turns vacant, and at no other time.
+pub spec fn records_turning_vacant(was: Section, section: Section, next_number: Int) -> Bool {
+  has_turned = was.occupancy is not :vacant and section.occupancy is :vacant
+  section.vacant_from == if has_turned { next_number } else { was.vacant_from }
 }
 
 // A timely `vacant` that answers its latest check, with no bad news since that went out.
@@ -101,6 +108,11 @@ pub fn Section.hear(edit self, report: Report, now: Duration, timing: Timing, ed
   claim if shows_vacancy(old self, report, now) and not (old self).has_run_out(now, timing) {
     @occupancy is :vacant and @vacated_by == report.number and @vacated_at == now
   }
+
+  claim records_turning_vacant(old self, self, old outbox.next_number)
+
+  // A vacancy that has run out isn't renewed, so it can't come back without that record.
+  claim if (old self).has_run_out(now, timing) { gains_no_vacancy(old self, self) }
 
   claim if ends_vacancy(old self, report) {
     @occupancy is :occupied | :lost and @is_overtaken

@@ -11,7 +11,9 @@ import ./post {
   is_obstructed, is_route_vacant, is_set_over, keeps_count, keeps_round, loses_detection,
   owes_danger, releases_safely, trusts_only_fresh, waits_only_for_sections,
 }
-import ./section { Section, counts_as_vacant, ends_vacancy, gains_no_vacancy, shows_vacancy }
+import ./section {
+  Section, counts_as_vacant, ends_vacancy, gains_no_vacancy, records_turning_vacant, shows_vacancy,
+}
 
 pub type Supervisor {
   layout: Layout,
@@ -70,6 +72,12 @@ pub type Supervisor {
     @waiting.is_empty() and every _, post in @posts { post.stage is :free | :releasing }
   }
   claim @is_shutting_down or every _, post in @posts { not post.is_shutting_down }
+  // Only a report makes a section vacant, or changes the record of when it turned so.
+  claim every method except [handle, hear, hear_section] {
+    every name, was in old @sections {
+      @sections.get(name) is some(section) and gains_no_vacancy(was, section)
+    }
+  }
   // No post is dropped, or swapped for a new one to give its signal more attempts.
   claim every method {
     every signal, was in old @posts { @posts.get(signal) is some(post) and keeps_count(was, post) }
@@ -372,6 +380,10 @@ pub fn Supervisor.handle(edit self, input: Input, now: Duration, edit outbox: Ou
   claim every name, was in old @sections {
     gains_no_vacancy(was, @sections[name])
       or (input is :report(report) and report.device == name and shows_vacancy(was, report, now))
+  }
+
+  claim every name, was in old @sections {
+    records_turning_vacant(was, @sections[name], old outbox.next_number)
   }
 
   // No input clears a signal or moves a point before `advance` has looked at them all.
