@@ -8,7 +8,14 @@ import ./outbox { Outbox, is_harmless }
 // It has no `number` until its command is sent. The deadline is for that, and then for the answer.
 pub data Move { position: Position, number: Int?, deadline: Duration }
 
-pub type HandMoves { pub readonly by_point: Map<Text, Move> = Map() }
+pub type HandMoves {
+  pub readonly by_point: Map<Text, Move> = Map(),
+  // The number of each command that it has sent, even for a move that has ended.
+  pub readonly numbers: ProofOnly<List<Int>> = proof_only([]),
+}
+  claim every method {
+    every number in old @numbers { @numbers.has(number) }
+  }
 
 pub fn HandMoves.new() -> HandMoves { HandMoves {} }
 
@@ -32,8 +39,10 @@ pub fn HandMoves.unsent(self) -> List<Text> {
 
 pub fn HandMoves.send(edit self, point: Str, now: Duration, timing: Timing, edit outbox: Outbox) {
   edit move = @by_point[point]
-  move.number = outbox.set(point, :lies(move.position))
+  number = outbox.set(point, :lies(move.position))
+  move.number = number
   move.deadline = now + timing.move_timeout
+  @numbers = proof_only(@numbers + [number])
 }
 
 // Ends the move that the report is a good answer to, and ignores any other report.

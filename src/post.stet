@@ -54,6 +54,7 @@ pub type Post {
   claim every method {
     @signal.name == old @signal.name and keeps_count(old self, self)
   }
+  claim every method except [advance] { awaits_only(old self, self, 0, 0) }
   // It never stops commanding an unconfirmed signal without an alarm.
   claim if @signal.has_given_up() { @has_alarm and @stage is not :cleared }
   // An alarm lasts until the signal confirms danger, and no longer.
@@ -155,6 +156,15 @@ pub spec fn trusts_only_fresh(was: Post, post: Post, report: Report, now: Durati
       or (point.confirmed_by == was.points[at].confirmed_by
         and point.confirmed_at == was.points[at].confirmed_at)
       or (is_fresh_answer(was.points[at], report, now) and point.confirmed_at == now)
+  }
+}
+
+// Each command whose answer a point awaits was awaited before, or has a number in `from..to`.
+pub spec fn awaits_only(was: Post, post: Post, from: Int, to: Int) -> Bool {
+  every at, point in post.points {
+    if point.awaited is some(number) {
+      from <= number < to or (at < was.points.size and was.points[at].awaited == number)
+    }
   }
 }
 
@@ -577,6 +587,9 @@ pub fn Post.advance(
   claim every at in (old outbox.unsent).size..outbox.unsent.size {
     if needs_permission(outbox.unsent[at]) { is_caught_up and calls_for(self, outbox.unsent[at]) }
   }
+
+  claim outbox.next_number >= old outbox.next_number
+  claim awaits_only(old self, self, old outbox.next_number, outbox.next_number)
 
   // Each check that's due goes out, whether or not input is waiting, unless the route is stopped.
   claim if @stage is :setting | :cleared {

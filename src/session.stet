@@ -7,8 +7,8 @@ import tasks
 import ./messages { Refusal }
 import ./outbox { Outbox, is_harmless }
 import ./supervisor {
-  Supervisor, closes_track, is_safe_to_leave, may_send, orders_danger, owes_nothing,
-  protects_trains,
+  Supervisor, closes_track, is_safe_to_leave, keeps_numbers_apart, may_send, orders_danger,
+  owes_nothing, protects_trains,
 }
 
 // How long a shutdown waits for a reader that has stopped taking the output.
@@ -29,8 +29,11 @@ pub type Session {
 }
   // No clear or move waits in the outbox, where a report could make it wrong.
   claim is_harmless(@outbox.unsent)
+  claim keeps_numbers_apart(@supervisor, @outbox)
 
 pub fn Session.new(take supervisor: Supervisor, first_number: Int) -> Session {
+  proved require every outbox: Outbox { keeps_numbers_apart(supervisor, outbox) }
+
   Session {
     supervisor,
     outbox: Outbox.new(first_number),

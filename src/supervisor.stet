@@ -1,15 +1,15 @@
 // The whole junction: which route holds which track, and the requests that wait for it.
 // It uses no ports. Its caller hands it each input, calls `advance`, and sends what's in the
 // outbox.
-import ./device { Timing, has_missed_check, is_in_time_for, is_too_old }
+import ./device { Timing, has_missed_check, is_fresh_answer, is_in_time_for, is_too_old }
 import ./hand { HandMoves }
 import ./layout { Layout, Position, Route, is_beyond, runs_beyond, runs_over }
 import ./messages { Input, Output, Refusal, Report }
 import ./outbox { Outbox, is_harmless, needs_permission, orders }
 import ./post {
-  Post, calls_for, confirms_danger, has_just_stopped, has_silent_point, is_being_released,
-  is_obstructed, is_route_vacant, is_set_over, keeps_count, keeps_round, loses_detection,
-  owes_danger, releases_safely, trusts_only_fresh, waits_only_for_sections,
+  Post, awaits_only, calls_for, confirms_danger, has_just_stopped, has_silent_point,
+  is_being_released, is_obstructed, is_route_vacant, is_set_over, keeps_count, keeps_round,
+  loses_detection, owes_danger, releases_safely, trusts_only_fresh, waits_only_for_sections,
 }
 import ./section {
   Section, counts_as_vacant, ends_vacancy, gains_no_vacancy, records_turning_vacant, shows_vacancy,
@@ -82,6 +82,9 @@ pub type Supervisor {
   claim every method {
     every signal, was in old @posts { @posts.get(signal) is some(post) and keeps_count(was, post) }
   }
+  claim every method except [advance, advance_posts] {
+    every signal, post in @posts { awaits_only((old @posts)[signal], post, 0, 0) }
+  }
   // Whatever else is heard first, a command for danger stays owed until `advance` sends it.
   claim every method except [advance, advance_posts] {
     every signal, was in old @posts {
@@ -126,6 +129,33 @@ pub proof fn sections_are_never_shared(supervisor: Supervisor, first: Text, seco
   }
 }
 
+// No route's point awaits the number of a move by hand, and neither has one that's yet to be used.
+pub spec fn keeps_numbers_apart(supervisor: Supervisor, outbox: Outbox) -> Bool {
+  opaque
+  (every number in supervisor.moves.numbers { number < outbox.next_number })
+    and every _, post in supervisor.posts {
+      every point in post.points {
+        if point.awaited is some(number) {
+          number < outbox.next_number and not supervisor.moves.numbers.has(number)
+        }
+      }
+    }
+}
+
+// So the answer to a move by hand, however late, is never one that gives a route a detection.
+pub proof fn moves_give_no_detection(
+  supervisor: Supervisor,
+  outbox: Outbox,
+  report: Report,
+  now: Duration,
+) {
+  require keeps_numbers_apart(supervisor, outbox)
+  require report.number is some(number) and supervisor.moves.numbers.has(number)
+  claim every _, post in supervisor.posts {
+    every point in post.points { not is_fresh_answer(point, report, now) }
+  }
+}
+
 // The rule for what goes out.
 pub spec fn may_send(supervisor: Supervisor, output: Output, now: Duration) -> Bool {
   may_send_for_routes(supervisor, output, now) or may_send_by_hand(supervisor, output, now)
@@ -133,7 +163,8 @@ pub spec fn may_send(supervisor: Supervisor, output: Output, now: Duration) -> B
 
 // A move by hand that's under way calls for it, and its point is free to move.
 spec fn may_send_by_hand(supervisor: Supervisor, output: Output, now: Duration) -> Bool {
-  output is :set(point, :lies(position), _)
+  output is :set(point, :lies(position), number)
+    and supervisor.moves.numbers.has(number)
     and supervisor.moves.by_point.get(point) is some(move)
     and move.position == position
     and is_free_to_move(supervisor, point, now)
@@ -329,6 +360,8 @@ spec fn keeps_busy_posts(was: Supervisor, now: Supervisor) -> Bool {
 }
 
 pub fn Supervisor.new(take junction: Layout, timing: Timing) -> Supervisor {
+  claim every outbox: Outbox { keeps_numbers_apart(result, outbox) }
+
   var posts = Map<Text, Post>()
   for signal in junction.signals { posts[signal] = Post.new(signal) }
   var sections = Map<Text, Section>()
@@ -361,6 +394,8 @@ pub fn Supervisor.handle(edit self, input: Input, now: Duration, edit outbox: Ou
   claim every signal, post in old @posts {
     if input is :report(report) { trusts_only_fresh(post, @posts[signal], report, now) }
   }
+
+  claim if keeps_numbers_apart(old self, old outbox) { keeps_numbers_apart(self, outbox) }
 
   // A point's report reaches the route that holds it, so a loss always stops that route.
   claim every signal, post in old @posts {
@@ -457,6 +492,7 @@ fn Supervisor.refusal_to_move(self, point: Str, now: Duration) -> Refusal? {
 // nothing, so it can't put off the end.
 pub fn Supervisor.shut_down(edit self, now: Duration, edit outbox: Outbox) {
   claim @is_shutting_down
+  claim if keeps_numbers_apart(old self, old outbox) { keeps_numbers_apart(self, outbox) }
   claim keeps_rule_for_releasing(old self, self, now)
   claim every signal, post in old @posts {
     route_from(self, signal) == post.route or is_being_released(post)
@@ -534,6 +570,8 @@ pub fn Supervisor.advance(edit self, now: Duration, is_caught_up: Bool, edit out
   // No deadline releases a route, and nor does another route's request.
   claim keeps_routes(old self, self)
 
+  claim if keeps_numbers_apart(old self, old outbox) { keeps_numbers_apart(self, outbox) }
+
   // Each route that has been stopped, or has a silent point, has its signal sent to danger now.
   claim owes_nothing(self)
   claim orders_danger(old self, outbox.unsent, now)
@@ -565,13 +603,18 @@ pub fn Supervisor.advance(edit self, now: Duration, is_caught_up: Bool, edit out
   }
 
   @advance_posts(now, is_caught_up, edit outbox)
+  spec for_routes = outbox.unsent
+  prove closes_track(old self, self, for_routes)
   if not @is_shutting_down { @check_sections(now, edit outbox) }
+  prove protects_trains(old self, self, for_routes, now)
   @advance_moves(now, is_caught_up, edit outbox)
+  prove outbox.unsent.starts_with(for_routes)
   prove every signal, was in old @posts { keeps_count(was, @posts[signal]) }
 }
 
 // Acts on the sections' deadlines, and stops the routes over those that are lost.
 fn Supervisor.expire_sections(edit self, now: Duration, edit outbox: Outbox) {
+  claim if keeps_numbers_apart(old self, old outbox) { keeps_numbers_apart(self, outbox) }
   claim are_set_routes_vacant(self, now)
   claim every signal, was in old @posts {
     identical(@posts[signal], was)
@@ -594,6 +637,7 @@ fn Supervisor.expire_sections(edit self, now: Duration, edit outbox: Outbox) {
 }
 
 fn Supervisor.check_sections(edit self, now: Duration, edit outbox: Outbox) {
+  claim if keeps_numbers_apart(old self, old outbox) { keeps_numbers_apart(self, outbox) }
   claim keeps_vacancies(old self, self)
 
   // It only adds checks.
@@ -608,6 +652,7 @@ fn Supervisor.check_sections(edit self, now: Duration, edit outbox: Outbox) {
 // What has been read since a move was accepted may rule it out, so it's judged again.
 fn Supervisor.advance_moves(edit self, now: Duration, is_caught_up: Bool, edit outbox: Outbox) {
   claim outbox.unsent.starts_with(old outbox.unsent)
+  claim if keeps_numbers_apart(old self, old outbox) { keeps_numbers_apart(self, outbox) }
 
   // Even where a route could send the same command, it commands only a point that's free.
   claim every at in (old outbox.unsent).size..outbox.unsent.size {
@@ -640,6 +685,7 @@ fn Supervisor.advance_moves(edit self, now: Duration, is_caught_up: Bool, edit o
 // command, so that no move or clear for those routes goes out together with the alarm.
 fn Supervisor.raise_alarms(edit self, now: Duration, edit outbox: Outbox) {
   claim is_no_alarm_due(self, now)
+  claim if keeps_numbers_apart(old self, old outbox) { keeps_numbers_apart(self, outbox) }
   claim every signal, was in old @posts { is_same_but_for_alarms(was, @posts[signal]) }
   claim if is_harmless(old outbox.unsent) { is_harmless(outbox.unsent) }
 
@@ -712,6 +758,7 @@ fn Supervisor.advance_posts(edit self, now: Duration, is_caught_up: Bool, edit o
   claim every signal, post in old @posts { route_from(self, signal) == post.route }
   claim every signal, was in old @posts { @posts[signal].passed == was.passed }
   claim every signal, was in old @posts { keeps_round(was, @posts[signal]) }
+  claim if keeps_numbers_apart(old self, old outbox) { keeps_numbers_apart(self, outbox) }
   claim orders_danger(old self, outbox.unsent, now)
   claim every signal, was in old @posts {
     was.is_in_doubt(now, @timing)
@@ -750,6 +797,11 @@ fn Supervisor.advance_posts(edit self, now: Duration, is_caught_up: Bool, edit o
       keeps_count(was, @posts[signal]) and keeps_round(was, @posts[signal])
     }
 
+    invariant outbox.next_number >= old outbox.next_number
+    invariant every signal, sender in @posts {
+      awaits_only((old @posts)[signal], sender, old outbox.next_number, outbox.next_number)
+    }
+
     post.advance(now, @timing, is_caught_up, edit outbox)
   }
 }
@@ -759,6 +811,7 @@ fn Supervisor.advance_posts(edit self, now: Duration, is_caught_up: Bool, edit o
 fn Supervisor.reserve_waiting(edit self, now: Duration, edit outbox: Outbox) {
   proved require not @is_shutting_down and are_set_routes_vacant(self, now)
   claim are_set_routes_vacant(self, now) and keeps_vacancies(old self, self)
+  claim if keeps_numbers_apart(old self, old outbox) { keeps_numbers_apart(self, outbox) }
   claim keeps_busy_posts(old self, self)
   claim if is_harmless(old outbox.unsent) { is_harmless(outbox.unsent) }
 
