@@ -2,7 +2,7 @@
 A route supervisor for a railway training simulator. It reserves a requested route's points, moves
 them in parallel, and clears the signal once all are detected. It restores danger before it releases
 anything. Several routes can be under way at once. With track sections, it follows each train and
-releases the route behind it.
+releases the route behind it. A free point can also be moved by hand.
 
 ## Running it
     stet build
@@ -117,7 +117,8 @@ Here a train passes along `main`, and `bay` is set behind it:
       route main released
 
 The train may still be standing in T3, and no route is set over it until it's vacant. A route that's
-canceled or times out is held until new checks find each of its sections but the last vacant. A
+canceled or times out is held until new checks find each of its sections but the last vacant. When
+one of them turns vacant, those ahead of it are checked again, since the train may have moved on. A
 shutdown sends no such checks and waits for no train, so a route may end `held`. NOTES.md has the
 exact rules.
 
@@ -127,11 +128,39 @@ seconds by default. The answer may have been on its way for one more `--reply-ti
 report of `occupied` goes missing, a section can count as vacant for up to 5 seconds after a train
 has entered it.
 
+## Moving a point by hand
+`move` tries a point without setting a route. Here P1 is swung, and sticks on the way back:
+
+    tmp/main junction.txt --move-timeout 1m --reply-timeout 10m
+      set S1 danger 1
+      set S2 danger 2
+    > report S1 danger 1
+    > report S2 danger 2
+    > move P1 reverse
+      set P1 reverse 3
+    > report P1 reverse 3
+      point P1 reverse
+    > move P1 normal
+      set P1 normal 4
+      point P1 failed              (a minute later)
+
+The command is sent once, with no retry, check or alarm. A move reserves nothing, and fails at once
+if a route takes the point, another move of it is accepted, or a shutdown begins. It doesn't queue,
+and is refused with the first of these that applies:
+
+1. `no such point`
+2. `shutting down`
+3. `the point is reserved`
+4. `the point's section is reserved`, by a route that doesn't name the point
+5. `the point's section isn't vacant`
+6. `the point is beyond a signal that hasn't confirmed danger`, which covers one under an alarm
+
 ## Messages
 | In | Meaning |
 |-|-|
 | `request ROUTE` | Sets the route, once its signal, points and sections are free, its sections are vacant, and none is beyond a signal that has yet to confirm danger. Competing requests go in the order they came, but one lets others by while a section of it that no route holds is occupied or lost |
 | `cancel ROUTE` | Withdraws the request, or restores danger and then releases the route, once its sections allow |
+| `move POINT normal`, `reverse` | [Moves a free point by hand](#moving-a-point-by-hand) |
 | `retry DEVICE` | After an alarm, tries again to send a signal to danger, or to check a section |
 | `shutdown` | Cancels everything, and exits. So do SIGINT, SIGTERM, SIGHUP and the end of the input |
 | `report DEVICE STATE [NUMBER]` | A point is `normal` or `reverse`, a signal shows `danger` or `clear`, a section is `vacant` or `occupied`, or any of them is `lost`. NUMBER is the command that it answers |
@@ -145,6 +174,7 @@ has entered it.
 | `route ROUTE stopping REASON` | Its signal is being sent to danger: `canceled`, `shutdown`, `timeout DEVICE`, `lost DEVICE`, `occupied SECTION`, `alarm SIGNAL` or `train` |
 | `route ROUTE held`, `released` | Danger is confirmed. After `lost`, `occupied` or `alarm`, the route is held until a cancel. Otherwise it's held only for its sections |
 | `route ROUTE passed SECTION` | The train has left that section, which is released with its points |
+| `point POINT normal`, `reverse`, `failed` | A move by hand was answered in time and in that position, or has ended without that |
 | `alarm SIGNAL raised`, `over` | Danger wasn't confirmed, so the points stay reserved and the routes beyond the signal are stopped, or now it has been |
 | `alarm SECTION raised`, `over` | Its checks went unanswered, so it's lost and they stop until a `retry`, or now one has been answered |
 | `refused line N: WHY` | That line of input changed nothing |
@@ -159,13 +189,15 @@ Of all that the program prints, whatever code asked for it:
 - A signal is told to clear only while every point that the table gives for its route counts as
   detected in place, and has missed no check. Each one's reply was read no longer ago than
   `--check-every` plus `--attempts` times `--reply-timeout`.
-- A point is told to move only to where a route that holds it needs it, and while that route's
-  signal is confirmed at danger.
-- Neither command goes out for a route that has been stopped, or unless the latest read found no
-  more input waiting.
-- Neither goes out unless every section of the route counts as vacant, by an answer that was read
-  within that same time. If a section of a route that's setting or clear doesn't count as vacant
-  when the supervisor wakes, the command for danger is printed.
+- Except by hand, a point is told to move only to where a route that holds it needs it, and while
+  that route's signal is confirmed at danger.
+- A move by hand commands a point only while no route holds it or its section, that section counts
+  as vacant, and the point isn't beyond a signal that has been sent to danger and hasn't confirmed.
+- No clear or move goes out for a route that has been stopped. None goes out, even by hand, unless
+  the latest read found no more input waiting.
+- None goes out for a route unless each of its sections counts as vacant, by an answer that's no
+  older than a detection may be. If a section of a route that's setting or clear doesn't count as
+  vacant when the supervisor wakes, the command for danger is printed.
 - While a signal is under an alarm, no point beyond it is told to move, and no signal is told to
   clear over a point or section beyond it. Each route that was setting or clear over one is stopped,
   and the command for danger is printed with the alarm.
@@ -185,6 +217,8 @@ Of the supervisor's decisions:
 - A point or a signal is confirmed only by a timely reply to its latest command that shows the
   wanted state. Such a reply confirms it once it's handed over, and any other reply with that state
   changes nothing in it. A reply is judged by the clock after it has been read.
+- The answer to a move by hand never gives a route a detection, even after that move has failed. No
+  move is under way for a point that a route holds, or in a shutdown.
 - No input makes a section vacant, or renews that, except a timely `vacant` that answers its latest
   check, with no `occupied` or `lost` counted since that check went out.
 - Nothing of a route is released unless its own signal is confirmed at danger, and no deadline
@@ -192,13 +226,15 @@ Of the supervisor's decisions:
   holds more than one section.
 - A section or its points are released only while every earlier section that the route holds is
   vacant, and so is that one unless it's the route's last.
+- After a cancel or a timeout, and outside a shutdown, a section's vacancy counts toward the release
+  only by a check sent after each earlier section that the route holds last turned vacant.
 - Each time the supervisor gives up on a signal, it raises an alarm. A section whose checks have
   stopped for want of an answer is under an alarm, and isn't vacant.
 - A round of attempts sends no more commands than `--attempts`. A signal's count goes back only with
   a confirmation, when its route reaches a new stage, or after its round has ended in an alarm. So
   repeating `retry` or `cancel` earns nothing in the middle of a round.
 - The time at which it asks to wake is no later than any deadline of a signal, of a point whose
-  route is setting or clear, or, until a shutdown, of a section.
+  route is setting or clear, of a move by hand, or, until a shutdown, of a section.
 - Unless the output fails, it ends only when each signal is either under an alarm, or confirmed at
   danger with its route released or holding more than one section. The list of signals to name on
   standard error leaves out none that isn't confirmed at danger.
@@ -206,14 +242,16 @@ Of the supervisor's decisions:
 The proofs rely on the clock never reading earlier than the start, which is checked at run time.
 
 ## What's only tested
-- Reading the table and the messages, handing each message to the supervisor, and the wording of
-  each line that's printed.
+- Reading the table, with the section that each point is in, and the messages, handing each message
+  to the supervisor, and the wording of each line that's printed.
+- That a move by hand is made whenever it may be, and sent only once. Also which reason refuses it,
+  which answer ends it, and that its outcome is printed.
 - That a request is served at all: its points are commanded, their good replies reach it, and its
   signal clears. Also the order of waiting requests, and when one lets others by.
 - That sections are released as soon as they may be, in a shutdown too.
 - That a section behind a train waits for the next to be occupied, and that a canceled route waits
-  for new checks. It's proved that each release goes by the records of those, but keeping the
-  records from one report to the next is only tested.
+  for checks sent after danger was confirmed. It's proved that each release goes by the records of
+  those, but keeping the records from one report to the next is only tested.
 - When sections are checked, and that a shutdown checks none and raises no alarm for one.
 - The options and their defaults, how long each deadline is, and really waking at it.
 - That an alarm stops no other route, and that the routes it stops are held and name that signal.
