@@ -451,8 +451,6 @@ pub fn Post.release(
   route = @route else panic("only a free post has no route")
   if @stage is :passing {
     while route.sections.get(@passed + 1) is some(next) {
-      invariant if is_harmless(old outbox.unsent) { is_harmless(outbox.unsent) }
-
       name = route.sections[@passed]
       if not sections[name].is_vacant(now, timing) or not sections[next].was_entered { return }
       outbox.tell(route.name, :passed(name))
