@@ -185,67 +185,71 @@ replies. But its reports have to be true, and a device must never obey a command
 higher number. The simulator has to keep reading while it writes, or each could wait for the other.
 
 ## What's proved
-Of all that the program prints, whatever code asked for it:
-- A signal is told to clear only while every point that the table gives for its route counts as
-  detected in place, and has missed no check. Each one's reply was read no longer ago than
-  `--check-every` plus `--attempts` times `--reply-timeout`.
+These rules are about one run, and go by the reports that it has read. So a section that *counts as*
+vacant may hold a train whose report is missing or still unread. An answer is *recent* for
+`--check-every` plus `--attempts` times `--reply-timeout` after it's read.
+
+Of all that the program prints, at the moment when it decides on the line:
+- A signal is told to clear only while every point that the table gives for its route is detected in
+  place by a recent answer, and has missed no check since.
 - Except by hand, a point is told to move only to where a route that holds it needs it, and while
   that route's signal is confirmed at danger.
 - A move by hand commands a point only while no route holds it or its section, that section counts
   as vacant, and the point isn't beyond a signal that has been sent to danger and hasn't confirmed.
-- No clear or move goes out for a route that has been stopped. None goes out, even by hand, unless
-  the latest read found no more input waiting.
-- None goes out for a route unless each of its sections counts as vacant, by an answer that's no
-  older than a detection may be. If a section of a route that's setting or clear doesn't count as
-  vacant when the supervisor wakes, the command for danger is printed.
+- A route sends no clear or move once it has been stopped, or unless each of its sections counts as
+  vacant by a recent answer.
+- No clear or move goes out, even by hand, unless the latest read found no more input waiting.
 - While a signal is under an alarm, no point beyond it is told to move, and no signal is told to
   clear over a point or section beyond it. Each route that was setting or clear over one is stopped,
   and the command for danger is printed with the alarm.
-- A report that takes a detection or a vacancy from a route that's setting or clear reaches that
-  route and stops it. The command for danger is then printed before any more input is read, unless
-  the output fails. The same goes for a clear signal whose detection has grown too old by the time
-  the supervisor wakes.
+- A report that takes a detection or a vacancy from a route that's setting or clear stops that
+  route. The command for danger is then printed before any more input is read, unless the output
+  fails.
+- When the supervisor wakes, it prints the command for danger for each clear route with a detection
+  that's no longer recent. It does the same for each setting or clear route with a section that no
+  longer counts as vacant.
 
-These hold at the moment when the lines are decided. They don't cover input that comes after
-that last read, how long a reply took to be read, or how long the lines wait for their reader.
+They don't cover how long a reply took to be read, or how long a line waits for its reader.
 
 Of the supervisor's decisions:
 - Two routes never hold the same point, section or signal.
 - No route is reserved over a point or section beyond a signal that has been sent to danger and
   hasn't confirmed it.
 - A stopped route doesn't clear again while it stays reserved.
-- A point or a signal is confirmed only by a timely reply to its latest command that shows the
-  wanted state. Such a reply confirms it once it's handed over, and any other reply with that state
-  changes nothing in it. A reply is judged by the clock after it has been read.
+- A point or a signal is confirmed only by a reply to its latest command that shows the wanted state
+  and is read in time. Any other reply with that state changes nothing in it.
 - The answer to a move by hand never gives a route a detection, even after that move has failed. No
-  move is under way for a point that a route holds, or in a shutdown.
+  move by hand is under way for a point that a route holds, or in a shutdown.
 - No input makes a section vacant, or renews that, except a timely `vacant` that answers its latest
   check, with no `occupied` or `lost` counted since that check went out.
 - Nothing of a route is released unless its own signal is confirmed at danger, and no deadline
   releases anything. That confirmation always releases a route that has been given up, unless it
   holds more than one section.
-- A section or its points are released only while every earlier section that the route holds is
-  vacant, and so is that one unless it's the route's last.
-- After a cancel or a timeout, and outside a shutdown, a section's vacancy counts toward the release
-  only by a check sent after each earlier section that the route holds last turned vacant.
+- A section and its points are released only while it and every earlier section that the route holds
+  count as vacant. But the route's last section needn't be vacant itself.
+- Outside a shutdown, a route that has been given up counts a section's vacancy toward its release
+  only by a check sent after each earlier section that it holds last turned vacant.
 - Each time the supervisor gives up on a signal, it raises an alarm. A section whose checks have
-  stopped for want of an answer is under an alarm, and isn't vacant.
-- A round of attempts sends no more commands than `--attempts`. A signal's count goes back only with
-  a confirmation, when its route reaches a new stage, or after its round has ended in an alarm. So
-  repeating `retry` or `cancel` earns nothing in the middle of a round.
-- The time at which it asks to wake is no later than any deadline of a signal, of a point whose
-  route is setting or clear, of a move by hand, or, until a shutdown, of a section.
-- Unless the output fails, it ends only when each signal is either under an alarm, or confirmed at
-  danger with its route released or holding more than one section. The list of signals to name on
-  standard error leaves out none that isn't confirmed at danger.
+  stopped for want of an answer is under an alarm, and doesn't count as vacant.
+- A round of attempts sends no more commands than `--attempts`. A signal gets a new round only after
+  a confirmation or an alarm, or when its route reaches a new stage. So repeating `retry` or
+  `cancel` earns nothing in the middle of a round.
+- It asks to wake in time for every deadline of a signal, of a move by hand, and of a point whose
+  route is setting or clear. Until a shutdown, that goes for sections too.
+- Unless the output fails, it ends only when each signal is under an alarm or counts as confirmed at
+  danger. A confirmed signal's route has been released by then, unless it holds more than one
+  section. The list of signals to name on standard error has all that don't count as confirmed.
+
+It isn't proved that the waiting input is read before the end, and today it may not be. So it can
+exit with 0 though a signal has reported `clear` (REVIEWS.md, bug 1).
 
 The proofs rely on the clock never reading earlier than the start, which is checked at run time.
 
 ## What's only tested
 - Reading the table, with the section that each point is in, and the messages, handing each message
   to the supervisor, and the wording of each line that's printed.
-- That a move by hand is made whenever it may be, and sent only once. Also which reason refuses it,
-  which answer ends it, and that its outcome is printed.
+- That a move by hand is made whenever it may be, to the position that was asked for, and sent only
+  once. Also which reason refuses it, which answer ends it, and that its outcome is printed.
 - That a request is served at all: its points are commanded, their good replies reach it, and its
   signal clears. Also the order of waiting requests, and when one lets others by.
 - That sections are released as soon as they may be, in a shutdown too.
@@ -255,8 +259,9 @@ The proofs rely on the clock never reading earlier than the start, which is chec
 - When sections are checked, and that a shutdown checks none and raises no alarm for one.
 - The options and their defaults, how long each deadline is, and really waking at it.
 - That an alarm stops no other route, and that the routes it stops are held and name that signal.
-- That a point's or a section's count of attempts isn't started again, and that a route which times
-  out, is canceled or hears bad news from its signal is sent to danger.
+- That a cancel or a timeout gives the route up, and so brings it under the proved rules for such a
+  route. Also that either of those, or bad news from its signal, sends that signal to danger.
+- That a point's or a section's count of attempts isn't started again in the middle of a round.
 - That checks keep going out during a flood of input. It's proved only that each route sends the
   checks that are due whenever it gets its turn.
 - That each way to ask for a shutdown starts one, even during a stalled output, and that it ends.
