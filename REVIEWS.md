@@ -69,3 +69,62 @@ the table is this, `main` is clear and `cross` is waiting:
    is then released behind the train until a cancel.
 8. **Should the numbers start from the clock by default?** With junction.txt, an earlier run's late
    `report P1 normal 3` counts as P1's detection for `main`, and S1 clears. README.md warns of this.
+
+## 2027-01-07, at 8c6b5ca
+The code is the same as at the last review, so its two bugs are still open. I read it, and looked
+where that review didn't: signals that won't stay at danger or fall silent, trains that need a way
+out, and long queues. These all behaved:
+- 320 random stations in real time, with trains whose reports all arrive, and with lost, late,
+  repeated and reordered replies. In 8,394 trains and 9,909 requests to move a point by hand, no
+  point moved under a train, no trains met, and no signal was told to clear over a wrong point.
+  Every move got an outcome or a refusal, and every route could be set afterward.
+- SIGTERM during a stream of input (200 runs), lines that come in pieces, and a line of 500 MB.
+- Closed streams, a full disk, one nonblocking socket as both streams, a terminal's Ctrl-C, Ctrl-D
+  and hangup, and a table behind a link or a pipe.
+
+Canceling a queue takes quadratic time, but only an unlikely one is long enough to matter: 2,000
+waiting requests take 0.02 s, and 20,000 take 1.7 s. At 50,000 it's 11 s, and a healthy route was
+stopped as `lost` meanwhile.
+
+### Bugs
+**1. A shutdown never ends, and no alarm is raised, if a signal springs back from danger.** Here S1
+answers each command in 0.2 s. It reaches danger and says so, and then reports that it's clear
+again, in the same write.
+
+    import os, subprocess, time
+    p = subprocess.Popen(["tmp/main", "junction.txt"], stdin=-1, stdout=-1, text=True)
+    for line in p.stdout:
+        print(line, end="")
+        _, name, _, number = line.split()
+        reply = f"report {name} danger {number}\n"
+        if name == "S1": time.sleep(0.2); reply += "report S1 clear\n"
+        if name == "S2": reply += "shutdown\n"
+        os.write(p.stdin.fileno(), reply.encode())
+
+- Right: after a limited number of commands, `alarm S1 raised`, S1 named on standard error and exit
+  code 1, as for a signal that's simply stuck. README.md says that a shutdown "cancels everything,
+  and exits", and lists "that it ends" as tested.
+- Seen: `set S1 danger` five times a second, with no alarm and no exit, until I killed it. In a run
+  with routes set, it was still going 60 s after `shutdown`, through a SIGTERM and a SIGINT.
+- If S1 answers at once, it gets over 20,000 commands a second, in a shutdown or not. That happens
+  with `report S1 lost` in place of `clear` too.
+
+### For the owner to decide
+Each of these follows the written rules, but could hurt. I saw each one.
+
+1. **Should a signal that keeps leaving danger raise an alarm?** With junction.txt, S1 confirms each
+   command at once, and reports `clear` 50 ms later. In 16 s it got 318 commands for danger, and no
+   alarm. `request siding` moved P3, which is beyond S1, and S2 cleared and stayed clear. A shutdown
+   then exited with 0. With bug 1's signal, a route that was already clear beyond it stayed clear
+   too. A signal that's simply stuck would have stopped that route in 3 s.
+2. **Should signals be checked, as points and sections are?** A confirmation never runs out, and a
+   signal with no route isn't asked again, even at a shutdown. With junction.txt, S1 confirms danger
+   at the start, and then falls silent. 15 s later, `request siding` clears S2, `move P1 reverse`
+   goes ahead, and `shutdown` exits with 0, all with nothing sent to S1. So if its one
+   `report S1 clear` goes missing, nothing notices until a route from S1 is used. README.md says how
+   old a vacancy can be, but not that a signal's confirmation can be as old as the run.
+3. **Should a train in the middle of a canceled route be given a way out?** Add `out S5 [T3] [T6]`
+   and `rev S6 [T1] P1=reverse [T7]` to station.txt. With `main` clear, send `report T2 occupied`
+   and `cancel main`. Every detector works, and T1 and T3 are vacant, but `main` holds both for as
+   long as the train stands in T2. So `request out` and `request rev` wait, at either end of it, and
+   another cancel changes nothing.
