@@ -840,3 +840,18 @@ test "a move by hand waits for a backlog to be read, and fails if bad news is in
       == ["refused line 20007: the point is beyond a signal that hasn't confirmed danger"]
   })
 }
+
+test "a shutdown ends in an alarm if a signal keeps springing back" with scenarios {
+  with_tool(() => {
+    state = each("clear", "lost")
+    var desk = Desk { process: start_command("junction") }
+    expect desk.after(50ms) == ["set S1 danger 1", "set S2 danger 2"]
+    expect desk.say("report S2 danger 2") == [] and desk.say("shutdown") == []
+    expect desk.say("report S1 danger 1\nreport S1 {state}") == ["set S1 danger 3"]
+    expect desk.say("report S1 danger 3\nreport S1 {state}") == ["set S1 danger 4"]
+    expect desk.say("report S1 danger 4\nreport S1 {state}") == ["set S1 danger 5"]
+    expect desk.say("report S1 danger 5\nreport S1 {state}") == ["alarm S1 raised"]
+    expect desk.process.exit_code() == 1
+    expect desk.process.stderr() == "routes: alarm: S1 isn't confirmed at danger\n"
+  })
+}

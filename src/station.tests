@@ -582,3 +582,19 @@ test "a shutdown fails a move by hand, and is the reason for refusing a reserved
     == ["point P1 failed", "route cross stopping shutdown", "set S4 danger"]
   expect station.say("move P2 normal") fails Refusal.shutting_down
 }
+
+const junction = """
+  main    S1  P1=normal   P2=normal
+  branch  S1  P1=reverse  P3=reverse
+  siding  S2  P3=normal
+  """
+
+test "a signal that keeps springing back raises its alarm, which stops a route beyond it" {
+  var station = Station.new(junction)
+  expect station.say("request siding").last() == "route siding clear"
+  for _ in 0..3 { expect station.say("report S1 clear") == ["set S1 danger"] }
+  expect station.say("report S1 clear")
+    == ["alarm S1 raised", "route siding stopping alarm S1", "set S2 danger", "route siding held"]
+  expect station.say("retry S1") == ["set S1 danger", "alarm S1 over"]
+  expect station.say("report S1 clear") == ["set S1 danger"]
+}
