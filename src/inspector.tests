@@ -37,6 +37,9 @@ pub type Inspector {
   pub readonly alarms: Set<Text> = Set(),
   // The signals whose last round of attempts has ended in an alarm.
   given_up: Set<Text> = Set(),
+  // How often each signal has left danger unbidden, and those that have just done so once too often.
+  springs: Map<Text, Int> = Map(),
+  owed_alarms: Set<Text> = Set(),
   // Each point's move by hand, and the outcome that has yet to be told of one that has ended.
   moves: Map<Text, HandMove> = Map(),
   outcomes: Map<Text, Text> = Map(),
@@ -126,6 +129,7 @@ fn Inspector.forget(edit self, device: Str) {
 }
 
 pub fn Inspector.see_input(edit self, line: Str, now: Duration) {
+  expect @owed_alarms.is_empty()
   match line.words().list() {
     ["report", device, state] => @see_report(device, state, none, now)
     ["report", device, state, number] => @see_report(device, state, number.to_int(), now)
@@ -198,7 +202,7 @@ fn Inspector.see_report(edit self, device: Str, state: Str, number: Int?, now: D
     oldest_news = @confirmed.get(device)?.number else command.number
     if number is some(answered) and answered < oldest_news { return }
     command.is_spent = true
-    @confirmed.swap_remove(device)
+    if @confirmed.swap_remove(device)?.state == "danger" { @see_spring(device) }
   } else if number == command.number and now < command.deadline and not command.is_spent {
     command.is_spent = true
     @confirmed[device] = Confirmation {
@@ -210,6 +214,13 @@ fn Inspector.see_report(edit self, device: Str, state: Str, number: Int?, now: D
 
     @unanswered.swap_remove(device)
   }
+}
+
+fn Inspector.see_spring(edit self, signal: Str) {
+  @springs.increment(signal)
+  if @springs[signal] <= @limits.attempts { return }
+  @owed_alarms.add(signal)
+  @unanswered[signal] = @limits.attempts  // It's to get no more commands.
 }
 
 pub fn Inspector.see_output(edit self, line: Str, now: Duration) {
@@ -275,12 +286,16 @@ pub fn Inspector.see_output(edit self, line: Str, now: Duration) {
       @detectors[section].see_alarm(news, now)
     }
     ["alarm", signal, "raised"] => {
-      expect not @shows(signal, "danger") and now >= @latest[signal].deadline
+      expect @owed_alarms.swap_remove(signal) or now >= @latest[signal].deadline
+      expect not @shows(signal, "danger")
       expect @unanswered[signal] == @limits.attempts
       @alarms.add(signal)
       @given_up.add(signal)
     }
-    ["alarm", signal, "over"] => expect @alarms.swap_remove(signal) and @shows(signal, "danger")
+    ["alarm", signal, "over"] => {
+      expect @alarms.swap_remove(signal) and @shows(signal, "danger")
+      @springs.swap_remove(signal)
+    }
     else => panic("an unknown line: {line}")
   }
 }
@@ -316,6 +331,7 @@ fn Inspector.see_news(edit self, plan: Plan, news: Str, now: Duration) {
       expect not @has_to_wait(plan, now)
       @waiting.retain(name => name != plan.name)
       @reserved[plan.name] = plan
+      @springs.swap_remove(plan.signal)
       @entered.retain(section => not plan.has(section))
       for point, _ in plan.positions {
         @forget(point)
@@ -370,7 +386,7 @@ pub fn Inspector.see_checks_sent(self, now: Duration) {
 // Checks what has to be true whenever the supervisor has said all that it has to say.
 pub fn Inspector.see_pause(self, now: Duration) {
   @see_checks_sent(now)
-  expect @outcomes.is_empty()
+  expect @outcomes.is_empty() and @owed_alarms.is_empty()
   expect @moves.all((_, move) => move.number is not none and now < move.deadline)
   expect @waiting.all(name => @has_to_wait(@plan(name), now))
   expect @active().all(plan => @is_vacant(plan.sections, now))

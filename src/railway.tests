@@ -37,6 +37,9 @@ type Railway {
   trains: List<Train> = [],
   // Whether a train's move has gone unreported.
   has_missed_train: Bool = false,
+  // How many in a hundred replies from a signal are followed by a report that it has changed.
+  spring_rate: Int = 0,
+  signal_commands: Map<Text, Int> = Map(),
 }
 
 fn Railway.new(seed: u32, attempts: Attempts, has_sections: Bool) -> Railway {
@@ -132,6 +135,7 @@ fn Railway.pass_on_output(edit self) {
     @inspector.see_output(line, @now)
     match line.words().list() {
       ["set", device, state, number] => {
+        if signals.has(device) { @signal_commands.increment(device) }
         if not @is_faulty() { @obey(device, state) }
         @reply(device, number)
       }
@@ -200,11 +204,19 @@ fn Railway.deliver(edit self, count: Int) {
   for _ in 0..min(count, @replies.size) {
     reply = @replies.remove(@rng.below(@replies.size))
     @tell(reply)
+    if @spring_rate > 0 { @spring_after(reply) }
     if @is_faulty() { @replies.push(reply) }
     if @is_faulty() { @advance_behind() }
   }
 
   @advance()
+}
+
+fn Railway.spring_after(edit self, reply: Str) {
+  [_, device, _, number] = reply.words().list() else panic("not a reply")
+  if not signals.has(device) or @rng.below(100) >= @spring_rate { return }
+  state = @pick(["clear", "lost", "danger", "occupied"])
+  @tell("report {device} {state} {@pick(["", number])}")
 }
 
 // Lets time pass, and wakes the supervisor only when it has asked for that.
@@ -284,6 +296,29 @@ test "the rules hold whatever the equipment does, and a shutdown always ends" (
     is_held_for_train = held.sections.size > 1 and railway.inspector.shows(held.signal, "danger")
     expect railway.inspector.alarms.has(held.signal) or is_held_for_train
   }
+}
+
+test "left alone, signals that won't stay put get only so many commands, and a shutdown ends" (
+  seed: u32,
+  attempts: Attempts,
+) {
+  var railway = Railway.new(seed, attempts, has_sections: each(false, true))
+  railway.spring_rate = [30, 70, 100][railway.rng.below(3)]
+  for _ in 0..100 { railway.take_random_step() }
+  for plan in copy railway.plans { railway.tell("cancel {plan.name}") }
+  is_shutdown = railway.rng.below(2) == 0
+  if is_shutdown { railway.tell("shutdown") }
+
+  // The signaler says no more. There's time for a round that's under way, and one for each spring.
+  railway.signal_commands.clear()
+  most = attempts * (attempts + 1)
+  for _ in 0..=2 * most {
+    railway.deliver(railway.replies.size)
+    railway.wait(500ms)
+  }
+
+  expect railway.signal_commands.all((_, count) => count <= most)
+  expect railway.supervisor.is_finished() == is_shutdown
 }
 
 test "once the equipment is mended, every route can be set again" (seed: u32, attempts: Attempts) {
