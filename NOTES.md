@@ -16,7 +16,8 @@
 3. No point is released until its route's signal is confirmed at danger. Without that confirmation
    the points stay reserved, and an alarm is raised.
 4. Two routes never hold the same point, section or signal together.
-5. An unanswered command is sent only a limited number of times.
+5. An unanswered command is sent only a limited number of times. Whatever the equipment reports, no
+   signal is commanded without limit, and a shutdown ends.
 6. Competing requests are served in the order they came, and a request waits only while something
    that it needs is reserved, not vacant, wanted by an earlier request, or beyond an unconfirmed
    signal, or while there's input to read first. A request lets later ones by only while one of its
@@ -54,6 +55,9 @@
 - A detection that's lost while the route is still setting stops and holds it too. So does a signal
   that reports a state other than the one it had confirmed. If that signal has no route, it's just
   sent to danger.
+- A signal that leaves a confirmed danger unbidden is sent back `--attempts` times at most. The next
+  time it gets no command, and its alarm is raised before the next line of input is acted on. That
+  count starts again only when a route from it is reserved, or its alarm is over.
 - A late reply that disagrees, and is no older than the confirmation that it contradicts, takes that
   confirmation away.
 - A timely reply to a move needs no further check before the signal clears. It may have been on its

@@ -48,7 +48,7 @@ hand, give yourself time, and type the lines that are marked `>`:
 | `--move-timeout` | 5s | How long a point has to move and answer |
 | `--reply-timeout` | 1s | How long any other command has to be answered |
 | `--check-every` | 1s | How soon a section or a detected point is asked again |
-| `--attempts` | 3 | How many times a command is sent, in all |
+| `--attempts` | 3 | How many times a command is sent, in all, and how many times a signal that springs back from danger is sent there again |
 | `--first-number` | 1 | The first command's number, from 0 to 1000000000000000000 |
 
 With the default, every run uses the same numbers, so an earlier run's reply can confirm a new
@@ -175,7 +175,7 @@ and is refused with the first of these that applies:
 | `route ROUTE held`, `released` | Danger is confirmed. After `lost`, `occupied` or `alarm`, the route is held until a cancel. Otherwise it's held only for its sections |
 | `route ROUTE passed SECTION` | The train has left that section, which is released with its points |
 | `point POINT normal`, `reverse`, `failed` | A move by hand was answered in time and in that position, or has ended without that |
-| `alarm SIGNAL raised`, `over` | Danger wasn't confirmed, so the points stay reserved and the routes beyond the signal are stopped, or now it has been |
+| `alarm SIGNAL raised`, `over` | Danger wasn't confirmed, or the signal sprang back from it too often, so the points stay reserved and the routes beyond the signal are stopped. Or now it has been confirmed |
 | `alarm SECTION raised`, `over` | Its checks went unanswered, so it's lost and they stop until a `retry`, or now one has been answered |
 | `refused line N: WHY` | That line of input changed nothing |
 

@@ -176,9 +176,7 @@ pub fn Device.advance(edit self, now: Duration, timing: Timing, edit outbox: Out
   claim @confirmed_at == old @confirmed_at
 
   if @is_exhausted(now, timing) {
-    @confirmed_by = none
-    @awaited = none
-    @due = none
+    @give_up()
   } else if @is_due(now) {
     is_move = @wanted is :lies(_) and not @is_confirmed()
     @awaited = if @is_confirmed() { outbox.check(@name) } else { outbox.set(@name, @wanted) }
@@ -186,6 +184,13 @@ pub fn Device.advance(edit self, now: Duration, timing: Timing, edit outbox: Out
     timeout = if is_move { timing.move_timeout } else { timing.reply_timeout }
     @due = earlier(now + timeout, @expiry(timing))
   }
+}
+
+// It sends no more commands, and no reply can confirm it.
+pub fn Device.give_up(edit self) {
+  @confirmed_by = none
+  @awaited = none
+  @due = none
 }
 
 // Spends a signal's attempt that's due without sending it, as if the command had been lost.

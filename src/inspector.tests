@@ -37,7 +37,8 @@ pub type Inspector {
   pub readonly alarms: Set<Text> = Set(),
   // The signals whose last round of attempts has ended in an alarm.
   given_up: Set<Text> = Set(),
-  // How often each signal has left danger unbidden, and those that have just done so once too often.
+  // How often each signal has left danger unbidden, and those that have just done so once too
+  // often.
   springs: Map<Text, Int> = Map(),
   owed_alarms: Set<Text> = Set(),
   // Each point's move by hand, and the outcome that has yet to be told of one that has ended.

@@ -21,6 +21,9 @@ pub type Post {
   pub readonly route: Route? = none,
   pub readonly points: List<Device> = [],
   pub readonly has_alarm: Bool = false,
+  // How often the signal has left a confirmed danger unbidden, since a route from it was reserved
+  // or its alarm was over.
+  pub readonly springs: Int = 0,
   // How many of the route's sections have been released behind a train.
   pub readonly passed: Size = 0,
   // Commands from this number on were sent after the signal last confirmed danger for its route.
@@ -293,6 +296,7 @@ pub fn Post.reserve(edit self, route: Route, edit outbox: Outbox) {
   @stage = :setting
   @route = route
   @passed = 0
+  @springs = 0
   @points = route.needs.map(need => Device.new(need.point, :lies(need.position)))
   tell(@route, :setting, edit outbox)
 }
@@ -378,14 +382,19 @@ pub fn Post.hear(
 
   claim if is_harmless(old outbox.unsent) { is_harmless(outbox.unsent) }
 
+  is_spring = @is_at_danger() and @signal.is_lost_by(report)
   is_loss = @signal.is_lost_by(report) or @points.any(point => point.is_lost_by(report))
   if @is_working_points() and is_loss {
     @stop(:holding, :lost(report.device), edit outbox)
+  } else if is_spring and @springs >= timing.attempts {
+    @raise_alarm(edit outbox)
   } else if report.device == @signal.name {
     @hear_signal(report, sections, now, timing, edit outbox)
   } else if @is_working_points() {
     for edit point in @points { point.hear(report, now, timing) }
   }
+
+  if is_spring { @springs += 1 }
 }
 
 fn Post.hear_signal(
@@ -401,8 +410,12 @@ fn Post.hear_signal(
   is_confirmation = @signal.is_confirmed_by(report, now)
   @signal.hear(report, now, timing)
   if not is_confirmation { return }
-  if @has_alarm { outbox.end_alarm(@signal.name) }
-  @has_alarm = false
+  if @has_alarm {
+    outbox.end_alarm(@signal.name)
+    @has_alarm = false
+    @springs = 0
+  }
+
   match @stage {
     :free | :setting => {}
     :cleared => tell(@route, :clear, edit outbox)
@@ -535,14 +548,18 @@ pub fn Post.is_alarm_due(self, now: Duration, timing: Timing) -> Bool {
 }
 
 // Gives up on the signal, and says so.
-pub fn Post.raise_alarm(edit self, now: Duration, timing: Timing, edit outbox: Outbox) {
-  proved require @is_alarm_due(now, timing)
-  claim @has_alarm and @signal.has_given_up() and not @is_alarm_due(now, timing)
+pub fn Post.raise_alarm(edit self, edit outbox: Outbox) {
+  proved require not @is_working_points()
+  claim @has_alarm and @signal.has_given_up()
+  claim every now: Duration {
+    every timing: Timing { not @is_alarm_due(now, timing) }
+  }
+
   claim outbox.unsent == old outbox.unsent + [:alarm(@signal.name)]
 
   @has_alarm = true
   outbox.raise_alarm(@signal.name)
-  @signal.advance(now, timing, edit outbox)  // It has no attempts left, so this sends nothing.
+  @signal.give_up()
 }
 
 // Stops and holds a route that's setting or clear over any of these points and sections. Each comes

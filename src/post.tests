@@ -4,7 +4,7 @@ type Bench { post: Post, outbox: Outbox = Outbox.new(1), now: Duration = 0s }
 
 // Each of these takes a step, and returns the lines that it causes.
 fn Bench.sent(edit self) -> List<Text> {
-  if @post.is_alarm_due(@now, timing) { @post.raise_alarm(@now, timing, edit @outbox) }
+  if @post.is_alarm_due(@now, timing) { @post.raise_alarm(edit @outbox) }
   @post.advance(@now, timing, is_caught_up: true, edit @outbox)
   @outbox.take_text().lines().map(line => copy line)
 }

@@ -539,9 +539,13 @@ fn Supervisor.hear_signal(edit self, report: Report, now: Duration, edit outbox:
 
   edit post = @posts[report.device]
   is_confirmation = post.signal.is_confirmed_by(report, now)
+  had_alarm = post.has_alarm
   post.hear(report, @sections, now, @timing, edit outbox)
-  if not is_confirmation { return }
-  for name in post.sections_to_vacate() { @sections[name].ask_again() }
+  if is_confirmation {
+    for name in post.sections_to_vacate() { @sections[name].ask_again() }
+  } else if post.has_alarm and not had_alarm {
+    stop_routes_beyond(Set.of([report.device]), @layout, edit @posts, edit outbox)
+  }
 }
 
 fn Supervisor.hear_section(edit self, report: Report, now: Duration, edit outbox: Outbox) {
@@ -701,24 +705,12 @@ fn Supervisor.raise_alarms(edit self, now: Duration, edit outbox: Outbox) {
     }
 
     if not post.is_alarm_due(now, @timing) { continue }
-    post.raise_alarm(now, @timing, edit outbox)
+    post.raise_alarm(edit outbox)
     raised.add(signal)
   }
 
   if raised.is_empty() { return }
-  closed = @layout.track_beyond(raised)
-  spec alarmed = @posts
-  for _, edit post in @posts {
-    invariant every name, other in @posts {
-      identical(other, alarmed[name])
-        or (other.stage is :holding and has_just_stopped(alarmed[name], other))
-    }
-
-    invariant every name, other in @posts { _rest.has(name) or not is_set_over(other, closed) }
-
-    post.stop_if_over(closed, edit outbox)
-  }
-
+  stop_routes_beyond(raised, @layout, edit @posts, edit outbox)
   prove every name, other in @posts {
     if other.has_alarm { raised.has(name) or (old @posts)[name].has_alarm }
   }
@@ -731,6 +723,27 @@ fn Supervisor.raise_alarms(edit self, now: Duration, edit outbox: Outbox) {
     if other.stage is :setting | :cleared and other.route is some(route) {
       every signal in raised { not runs_beyond(@layout, route, signal) }
     }
+  }
+}
+
+// Stops and holds each route that's setting or clear beyond these signals, whose alarms have just
+// been raised.
+fn stop_routes_beyond(
+  raised: Set<Text>,
+  junction: Layout,
+  edit posts: Map<Text, Post>,
+  edit outbox: Outbox,
+) {
+  closed = junction.track_beyond(raised)
+  for _, edit post in posts {
+    invariant every name, other in posts {
+      identical(other, (old posts)[name])
+        or (other.stage is :holding and has_just_stopped((old posts)[name], other))
+    }
+
+    invariant every name, other in posts { _rest.has(name) or not is_set_over(other, closed) }
+
+    post.stop_if_over(closed, edit outbox)
   }
 }
 
