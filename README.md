@@ -234,6 +234,9 @@ Of the supervisor's decisions:
 - A round of attempts sends no more commands than `--attempts`. A signal gets a new round only after
   a confirmation or an alarm, or when its route reaches a new stage. So repeating `retry` or
   `cancel` earns nothing in the middle of a round.
+- A signal that has sprung back from danger more than `--attempts` times is under an alarm, and no
+  report earns it another command. Counting starts again only when a route from it is reserved or
+  its alarm is over. That a spring counts when it stops a route that's setting is only tested.
 - It asks to wake in time for every deadline of a signal, of a move by hand, and of a point whose
   route is setting or clear. Until a shutdown, that goes for sections too.
 - Unless the output fails, it ends only when each signal is under an alarm or counts as confirmed at

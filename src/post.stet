@@ -57,6 +57,8 @@ pub type Post {
   claim every method {
     @signal.name == old @signal.name and keeps_count(old self, self)
   }
+  claim if @stage is :setting { @springs == 0 }
+  claim every method except [hear_signal] { counts_springs(old self, self) }
   claim every method except [advance] { awaits_only(old self, self, 0, 0) }
   // It never stops commanding an unconfirmed signal without an alarm.
   claim if @signal.has_given_up() { @has_alarm and @stage is not :cleared }
@@ -139,6 +141,15 @@ pub spec fn keeps_count(was: Post, now: Post) -> Bool {
     or was.signal.has_given_up()
 }
 
+// Each time the signal leaves a confirmed danger with no new stage to call for that, it's counted.
+// The count starts again only when a route is reserved or an alarm is over.
+spec fn counts_springs(was: Post, now: Post) -> Bool {
+  has_sprung = was.is_at_danger() and now.signal.confirmed_by is none and now.stage == was.stage
+  now.springs >= was.springs + (if has_sprung { 1 } else { 0 })
+    or (was.stage is :free and now.stage is :setting)
+    or (was.has_alarm and not now.has_alarm)
+}
+
 // No alarm has begun or ended, and a round of attempts at danger has only gone forward.
 pub spec fn keeps_round(was: Post, now: Post) -> Bool {
   now.has_alarm == was.has_alarm
@@ -199,6 +210,7 @@ pub spec fn has_just_stopped(was: Post, post: Post) -> Bool {
     and post.passed == was.passed
     and identical(post.points, was.points)
     and post.has_alarm == was.has_alarm
+    and post.springs == was.springs
 }
 
 // Whether its route is setting or clear over any of these points and sections.
@@ -375,6 +387,13 @@ pub fn Post.hear(
 
   claim trusts_only_fresh(old self, self, report, now)
 
+  // It gives up on a signal that springs back once too often, and no report undoes that.
+  claim @signal.has_given_up()
+    == ((old @signal).has_given_up()
+      or ((old self).is_at_danger()
+        and is_bad_news(old @signal, report)
+        and old @springs >= timing.attempts))
+
   // A lost detection stops the route, and the next `advance` sends the signal to danger.
   claim if loses_detection(old self, report) {
     @stage is :holding and identical(@signal, Device.new(old @signal.name, :shows(:danger)))
@@ -386,15 +405,15 @@ pub fn Post.hear(
   is_loss = @signal.is_lost_by(report) or @points.any(point => point.is_lost_by(report))
   if @is_working_points() and is_loss {
     @stop(:holding, :lost(report.device), edit outbox)
-  } else if is_spring and @springs >= timing.attempts {
-    @raise_alarm(edit outbox)
   } else if report.device == @signal.name {
     @hear_signal(report, sections, now, timing, edit outbox)
   } else if @is_working_points() {
     for edit point in @points { point.hear(report, now, timing) }
   }
 
-  if is_spring { @springs += 1 }
+  if not is_spring { return }
+  @springs += 1
+  if @springs > timing.attempts { @raise_alarm(edit outbox) }
 }
 
 fn Post.hear_signal(
@@ -549,7 +568,7 @@ pub fn Post.is_alarm_due(self, now: Duration, timing: Timing) -> Bool {
 
 // Gives up on the signal, and says so.
 pub fn Post.raise_alarm(edit self, edit outbox: Outbox) {
-  proved require not @is_working_points()
+  proved require not @is_working_points() and not @signal.is_confirmed()
   claim @has_alarm and @signal.has_given_up()
   claim every now: Duration {
     every timing: Timing { not @is_alarm_due(now, timing) }

@@ -59,6 +59,8 @@ pub type Supervisor {
     @layout.points.has(point) and not is_held(@posts, point)
   }
   claim if @is_shutting_down { @moves.by_point.is_empty() }
+  // A signal that has sprung back from danger more than `attempts` times is under an alarm.
+  claim every _, post in @posts { post.springs <= @timing.attempts or post.has_alarm }
   // No route is setting or clear over track beyond a signal that's under an alarm.
   claim every _, post in @posts {
     if post.stage is :setting | :cleared { not runs_beyond_alarm(@layout, @posts, post.route) }
@@ -606,8 +608,15 @@ pub fn Supervisor.advance(edit self, now: Duration, is_caught_up: Bool, edit out
     }
   }
 
+  prove every signal, was in old @posts {
+    if was.stage is :setting | :cleared {
+      is_route_vacant(was, @sections, now, @timing) or owes_danger(@posts[signal])
+    }
+  }
+
   @advance_posts(now, is_caught_up, edit outbox)
   spec for_routes = outbox.unsent
+  prove protects_trains(old self, self, for_routes, now)
   prove closes_track(old self, self, for_routes)
   if not @is_shutting_down { @check_sections(now, edit outbox) }
   prove protects_trains(old self, self, for_routes, now)
@@ -734,6 +743,19 @@ fn stop_routes_beyond(
   edit posts: Map<Text, Post>,
   edit outbox: Outbox,
 ) {
+  claim every name, post in posts {
+    (old posts).get(name) is some(was)
+      and (identical(post, was) or (post.stage is :holding and has_just_stopped(was, post)))
+  }
+
+  claim every _, post in posts {
+    if post.stage is :setting | :cleared and post.route is some(route) {
+      every signal in raised { not runs_beyond(junction, route, signal) }
+    }
+  }
+
+  claim if is_harmless(old outbox.unsent) { is_harmless(outbox.unsent) }
+
   closed = junction.track_beyond(raised)
   for _, edit post in posts {
     invariant every name, other in posts {
