@@ -644,3 +644,33 @@ test "the alarm for a spring comes before a line that's read with it" {
   expect shown[..2] == ["alarm S1 raised", "route siding stopping alarm S1"]
   expect shown.has("set S1 danger") and shown.has("alarm S1 over")
 }
+
+const one_section = "main S1 [T1] P1=normal\nbay S2 [T1] P1=reverse"
+
+const main_is_released: List<Text> = [
+  "route main stopping canceled",
+  "set S1 danger",
+  "route main released",
+]
+
+fn with_bay_waiting_for_t1(attempts: Attempts = 3) -> Station {
+  var station = Station.new(one_section, attempts)
+  expect station.say("request main").last() == "route main clear"
+  expect station.say("request bay") == ["route bay waiting"]
+  station
+}
+
+test "a cancel finds an unreported train in the route's last section" {
+  var station = with_bay_waiting_for_t1()
+  station.actual["T1"] = "occupied"
+  expect station.say("cancel main") == main_is_released
+  expect station.say("move P1 reverse") fails Refusal.not_vacant
+  expect station.say("report T1 vacant") == bay_is_set
+}
+
+test "with no train, the last section is used again as soon as it has answered" {
+  var station = with_bay_waiting_for_t1()
+  station.silent.add("T1")
+  expect station.say("cancel main") == main_is_released
+  expect station.say("report T1 vacant {station.latest["T1"]}") == bay_is_set
+}
