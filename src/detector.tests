@@ -58,6 +58,13 @@ pub fn Detector.see_report(edit self, word: Str, number: Int?, last_number: Int,
   @vacancy = Vacancy { number: check.number, until: now + @check_every + @reply * @attempts }
 }
 
+// It's the last section of a route that was given up, and has just been released.
+pub fn Detector.see_release(edit self, now: Duration) {
+  state = @state(now)
+  @see_bad_news(if state == "vacant" { "unknown" } else { state })
+  if @unanswered < @attempts { @next_by = now }
+}
+
 pub fn Detector.see_retry(edit self, now: Duration) {
   if @next_by is not none { return }
   @next_by = now

@@ -343,7 +343,10 @@ fn Inspector.see_news(edit self, plan: Plan, news: Str, now: Duration) {
     "held" => expect @shows(plan.signal, "danger") and not @may_release(@reserved[plan.name], now)
     "released" => {
       expect @may_release(@reserved[plan.name], now)
-      @stopped.swap_remove(plan.name)
+      if @stopped.swap_remove(plan.name) != "train" and plan.sections.last() is some(last) {
+        @detectors[last].see_release(now)
+      }
+
       @reserved.swap_remove(plan.name)
     }
     else => panic("unknown news: {news}")

@@ -67,6 +67,11 @@ pub spec fn shows_vacancy(section: Section, report: Report, now: Duration) -> Bo
     and not section.is_overtaken
 }
 
+// It isn't vacant, and no check that has been sent so far can make it so.
+pub spec fn awaits_new_check(section: Section) -> Bool {
+  section.occupancy is not :vacant and section.is_overtaken
+}
+
 // Anything but `vacant`, unless it's numbered before the check that last made the section vacant.
 pub spec fn ends_vacancy(section: Section, report: Report) -> Bool {
   report.state != :vacant

@@ -12,7 +12,8 @@ import ./post {
   loses_detection, owes_danger, releases_safely, trusts_only_fresh, waits_only_for_sections,
 }
 import ./section {
-  Section, counts_as_vacant, ends_vacancy, gains_no_vacancy, records_turning_vacant, shows_vacancy,
+  Section, awaits_new_check, counts_as_vacant, ends_vacancy, gains_no_vacancy,
+  records_turning_vacant, shows_vacancy,
 }
 
 pub type Supervisor {
@@ -354,6 +355,18 @@ spec fn keeps_rule_for_releasing(was: Supervisor, after: Supervisor, now: Durati
   }
 }
 
+// Each route that was given up and has now been released leaves its last section to a new check.
+spec fn doubts_last_sections(was: Supervisor, after: Supervisor) -> Bool {
+  every signal, post in was.posts {
+    if post.stage is :releasing
+        and route_from(after, signal) != post.route
+        and post.route is some(route)
+        and route.sections.last() is some(name) {
+      after.sections.get(name) is some(section) and awaits_new_check(section)
+    }
+  }
+}
+
 // Only a post that has no route, and is confirmed at danger, may have changed.
 spec fn keeps_busy_posts(was: Supervisor, now: Supervisor) -> Bool {
   every signal, post in was.posts {
@@ -381,6 +394,10 @@ pub fn Supervisor.handle(edit self, input: Input, now: Duration, edit outbox: Ou
   }
 
   claim keeps_rule_for_releasing(old self, self, now)
+
+  // A train may have reached the last section unreported. In a shutdown nothing more is set over
+  // it.
+  claim @is_shutting_down or doubts_last_sections(old self, self)
 
   // A confirmation of danger does reach a route that has been given up, and releases it unless it
   // has sections to wait for.
