@@ -35,6 +35,8 @@
 12. The answer to a move by hand never counts as a route's detection.
 13. After a cancel or a timeout, and outside a shutdown, a section's vacancy counts toward the
     release only by a check sent after each earlier held section last turned vacant.
+14. After a cancel or a timeout, no point in the route's last section is told to move, and no signal
+    is told to clear over it, until a check sent after the release finds it vacant.
 
 ## Other rules
 - Routes compete if they share a signal, a section or any point, even in the same position. A route
@@ -119,6 +121,8 @@
   cancel doesn't hurry that.
 - When a section that such a route holds turns from not vacant to vacant, each one ahead of it but
   the last needs a new check. Those are brought forward, even if danger has yet to be confirmed.
+- The release of such a route brings its last section's check forward, and no earlier check can make
+  that vacant. If it was vacant, it's meanwhile as at the start: neither vacant, occupied nor lost.
 - A confirmation of danger prints `held` unless it releases the route, after any `passed` lines.
 - A shutdown releases routes in the same way as a cancel, even those that were already waiting for
   checks, but by the vacancy that's known. Reports still count, and vacancy still runs out. It checks

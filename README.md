@@ -118,9 +118,9 @@ Here a train passes along `main`, and `bay` is set behind it:
 
 The train may still be standing in T3, and no route is set over it until it's vacant. A route that's
 canceled or times out is held until new checks find each of its sections but the last vacant. When
-one of them turns vacant, those ahead of it are checked again, since the train may have moved on. A
-shutdown sends no such checks and waits for no train, so a route may end `held`. NOTES.md has the
-exact rules.
+one of them turns vacant, those ahead of it are checked again, since the train may have moved on. Its
+last section is checked after the release, and isn't vacant until it has answered. A shutdown sends
+no such checks and waits for no train, so a route may end `held`. NOTES.md has the exact rules.
 
 **How old a vacancy can be.** Only an answer to a check makes a section vacant. That lasts for
 `--check-every` plus `--attempts` times `--reply-timeout` from when the answer was read, which is 4

@@ -462,6 +462,14 @@ pub fn Post.sections_to_vacate_after(self, section: Str) -> [Text] {
   names[at + 1..]
 }
 
+// The last section of a route that has been given up. The release doesn't wait for it, so a train
+// may be there unreported.
+pub fn Post.section_to_doubt(self) -> Text? {
+  if @stage is not :releasing { return none }
+  route = @route else panic("only a free post has no route")
+  route.sections.last()
+}
+
 // Releases as much of a stopped route as its signal and its sections allow.
 pub fn Post.release(
   edit self,

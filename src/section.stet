@@ -18,7 +18,7 @@ pub type Section {
   pub readonly was_entered: Bool = false,
   // Its latest check, until that's answered.
   pub readonly awaited: Int? = none,
-  // Whether it has counted as occupied or lost since its latest check went out.
+  // Whether it has counted as occupied or lost, or been doubted, since its latest check went out.
   pub readonly is_overtaken: Bool = false,
   // How many checks have been sent since the last timely answer.
   pub readonly attempts: Int = 0,
@@ -187,6 +187,14 @@ pub fn Section.retry(edit self) {
 
 // Brings its next check forward, since no earlier one will do.
 pub fn Section.ask_again(edit self) { @needs_new_check = true }
+
+// Takes any vacancy away until a check that has yet to be sent, and brings that forward.
+pub fn Section.doubt(edit self, now: Duration, timing: Timing) {
+  if @has_run_out(now, timing) { @occupancy = :lost }
+  if @occupancy is :vacant { @occupancy = :unknown }
+  @is_overtaken = true
+  @ask_again()
+}
 
 // A check that could still make it vacant isn't replaced, or a section that keeps saying `vacant`
 // would never get to answer one.

@@ -438,8 +438,10 @@ fn Station.asked_since(self, earlier: Station) -> List<Text> {
 test "a section that turns vacant has those ahead of it checked at once, but for the last" {
   was = with_main_canceled("T2", each("occupied", "lost"))
   var station = copy was
-  expect station.say("report T2 vacant") == ["route main released"]
-  expect station.asked_since(was) == ["T2", "T3", "T4"]
+  station.silent.add("T4")
+  expect station.say("report T2 vacant") == [] and station.asked_since(was) == ["T2", "T3", "T4"]
+  expect station.say("report T4 vacant {station.latest["T4"]}") == ["route main released"]
+  expect station.asked_since(was) == ["T2", "T3", "T4", "T5"]
 }
 
 test "a check that went out before an earlier section turned vacant releases nothing" {
@@ -673,4 +675,43 @@ test "with no train, the last section is used again as soon as it has answered" 
   station.silent.add("T1")
   expect station.say("cancel main") == main_is_released
   expect station.say("report T1 vacant {station.latest["T1"]}") == bay_is_set
+}
+
+test "a check of the last section that went out before the release doesn't make it vacant" {
+  var station = with_bay_waiting_for_t1(attempts: each(1, 3))
+  station.silent.add("T1")
+  expect station.wait(1s) == []
+  early = copy station.latest["T1"]
+  expect station.say("cancel main") == main_is_released
+  expect station.say("report T1 vacant {early}") == []
+  expect station.say("report T1 vacant {station.latest["T1"]}") == bay_is_set
+}
+
+test "the last section is checked after a timeout too, and after the checks that held a route" {
+  var station = Station.new("main S1 [T1] P1=normal [T2]\nbay S2 [T2]", attempts: 1, silent: ["P1"])
+  for line in ["request main", "request bay"] { _ = station.say(line) }
+  station.silent.add("S1")
+  expect station.wait(5s) == ["route main stopping timeout P1", "set S1 danger"]
+  station.actual["T2"] = "occupied"
+  expect station.say("report S1 danger {station.latest["S1"]}")
+    == ["route main held", "route main released"]
+  expect station.say("report T2 vacant").last() == "route bay clear"
+}
+
+test "a last section that awaits its check lets nobody by, unless its vacancy had run out" {
+  var station = Station.new("main S1 [T1]\nbay S2 [T1] [T2]\nspur S3 [T2]")
+  for line in ["request main", "request bay", "request spur"] { _ = station.say(line) }
+  station.silent.extend(["S1", "T1"])
+  expect station.wait(3500ms) == [] and station.say("cancel main").last() == "set S1 danger"
+  has_run_out = each(false, true)
+  if has_run_out { station.now = 4s }
+  shown = station.say("report S1 danger {station.latest["S1"]}")
+  expect shown[0] == "route main released" and shown.has("route spur clear") == has_run_out
+}
+
+test "a route that's released behind a train, or in a shutdown, calls for no check" {
+  was = with_bay_waiting_for_t1()
+  var station = copy was
+  expect station.say(each("report T1 occupied", "shutdown")).last() == "route main released"
+  expect station.asked_since(was) == ["S1"]
 }

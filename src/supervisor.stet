@@ -559,8 +559,10 @@ fn Supervisor.hear_signal(edit self, report: Report, now: Duration, edit outbox:
   edit post = @posts[report.device]
   is_confirmation = post.signal.is_confirmed_by(report, now)
   had_alarm = post.has_alarm
+  to_doubt = post.section_to_doubt()
   post.hear(report, @sections, now, @timing, edit outbox)
   if is_confirmation {
+    if post.stage is :free and to_doubt is some(last) { @sections[last].doubt(now, @timing) }
     for name in post.sections_to_vacate() { @sections[name].ask_again() }
   } else if post.has_alarm and not had_alarm {
     stop_routes_beyond(Set.of([report.device]), @layout, edit @posts, edit outbox)
@@ -581,7 +583,10 @@ fn Supervisor.hear_section(edit self, report: Report, now: Duration, edit outbox
     }
   }
 
-  @posts[signal].release(@sections, now, @timing, edit outbox)
+  edit post = @posts[signal]
+  to_doubt = post.section_to_doubt()
+  post.release(@sections, now, @timing, edit outbox)
+  if post.stage is :free and to_doubt is some(last) { @sections[last].doubt(now, @timing) }
 }
 
 // Raises alarms, reserves the waiting routes that can go ahead, and sends every command that's due.
