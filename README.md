@@ -229,6 +229,8 @@ Of the supervisor's decisions:
   count as vacant. But the route's last section needn't be vacant itself.
 - Outside a shutdown, a route that has been given up counts a section's vacancy toward its release
   only by a check sent after each earlier section that it holds last turned vacant.
+- Outside a shutdown, once a route that has been given up is released, its last section doesn't
+  count as vacant, and no check that was sent before then can make it so.
 - Each time the supervisor gives up on a signal, it raises an alarm. A section whose checks have
   stopped for want of an answer is under an alarm, and doesn't count as vacant.
 - A round of attempts sends no more commands than `--attempts`. A signal gets a new round only after
@@ -259,7 +261,7 @@ The proofs rely on the clock never reading earlier than the start, which is chec
 - That a section behind a train waits for the next to be occupied, and that a canceled route waits
   for checks sent after danger was confirmed. It's proved that each release goes by the records of
   those, but keeping the records from one report to the next is only tested.
-- When sections are checked, and that a shutdown checks none and raises no alarm for one.
+- When sections are checked, what a last section counts as until its new check, and that a shutdown checks none and raises no alarm for one.
 - The options and their defaults, how long each deadline is, and really waking at it.
 - That an alarm stops no other route, and that the routes it stops are held and name that signal.
 - That a cancel or a timeout gives the route up, and so brings it under the proved rules for such a

@@ -30,6 +30,7 @@ pub type Layout {
       @signals_before.get(need.point) is some(signals) and signals.has(route.signal)
     }
   }
+  claim every _, route in @routes { route.sections.all_distinct(name => name) }
   claim every signal in @signals { not @points.has(signal) }
   claim every section in @sections { not @points.has(section) and not @signals.has(section) }
 
@@ -112,6 +113,8 @@ pub fn parse(text: Str) -> Layout {
 }
 
 fn parse_route(line: Str) -> Route {
+  claim if succeeds { result.sections.all_distinct(name => name) }
+
   words = line.words().list()
   [name, signal, ..] = words else fail Mistake.no_signal
   if not is_name(name) or not is_name(signal) { fail Mistake.bad_name }
@@ -146,6 +149,8 @@ fn parse_need(word: Str, section_at: Size) -> Need {
 }
 
 fn Layout.add(edit self, take route: Route) {
+  proved require route.sections.all_distinct(name => name)
+
   if @routes.has(route.name) { fail Mistake.repeated_route }
   if @points.has(route.signal) { fail Mistake.mixed_name }
   if @sections.has(route.signal) { fail Mistake.mixed_section }

@@ -39,6 +39,8 @@ pub type Post {
   claim if @route is some(route) { are_points_of(route, @points) }
   // Nothing of a route is released before it has been stopped.
   claim if @stage is :setting | :cleared | :holding { @passed == 0 }
+  // Its last section goes only with the whole route.
+  claim if @route is some(route) { @passed == 0 or @passed < route.sections.size }
   // Points are moved only behind a signal that's confirmed at danger.
   claim if @stage is :setting { @signal.is_confirmed() }
   claim every method {
@@ -211,6 +213,8 @@ pub spec fn has_just_stopped(was: Post, post: Post) -> Bool {
     and identical(post.points, was.points)
     and post.has_alarm == was.has_alarm
     and post.springs == was.springs
+    and post.signal.name == was.signal.name
+    and post.is_shutting_down == was.is_shutting_down
 }
 
 // Whether its route is setting or clear over any of these points and sections.

@@ -367,6 +367,14 @@ spec fn doubts_last_sections(was: Supervisor, after: Supervisor) -> Bool {
   }
 }
 
+// It records each time that the section turns vacant, even if a release then doubts it at once.
+spec fn keeps_record_of_turning(was: Section, section: Section, next_number: Int) -> Bool {
+  records_turning_vacant(was, section, next_number)
+    or (was.occupancy is not :vacant
+      and awaits_new_check(section)
+      and section.vacant_from == next_number)
+}
+
 // Only a post that has no route, and is confirmed at danger, may have changed.
 spec fn keeps_busy_posts(was: Supervisor, now: Supervisor) -> Bool {
   every signal, post in was.posts {
@@ -437,7 +445,7 @@ pub fn Supervisor.handle(edit self, input: Input, now: Duration, edit outbox: Ou
   }
 
   claim every name, was in old @sections {
-    records_turning_vacant(was, @sections[name], old outbox.next_number)
+    keeps_record_of_turning(was, @sections[name], old outbox.next_number)
   }
 
   // No input clears a signal or moves a point before `advance` has looked at them all.
@@ -529,11 +537,29 @@ pub fn Supervisor.shut_down(edit self, now: Duration, edit outbox: Outbox) {
 
 fn Supervisor.hear(edit self, report: Report, now: Duration, edit outbox: Outbox) {
   claim keeps_rule_for_releasing(old self, self, now)
+  claim doubts_last_sections(old self, self)
   claim every signal, was in old @posts {
     if loses_detection(was, report) {
       succeeds and @posts[signal].stage is :holding and owes_danger(@posts[signal])
     }
   }
+
+  claim every signal, was in old @posts {
+    route_from(self, signal) == was.route
+      or is_being_released(was)
+      or confirms_danger(was, report, now)
+  }
+
+  claim every signal, was in old @posts { trusts_only_fresh(was, @posts[signal], report, now) }
+  claim every signal, was in old @posts {
+    if loses_vacancy(old self, was, report) { succeeds and owes_danger(@posts[signal]) }
+  }
+
+  claim every name, was in old @sections {
+    keeps_record_of_turning(was, @sections[name], old outbox.next_number)
+  }
+
+  claim if is_harmless(old outbox.unsent) { is_harmless(outbox.unsent) }
 
   if @posts.has(report.device) {
     @hear_signal(report, now, edit outbox)
@@ -550,27 +576,69 @@ fn Supervisor.hear(edit self, report: Report, now: Duration, edit outbox: Outbox
 
 fn Supervisor.hear_signal(edit self, report: Report, now: Duration, edit outbox: Outbox) {
   claim keeps_rule_for_releasing(old self, self, now)
+  claim doubts_last_sections(old self, self)
   claim every signal, was in old @posts {
     if was.stage is :releasing and confirms_danger(was, report, now) {
       route_from(self, signal) is none or is_being_released(@posts[signal])
     }
   }
 
+  claim every signal, was in old @posts {
+    route_from(self, signal) == was.route or confirms_danger(was, report, now)
+  }
+
+  claim every signal, was in old @posts { trusts_only_fresh(was, @posts[signal], report, now) }
+  claim if is_harmless(old outbox.unsent) { is_harmless(outbox.unsent) }
+
   edit post = @posts[report.device]
   is_confirmation = post.signal.is_confirmed_by(report, now)
   had_alarm = post.has_alarm
   to_doubt = post.section_to_doubt()
   post.hear(report, @sections, now, @timing, edit outbox)
-  if is_confirmation {
-    if post.stage is :free and to_doubt is some(last) { @sections[last].doubt(now, @timing) }
-    for name in post.sections_to_vacate() { @sections[name].ask_again() }
-  } else if post.has_alarm and not had_alarm {
+  if post.has_alarm and not had_alarm {
+    prove every signal, was in old @posts {
+      @posts[signal].route == was.route
+        and @posts[signal].passed == was.passed
+        and trusts_only_fresh(was, @posts[signal], report, now)
+    }
+
     stop_routes_beyond(Set.of([report.device]), @layout, edit @posts, edit outbox)
+    prove every signal, was in old @posts {
+      @posts[signal].route == was.route and @posts[signal].passed == was.passed
+    }
+
+    prove keeps_rule_for_releasing(old self, self, now)
+  } else if post.stage is :free and to_doubt is some(last) {
+    @sections[last].doubt(now, @timing)
+    prove keeps_rule_for_releasing(old self, self, now)
+  } else if is_confirmation {
+    for name in post.sections_to_vacate() { @sections[name].ask_again() }
+    prove keeps_rule_for_releasing(old self, self, now)
   }
 }
 
 fn Supervisor.hear_section(edit self, report: Report, now: Duration, edit outbox: Outbox) {
   claim keeps_rule_for_releasing(old self, self, now)
+  claim doubts_last_sections(old self, self)
+  claim every name, was in old @sections {
+    keeps_record_of_turning(was, @sections[name], old outbox.next_number)
+  }
+
+  claim every name, was in old @sections {
+    gains_no_vacancy(was, @sections[name])
+      or (report.device == name and shows_vacancy(was, report, now))
+  }
+
+  claim every signal, was in old @posts {
+    route_from(self, signal) == was.route or is_being_released(was)
+  }
+
+  claim every signal, was in old @posts { trusts_only_fresh(was, @posts[signal], report, now) }
+  claim every signal, was in old @posts {
+    if loses_vacancy(old self, was, report) { owes_danger(@posts[signal]) }
+  }
+
+  claim if is_harmless(old outbox.unsent) { is_harmless(outbox.unsent) }
 
   was_vacant = @sections[report.device].occupancy is :vacant
   @sections[report.device].hear(report, now, @timing, edit outbox)
