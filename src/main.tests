@@ -851,7 +851,49 @@ test "a shutdown ends in an alarm if a signal keeps springing back" with scenari
     expect desk.say("report S1 danger 3\nreport S1 {state}") == ["set S1 danger 4"]
     expect desk.say("report S1 danger 4\nreport S1 {state}") == ["set S1 danger 5"]
     expect desk.say("report S1 danger 5\nreport S1 {state}") == ["alarm S1 raised"]
-    expect desk.process.exit_code() == 1
-    expect desk.process.stderr() == "routes: alarm: S1 isn't confirmed at danger\n"
+    expect desk.process.exit_code() == 1 and desk.process.stderr() == s1_is_named
+  })
+}
+
+const s1_is_given_up: List<Text> = [
+  "set S1 danger 3", "set S1 danger 4", "set S1 danger 5", "alarm S1 raised",
+]
+
+const s1_is_named = "routes: alarm: S1 isn't confirmed at danger\n"
+
+test "a shutdown reads bad news that's behind a backlog" with scenarios {
+  with_tool(() => {
+    backlog = "report P3 normal\n".repeat(each(1000, 2000))
+    input = "report S1 danger 1\nreport S2 danger 2\nshutdown\n{backlog}report S1 clear\n"
+    expect run_command("junction", input: input) == CommandResult {
+      exit_code: 1,
+      stdout: "set S1 danger 1\nset S2 danger 2\n{s1_is_given_up.join("\n")}\n",
+      stderr: s1_is_named,
+    }
+  })
+}
+
+test "a request to stop doesn't overtake bad news that's behind a backlog" with scenarios {
+  with_tool(() => {
+    var desk = at_junction("")
+    desk.process.type_text("{chatter()}report S1 clear\n")
+    desk.process.signal(:term)
+    expect desk.after(4s) == s1_is_given_up
+    expect desk.process.exit_code() == 1 and desk.process.stderr() == s1_is_named
+  })
+}
+
+test "a shutdown reads bad news that came while its output was stalled" with scenarios {
+  with_slow_reader(2s, () => {
+    var desk = Desk { process: start_command("table") }
+    _ = desk.after(50ms)
+    is_signal = each(true, false)
+    _ = desk.say(
+      "report S1 danger 1\nreport S2 danger 2\nstall{if is_signal { "" } else { "\nshutdown" }}"
+    )
+    expect desk.say("report S1 clear") == []
+    if is_signal { desk.process.signal(:term) }
+    expect desk.after(6s) == ["refused line 3: not a message"] + s1_is_given_up
+    expect desk.process.exit_code() == 1 and desk.process.stderr() == s1_is_named
   })
 }
