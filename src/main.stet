@@ -12,7 +12,7 @@ import ./device { Attempts, Interval, Timing }
 import ./layout
 import ./outbox
 import ./session { Session }
-import ./supervisor { Supervisor }
+import ./supervisor { Supervisor, is_all_at_danger }
 
 type FirstNumber = Int where 0 <= it <= 1_000_000_000_000_000_000
 
@@ -54,6 +54,12 @@ claim before Stderr.write(_) {
 }
 
 fn main() -> u8 {
+  // An exit with 0 says that all is safe, so no report may be left waiting that says otherwise.
+  claim result != 0
+    or (Session.run never called)
+    or (Stdin.read returned :closed)
+    or session.has_read_everything()
+
   options = cli.read<Options>("routes") catch e { return cli.report(e) }
   text = io.read_text(options.table.path()) catch e { return io.report(2, "routes: {e}") }
   junction = layout.parse(text) catch e {
@@ -84,6 +90,8 @@ fn main() -> u8 {
 
 // Says on standard error what's being left unsafe and what failed, and returns the exit code.
 fn finish(supervisor: Supervisor, failure: LogLine?) -> u8 {
+  claim if result == 0 { failure is none and is_all_at_danger(supervisor) }
+
   posts = supervisor.posts_not_at_danger()
   var lines = List<Text>()
   for post in posts {

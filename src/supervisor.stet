@@ -1088,6 +1088,10 @@ pub spec fn is_safe_to_leave(supervisor: Supervisor) -> Bool {
   }
 }
 
+pub spec fn is_all_at_danger(supervisor: Supervisor) -> Bool {
+  every _, post in supervisor.posts { shows_danger(post) }
+}
+
 spec fn shows_danger(post: Post) -> Bool {
   post.signal.wanted == :shows(:danger) and post.signal.confirmed_by is not none
 }
