@@ -37,6 +37,8 @@
     release only by a check sent after each earlier held section last turned vacant.
 14. After a cancel or a timeout, no point in the route's last section is told to move, and no signal
     is told to clear over it, until a check sent after the release finds it vacant.
+15. The program exits with 0 only if every signal is confirmed at danger, and it has found the input
+    ended or no more waiting.
 
 ## Other rules
 - Routes compete if they share a signal, a section or any point, even in the same position. A route
@@ -82,6 +84,9 @@
 - A second request to shut down changes nothing. After the input ends no confirmation can come, so
   any route that's still reserved ends in an alarm, unless it was given up and only waits for its
   sections.
+- A shutdown that's otherwise finished reads the input that's waiting, and acts on it. The five
+  seconds that it has for that include writing its answers, but not the wait for a signal that the
+  input has put in doubt. A write that's under way when they're up is finished first.
 - While more input is waiting to be read, no route is reserved, no point is moved and no signal is
   cleared, since a loss may be among it. Checks and commands for danger still go out.
 - While its output is unread, the supervisor waits and reads nothing. A clear that's being written

@@ -60,6 +60,10 @@ microseconds does that, so long as it hasn't been set back:
 It exits with 0 if every signal is confirmed at danger, 1 if one isn't, 2 for a bad table or option,
 and 3 if its input or output fails. Signals that aren't confirmed are named on standard error.
 
+Before a shutdown ends, it reads the input that's waiting, and acts on it. It spends five seconds in
+all on that. If input is still waiting then, it says on standard error that input was left unread,
+and exits with 3.
+
 ## Following trains
 A route's track sections go in brackets, in running order, each followed by its points. Every line
 has to agree on which section, if any, a point is in. This is station.txt:
@@ -244,9 +248,6 @@ Of the supervisor's decisions:
 - Unless the output fails, it ends only when each signal is under an alarm or counts as confirmed at
   danger. A confirmed signal's route has been released by then, unless it holds more than one
   section. The list of signals to name on standard error has all that don't count as confirmed.
-
-It isn't proved that the waiting input is read before the end, and today it may not be. So it can
-exit with 0 though a signal has reported `clear` (REVIEWS.md, bug 1).
 
 The proofs rely on the clock never reading earlier than the start, which is checked at run time.
 

@@ -81,11 +81,7 @@ fn main() -> u8 {
     return finish(running.supervisor, "can't send commands: {reason}")
   }
 
-  if running.input_error is some(e) {
-    return finish(running.supervisor, "can't read the input: {e}")
-  }
-
-  finish(running.supervisor, none)
+  finish(running.supervisor, running.input_error)
 }
 
 // Says on standard error what's being left unsafe and what failed, and returns the exit code.

@@ -897,3 +897,70 @@ test "a shutdown reads bad news that came while its output was stalled" with sce
     expect desk.process.exit_code() == 1 and desk.process.stderr() == s1_is_named
   })
 }
+
+// Leaves a shutdown with nothing to do but read, and a backlog that takes so many half seconds.
+fn with_backlog_after_shutdown(half_seconds: Int, options: Str = "") -> Desk {
+  sim.set_max_delay(0ms)  // These tests time the reads.
+  desk = at_junction(options)
+  desk.process.type_text("shutdown\n{full_reads(half_seconds + 1)}")
+  desk
+}
+
+fn full_reads(count: Int) -> Text { ("report P3 normal".pad_end(32_767) + "\n").repeat(count) }
+
+const input_is_left = "routes: input was left unread\n"
+
+test "a shutdown reads a flood for five seconds, and then says that it left input unread"
+    with scenarios {
+  with_slow_input(500ms, () => {
+    desk = with_backlog_after_shutdown(20)
+
+    // The read that has the shutdown in it takes half a second, and so does the last look.
+    expect desk.process.wait_for_exit(5900ms) is none and desk.process.wait_for_exit(200ms) == 3
+    expect desk.process.stderr() == input_is_left
+  })
+}
+
+test "a backlog that's read just as the five seconds are up leaves nothing unread" with scenarios {
+  with_slow_input(500ms, () => {
+    sim.set_max_delay(0ms)
+    desk = at_junction("")
+    desk.process.type_text("shutdown".pad_end(32_767) + "\n" + full_reads(10))
+    if each(true, false) { desk.process.close_input() }
+    expect desk.process.wait_for_exit(5600ms) == 0 and desk.process.stderr() == ""
+  })
+}
+
+test "the five seconds are in all, and leave out the wait for a signal" with scenarios {
+  with_slow_input(500ms, () => {
+    var desk = with_backlog_after_shutdown(6, "--attempts 1 --reply-timeout 1m")
+    desk.process.type_text("report S1 clear\n")
+    expect desk.after(10s) == ["set S1 danger 3"]
+    is_flooded = each(true, false)
+    desk.process.type_text("report S1 danger 3\n{full_reads(if is_flooded { 8 } else { 3 })}")
+    expect desk.process.wait_for_exit(4s) == if is_flooded { 3 } else { 0 }
+    expect desk.process.stderr() == if is_flooded { input_is_left } else { "" }
+  })
+}
+
+test "a signal that's unconfirmed is named when input is left unread too" with scenarios {
+  with_slow_input(500ms, () => {
+    desk = with_backlog_after_shutdown(2)
+    desk.process.type_text("report S1 clear\n{full_reads(40)}")
+    expect desk.process.wait_for_exit(11s) == 3
+    expect desk.process.stderr() == s1_is_named + input_is_left
+  })
+}
+
+test "lines that keep coming during slow writes can't keep a shutdown running" with scenarios {
+  with_slow_reader(1s, () => {
+    var desk = Desk { process: start_command("table") }
+    _ = desk.after(50ms)
+    _ = desk.say("report S1 danger 1\nreport S2 danger 2\nshutdown\nstall")
+    for _ in 0..140 {
+      if desk.process.exit_code() is none { _ = desk.say("stall") }
+    }
+
+    expect desk.process.exit_code() == 3 and desk.process.stderr() == input_is_left
+  })
+}

@@ -14,6 +14,9 @@ import ./supervisor {
 // How long a shutdown waits for a reader that has stopped taking the output.
 pub const patience = 5s
 
+// How long, in all, a shutdown that's otherwise finished goes on reading the input that's waiting.
+const max_overtime = 5s
+
 // How much is read before it's acted on. That's less than a pipe holds, so a full pipe whose writer
 // has more to say isn't taken for all there is.
 const batch_size = 32_768
@@ -24,7 +27,7 @@ pub type Session {
   started: MonotonicTime,
   lines: streams.LineReader,
   has_input_ended: Bool = false,
-  // Why the input ended, if that was a failure.
+  // Why the input wasn't read to its end, if it failed or was given up.
   pub readonly input_error: LogLine? = none,
 }
   // No clear or move waits in the outbox, where a report could make it wrong.
@@ -42,23 +45,29 @@ pub fn Session.new(take supervisor: Supervisor, first_number: Int) -> Session {
   }
 }
 
-// Runs until a shutdown has finished. It fails if the output can't be written, since then no
-// command can reach the equipment.
+// Runs until a shutdown has finished, and the input that's waiting has been read or given up. It
+// fails if the output can't be written, since then no command can reach the equipment.
 pub fn Session.run(edit self, stop_requests: SignalQueue) {
   claim if succeeds { is_safe_to_leave(@supervisor) }
 
-  var is_caught_up = false
+  var is_caught_up = false, overtime = 0s, finished_at: Duration? = none
   loop {
     invariant if is_caught_up { has_read_everything() }
 
     text = @decide(is_caught_up)
     is_stop_requested = @send(text, stop_requests)
-    if @supervisor.is_finished() { return }
+    if finished_at is some(earlier) { overtime += @now() - earlier }
+    is_finished = @supervisor.is_finished()
+    finished_at = if is_finished { @now() } else { none }
+
+    // A write can stall, so more input may have come during one.
+    if is_finished and (@has_input_ended or (is_caught_up and text.is_empty())) { return }
     if is_stop_requested {
       @supervisor.shut_down(@now(), edit @outbox)
       is_caught_up = false
     } else {
-      is_caught_up = @receive(@time_to_wait(is_caught_up), stop_requests)
+      is_out_of_time = is_finished and overtime >= max_overtime
+      is_caught_up = @receive(@time_to_wait(is_caught_up), is_out_of_time, stop_requests)
     }
   }
 }
@@ -136,12 +145,20 @@ fn Session.time_to_wait(self, is_caught_up: Bool) -> Duration {
   if not is_caught_up and not @supervisor.is_shutting_down { return 1ms }
 
   // Even an overdue deadline waits a moment, so that input that's already there is read first.
-  if @supervisor.due() is some(due) { max(due - @now(), 1ms) } else { forever }
+  if @supervisor.due() is some(due) { return max(due - @now(), 1ms) }
+
+  // A shutdown with no deadline left needs only the input that's already there.
+  if @supervisor.is_shutting_down { 1ms } else { forever }
 }
 
 // Waits for the next event, and hands the supervisor a batch of what has come. Returns whether a
-// read then found nothing more waiting.
-fn Session.receive(edit self, wait: Duration, stop_requests: SignalQueue) -> Bool {
+// read then found nothing more waiting. Once it's out of time, it gives up any input that it finds.
+fn Session.receive(
+  edit self,
+  wait: Duration,
+  is_out_of_time: Bool,
+  stop_requests: SignalQueue,
+) -> Bool {
   // It never waits with a command for danger still to send.
   proved require @outbox.unsent.is_empty() and owes_nothing(@supervisor)
 
@@ -157,12 +174,17 @@ fn Session.receive(edit self, wait: Duration, stop_requests: SignalQueue) -> Boo
 
   (first, stop_request) = tasks.race(() => Stdin.read(batch_size), () => stop_requests.next(wait))
   (bytes, last_read) = read_batch(first)
+  if is_out_of_time and not bytes.is_empty() {
+    @end_input("input was left unread")
+    return false
+  }
+
   @handle_lines(bytes)
   match last_read {
     :ok(_) | :timed_out | :canceled => {}
     :closed => @end_input(none)
-    :failed(e) => @end_input("{e}")
-    :malformed => @end_input("the read broke")
+    :failed(e) => @end_input("can't read the input: {e}")
+    :malformed => @end_input("can't read the input: the read broke")
   }
 
   if stop_request is not none { @supervisor.shut_down(@now(), edit @outbox) }

@@ -156,6 +156,29 @@ def a_terminal_is_read_to_its_last_line_before_a_clear():
     process.wait()
 
 
+def a_shutdown_reads_a_file_to_its_end(count=1_000_000):
+    with open("input", "w") as file:
+        file.write("report S1 danger 1\nshutdown\n")
+        file.write("report P1 normal\n" * count + "report S1 clear\n")
+    with open("input") as file:
+        process = start("main S1 P1=normal\n", "--attempts", "1", stdin=file)
+    expect(process, "set S1 danger 1", "set S1 danger 2", "alarm S1 raised")
+    assert process.wait() == 1 and "S1 isn't confirmed" in process.stderr.read()
+
+
+def a_shutdown_gives_up_on_a_flood():
+    # At this pace, reading the refusals of all these lines would take half a minute.
+    with open("input", "w") as file:
+        file.write("report S1 danger 1\nshutdown\n" + "?\n" * 5_000_000)
+    with open("input") as file:
+        process = start("main S1\n", *PATIENT, stdin=file)
+    began = time.monotonic()
+    while process.stdout.read(65_536):
+        time.sleep(0.01)
+    assert process.wait() == 3 and process.stderr.read() == "routes: input was left unread\n"
+    assert time.monotonic() - began >= 4.9
+
+
 def start_sender(process):
     # It says each line that's put in the queue, until None.
     replies = Queue()
@@ -316,6 +339,8 @@ a_reply_that_waits_out_a_stall_is_late()
 sigterm_outlasts_a_stall()
 a_shutdown_ends_even_if_standard_error_is_stalled_too()
 a_terminal_is_read_to_its_last_line_before_a_clear()
+a_shutdown_reads_a_file_to_its_end()
+a_shutdown_gives_up_on_a_flood()
 a_large_junction()
 one_alarm_closes_a_large_junction()
 trains_pass_through_a_large_station()
