@@ -87,6 +87,8 @@
 - A shutdown that's otherwise finished reads the input that's waiting, and acts on it. The five
   seconds that it has for that include writing its answers, but not the wait for a signal that the
   input has put in doubt. A write that's under way when they're up is finished first.
+- Within 250 ms of reading a backlog, an input with nothing waiting doesn't end a shutdown, since
+  its writer may have been blocked with more to say.
 - While more input is waiting to be read, no route is reserved, no point is moved and no signal is
   cleared, since a loss may be among it. Checks and commands for danger still go out.
 - While its output is unread, the supervisor waits and reads nothing. A clear that's being written

@@ -927,7 +927,7 @@ test "a backlog that's read just as the five seconds are up leaves nothing unrea
     desk = at_junction("")
     desk.process.type_text("shutdown".pad_end(32_767) + "\n" + full_reads(10))
     if each(true, false) { desk.process.close_input() }
-    expect desk.process.wait_for_exit(5600ms) == 0 and desk.process.stderr() == ""
+    expect desk.process.wait_for_exit(5800ms) == 0 and desk.process.stderr() == ""
   })
 }
 
@@ -962,5 +962,17 @@ test "lines that keep coming during slow writes can't keep a shutdown running" w
     }
 
     expect desk.process.exit_code() == 3 and desk.process.stderr() == input_is_left
+  })
+}
+
+test "after a backlog, a shutdown gives its writer a moment to go on, and no more" with scenarios {
+  with_tool(() => {
+    var desk = at_junction("")
+    expect desk.say("shutdown\n{chatter()}") == [] and desk.after(100ms) == []
+    if each(true, false) {
+      expect desk.say("report S1 clear") == ["set S1 danger 3"]
+    } else {
+      expect desk.say("report P3 normal") == [] and desk.process.wait_for_exit(100ms) == 0
+    }
   })
 }

@@ -21,11 +21,17 @@ const max_overtime = 5s
 // has more to say isn't taken for all there is.
 const batch_size = 32_768
 
+// A backlog can fill a pipe and block its writer, which on a busy machine may need this long to go
+// on. Until then, an empty pipe doesn't end a shutdown.
+const refill_time = 250ms
+
 pub type Session {
   pub readonly supervisor: Supervisor,
   outbox: Outbox,
   started: MonotonicTime,
   lines: streams.LineReader,
+  // When the writer of the latest full batch has had its `refill_time`.
+  refilled_by: Duration = 0s,
   has_input_ended: Bool = false,
   // Why the input wasn't read to its end, if it failed or was given up.
   pub readonly input_error: LogLine? = none,
@@ -61,7 +67,8 @@ pub fn Session.run(edit self, stop_requests: SignalQueue) {
     finished_at = if is_finished { @now() } else { none }
 
     // A write can stall, so more input may have come during one.
-    if is_finished and (@has_input_ended or (is_caught_up and text.is_empty())) { return }
+    is_drained = is_caught_up and text.is_empty() and @now() >= @refilled_by
+    if is_finished and (@has_input_ended or is_drained) { return }
     if is_stop_requested {
       @supervisor.shut_down(@now(), edit @outbox)
       is_caught_up = false
@@ -181,7 +188,8 @@ fn Session.receive(
 
   @handle_lines(bytes)
   match last_read {
-    :ok(_) | :timed_out | :canceled => {}
+    :ok(_) => @refilled_by = @now() + refill_time
+    :timed_out | :canceled => {}
     :closed => @end_input(none)
     :failed(e) => @end_input("can't read the input: {e}")
     :malformed => @end_input("can't read the input: the read broke")
