@@ -249,6 +249,10 @@ Of the supervisor's decisions:
   danger. A confirmed signal's route has been released by then, unless it holds more than one
   section. The list of signals to name on standard error has all that don't count as confirmed.
 
+Once it has begun to supervise, the program exits with 0 only if every signal counts as confirmed at
+danger, and a read has found the end of the input, or the latest found nothing waiting and nothing
+has been written since.
+
 The proofs rely on the clock never reading earlier than the start, which is checked at run time.
 
 ## What's only tested
@@ -271,7 +275,8 @@ The proofs rely on the clock never reading earlier than the start, which is chec
 - That checks keep going out during a flood of input. It's proved only that each route sends the
   checks that are due whenever it gets its turn.
 - That each way to ask for a shutdown starts one, even during a stalled output, and that it ends.
-- The exit codes, and what's written to standard error, or dropped if nobody reads it.
+- That each line that's read is acted on before the end, and the five seconds for waiting input.
+- The other exit codes, and what's written to standard error, or dropped if nobody reads it.
 
 src/railway.tests plays a random signaler, trains, faulty equipment and stalls, while an independent
 inspector checks the rules in NOTES.md. src/station.tests follows single trains. src/main.tests runs

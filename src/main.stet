@@ -75,12 +75,21 @@ fn main() -> u8 {
     attempts: options.attempts,
   }
 
+  prove io.write_stdout never called
   var running = Session.new(Supervisor.new(junction, timing), options.first_number)
   sockets.receive_signals([:int, :term, :hup], signals => running.run(signals)) catch e {
     reason: LogLine = if e.reason is :canceled { "nobody is reading them" } else { "{e}" }
     return finish(running.supervisor, "can't send commands: {reason}")
   }
 
+  prove Session.run returned _
+  prove running.input_error is not none or (Stdin.read called)
+  prove running.input_error is not none
+    or (Stdin.read returned :closed)
+    or (last Stdin.read returned :timed_out | :canceled)
+  prove running.input_error is not none
+    or (Stdin.read returned :closed)
+    or session.has_read_everything()
   finish(running.supervisor, running.input_error)
 }
 

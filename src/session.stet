@@ -54,14 +54,21 @@ pub fn Session.new(take supervisor: Supervisor, first_number: Int) -> Session {
 // Runs until a shutdown has finished, and the input that's waiting has been read or given up. It
 // fails if the output can't be written, since then no command can reach the equipment.
 pub fn Session.run(edit self, stop_requests: SignalQueue) {
+  proved require not @has_input_ended
   claim if succeeds { is_safe_to_leave(@supervisor) }
+  claim if succeeds {
+    @input_error is not none or (Stdin.read returned :closed) or has_read_everything()
+  }
 
   var is_caught_up = false, overtime = 0s, finished_at: Duration? = none
   loop {
     invariant if is_caught_up { has_read_everything() }
+    invariant not @has_input_ended or @input_error is not none or (Stdin.read returned :closed)
 
     text = @decide(is_caught_up)
+    prove if is_caught_up { has_read_everything() }
     is_stop_requested = @send(text, stop_requests)
+    prove if is_caught_up and text.is_empty() { has_read_everything() }
     if finished_at is some(earlier) { overtime += @now() - earlier }
     is_finished = @supervisor.is_finished()
     finished_at = if is_finished { @now() } else { none }
@@ -127,6 +134,8 @@ fn Session.send(self, text: Str, stop_requests: SignalQueue) -> Bool {
     text.is_empty() or (last io.write_stdout(data) returned _ and data == text.bytes)
   }
 
+  claim if text.is_empty() { io.write_stdout never called }
+
   if text.is_empty() { return false }
   is_shutting_down = @supervisor.is_shutting_down
   (error, is_stop_requested) = tasks.race(
@@ -170,6 +179,13 @@ fn Session.receive(
   proved require @outbox.unsent.is_empty() and owes_nothing(@supervisor)
 
   claim if result { last Stdin.read returned :timed_out | :canceled }
+
+  // The input ends only when a read says so, or with an error that stays.
+  claim if old @has_input_ended { @input_error == old @input_error }
+  claim old @has_input_ended
+    or not @has_input_ended
+    or @input_error is not none
+    or (last Stdin.read returned :closed)
 
   // A request to stop is obeyed, whatever came with it.
   claim if SignalQueue.next returned some(_) { @supervisor.is_shutting_down }
