@@ -976,3 +976,16 @@ test "after a backlog, a shutdown gives its writer a moment to go on, and no mor
     }
   })
 }
+
+test "a table with a signal or a space left out is refused" with scenarios {
+  with_tool(() => {
+    (text, line_number) = each(
+      ("bay S2 [T4] P1=reverse [T5]\nmain [T1] [T2] P2=normal [T3]\n", 2),
+      ("main S1 [T1] P1=normal [T2]P2=normal [T3]\n", 1),
+    )
+    write_file("bad", text)
+    mistake = "the name of a route, a signal or a point can't begin with ["
+    expect run_command("bad")
+      == CommandResult { exit_code: 2, stderr: "routes: bad: line {line_number}: {mistake}\n" }
+  })
+}
