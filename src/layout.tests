@@ -63,3 +63,27 @@ test "a route keeps every point that its line gives, however many" (extra: List<
 
   expect parse(line).routes["main"] == Route { name: "main", signal: "S1", needs }
 }
+
+type Slip = keep | drop_word | drop_space
+
+test "whatever is left out of a line, it's refused or keeps each section that begins a word" (
+  slips: [Slip; 7],
+) {
+  var line = ""
+  for at, word in "main S1 [T1] P1=normal [T2] P2=normal [T3]".words().list() {
+    match slips[at] {
+      :keep => line.add("{word} ")
+      :drop_word => {}
+      :drop_space => line.add(word)
+    }
+  }
+
+  layout = parse(line) catch _ {
+    expect slips.any(slip => slip is not :keep)
+    return
+  }
+
+  for word in line.words() {
+    if word.strip_prefix("[") is some(rest) { expect layout.sections.has(rest.cut(']').0) }
+  }
+}
