@@ -10,8 +10,8 @@ releases the route behind it. A free point can also be moved by hand.
 
 The table has a line for each route: its name, its entry signal, and `POINT=normal` or
 `POINT=reverse` for each of its points. `#` starts a comment. A route may have
-[sections](#following-trains) too. The points and sections *beyond* a signal are all those of every
-route from it.
+[sections](#following-trains) too, and no other name can begin with `[`. The points and sections
+*beyond* a signal are all those of every route from it.
 
 The simulator writes the signaler's requests and the equipment's reports to standard input, and
 reads commands and news from standard output as they come, one on each line. To play both parts by

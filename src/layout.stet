@@ -79,6 +79,7 @@ fn add_track(route: Route, edit parts: Map<Text, Text>) {
 pub table Mistake  | message: LogLine {
   no_signal        | "expected ROUTE SIGNAL POINT=POSITION ..."
   bad_name         | "a name can't be empty, or have an = or a control character"
+  bracketed_name   | "the name of a route, a signal or a point can't begin with ["
   bad_need         | "expected POINT=normal or POINT=reverse"
   repeated_route   | "an earlier route has the same name"
   repeated_point   | "the route names a point twice"
@@ -96,6 +97,12 @@ pub data BadLine { line_number: Int, mistake: Mistake }
 fn is_name(word: Str) -> Bool {
   not word.is_empty()
     and word.char_list().all(c => c != '=' and not c.is_space() and not c.is_unsafe_to_print())
+}
+
+// One that begins with a bracket was meant as a section, on a line with a word or a space left out.
+fn check_name(word: Str) {
+  if not is_name(word) { fail Mistake.bad_name }
+  if word.starts_with("[") { fail Mistake.bracketed_name }
 }
 
 // Reads a table that has a line such as "main S1 [T1] P1=normal P2=reverse [T2]" for each route.
@@ -117,10 +124,10 @@ fn parse_route(line: Str) -> Route {
 
   words = line.words().list()
   [name, signal, ..] = words else fail Mistake.no_signal
-  if not is_name(name) or not is_name(signal) { fail Mistake.bad_name }
+  check_name(name)
+  check_name(signal)
   var needs = List<Need>(), sections = List<Text>()
   for word in words[2..] {
-    // A point's name may begin with a bracket too.
     if word.starts_with("[") and not word.has('=') {
       section = parse_section(word)
       if sections.is_empty() and not needs.is_empty() { fail Mistake.early_point }
@@ -144,7 +151,7 @@ fn parse_section(word: Str) -> Text {
 
 fn parse_need(word: Str, section_at: Size) -> Need {
   (point, some(position)) = word.cut('=') else fail Mistake.bad_need
-  if not is_name(point) { fail Mistake.bad_name }
+  check_name(point)
   Need { point, position: Position.from_name(position) else fail Mistake.bad_need, section_at }
 }
 

@@ -43,7 +43,10 @@ test mistake_in {
   "a S1 [T1] P1=normal\nb S2 P1=normal" => (2, :moved_point)
   "a S1 P1=normal\nb S2 [T1] P1=normal" => (2, :moved_point)
   "T1 S1 [T1] P1=normal\nb S2 [T2] [T1] P1=reverse" => none
-  "[a] [S1] [P1]=normal"                => none
+  "[a] S1"                              => (1, :bracketed_name)
+  "a [S1"                               => (1, :bracketed_name)
+  "a S1 [P1]=normal"                    => (1, :bracketed_name)
+  "a[1] S[1] P[1]=normal"               => none
 }
 
 test "sections come in running order, each followed by its points" {
