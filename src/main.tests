@@ -989,3 +989,44 @@ test "a table with a signal or a space left out is refused" with scenarios {
       == CommandResult { exit_code: 2, stderr: "routes: bad: line {line_number}: {mistake}\n" }
   })
 }
+
+test "a retry is refused for a point that has no alarm, as for a signal" with scenarios {
+  with_tool(() => {
+    retries = "retry P1\nretry S1\nretry P9\nretry main\n"
+    stdout = """
+      set S1 danger 1
+      set S2 danger 2
+      refused line 3: there's no alarm for that point
+      refused line 4: there's no alarm for that signal
+      refused line 5: no such point or signal
+      refused line 6: no such point or signal
+      """
+    input = "report S1 danger 1\nreport S2 danger 2\n{retries}shutdown\n"
+    expect run_command("junction", input: input)
+      == CommandResult { exit_code: 0, stdout: "{stdout}\n" }
+  })
+}
+
+test "a retry is refused for a section that has no alarm, in a shutdown too" with scenarios {
+  with_tool(() => {
+    write_file(
+      "crossing",
+      "main S1 [T1] P1=normal [T2] P2=normal [T3]\ncross S4 [T2] P2=reverse [T5]\n",
+    )
+    retries = "retry T1\nretry P2\nretry T9\nshutdown\nretry T5\n"
+    stdout = """
+      set S1 danger 1
+      set S4 danger 2
+      check T1 3
+      check T2 4
+      check T3 5
+      check T5 6
+      refused line 3: there's no alarm for that section
+      refused line 4: there's no alarm for that point
+      refused line 5: no such point or signal
+      refused line 7: there's no alarm for that section
+      """
+    expect run_command("crossing", input: "report S1 danger 1\nreport S4 danger 2\n{retries}")
+      == CommandResult { exit_code: 0, stdout: "{stdout}\n" }
+  })
+}
