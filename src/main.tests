@@ -745,7 +745,7 @@ test "a silent section's alarm can be retried, and doesn't change the exit code"
     var desk = Desk { process: start_command("spur --attempts 1") }
     expect desk.after(50ms) == ["set S1 danger 1", "check T1 2"]
     expect desk.say("report S1 danger 1\nretry T1")
-      == ["refused line 2: there's no alarm for that signal"]
+      == ["refused line 2: there's no alarm for that section"]
     expect desk.only_after(950ms) == ["alarm T1 raised"] and desk.after(1m) == []
     expect desk.say("retry T1") == ["check T1 3"]
     expect desk.say("report T1 occupied 3") == ["alarm T1 over"]

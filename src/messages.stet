@@ -44,7 +44,9 @@ pub table Refusal   | message: Str {
   unknown_device    | "no such point or signal"
   already_requested | "the route is already requested"
   not_requested     | "the route isn't requested"
-  no_alarm          | "there's no alarm for that signal"
+  no_signal_alarm   | "there's no alarm for that signal"
+  no_point_alarm    | "there's no alarm for that point"
+  no_section_alarm  | "there's no alarm for that section"
   shutting_down     | "shutting down"
   unknown_point     | "no such point"
   point_reserved    | "the point is reserved"

@@ -483,13 +483,14 @@ fn Supervisor.cancel(edit self, name: Str, edit outbox: Outbox) {
 
 fn Supervisor.retry(edit self, name: Str) {
   if edit @sections.get(name) is some(section) {
-    if not section.has_alarm { fail Refusal.no_alarm }
+    if not section.has_alarm { fail Refusal.no_section_alarm }
     section.retry()
     return
   }
 
+  if @layout.points.has(name) { fail Refusal.no_point_alarm }
   edit post = @posts.get(name) else fail Refusal.unknown_device
-  if not post.has_alarm { fail Refusal.no_alarm }
+  if not post.has_alarm { fail Refusal.no_signal_alarm }
   post.retry()
 }
 

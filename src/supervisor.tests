@@ -132,8 +132,9 @@ test refusal_of {
   "request west"   => :already_requested
   "request both"   => :already_requested
   "cancel bay"     => :not_requested
-  "retry S1"       => :no_alarm
-  "retry P1"       => :unknown_device
+  "retry S1"       => :no_signal_alarm
+  "retry P1"       => :no_point_alarm
+  "retry P9"       => :unknown_device
   "move P1 normal" => :point_reserved
   "move P2 normal" => none
   "report P9 lost" => :unknown_device
