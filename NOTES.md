@@ -1,13 +1,8 @@
 # Notes
 
 ## Open questions about the spec
-- The ticket names three reasons that "come first" for refusing a move by hand. Are these the right
-  others? A move is also refused while the point's own section isn't vacant, or the point is beyond
-  a signal that has yet to confirm danger, as rules 7 to 9 have it for routes. So a point in a
-  section whose detector has failed can't be swung.
-- Should a route lock a point that it doesn't name, in a section that it holds? Today it does, since
-  a train may be about to enter, and no other route could move that point either. But a move that
-  was sent before the route took the section carries on, and the route doesn't wait for it.
+- Should a bracket anywhere in a name make a line bad? Today only one at its start does. So
+  `main S1[T1] [T2]`, with a space missing, has a signal named `S1[T1]`, and T1 is never checked.
 
 ## Rules that must always hold
 1. A signal is told to clear, and left clear, only while every point of its route is detected where
@@ -142,6 +137,8 @@
   which it fails. Once it's sent, the point has all of `--move-timeout` to answer.
 - So a move that's read together with a request that takes its point, another move of that point or
   a shutdown fails without a command.
+- A move that was sent before a route took the point's section, without naming the point, carries
+  on. The route doesn't wait for it.
 - Each move that's accepted prints one outcome. One that's refused leaves an earlier move under way,
   and so does an alarm or a train that comes after the command has gone out.
 - Moves of different points that go out or fail together do so in no set order. A move never changes

@@ -188,6 +188,11 @@ it, and only before the timeout. The equipment may lose commands, and lose, repe
 replies. But its reports have to be true, and a device must never obey a command after one with a
 higher number. The simulator has to keep reading while it writes, or each could wait for the other.
 
+## Limits
+- Signals aren't checked, so a confirmation can be as old as the run.
+- A missing report can still let a point move under a train, while its section counts as vacant.
+- A restart forgets the routes ahead of moving trains.
+
 ## What's proved
 These rules are about one run, and go by the reports that it has read. So a section that *counts as*
 vacant may hold a train whose report is missing or still unread. An answer is *recent* for
