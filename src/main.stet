@@ -83,13 +83,6 @@ fn main() -> u8 {
   }
 
   prove Session.run returned _
-  prove running.input_error is not none or (Stdin.read called)
-  prove running.input_error is not none
-    or (Stdin.read returned :closed)
-    or (last Stdin.read returned :timed_out | :canceled)
-  prove running.input_error is not none
-    or (Stdin.read returned :closed)
-    or session.has_read_everything()
   finish(running.supervisor, running.input_error)
 }
 

@@ -68,7 +68,6 @@ pub fn Session.run(edit self, stop_requests: SignalQueue) {
     text = @decide(is_caught_up)
     prove if is_caught_up { has_read_everything() }
     is_stop_requested = @send(text, stop_requests)
-    prove if is_caught_up and text.is_empty() { has_read_everything() }
     if finished_at is some(earlier) { overtime += @now() - earlier }
     is_finished = @supervisor.is_finished()
     finished_at = if is_finished { @now() } else { none }

@@ -614,6 +614,8 @@ fn Supervisor.hear_signal(edit self, report: Report, now: Duration, edit outbox:
     prove keeps_rule_for_releasing(old self, self, now)
   } else if is_confirmation {
     for name in post.sections_to_vacate() { @sections[name].ask_again() }
+
+    // Each branch keeps the rule for its own reason. Here no vacancy has changed.
     prove keeps_rule_for_releasing(old self, self, now)
   }
 }
