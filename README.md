@@ -122,9 +122,10 @@ Here a train passes along `main`, and `bay` is set behind it:
 
 The train may still be standing in T3, and no route is set over it until it's vacant. A route that's
 canceled or times out is held until new checks find each of its sections but the last vacant. When
-one of them turns vacant, those ahead of it are checked again, since the train may have moved on. Its
-last section is checked after the release, and isn't vacant until it has answered. A shutdown sends
-no such checks and waits for no train, so a route may end `held`. NOTES.md has the exact rules.
+one of them turns vacant, those ahead of it are checked again, since the train may have moved on.
+Its last section is checked after the release, and isn't vacant until it has answered. A shutdown
+sends no such checks and waits for no train, so a route may end `held`. NOTES.md has the exact
+rules.
 
 **How old a vacancy can be.** Only an answer to a check makes a section vacant. That lasts for
 `--check-every` plus `--attempts` times `--reply-timeout` from when the answer was read, which is 4
@@ -245,9 +246,9 @@ Of the supervisor's decisions:
 - A round of attempts sends no more commands than `--attempts`. A signal gets a new round only after
   a confirmation or an alarm, or when its route reaches a new stage. So repeating `retry` or
   `cancel` earns nothing in the middle of a round.
-- A signal that has sprung back from danger more than `--attempts` times is under an alarm, and no
-  report earns it another command. Counting starts again only when a route from it is reserved or
-  its alarm is over. That a spring counts when it stops a route that's setting is only tested.
+- A signal that has sprung back from danger more than `--attempts` times is under an alarm. That
+  count starts again only when a route from it is reserved or its alarm is over. That a spring
+  counts when it stops a route that's setting is only tested.
 - It asks to wake in time for every deadline of a signal, of a move by hand, and of a point whose
   route is setting or clear. Until a shutdown, that goes for sections too.
 - Unless the output fails, it ends only when each signal is under an alarm or counts as confirmed at
@@ -271,12 +272,15 @@ The proofs rely on the clock never reading earlier than the start, which is chec
 - That a section behind a train waits for the next to be occupied, and that a canceled route waits
   for checks sent after danger was confirmed. It's proved that each release goes by the records of
   those, but keeping the records from one report to the next is only tested.
-- When sections are checked, what a last section counts as until its new check, and that a shutdown checks none and raises no alarm for one.
+- When sections are checked, what a last section counts as until its new check, and that a shutdown
+  checks none and raises no alarm for one.
 - The options and their defaults, how long each deadline is, and really waking at it.
 - That an alarm stops no other route, and that the routes it stops are held and name that signal.
 - That a cancel or a timeout gives the route up, and so brings it under the proved rules for such a
   route. Also that either of those, or bad news from its signal, sends that signal to danger.
 - That a point's or a section's count of attempts isn't started again in the middle of a round.
+- That only the signaler or a shutdown starts a new round after an alarm, and so that reports alone
+  can't have a signal commanded without limit.
 - That checks keep going out during a flood of input. It's proved only that each route sends the
   checks that are due whenever it gets its turn.
 - That each way to ask for a shutdown starts one, even during a stalled output, and that it ends.

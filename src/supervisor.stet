@@ -94,6 +94,14 @@ pub type Supervisor {
       if owes_danger(was) { owes_danger(@posts[signal]) }
     }
   }
+  // One is owed as soon as a route is stopped, whatever stops it.
+  claim every method except [advance, advance_posts] {
+    every signal, was in old @posts {
+      if was.stage is :setting | :cleared and @posts[signal].stage != was.stage {
+        owes_danger(@posts[signal])
+      }
+    }
+  }
   // No route is reserved beyond a signal that has been sent to danger and hasn't confirmed it, even
   // if it's sent there later in the same step.
   claim every method {
@@ -403,8 +411,7 @@ pub fn Supervisor.handle(edit self, input: Input, now: Duration, edit outbox: Ou
 
   claim keeps_rule_for_releasing(old self, self, now)
 
-  // A train may have reached the last section unreported. In a shutdown nothing more is set over
-  // it.
+  // A train may be in the last section unreported. That can't matter once a shutdown has begun.
   claim @is_shutting_down or doubts_last_sections(old self, self)
 
   // A confirmation of danger does reach a route that has been given up, and releases it unless it
