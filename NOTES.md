@@ -1,9 +1,5 @@
 # Notes
 
-## Open questions about the spec
-- Should a bracket anywhere in a name make a line bad? Today only one at its start does. So
-  `main S1[T1] [T2]`, with a space missing, has a signal named `S1[T1]`, and T1 is never checked.
-
 ## Rules that must always hold
 1. A signal is told to clear, and left clear, only while every point of its route is detected where
    the route needs it. Losing a detection sends it back to danger.

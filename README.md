@@ -193,6 +193,8 @@ higher number. The simulator has to keep reading while it writes, or each could 
 - Signals aren't checked, so a confirmation can be as old as the run.
 - A missing report can still let a point move under a train, while its section counts as vacant.
 - A restart forgets the routes ahead of moving trains.
+- A bracket later in a name is part of that name, so a missing space can hide a section. The line
+  `main S1[T1] [T2]` has a signal named `S1[T1]`, and no section T1.
 
 ## What's proved
 These rules are about one run, and go by the reports that it has read. So a section that *counts as*
