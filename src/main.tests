@@ -1030,3 +1030,109 @@ test "a retry is refused for a section that has no alarm, in a shutdown too" wit
       == CommandResult { exit_code: 0, stdout: "{stdout}\n" }
   })
 }
+
+test "requests that are read together with a shutdown are answered, and set no route"
+    with scenarios {
+  with_tool(() => {
+    input = """
+      report S1 danger 1
+      report S2 danger 2
+      request main
+
+      request main
+      request north
+      cancel siding
+      request siding
+      cancel main
+      report P9 lost
+      shutdown
+      request branch
+      """
+    stdout = """
+      set S1 danger 1
+      set S2 danger 2
+      route main waiting
+      refused line 5: the route is already requested
+      refused line 6: no such route
+      refused line 7: the route isn't requested
+      route siding waiting
+      route main withdrawn
+      refused line 10: no such point or signal
+      route siding withdrawn
+      refused line 12: shutting down
+      """
+    expect run_command("junction", input: "{input}\n")
+      == CommandResult { exit_code: 0, stdout: "{stdout}\n" }
+  })
+}
+
+test "bad news from a signal counts unless it's older than the confirmation" with scenarios {
+  with_tool(() => {
+    reports = "report S1 danger 1\nreport S2 danger 2\nreport S2 clear 1\nreport S1 lost 1\n"
+    expect run_command("junction --attempts 1", input: "{reports}shutdown\n") == CommandResult {
+      exit_code: 1,
+      stdout: "set S1 danger 1\nset S2 danger 2\nset S1 danger 3\nalarm S1 raised\n",
+      stderr: s1_is_named,
+    }
+  })
+}
+
+test "a move needs its section vacant and its signals at danger, and each accepted one ends"
+    with scenarios {
+  with_tool(() => {
+    input = """
+      report S1 danger 1
+      report S2 danger 2
+      move P1 reverse
+      report T1 vacant 4
+      move P1 reverse
+      report S3 danger 3
+      move P1 reverse
+      move P1 normal
+      shutdown
+      """
+    answers = """
+      refused line 3: the point's section isn't vacant
+      refused line 5: the point is beyond a signal that hasn't confirmed danger
+      point P1 failed
+      point P1 failed
+      """
+    expect run_command("station", input: "{input}\n")
+      == CommandResult { exit_code: 0, stdout: "{station_opening}\n{answers}\n" }
+  })
+}
+
+test "a line may end with CR LF, and the last needs no ending" with scenarios {
+  with_tool(() => {
+    expect run_command("junction", input: "report S1 danger 1\r\nreport S2 danger 2")
+      == CommandResult { exit_code: 0, stdout: "set S1 danger 1\nset S2 danger 2\n" }
+  })
+}
+
+test "a bracket later in a name is part of the name" with scenarios {
+  with_tool(() => {
+    write_file(
+      "joined",
+      "# A bracket later in a name is part of the name.\n\nmain S1[T1] [T2]  # no points\n",
+    )
+    expect run_command("joined", input: "report S1[T1] danger 1\nreport T1 vacant\nshutdown\n")
+      == CommandResult {
+        exit_code: 0,
+        stdout: "set S1[T1] danger 1\ncheck T2 2\nrefused line 2: no such point or signal\n",
+      }
+  })
+}
+
+test "comments and blank lines count toward a bad line's number, and aren't routes" with scenarios {
+  with_tool(() => {
+    write_file("bad", "# A point has to follow its section.\n\nmain S1 P1=normal [T1]\n")
+    write_file("empty", "# Nothing yet\n\n")
+    expect run_command("bad") == CommandResult {
+      exit_code: 2,
+      stderr: "routes: bad: line 3: a point comes before the route's first section\n",
+    }
+
+    expect run_command("empty")
+      == CommandResult { exit_code: 2, stderr: "routes: empty has no routes\n" }
+  })
+}
