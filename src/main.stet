@@ -93,8 +93,13 @@ fn finish(supervisor: Supervisor, failure: LogLine?) -> u8 {
   posts = supervisor.posts_not_at_danger()
   var lines = List<Text>()
   for post in posts {
-    reserved = if post.route is some(route) { ", so route {route.name} stays reserved" } else { "" }
-    lines.push("routes: alarm: {post.signal.name} isn't confirmed at danger{reserved}")
+    consequence = if post.reservation is some(reserved) {
+      ", so route {reserved.route.name} stays reserved"
+    } else {
+      ""
+    }
+
+    lines.push("routes: alarm: {post.signal.name} isn't confirmed at danger{consequence}")
   }
 
   if failure is some(reason) { lines.push("routes: {reason}") }

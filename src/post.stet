@@ -8,67 +8,89 @@ import ./outbox { Outbox, asks, is_harmless, needs_permission, orders }
 import ./section { Section, counts_as_vacant }
 
 pub type Stage =
-  | free       // There's no route.
   | setting    // The points are moving, and the signal is confirmed at danger.
   | cleared    // The signal has been told to clear.
   | passing    // The signal has been sent back to danger, and the sections go behind a train.
   | holding    // The signal has been sent back to danger, and the points stay until a cancel.
   | releasing  // The signal has been sent back to danger, and the route goes once that's safe.
 
+// A route that's reserved, and how far it has got.
+pub type Reservation {
+  pub readonly route: Route,
+  pub readonly points: List<Device>,
+  pub readonly stage: Stage = :setting,
+  // How many of the route's sections have been released behind a train.
+  pub readonly passed: Size = 0,
+}
+
 pub type Post {
   pub readonly signal: Device,
-  pub readonly stage: Stage = :free,
-  pub readonly route: Route? = none,
-  pub readonly points: List<Device> = [],
+  pub readonly reservation: Reservation? = none,
   pub readonly has_alarm: Bool = false,
   // How often the signal has left a confirmed danger unbidden, since a route from it was reserved
   // or its alarm was over.
   pub readonly springs: Int = 0,
-  // How many of the route's sections have been released behind a train.
-  pub readonly passed: Size = 0,
   // Commands from this number on were sent after the signal last confirmed danger for its route.
   pub readonly first_fresh_check: Int = 0,
   pub readonly is_shutting_down: Bool = false,
 }
   // The signal is wanted clear only while every point that the route needs is detected in place.
-  claim @signal.wanted == :shows(if @stage is :cleared { :clear } else { :danger })
-  claim if @stage is :cleared {
-    every point in @points { point.is_confirmed() }
+  claim @signal.wanted == :shows(if @stage() is :cleared { :clear } else { :danger })
+  claim if @stage() is :cleared {
+    every point in @points() { point.is_confirmed() }
   }
-  claim (@stage is :free) == (@route is none)
-  claim if @route is some(route) { are_points_of(route, @points) }
+  claim if @route() is some(route) { are_points_of(route, @points()) }
   // Nothing of a route is released before it has been stopped.
-  claim if @stage is :setting | :cleared | :holding { @passed == 0 }
+  claim if @stage() is :setting | :cleared | :holding { @passed() == 0 }
   // Its last section goes only with the whole route.
-  claim if @route is some(route) { @passed == 0 or @passed < route.sections.size }
+  claim if @route() is some(route) { @passed() == 0 or @passed() < route.sections.size }
   // Points are moved only behind a signal that's confirmed at danger.
-  claim if @stage is :setting { @signal.is_confirmed() }
+  claim if @stage() is :setting { @signal.is_confirmed() }
   claim every method {
     if waits_only_for_sections(old self) { waits_only_for_sections(self) }
   }
   // A route that has been stopped never starts again, so its old detections can't clear the signal.
   claim every method {
-    if old @stage is :passing { @stage is :passing | :releasing | :free }
+    if (old self).stage() is :passing { @stage() is :passing | :releasing | none }
   }
   claim every method {
-    if old @stage is :holding { @stage is :holding | :releasing }
+    if (old self).stage() is :holding { @stage() is :holding | :releasing }
   }
   claim every method {
-    if old @stage is :releasing { @stage is :releasing | :free }
+    if (old self).stage() is :releasing { @stage() is :releasing | none }
   }
   claim every method {
     @signal.name == old @signal.name and keeps_count(old self, self)
   }
-  claim if @stage is :setting { @springs == 0 }
+  claim if @stage() is :setting { @springs == 0 }
   claim every method except [hear_signal] { counts_springs(old self, self) }
   claim every method except [advance] { awaits_only(old self, self, 0, 0) }
   // It never stops commanding an unconfirmed signal without an alarm.
-  claim if @signal.has_given_up() { @has_alarm and @stage is not :cleared }
+  claim if @signal.has_given_up() { @has_alarm and @stage() is not :cleared }
   // An alarm lasts until the signal confirms danger, and no longer.
-  claim if @has_alarm { @stage is not :cleared and not @signal.is_confirmed() }
+  claim if @has_alarm { @stage() is not :cleared and not @signal.is_confirmed() }
   claim every method {
     if old @has_alarm and not @has_alarm { @is_at_danger() }
   }
+
+// These let a claim speak of a post's reservation, whether or not it has one.
+pub spec fn Post.stage(self) -> Stage? { @reservation?.stage }
+pub spec fn Post.route(self) -> Route? { @reservation?.route }
+
+pub spec fn Post.passed(self) -> Int {
+  if @reservation is some(reserved) { reserved.passed } else { 0 }
+}
+
+pub spec fn Post.points(self) -> [Device] {
+  if @reservation is some(reserved) { reserved.points } else { [] }
+}
+
+pub spec fn Post.is_setting_or_clear(self) -> Bool { @stage() is :setting | :cleared }
+
+// Nothing has been reserved or released.
+pub spec fn keeps_track(was: Post, post: Post) -> Bool {
+  post.route() == was.route() and post.passed() == was.passed()
+}
 
 spec fn are_points_of(route: Route, points: [Device]) -> Bool {
   points.size == route.needs.size and every at, need in route.needs {
@@ -78,13 +100,13 @@ spec fn are_points_of(route: Route, points: [Device]) -> Bool {
 
 // Whether its route has been given up or taken by a train, and its signal is confirmed at danger.
 pub spec fn is_being_released(post: Post) -> Bool {
-  post.stage is :passing | :releasing and post.signal.confirmed_by is not none
+  post.stage() is :passing | :releasing and post.signal.confirmed_by is not none
 }
 
 // Such a route outlasts the confirmation of danger only if it holds a section before its last.
 pub spec fn waits_only_for_sections(post: Post) -> Bool {
   not is_being_released(post)
-    or (post.route is some(route) and route.sections.size > post.passed + 1)
+    or (post.route() is some(route) and route.sections.size > post.passed() + 1)
 }
 
 // The rule for releasing. Track goes only from the start of a route, and behind a signal that's
@@ -96,23 +118,23 @@ pub spec fn releases_safely(
   now: Duration,
   timing: Timing,
 ) -> Bool {
-  if post.route == was.route and post.passed == was.passed { return true }
-  route = was.route else return false
-  end = if post.route is none { route.sections.size - 1 } else { post.passed }
+  if keeps_track(was, post) { return true }
+  route = was.route() else return false
+  end = if post.route() is none { route.sections.size - 1 } else { post.passed() }
   post.signal.wanted == :shows(:danger)
     and post.signal.confirmed_by is not none
-    and was.stage is :passing | :releasing
-    and (post.route is none
-      or (was.stage is :passing
-        and post.route == route
-        and was.passed < post.passed < route.sections.size))
-    and every at in was.passed..end {
+    and was.stage() is :passing | :releasing
+    and (post.route() is none
+      or (was.stage() is :passing
+        and post.route() == route
+        and was.passed() < post.passed() < route.sections.size))
+    and every at in was.passed()..end {
       sections.get(route.sections[at]) is some(section)
         and counts_as_vacant(section, now, timing)
-        and if was.stage is :passing {
+        and if was.stage() is :passing {
           sections.get(route.sections[at + 1]) is some(next) and next.was_entered
         } else {
-          post.is_shutting_down or is_freshly_checked(post, route, at, sections)
+          post.is_shutting_down or is_freshly_checked(post, route, was.passed(), at, sections)
         }
     }
 }
@@ -122,13 +144,14 @@ pub spec fn releases_safely(
 spec fn is_freshly_checked(
   post: Post,
   route: Route,
+  passed: Int,
   at: Int,
   sections: Map<Text, Section>,
 ) -> Bool {
   sections.get(route.sections[at]) is some(section)
     and section.vacated_by is some(check)
     and check >= post.first_fresh_check
-    and every earlier in post.passed..at {
+    and every earlier in passed..at {
       sections.get(route.sections[earlier]) is some(behind) and check >= behind.vacant_from
     }
 }
@@ -139,24 +162,24 @@ pub spec fn keeps_count(was: Post, now: Post) -> Bool {
   now.signal.attempts >= was.signal.attempts
     or was.signal.confirmed_by is not none
     or now.signal.confirmed_by is not none
-    or now.stage != was.stage
+    or now.stage() != was.stage()
     or was.signal.has_given_up()
 }
 
 // Each time the signal leaves a confirmed danger with no new stage to call for that, it's counted.
 // The count starts again only when a route is reserved or an alarm is over.
 spec fn counts_springs(was: Post, now: Post) -> Bool {
-  has_sprung = was.is_at_danger() and now.signal.confirmed_by is none and now.stage == was.stage
+  has_sprung = was.is_at_danger() and now.signal.confirmed_by is none and now.stage() == was.stage()
   now.springs >= was.springs + (if has_sprung { 1 } else { 0 })
-    or (was.stage is :free and now.stage is :setting)
+    or (was.reservation is none and now.stage() is :setting)
     or (was.has_alarm and not now.has_alarm)
 }
 
 // No alarm has begun or ended, and a round of attempts at danger has only gone forward.
 pub spec fn keeps_round(was: Post, now: Post) -> Bool {
   now.has_alarm == was.has_alarm
-    and (was.stage is :setting | :cleared
-      or (now.stage == was.stage and now.signal.attempts >= was.signal.attempts))
+    and (was.is_setting_or_clear()
+      or (now.stage() == was.stage() and now.signal.attempts >= was.signal.attempts))
 }
 
 // Whether the report is a fresh answer to a command that sent the post's signal to danger.
@@ -167,36 +190,36 @@ pub spec fn confirms_danger(post: Post, report: Report, now: Duration) -> Bool {
 // Each detection that the post has is one that it had before, unless this report was a fresh
 // answer.
 pub spec fn trusts_only_fresh(was: Post, post: Post, report: Report, now: Duration) -> Bool {
-  post.points.size <= was.points.size and every at, point in post.points {
+  post.points().size <= was.points().size and every at, point in post.points() {
     point.confirmed_by is none
-      or (point.confirmed_by == was.points[at].confirmed_by
-        and point.confirmed_at == was.points[at].confirmed_at)
-      or (is_fresh_answer(was.points[at], report, now) and point.confirmed_at == now)
+      or (point.confirmed_by == was.points()[at].confirmed_by
+        and point.confirmed_at == was.points()[at].confirmed_at)
+      or (is_fresh_answer(was.points()[at], report, now) and point.confirmed_at == now)
   }
 }
 
 // Each command whose answer a point awaits was awaited before, or has a number in `from..to`.
 pub spec fn awaits_only(was: Post, post: Post, from: Int, to: Int) -> Bool {
-  every at, point in post.points {
+  every at, point in post.points() {
     if point.awaited is some(number) {
-      from <= number < to or (at < was.points.size and was.points[at].awaited == number)
+      from <= number < to or (at < was.points().size and was.points()[at].awaited == number)
     }
   }
 }
 
 // Whether the report takes a detection from a route that's setting or clear.
 pub spec fn loses_detection(post: Post, report: Report) -> Bool {
-  post.stage is :setting | :cleared and any point in post.points { is_bad_news(point, report) }
+  post.is_setting_or_clear() and any point in post.points() { is_bad_news(point, report) }
 }
 
 // Whether its signal has been told to clear, on a detection that has since run out.
 pub spec fn has_silent_point(post: Post, now: Duration, timing: Timing) -> Bool {
-  post.stage is :cleared and any point in post.points { is_too_old(point, now, timing) }
+  post.stage() is :cleared and any point in post.points() { is_too_old(point, now, timing) }
 }
 
 // Whether its route has been stopped, and the command for danger has yet to be sent.
 pub spec fn owes_danger(post: Post) -> Bool {
-  post.stage is :passing | :holding | :releasing
+  post.stage() is :passing | :holding | :releasing
     and post.signal.due == 0s
     and post.signal.attempts == 0
     and post.signal.awaited is none
@@ -205,12 +228,11 @@ pub spec fn owes_danger(post: Post) -> Bool {
 
 // Whether its route was setting or clear, and has been stopped with nothing released.
 pub spec fn has_just_stopped(was: Post, post: Post) -> Bool {
-  was.stage is :setting | :cleared
-    and post.stage is :passing | :holding
+  was.is_setting_or_clear()
+    and post.stage() is :passing | :holding
     and owes_danger(post)
-    and post.route == was.route
-    and post.passed == was.passed
-    and identical(post.points, was.points)
+    and keeps_track(was, post)
+    and identical(post.points(), was.points())
     and post.has_alarm == was.has_alarm
     and post.springs == was.springs
     and post.signal.name == was.signal.name
@@ -219,15 +241,15 @@ pub spec fn has_just_stopped(was: Post, post: Post) -> Bool {
 
 // Whether its route is setting or clear over any of these points and sections.
 pub spec fn is_set_over(post: Post, parts: Map<Text, Text>) -> Bool {
-  post.stage is :setting | :cleared
-    and post.route is some(route)
+  post.is_setting_or_clear()
+    and post.route() is some(route)
     and ((any need in route.needs { parts.has(need.point) })
       or any section in route.sections { parts.has(section) })
 }
 
 // Whether its route is setting or clear over a section that wasn't last found vacant.
 pub spec fn is_obstructed(post: Post, sections: Map<Text, Section>) -> Bool {
-  post.stage is :setting | :cleared and post.route is some(route) and any name in route.sections {
+  post.is_setting_or_clear() and post.route() is some(route) and any name in route.sections {
     not (sections.get(name) is some(section) and section.occupancy is :vacant)
   }
 }
@@ -239,7 +261,7 @@ pub spec fn is_route_vacant(
   now: Duration,
   timing: Timing,
 ) -> Bool {
-  post.route is some(route) and every name in route.sections {
+  post.route() is some(route) and every name in route.sections {
     sections.get(name) is some(section) and counts_as_vacant(section, now, timing)
   }
 }
@@ -248,13 +270,13 @@ pub spec fn is_route_vacant(
 pub spec fn calls_for(post: Post, output: Output) -> Bool {
   match output {
     :set(signal, :shows(:clear), _) => {
-      post.stage is :cleared
+      post.stage() is :cleared
         and signal == post.signal.name
-        and every point in post.points { not has_missed_check(point) }
+        and every point in post.points() { not has_missed_check(point) }
     }
     :set(name, :lies(position), _) => {
-      post.stage is :setting
-        and any point in post.points { point.name == name and point.wanted == :lies(position) }
+      post.stage() is :setting
+        and any point in post.points() { point.name == name and point.wanted == :lies(position) }
     }
     else => false
   }
@@ -263,66 +285,79 @@ pub spec fn calls_for(post: Post, output: Output) -> Bool {
 // Nothing is known of a signal at first, so it's sent to danger.
 pub fn Post.new(signal: Str) -> Post { Post { signal: Device.new(signal, :shows(:danger)) } }
 
-pub fn Post.has_route(self, name: Str) -> Bool { @route is some(route) and route.name == name }
+pub fn Post.has_route(self, name: Str) -> Bool {
+  @reservation is some(reserved) and reserved.route.name == name
+}
 
 pub fn Post.holds(self, part: Str) -> Bool {
-  route = @route else return false
-  route.sections[@passed..].has(part)
-    or route.needs.any(need => need.point == part and need.section_at >= @passed)
+  reserved = @reservation else return false
+  reserved.route.sections[reserved.passed..].has(part)
+    or reserved.route.needs.any(need => need.point == part and need.section_at >= reserved.passed)
 }
 
 pub fn Post.is_at_danger(self) -> Bool {
   @signal.wanted == :shows(:danger) and @signal.is_confirmed()
 }
 
-pub fn Post.is_available(self) -> Bool { @stage is :free and @is_at_danger() }
+pub fn Post.is_available(self) -> Bool { @reservation is none and @is_at_danger() }
 
-// Whether its points are being moved and checked.
-fn Post.is_working_points(self) -> Bool { @stage is :setting | :cleared }
+// Whether the route is setting or clear. Only then are its points moved and checked, and only then
+// can bad news from them, from a section or from an alarm stop it.
+fn Reservation.is_active(self) -> Bool { @stage is :setting | :cleared }
+
+fn Post.has_active_route(self) -> Bool { @reservation is some(reserved) and reserved.is_active() }
 
 // Whether its signal has yet to confirm a command for danger, counting one that a deadline is about
 // to call for. A train could then be heading for any track beyond it.
 pub fn Post.is_in_doubt(self, now: Duration, timing: Timing) -> Bool {
-  if not @is_working_points() { return not @is_at_danger() }
-  @signal.is_exhausted(now, timing) or @points.any(point => point.is_exhausted(now, timing))
+  if @reservation is some(reserved) and reserved.is_active() {
+    @signal.is_exhausted(now, timing)
+      or reserved.points.any(point => point.is_exhausted(now, timing))
+  } else {
+    not @is_at_danger()
+  }
 }
 
 // When `advance` next has something to do.
 pub fn Post.due(self) -> Duration? {
   claim is_in_time_for(result, @signal.due)
-  claim if @stage is :setting | :cleared {
-    every point in @points { is_in_time_for(result, point.due) }
+  claim if @is_setting_or_clear() {
+    every point in @points() { is_in_time_for(result, point.due) }
   }
 
-  if not @is_working_points() { return @signal.due }
   var earliest = @signal.due
-  for point in @points { earliest = device.earlier(earliest, point.due) }
+  if @reservation is some(reserved) and reserved.is_active() {
+    for point in reserved.points { earliest = device.earlier(earliest, point.due) }
+  }
+
   earliest
 }
 
 pub fn Post.reserve(edit self, route: Route, edit outbox: Outbox) {
   require @is_available()
-  claim @route == route
+  claim @route() == route
   claim if is_harmless(old outbox.unsent) { is_harmless(outbox.unsent) }
 
   // No detection is left over from an earlier route.
-  claim every point in @points { point.confirmed_by is none and point.awaited is none }
-  claim every point in @points { point.attempts == 0 }
+  claim every point in @points() { point.confirmed_by is none and point.awaited is none }
+  claim every point in @points() { point.attempts == 0 }
 
-  @stage = :setting
-  @route = route
-  @passed = 0
+  points = route.needs.map(need => Device.new(need.point, :lies(need.position)))
+  @reservation = Reservation { route, points }
   @springs = 0
-  @points = route.needs.map(need => Device.new(need.point, :lies(need.position)))
-  tell(@route, :setting, edit outbox)
+  outbox.tell(route.name, :setting)
 }
 
 // Gives up the route, if there is one, and tries again if the signal has failed to go to danger.
 pub fn Post.cancel(edit self, reason: Reason, edit outbox: Outbox) {
-  claim @route == old @route and @passed == old @passed and @stage is :free | :releasing
+  claim keeps_track(old self, self) and @stage() is none | :releasing
   claim if is_harmless(old outbox.unsent) { is_harmless(outbox.unsent) }
 
-  if @stage is :free | :releasing { @retry() } else { @stop(:releasing, reason, edit outbox) }
+  if edit @reservation is some(reserved) and reserved.stage is not :releasing {
+    reserved.stop(:releasing, reason, edit @signal, edit outbox)
+  } else {
+    @retry()
+  }
 }
 
 // Cancels the route, and from now on goes by the vacancy that's known. That may release a route
@@ -334,8 +369,8 @@ pub fn Post.shut_down(
   timing: Timing,
   edit outbox: Outbox,
 ) {
-  claim @stage is :free | :releasing and @passed == old @passed
-  claim @route == old @route or (@route is none and is_being_released(old self))
+  claim @stage() is none | :releasing
+  claim keeps_track(old self, self) or (@route() is none and is_being_released(old self))
   claim releases_safely(old self, self, sections, now, timing)
   claim if owes_danger(old self) { owes_danger(self) }
   claim @has_alarm == old @has_alarm
@@ -348,7 +383,7 @@ pub fn Post.shut_down(
 
 // Gives a signal that has failed to go to danger another round of attempts.
 pub fn Post.retry(edit self) {
-  claim @route == old @route and @passed == old @passed
+  claim keeps_track(old self, self)
 
   // A round that has ended is started again, and one that's under way is left alone.
   claim if (old @signal).has_given_up() {
@@ -371,21 +406,24 @@ pub fn Post.hear(
 ) {
   // Only a confirmation of danger releases the route. It does if the route was given up or taken by
   // a train, and has no section to wait for.
-  claim if old @stage is :passing | :releasing and confirms_danger(old self, report, now) {
-    @route is none
-      or (@route == old @route
-        and @passed >= old @passed
-        and @route is some(route)
-        and route.sections.size > @passed + 1)
+  claim if (old self).stage() is :passing | :releasing and confirms_danger(old self, report, now) {
+    @route() is none
+      or (@route() == (old self).route()
+        and @passed() >= (old self).passed()
+        and @route() is some(route)
+        and route.sections.size > @passed() + 1)
   } else {
-    @route == old @route and @passed == old @passed
+    keeps_track(old self, self)
   }
 
-  claim if confirms_danger(old self, report, now) and old @stage is not :setting { @is_at_danger() }
+  claim if confirms_danger(old self, report, now) and (old self).stage() is not :setting {
+    @is_at_danger()
+  }
+
   claim releases_safely(old self, self, sections, now, timing)
 
   // No check that has been sent so far is fresh enough for the route to go.
-  claim if old @stage is :releasing and confirms_danger(old self, report, now) {
+  claim if (old self).stage() is :releasing and confirms_danger(old self, report, now) {
     @first_fresh_check >= old outbox.next_number
   }
 
@@ -400,19 +438,20 @@ pub fn Post.hear(
 
   // A lost detection stops the route, and the next `advance` sends the signal to danger.
   claim if loses_detection(old self, report) {
-    @stage is :holding and identical(@signal, Device.new(old @signal.name, :shows(:danger)))
+    @stage() is :holding and identical(@signal, Device.new(old @signal.name, :shows(:danger)))
   }
 
   claim if is_harmless(old outbox.unsent) { is_harmless(outbox.unsent) }
 
   is_spring = @is_at_danger() and @signal.is_lost_by(report)
-  is_loss = @signal.is_lost_by(report) or @points.any(point => point.is_lost_by(report))
-  if @is_working_points() and is_loss {
-    @stop(:holding, :lost(report.device), edit outbox)
+  if edit @reservation is some(reserved)
+      and reserved.is_active()
+      and (@signal.is_lost_by(report) or reserved.points.any(point => point.is_lost_by(report))) {
+    reserved.stop(:holding, :lost(report.device), edit @signal, edit outbox)
   } else if report.device == @signal.name {
     @hear_signal(report, sections, now, timing, edit outbox)
-  } else if @is_working_points() {
-    for edit point in @points { point.hear(report, now, timing) }
+  } else if edit @reservation is some(reserved) and reserved.is_active() {
+    for edit point in reserved.points { point.hear(report, now, timing) }
   }
 
   if not is_spring { return }
@@ -428,7 +467,7 @@ fn Post.hear_signal(
   timing: Timing,
   edit outbox: Outbox,
 ) {
-  proved require not (@is_working_points() and @signal.is_lost_by(report))
+  proved require not (@is_setting_or_clear() and @signal.is_lost_by(report))
 
   is_confirmation = @signal.is_confirmed_by(report, now)
   @signal.hear(report, now, timing)
@@ -439,14 +478,15 @@ fn Post.hear_signal(
     @springs = 0
   }
 
-  match @stage {
-    :free | :setting => {}
-    :cleared => tell(@route, :clear, edit outbox)
-    :holding => tell(@route, :held, edit outbox)
+  reserved = @reservation else return
+  match reserved.stage {
+    :setting => {}
+    :cleared => outbox.tell(reserved.route.name, :clear)
+    :holding => outbox.tell(reserved.route.name, :held)
     :passing | :releasing => {
       @first_fresh_check = outbox.next_number
       @release(sections, now, timing, edit outbox)
-      if @stage is not :free { tell(@route, :held, edit outbox) }
+      if @reservation is some(left) { outbox.tell(left.route.name, :held) }
     }
   }
 }
@@ -454,9 +494,9 @@ fn Post.hear_signal(
 // The sections that have to be vacant before a route that has been given up can go. A train may
 // stand in the last.
 pub fn Post.sections_to_vacate(self) -> [Text] {
-  if @stage is not :releasing { return [] }
-  route = @route else panic("only a free post has no route")
-  route.sections[@passed..max(route.sections.size - 1, 0)]
+  reserved = @reservation else return []
+  if reserved.stage is not :releasing { return [] }
+  reserved.route.sections[reserved.passed..max(reserved.route.sections.size - 1, 0)]
 }
 
 // Those of them that a train could have run on to from this section.
@@ -469,9 +509,9 @@ pub fn Post.sections_to_vacate_after(self, section: Str) -> [Text] {
 // The last section of a route that has been given up. The release doesn't wait for it, so a train
 // may be there unreported.
 pub fn Post.section_to_doubt(self) -> Text? {
-  if @stage is not :releasing { return none }
-  route = @route else panic("only a free post has no route")
-  route.sections.last()
+  reserved = @reservation else return none
+  if reserved.stage is not :releasing { return none }
+  reserved.route.sections.last()
 }
 
 // Releases as much of a stopped route as its signal and its sections allow.
@@ -484,52 +524,59 @@ pub fn Post.release(
 ) {
   claim releases_safely(old self, self, sections, now, timing)
   claim waits_only_for_sections(self)
-  claim old @stage is :passing or @passed == old @passed
   claim is_being_released(old self) or identical(self, old self)
-  claim identical(@signal, old @signal) and @has_alarm == old @has_alarm and @passed >= old @passed
-  claim (@route is none and @points.is_empty())
-    or identical(self, Post { ..old self, passed: @passed })
+  claim identical(@signal, old @signal) and @has_alarm == old @has_alarm
+
+  // A route that stays has at most passed some more sections, and only behind a train.
+  claim if @reservation is some(left) {
+    old @reservation is some(reserved)
+      and identical(self, Post {
+        ..old self,
+        reservation: Reservation { ..reserved, passed: left.passed },
+      })
+      and left.passed >= reserved.passed
+      and (reserved.stage is :passing or left.passed == reserved.passed)
+  }
+
   claim if is_harmless(old outbox.unsent) { is_harmless(outbox.unsent) }
 
-  if @stage is not :passing | :releasing or not @is_at_danger() { return }
-  route = @route else panic("only a free post has no route")
-  if @stage is :passing {
-    while route.sections.get(@passed + 1) is some(next) {
-      name = route.sections[@passed]
+  if not @is_at_danger() { return }
+  edit reserved = @reservation else return
+  if reserved.stage is not :passing | :releasing { return }
+  if reserved.stage is :passing {
+    while reserved.route.sections.get(reserved.passed + 1) is some(next) {
+      name = reserved.route.sections[reserved.passed]
       if not sections[name].is_vacant(now, timing) or not sections[next].was_entered { return }
-      outbox.tell(route.name, :passed(name))
-      @passed += 1
+      outbox.tell(reserved.route.name, :passed(name))
+      reserved.passed += 1
     }
   } else if not @is_known_vacant(sections, now, timing) {
     return
   }
 
-  tell(@route, :released, edit outbox)
-  @stage = :free
-  @route = none
-  @points = []
+  if @reservation.take() is some(ended) { outbox.tell(ended.route.name, :released) }
 }
 
 // Whether each section to vacate is vacant. A train may have passed the signal just before it went
 // to danger, or have come from an earlier section just before that turned vacant, so an older check
 // won't do. But a shutdown sends no new ones.
 fn Post.is_known_vacant(self, sections: Map<Text, Section>, now: Duration, timing: Timing) -> Bool {
-  claim if result and @stage is :releasing and @route is some(route) {
-    every at in @passed..route.sections.size - 1 {
+  claim if result and @stage() is :releasing and @route() is some(route) {
+    every at in @passed()..route.sections.size - 1 {
       sections.get(route.sections[at]) is some(section)
         and counts_as_vacant(section, now, timing)
-        and (@is_shutting_down or is_freshly_checked(self, route, at, sections))
+        and (@is_shutting_down or is_freshly_checked(self, route, @passed(), at, sections))
     }
   }
 
   var first_fresh = @first_fresh_check
   for done, name in @sections_to_vacate() {
     invariant first_fresh >= @first_fresh_check
-    invariant if @route is some(route) {
-      every at in @passed..@passed + done {
+    invariant if @route() is some(route) {
+      every at in @passed()..@passed() + done {
         sections.get(route.sections[at]) is some(behind)
           and first_fresh >= behind.vacant_from
-          and (@is_shutting_down or is_freshly_checked(self, route, at, sections))
+          and (@is_shutting_down or is_freshly_checked(self, route, @passed(), at, sections))
       }
     }
 
@@ -551,36 +598,37 @@ pub fn Post.stop_unless_vacant(edit self, sections: Map<Text, Section>, edit out
   }
 
   // The route is held, unless a train has entered it past a signal that was told to clear.
-  claim if @stage is :passing and old @stage is not :passing {
-    old @stage is :cleared
-      and @route is some(reserved)
+  claim if @stage() is :passing and (old self).stage() is not :passing {
+    (old self).stage() is :cleared
+      and @route() is some(reserved)
       and reserved.sections.first() is some(first)
       and sections.get(first)?.occupancy == :occupied
   }
 
   claim if is_harmless(old outbox.unsent) { is_harmless(outbox.unsent) }
 
-  if not @is_working_points() { return }
-  route = @route else panic("only a free post has no route")
-  at = route.sections.find_where(name => sections[name].occupancy is not :vacant) else return
-  section = sections[route.sections[at]]
+  edit reserved = @reservation else return
+  if not reserved.is_active() { return }
+  at = reserved.route.sections.find_where(name => sections[name].occupancy is not :vacant)
+    else return
+  section = sections[reserved.route.sections[at]]
   if section.occupancy is not :occupied {
-    @stop(:holding, :lost(section.name), edit outbox)
-  } else if at == 0 and @stage is :cleared {
-    @stop(:passing, :train, edit outbox)
+    reserved.stop(:holding, :lost(section.name), edit @signal, edit outbox)
+  } else if at == 0 and reserved.stage is :cleared {
+    reserved.stop(:passing, :train, edit @signal, edit outbox)
   } else {
-    @stop(:holding, :occupied(section.name), edit outbox)
+    reserved.stop(:holding, :occupied(section.name), edit @signal, edit outbox)
   }
 }
 
 // Whether its signal's last attempt to go to danger has run out.
 pub fn Post.is_alarm_due(self, now: Duration, timing: Timing) -> Bool {
-  not @is_working_points() and @signal.is_exhausted(now, timing)
+  not @has_active_route() and @signal.is_exhausted(now, timing)
 }
 
 // Gives up on the signal, and says so.
 pub fn Post.raise_alarm(edit self, edit outbox: Outbox) {
-  proved require not @is_working_points() and not @signal.is_confirmed()
+  proved require not @is_setting_or_clear() and not @signal.is_confirmed()
   claim @has_alarm and @signal.has_given_up()
   claim every now: Duration {
     every timing: Timing { not @is_alarm_due(now, timing) }
@@ -596,21 +644,26 @@ pub fn Post.raise_alarm(edit self, edit outbox: Outbox) {
 // Stops and holds a route that's setting or clear over any of these points and sections. Each comes
 // with the signal under an alarm that it's beyond.
 pub fn Post.stop_if_over(edit self, closed: Map<Text, Text>, edit outbox: Outbox) {
-  claim @route == old @route and @passed == old @passed
+  claim keeps_track(old self, self)
   claim if is_set_over(old self, closed) {
-    @stage is :holding and has_just_stopped(old self, self)
+    @stage() is :holding and has_just_stopped(old self, self)
   } else {
     identical(self, old self)
   }
 
   claim if is_harmless(old outbox.unsent) { is_harmless(outbox.unsent) }
 
-  if not @is_working_points() { return }
-  route = @route else panic("only a free post has no route")
-  if route.needs.find_where(need => closed.has(need.point)) is some(at) {
-    @stop(:holding, :alarm(closed[route.needs[at].point]), edit outbox)
-  } else if route.sections.find_where(section => closed.has(section)) is some(at) {
-    @stop(:holding, :alarm(closed[route.sections[at]]), edit outbox)
+  edit reserved = @reservation else return
+  if not reserved.is_active() { return }
+  if reserved.route.needs.find_where(need => closed.has(need.point)) is some(at) {
+    reserved.stop(
+      :holding,
+      :alarm(closed[reserved.route.needs[at].point]),
+      edit @signal,
+      edit outbox,
+    )
+  } else if reserved.route.sections.find_where(section => closed.has(section)) is some(at) {
+    reserved.stop(:holding, :alarm(closed[reserved.route.sections[at]]), edit @signal, edit outbox)
   }
 }
 
@@ -625,7 +678,7 @@ pub fn Post.advance(
   edit outbox: Outbox,
 ) {
   proved require not @is_alarm_due(now, timing)
-  claim @route == old @route and @passed == old @passed
+  claim keeps_track(old self, self)
 
   // It only adds messages. A clear is for its own signal, with every point detected, and a move is
   // for one of its own points, behind a signal that's at danger.
@@ -638,8 +691,8 @@ pub fn Post.advance(
   claim awaits_only(old self, self, old outbox.next_number, outbox.next_number)
 
   // Each check that's due goes out, whether or not input is waiting, unless the route is stopped.
-  claim if @stage is :setting | :cleared {
-    every point in old @points {
+  claim if @is_setting_or_clear() {
+    every point in (old self).points() {
       if point.is_confirmed() and point.is_due(now) { asks(outbox.unsent, point.name) }
     }
   }
@@ -652,7 +705,7 @@ pub fn Post.advance(
 
   // A signal that has just been sent back to danger gets its command now.
   claim if now >= 0s { not owes_danger(self) }
-  claim if old @stage is :passing | :holding | :releasing
+  claim if (old self).stage() is :passing | :holding | :releasing
       and old @signal.is_due(now)
       and old @signal.attempts == 0
       and not (old @signal).is_confirmed() {
@@ -661,15 +714,15 @@ pub fn Post.advance(
   }
 
   // Only a signal that was already in doubt is left waiting to confirm danger.
-  claim (old self).is_in_doubt(now, timing) or @stage is :cleared or @is_at_danger()
+  claim (old self).is_in_doubt(now, timing) or @stage() is :cleared or @is_at_danger()
 
   // It never gives up on the signal. That's for `raise_alarm`, which says so.
   claim @signal.has_given_up() == (old @signal).has_given_up()
   claim keeps_round(old self, self)
 
-  if @is_working_points() { @stop_if_exhausted(now, timing, edit outbox) }
-  if @is_working_points() {
-    for edit point in @points {
+  @stop_if_exhausted(now, timing, edit outbox)
+  if edit @reservation is some(reserved) and reserved.is_active() {
+    for edit point in reserved.points {
       if is_caught_up or point.is_confirmed() { point.advance(now, timing, edit outbox) }
     }
   }
@@ -679,49 +732,52 @@ pub fn Post.advance(
     if needs_permission(outbox.unsent[at]) {
       is_caught_up
         and calls_for(self, outbox.unsent[at])
-        and @stage is :setting
-        and any point in @points { not point.is_confirmed() }
+        and @stage() is :setting
+        and any point in @points() { not point.is_confirmed() }
     }
   }
 
-  if @is_working_points() and not is_caught_up { return }
-  may_clear = @points.all(point => point.is_answering())
-  if @stage is :setting and may_clear {
-    @stage = :cleared
-    @signal = Device.new(@signal.name, :shows(:clear))
+  if edit @reservation is some(reserved) and reserved.is_active() {
+    if not is_caught_up { return }
+    may_clear = reserved.points.all(point => point.is_answering())
+    if reserved.stage is :setting and may_clear {
+      reserved.stage = :cleared
+      @signal = Device.new(@signal.name, :shows(:clear))
+    } else if reserved.stage is :cleared and not may_clear {
+      @signal.skip_attempt(now, timing)
+      return
+    }
   }
 
-  if @stage is :cleared and not may_clear {
-    @signal.skip_attempt(now, timing)
-  } else {
-    @signal.advance(now, timing, edit outbox)
-  }
+  @signal.advance(now, timing, edit outbox)
 }
 
 fn Post.stop_if_exhausted(edit self, now: Duration, timing: Timing, edit outbox: Outbox) {
-  proved require @is_working_points()
-
-  silent = @points.find_where(point => point.is_confirmed() and point.is_exhausted(now, timing))
+  edit reserved = @reservation else return
+  if not reserved.is_active() { return }
+  silent =
+    reserved.points.find_where(point => point.is_confirmed() and point.is_exhausted(now, timing))
   if silent is some(at) {
-    @stop(:holding, :lost(@points[at].name), edit outbox)
-  } else if @points.find_where(point => point.is_exhausted(now, timing)) is some(at) {
-    @stop(:releasing, :timeout(@points[at].name), edit outbox)
+    reserved.stop(:holding, :lost(reserved.points[at].name), edit @signal, edit outbox)
+  } else if reserved.points.find_where(point => point.is_exhausted(now, timing)) is some(at) {
+    reserved.stop(:releasing, :timeout(reserved.points[at].name), edit @signal, edit outbox)
   } else if @signal.is_exhausted(now, timing) {
-    @stop(:releasing, :timeout(@signal.name), edit outbox)
+    reserved.stop(:releasing, :timeout(@signal.name), edit @signal, edit outbox)
   }
 }
 
-// Sends the signal to danger. Even if it was there already, it has to confirm that afresh.
-fn Post.stop(edit self, next: Stage, reason: Reason, edit outbox: Outbox) {
-  proved require @stage is not :free | :releasing and next is :passing | :holding | :releasing
-  proved require next is :releasing or @stage is :setting | :cleared
+// Sends the route's signal to danger. Even if it was there already, it has to confirm that afresh.
+fn Reservation.stop(
+  edit self,
+  next: Stage,
+  reason: Reason,
+  edit signal: Device,
+  edit outbox: Outbox,
+) {
+  proved require @stage is not :releasing and next is :passing | :holding | :releasing
+  proved require next is :releasing or @is_active()
 
   @stage = next
-  @signal = Device.new(@signal.name, :shows(:danger))
-  tell(@route, :stopping(reason), edit outbox)
-}
-
-fn tell(reserved: Route?, progress: Progress, edit outbox: Outbox) {
-  route = reserved else panic("only a free post has no route")
-  outbox.tell(route.name, progress)
+  signal = Device.new(signal.name, :shows(:danger))
+  outbox.tell(@route.name, :stopping(reason))
 }

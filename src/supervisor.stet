@@ -9,7 +9,8 @@ import ./outbox { Outbox, is_harmless, needs_permission, orders }
 import ./post {
   Post, awaits_only, calls_for, confirms_danger, has_just_stopped, has_silent_point,
   is_being_released, is_obstructed, is_route_vacant, is_set_over, keeps_count, keeps_round,
-  loses_detection, owes_danger, releases_safely, trusts_only_fresh, waits_only_for_sections,
+  keeps_track, loses_detection, owes_danger, releases_safely, trusts_only_fresh,
+  waits_only_for_sections,
 }
 import ./section {
   Section, awaits_new_check, counts_as_vacant, ends_vacancy, gains_no_vacancy,
@@ -34,24 +35,24 @@ pub type Supervisor {
   claim every signal in @layout.signals { @posts.has(signal) }
   claim every signal, post in @posts { post.signal.name == signal and @layout.signals.has(signal) }
   claim every _, post in @posts {
-    if post.route is some(route) { @layout.routes.get(route.name) == route }
+    if post.route() is some(route) { @layout.routes.get(route.name) == route }
   }
   claim every name, section in @sections { section.name == name and @layout.sections.has(name) }
   // A route is only ever at its own signal's post, so two can't hold one signal.
   claim every signal, post in @posts {
-    if post.route is some(route) { route.signal == signal }
+    if post.route() is some(route) { route.signal == signal }
   }
   claim every signal, post in @posts {
-    if post.route is some(route) {
+    if post.route() is some(route) {
       every need in route.needs {
-        need.section_at < post.passed or @last_holder.get(need.point) == signal
+        need.section_at < post.passed() or @last_holder.get(need.point) == signal
       }
     }
   }
   claim every signal, post in @posts {
-    if post.route is some(route) {
+    if post.route() is some(route) {
       every at, section in route.sections {
-        at < post.passed or @last_holder.get(section) == signal
+        at < post.passed() or @last_holder.get(section) == signal
       }
     }
   }
@@ -64,7 +65,7 @@ pub type Supervisor {
   claim every _, post in @posts { post.springs <= @timing.attempts or post.has_alarm }
   // No route is setting or clear over track beyond a signal that's under an alarm.
   claim every _, post in @posts {
-    if post.stage is :setting | :cleared { not runs_beyond_alarm(@layout, @posts, post.route) }
+    if post.is_setting_or_clear() { not runs_beyond_alarm(@layout, @posts, post.route()) }
   }
   // Nor is one over a section that's occupied, lost or yet to answer.
   claim every _, post in @posts { not is_obstructed(post, @sections) }
@@ -72,7 +73,7 @@ pub type Supervisor {
   claim every _, post in @posts { waits_only_for_sections(post) }
   // In a shutdown, every route has been given up, and no other can follow.
   claim if @is_shutting_down {
-    @waiting.is_empty() and every _, post in @posts { post.stage is :free | :releasing }
+    @waiting.is_empty() and every _, post in @posts { post.stage() is none | :releasing }
   }
   claim @is_shutting_down or every _, post in @posts { not post.is_shutting_down }
   // Only a report makes a section vacant, or changes the record of when it turned so.
@@ -97,7 +98,7 @@ pub type Supervisor {
   // One is owed as soon as a route is stopped, whatever stops it.
   claim every method except [advance, advance_posts] {
     every signal, was in old @posts {
-      if was.stage is :setting | :cleared and @posts[signal].stage != was.stage {
+      if was.is_setting_or_clear() and @posts[signal].stage() != was.stage() {
         owes_danger(@posts[signal])
       }
     }
@@ -106,7 +107,7 @@ pub type Supervisor {
   // if it's sent there later in the same step.
   claim every method {
     every signal, was in old @posts {
-      if route_from(self, signal) is some(route) and was.route != route {
+      if route_from(self, signal) is some(route) and was.route() != route {
         is_protected(self, route)
       }
     }
@@ -120,8 +121,8 @@ pub proof fn points_are_never_shared(supervisor: Supervisor, first: Text, second
     every mine in one.needs {
       every theirs in other.needs {
         mine.point != theirs.point
-          or mine.section_at < supervisor.posts[first].passed
-          or theirs.section_at < supervisor.posts[second].passed
+          or mine.section_at < supervisor.posts[first].passed()
+          or theirs.section_at < supervisor.posts[second].passed()
       }
     }
   }
@@ -132,8 +133,8 @@ pub proof fn sections_are_never_shared(supervisor: Supervisor, first: Text, seco
   claim if first != second
       and route_from(supervisor, first) is some(one)
       and route_from(supervisor, second) is some(other) {
-    every mine in supervisor.posts[first].passed..one.sections.size {
-      every theirs in supervisor.posts[second].passed..other.sections.size {
+    every mine in supervisor.posts[first].passed()..one.sections.size {
+      every theirs in supervisor.posts[second].passed()..other.sections.size {
         one.sections[mine] != other.sections[theirs]
       }
     }
@@ -145,7 +146,7 @@ pub spec fn keeps_numbers_apart(supervisor: Supervisor, outbox: Outbox) -> Bool 
   opaque
   (every number in supervisor.moves.numbers { number < outbox.next_number })
     and every _, post in supervisor.posts {
-      every point in post.points {
+      every point in post.points() {
         if point.awaited is some(number) {
           number < outbox.next_number and not supervisor.moves.numbers.has(number)
         }
@@ -163,7 +164,7 @@ pub proof fn moves_give_no_detection(
   require keeps_numbers_apart(supervisor, outbox)
   require report.number is some(number) and supervisor.moves.numbers.has(number)
   claim every _, post in supervisor.posts {
-    every point in post.points { not is_fresh_answer(point, report, now) }
+    every point in post.points() { not is_fresh_answer(point, report, now) }
   }
 }
 
@@ -188,7 +189,7 @@ spec fn is_free_to_move(supervisor: Supervisor, point: Text, now: Duration) -> B
     and not is_beyond_alarm(supervisor.layout, supervisor.posts, point)
     and (every signal, post in supervisor.posts {
       if is_beyond(supervisor.layout, point, signal) {
-        post.stage is :cleared or shows_danger(post)
+        post.stage() is :cleared or shows_danger(post)
       }
     })
     and if supervisor.layout.section_of.get(point) is some(name) {
@@ -201,9 +202,9 @@ spec fn is_free_to_move(supervisor: Supervisor, point: Text, now: Duration) -> B
 // Whether any route holds this point or section.
 spec fn is_held(posts: Map<Text, Post>, part: Text) -> Bool {
   any _, post in posts {
-    post.route is some(route)
-      and ((any need in route.needs { need.point == part and need.section_at >= post.passed })
-        or any at, section in route.sections { section == part and at >= post.passed })
+    post.route() is some(route)
+      and ((any need in route.needs { need.point == part and need.section_at >= post.passed() })
+        or any at, section in route.sections { section == part and at >= post.passed() })
   }
 }
 
@@ -221,15 +222,15 @@ spec fn may_send_for_routes(supervisor: Supervisor, output: Output, now: Duratio
         and not runs_beyond_alarm(
           supervisor.layout,
           supervisor.posts,
-          supervisor.posts[signal].route,
+          supervisor.posts[signal].route(),
         )
     }
     :set(point, :lies(position), _) => any _, post in supervisor.posts {
-      post.stage is :setting
+      post.stage() is :setting
         and not is_beyond_alarm(supervisor.layout, supervisor.posts, point)
         and shows_danger(post)
         and is_route_vacant(post, supervisor.sections, now, supervisor.timing)
-        and post.route is some(route)
+        and post.route() is some(route)
         and any need in route.needs { need.point == point and need.position == position }
     }
     else => true
@@ -247,17 +248,17 @@ spec fn runs_beyond_alarm(junction: Layout, posts: Map<Text, Post>, reserved: Ro
 
 spec fn is_fully_detected(supervisor: Supervisor, signal: Text, now: Duration) -> Bool {
   supervisor.posts.get(signal) is some(post)
-    and post.stage is :cleared
-    and post.route is some(route)
+    and post.stage() is :cleared
+    and post.route() is some(route)
     and route.signal == signal
     and supervisor.layout.routes.get(route.name) == route
-    and post.points.size == route.needs.size
+    and post.points().size == route.needs.size
     and every at, need in route.needs {
-      post.points[at].name == need.point
-        and post.points[at].wanted == :lies(need.position)
-        and post.points[at].confirmed_by is not none
-        and not has_missed_check(post.points[at])
-        and not is_too_old(post.points[at], now, supervisor.timing)
+      post.points()[at].name == need.point
+        and post.points()[at].wanted == :lies(need.position)
+        and post.points()[at].confirmed_by is not none
+        and not has_missed_check(post.points()[at])
+        and not is_too_old(post.points()[at], now, supervisor.timing)
     }
 }
 
@@ -274,7 +275,7 @@ pub spec fn orders_danger(supervisor: Supervisor, outputs: [Output], now: Durati
 // Whether the messages send to danger the signal of each route that an alarm has just stopped.
 pub spec fn closes_track(was: Supervisor, now: Supervisor, outputs: [Output]) -> Bool {
   every signal, post in was.posts {
-    if post.stage is :setting | :cleared and runs_beyond_alarm(now.layout, now.posts, post.route) {
+    if post.is_setting_or_clear() and runs_beyond_alarm(now.layout, now.posts, post.route()) {
       orders(outputs, signal, :danger)
     }
   }
@@ -289,7 +290,7 @@ pub spec fn protects_trains(
   now: Duration,
 ) -> Bool {
   every signal, post in was.posts {
-    if post.stage is :setting | :cleared {
+    if post.is_setting_or_clear() {
       is_route_vacant(post, decided.sections, now, decided.timing)
         or orders(outputs, signal, :danger)
     }
@@ -298,7 +299,7 @@ pub spec fn protects_trains(
 
 spec fn are_set_routes_vacant(supervisor: Supervisor, now: Duration) -> Bool {
   every _, post in supervisor.posts {
-    if post.stage is :setting | :cleared {
+    if post.is_setting_or_clear() {
       is_route_vacant(post, supervisor.sections, now, supervisor.timing)
     }
   }
@@ -313,7 +314,7 @@ pub spec fn owes_nothing(supervisor: Supervisor) -> Bool {
 spec fn is_protected(supervisor: Supervisor, route: Route) -> Bool {
   every signal, post in supervisor.posts {
     if runs_beyond(supervisor.layout, route, signal) {
-      post.stage is :cleared or shows_danger(post)
+      post.stage() is :cleared or shows_danger(post)
     }
   }
 }
@@ -329,8 +330,8 @@ spec fn is_out_of_doubt(supervisor: Supervisor, route: Route, now: Duration) -> 
 
 // Whether the report takes a section's vacancy from a route that's setting or clear.
 spec fn loses_vacancy(supervisor: Supervisor, post: Post, report: Report) -> Bool {
-  post.stage is :setting | :cleared
-    and post.route is some(route)
+  post.is_setting_or_clear()
+    and post.route() is some(route)
     and route.sections.has(report.device)
     and supervisor.sections.get(report.device) is some(section)
     and ends_vacancy(section, report)
@@ -346,13 +347,13 @@ spec fn keeps_vacancies(was: Supervisor, now: Supervisor) -> Bool {
 }
 
 spec fn route_from(supervisor: Supervisor, signal: Text) -> Route? {
-  if supervisor.posts.get(signal) is some(post) { post.route } else { none }
+  if supervisor.posts.get(signal) is some(post) { post.route() } else { none }
 }
 
 spec fn keeps_routes(was: Supervisor, now: Supervisor) -> Bool {
   every signal, post in was.posts {
-    post.route is none
-      or (route_from(now, signal) == post.route and now.posts[signal].passed == post.passed)
+    post.route() is none
+      or (route_from(now, signal) == post.route() and now.posts[signal].passed() == post.passed())
   }
 }
 
@@ -366,9 +367,9 @@ spec fn keeps_rule_for_releasing(was: Supervisor, after: Supervisor, now: Durati
 // Each route that was given up and has now been released leaves its last section to a new check.
 spec fn doubts_last_sections(was: Supervisor, after: Supervisor) -> Bool {
   every signal, post in was.posts {
-    if post.stage is :releasing
-        and route_from(after, signal) != post.route
-        and post.route is some(route)
+    if post.stage() is :releasing
+        and route_from(after, signal) != post.route()
+        and post.route() is some(route)
         and route.sections.last() is some(name) {
       after.sections.get(name) is some(section) and awaits_new_check(section)
     }
@@ -404,7 +405,7 @@ pub fn Supervisor.new(take junction: Layout, timing: Timing) -> Supervisor {
 pub fn Supervisor.handle(edit self, input: Input, now: Duration, edit outbox: Outbox) {
   // No input releases a route before its own signal's confirmation of danger.
   claim every signal, post in old @posts {
-    route_from(self, signal) == post.route
+    route_from(self, signal) == post.route()
       or is_being_released(post)
       or (input is :report(report) and confirms_danger(post, report, now))
   }
@@ -418,7 +419,7 @@ pub fn Supervisor.handle(edit self, input: Input, now: Duration, edit outbox: Ou
   // has sections to wait for.
   claim every signal, post in old @posts {
     if input is :report(report)
-        and post.stage is :releasing
+        and post.stage() is :releasing
         and confirms_danger(post, report, now) {
       succeeds and (route_from(self, signal) is none or is_being_released(@posts[signal]))
     }
@@ -434,7 +435,7 @@ pub fn Supervisor.handle(edit self, input: Input, now: Duration, edit outbox: Ou
   // A point's report reaches the route that holds it, so a loss always stops that route.
   claim every signal, post in old @posts {
     if input is :report(report) and loses_detection(post, report) {
-      succeeds and @posts[signal].stage is :holding and owes_danger(@posts[signal])
+      succeeds and @posts[signal].stage() is :holding and owes_danger(@posts[signal])
     }
   }
 
@@ -530,7 +531,7 @@ pub fn Supervisor.shut_down(edit self, now: Duration, edit outbox: Outbox) {
   claim if keeps_numbers_apart(old self, old outbox) { keeps_numbers_apart(self, outbox) }
   claim keeps_rule_for_releasing(old self, self, now)
   claim every signal, post in old @posts {
-    route_from(self, signal) == post.route or is_being_released(post)
+    route_from(self, signal) == post.route() or is_being_released(post)
   }
 
   claim if is_harmless(old outbox.unsent) { is_harmless(outbox.unsent) }
@@ -548,12 +549,12 @@ fn Supervisor.hear(edit self, report: Report, now: Duration, edit outbox: Outbox
   claim doubts_last_sections(old self, self)
   claim every signal, was in old @posts {
     if loses_detection(was, report) {
-      succeeds and @posts[signal].stage is :holding and owes_danger(@posts[signal])
+      succeeds and @posts[signal].stage() is :holding and owes_danger(@posts[signal])
     }
   }
 
   claim every signal, was in old @posts {
-    route_from(self, signal) == was.route
+    route_from(self, signal) == was.route()
       or is_being_released(was)
       or confirms_danger(was, report, now)
   }
@@ -586,13 +587,13 @@ fn Supervisor.hear_signal(edit self, report: Report, now: Duration, edit outbox:
   claim keeps_rule_for_releasing(old self, self, now)
   claim doubts_last_sections(old self, self)
   claim every signal, was in old @posts {
-    if was.stage is :releasing and confirms_danger(was, report, now) {
+    if was.stage() is :releasing and confirms_danger(was, report, now) {
       route_from(self, signal) is none or is_being_released(@posts[signal])
     }
   }
 
   claim every signal, was in old @posts {
-    route_from(self, signal) == was.route or confirms_danger(was, report, now)
+    route_from(self, signal) == was.route() or confirms_danger(was, report, now)
   }
 
   claim every signal, was in old @posts { trusts_only_fresh(was, @posts[signal], report, now) }
@@ -605,18 +606,14 @@ fn Supervisor.hear_signal(edit self, report: Report, now: Duration, edit outbox:
   post.hear(report, @sections, now, @timing, edit outbox)
   if post.has_alarm and not had_alarm {
     prove every signal, was in old @posts {
-      @posts[signal].route == was.route
-        and @posts[signal].passed == was.passed
-        and trusts_only_fresh(was, @posts[signal], report, now)
+      keeps_track(was, @posts[signal]) and trusts_only_fresh(was, @posts[signal], report, now)
     }
 
     stop_routes_beyond(Set.of([report.device]), @layout, edit @posts, edit outbox)
-    prove every signal, was in old @posts {
-      @posts[signal].route == was.route and @posts[signal].passed == was.passed
-    }
+    prove every signal, was in old @posts { keeps_track(was, @posts[signal]) }
 
     prove keeps_rule_for_releasing(old self, self, now)
-  } else if post.stage is :free and to_doubt is some(last) {
+  } else if post.reservation is none and to_doubt is some(last) {
     @sections[last].doubt(now, @timing)
     prove keeps_rule_for_releasing(old self, self, now)
   } else if is_confirmation {
@@ -640,7 +637,7 @@ fn Supervisor.hear_section(edit self, report: Report, now: Duration, edit outbox
   }
 
   claim every signal, was in old @posts {
-    route_from(self, signal) == was.route or is_being_released(was)
+    route_from(self, signal) == was.route() or is_being_released(was)
   }
 
   claim every signal, was in old @posts { trusts_only_fresh(was, @posts[signal], report, now) }
@@ -664,7 +661,7 @@ fn Supervisor.hear_section(edit self, report: Report, now: Duration, edit outbox
   edit post = @posts[signal]
   to_doubt = post.section_to_doubt()
   post.release(@sections, now, @timing, edit outbox)
-  if post.stage is :free and to_doubt is some(last) { @sections[last].doubt(now, @timing) }
+  if post.reservation is none and to_doubt is some(last) { @sections[last].doubt(now, @timing) }
 }
 
 // Raises alarms, reserves the waiting routes that can go ahead, and sends every command that's due.
@@ -697,19 +694,19 @@ pub fn Supervisor.advance(edit self, now: Duration, is_caught_up: Bool, edit out
   }
 
   prove every signal, was in old @posts {
-    if was.stage is :setting | :cleared and runs_beyond_alarm(@layout, @posts, was.route) {
+    if was.is_setting_or_clear() and runs_beyond_alarm(@layout, @posts, was.route()) {
       owes_danger(@posts[signal])
     }
   }
 
   prove every signal, was in old @posts {
-    if route_from(self, signal) is some(route) and was.route != route {
+    if route_from(self, signal) is some(route) and was.route() != route {
       is_out_of_doubt(self, route, now)
     }
   }
 
   prove every signal, was in old @posts {
-    if was.stage is :setting | :cleared {
+    if was.is_setting_or_clear() {
       is_route_vacant(was, @sections, now, @timing) or owes_danger(@posts[signal])
     }
   }
@@ -731,7 +728,7 @@ fn Supervisor.expire_sections(edit self, now: Duration, edit outbox: Outbox) {
   claim are_set_routes_vacant(self, now)
   claim every signal, was in old @posts {
     identical(@posts[signal], was)
-      or (@posts[signal].stage is :holding and has_just_stopped(was, @posts[signal]))
+      or (@posts[signal].stage() is :holding and has_just_stopped(was, @posts[signal]))
   }
 
   claim if is_harmless(old outbox.unsent) { is_harmless(outbox.unsent) }
@@ -825,11 +822,11 @@ fn Supervisor.raise_alarms(edit self, now: Duration, edit outbox: Outbox) {
   }
 
   prove every name, other in @posts {
-    if other.stage is :setting | :cleared { identical(other, (old @posts)[name]) }
+    if other.is_setting_or_clear() { identical(other, (old @posts)[name]) }
   }
 
   prove every _, other in @posts {
-    if other.stage is :setting | :cleared and other.route is some(route) {
+    if other.is_setting_or_clear() and other.route() is some(route) {
       every signal in raised { not runs_beyond(@layout, route, signal) }
     }
   }
@@ -845,11 +842,11 @@ fn stop_routes_beyond(
 ) {
   claim every name, post in posts {
     (old posts).get(name) is some(was)
-      and (identical(post, was) or (post.stage is :holding and has_just_stopped(was, post)))
+      and (identical(post, was) or (post.stage() is :holding and has_just_stopped(was, post)))
   }
 
   claim every _, post in posts {
-    if post.stage is :setting | :cleared and post.route is some(route) {
+    if post.is_setting_or_clear() and post.route() is some(route) {
       every signal in raised { not runs_beyond(junction, route, signal) }
     }
   }
@@ -860,7 +857,7 @@ fn stop_routes_beyond(
   for _, edit post in posts {
     invariant every name, other in posts {
       identical(other, (old posts)[name])
-        or (other.stage is :holding and has_just_stopped((old posts)[name], other))
+        or (other.stage() is :holding and has_just_stopped((old posts)[name], other))
     }
 
     invariant every name, other in posts { _rest.has(name) or not is_set_over(other, closed) }
@@ -871,13 +868,12 @@ fn stop_routes_beyond(
 
 // The post is as it was, or has given up on its signal, or has had its route stopped and held.
 spec fn is_same_but_for_alarms(was: Post, post: Post) -> Bool {
-  post.route == was.route
-    and post.passed == was.passed
+  keeps_track(was, post)
     and (identical(post, was)
-      or if was.stage is :setting | :cleared {
-        post.stage is :holding and owes_danger(post)
+      or if was.is_setting_or_clear() {
+        post.stage() is :holding and owes_danger(post)
       } else {
-        post.stage == was.stage
+        post.stage() == was.stage()
           and post.signal.attempts == was.signal.attempts > 0
           and post.signal.has_given_up()
       })
@@ -890,14 +886,13 @@ spec fn is_no_alarm_due(supervisor: Supervisor, now: Duration) -> Bool {
 fn Supervisor.advance_posts(edit self, now: Duration, is_caught_up: Bool, edit outbox: Outbox) {
   proved require now >= 0s and is_no_alarm_due(self, now) and are_set_routes_vacant(self, now)
   claim owes_nothing(self)
-  claim every signal, post in old @posts { route_from(self, signal) == post.route }
-  claim every signal, was in old @posts { @posts[signal].passed == was.passed }
+  claim every signal, was in old @posts { keeps_track(was, @posts[signal]) }
   claim every signal, was in old @posts { keeps_round(was, @posts[signal]) }
   claim if keeps_numbers_apart(old self, old outbox) { keeps_numbers_apart(self, outbox) }
   claim orders_danger(old self, outbox.unsent, now)
   claim every signal, was in old @posts {
     was.is_in_doubt(now, @timing)
-      or @posts[signal].stage is :cleared
+      or @posts[signal].stage() is :cleared
       or shows_danger(@posts[signal])
   }
 
@@ -952,7 +947,7 @@ fn Supervisor.reserve_waiting(edit self, now: Duration, edit outbox: Outbox) {
 
   // No deadline that has passed is about to leave a new route unprotected.
   claim every signal, was in old @posts {
-    if route_from(self, signal) is some(route) and was.route != route {
+    if route_from(self, signal) is some(route) and was.route() != route {
       is_out_of_doubt(self, route, now)
     }
   }
@@ -968,7 +963,7 @@ fn Supervisor.reserve_waiting(edit self, now: Duration, edit outbox: Outbox) {
     }
 
     invariant every signal, was in old @posts {
-      if route_from(self, signal) is some(reserved) and was.route != reserved {
+      if route_from(self, signal) is some(reserved) and was.route() != reserved {
         every doubted in in_doubt { not runs_beyond(@layout, reserved, doubted) }
       }
     }
@@ -1020,9 +1015,9 @@ fn Supervisor.try_reserve(edit self, route: Route, edit outbox: Outbox) -> Bool 
   // It changes no other post, and puts no signal in doubt.
   claim every signal, post in @posts {
     identical(post, (old @posts)[signal])
-      or (post.route == route
-        and post.stage is :setting
-        and every point in post.points { point.attempts == 0 and point.confirmed_by is none })
+      or (post.route() == route
+        and post.stage() is :setting
+        and every point in post.points() { point.attempts == 0 and point.confirmed_by is none })
   }
 
   claim keeps_busy_posts(old self, self)
@@ -1032,9 +1027,9 @@ fn Supervisor.try_reserve(edit self, route: Route, edit outbox: Outbox) -> Bool 
   if route.needs.any(need => @is_reserved(need.point)) { return false }
   if route.sections.any(section => @is_reserved(section)) { return false }
   prove every _, post in @posts {
-    if post.route is some(other) {
+    if post.route() is some(other) {
       every need in other.needs {
-        need.section_at < post.passed or not runs_over(route, need.point)
+        need.section_at < post.passed() or not runs_over(route, need.point)
       }
     }
   }
@@ -1063,8 +1058,8 @@ fn Supervisor.is_reserved(self, part: Str) -> Bool {
 pub fn Supervisor.due(self) -> Duration? {
   claim every _, post in @posts { is_in_time_for(result, post.signal.due) }
   claim every _, post in @posts {
-    if post.stage is :setting | :cleared {
-      every point in post.points { is_in_time_for(result, point.due) }
+    if post.is_setting_or_clear() {
+      every point in post.points() { is_in_time_for(result, point.due) }
     }
   }
 
@@ -1094,7 +1089,9 @@ pub fn Supervisor.is_finished(self) -> Bool {
 pub spec fn is_safe_to_leave(supervisor: Supervisor) -> Bool {
   every _, post in supervisor.posts {
     post.has_alarm
-      or (shows_danger(post) and post.stage is :free | :releasing and waits_only_for_sections(post))
+      or (shows_danger(post)
+        and post.stage() is none | :releasing
+        and waits_only_for_sections(post))
   }
 }
 

@@ -117,7 +117,8 @@ test "a shutdown withdraws requests, and ends when each signal has confirmed or 
   expect not bench.supervisor.is_finished()
   expect bench.wait_until_due() == ["alarm S1 raised"] and bench.say(["shutdown"]) == []
   expect bench.supervisor.is_finished()
-  expect bench.supervisor.posts_not_at_danger().map(post => post.route?.name else "") == ["west"]
+  expect bench.supervisor.posts_not_at_danger().map(post => post.reservation?.route.name else "")
+    == ["west"]
 }
 
 fn refusal_of(line: Str) -> Refusal? {
