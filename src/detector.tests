@@ -1,7 +1,13 @@
 // What the inspector makes of one section, from the rules in NOTES.md. It shares no code with
 // section.stet.
 
-data Check { number: Int, deadline: Duration, is_answered: Bool = false, is_doubted: Bool = false }
+data Check {
+  number: Int,
+  deadline: Duration,
+  is_answered: Bool = false,
+  is_overtaken: Bool = false,
+}
+
 data Vacancy { number: Int, until: Duration }
 
 pub type Detector {
@@ -37,7 +43,7 @@ pub fn Detector.is_vacated_since(self, number: Int) -> Bool {
 
 fn Detector.see_bad_news(edit self, word: Str) {
   @last_word = word
-  if edit @latest is some(check) { check.is_doubted = true }
+  if edit @latest is some(check) { check.is_overtaken = true }
 }
 
 pub fn Detector.see_report(edit self, word: Str, number: Int?, last_number: Int, now: Duration) {
@@ -52,7 +58,7 @@ pub fn Detector.see_report(edit self, word: Str, number: Int?, last_number: Int,
   check.is_answered = true
   @unanswered = 0
   @next_by = now + @check_every
-  if check.is_doubted { return }
+  if check.is_overtaken { return }
   if @last_word != "vacant" { @turned_vacant_after = last_number }
   @last_word = "vacant"
   @vacancy = Vacancy { number: check.number, until: now + @check_every + @reply * @attempts }

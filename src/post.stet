@@ -23,6 +23,15 @@ pub type Reservation {
   pub readonly passed: Size = 0,
 }
 
+// What a report has done at a post that matters beyond it. The supervisor's `follow_up` acts on it.
+pub type Outcome =
+  | nothing
+  | alarm_raised                  // Its signal has sprung back once too often.
+  | held_for_sections             // Danger is confirmed, but that hasn't released the route.
+  | turned_vacant(section: Text)  // A section has turned vacant, and that hasn't released it.
+  // A route that was given up has gone, whatever is in that section.
+  | released(last_section: Text)
+
 pub type Post {
   pub readonly signal: Device,
   pub readonly reservation: Reservation? = none,
@@ -63,7 +72,7 @@ pub type Post {
     @signal.name == old @signal.name and keeps_count(old self, self)
   }
   claim if @stage() is :setting { @springs == 0 }
-  claim every method except [hear_signal] { counts_springs(old self, self) }
+  claim every method { counts_springs(old self, self) }
   claim every method except [advance] { awaits_only(old self, self, 0, 0) }
   // It never stops commanding an unconfirmed signal without an alarm.
   claim if @signal.has_given_up() { @has_alarm and @stage() is not :cleared }
@@ -180,6 +189,19 @@ pub spec fn keeps_round(was: Post, now: Post) -> Bool {
   now.has_alarm == was.has_alarm
     and (was.is_setting_or_clear()
       or (now.stage() == was.stage() and now.signal.attempts >= was.signal.attempts))
+}
+
+// The outcome tells of each new alarm, and of each release of a route that was given up and has
+// sections. It tells of neither otherwise.
+spec fn is_told_by(was: Post, post: Post, outcome: Outcome) -> Bool {
+  is_new_alarm = post.has_alarm and not was.has_alarm
+  if (outcome is :alarm_raised) != is_new_alarm { return false }
+  is_released = was.stage() is :releasing and post.reservation is none
+  if is_released and was.route() is some(route) and route.sections.last() is some(last) {
+    outcome is :released(name) and name == last
+  } else {
+    outcome is not :released(_)
+  }
 }
 
 // Whether the report is a fresh answer to a command that sent the post's signal to danger.
@@ -378,7 +400,9 @@ pub fn Post.shut_down(
 
   @is_shutting_down = true
   @cancel(:shutdown, edit outbox)
-  @release(sections, now, timing, edit outbox)
+
+  // No route or move can follow, so the last section needs no new check.
+  _ = @release(sections, now, timing, edit outbox)
 }
 
 // Gives a signal that has failed to go to danger another round of attempts.
@@ -395,15 +419,45 @@ pub fn Post.retry(edit self) {
   if @signal.has_given_up() { @signal = Device.new(@signal.name, :shows(:danger)) }
 }
 
-// Handles a report from its signal or one of its points, and ignores any other.
-pub fn Post.hear(
+// Handles a report from one of its route's points, and ignores that of any other point.
+pub fn Post.hear_point(
+  edit self,
+  report: Report,
+  now: Duration,
+  timing: Timing,
+  edit outbox: Outbox,
+) {
+  claim keeps_track(old self, self) and @has_alarm == old @has_alarm and @springs == old @springs
+  claim @signal.has_given_up() == (old @signal).has_given_up()
+  claim trusts_only_fresh(old self, self, report, now)
+
+  // A lost detection stops the route, and the next `advance` sends the signal to danger.
+  claim if loses_detection(old self, report) {
+    @stage() is :holding and identical(@signal, Device.new(old @signal.name, :shows(:danger)))
+  }
+
+  claim if is_harmless(old outbox.unsent) { is_harmless(outbox.unsent) }
+
+  edit reserved = @reservation else return
+  if not reserved.is_active() { return }
+  if reserved.points.any(point => point.is_lost_by(report)) {
+    reserved.stop(:holding, :lost(report.device), edit @signal, edit outbox)
+  } else {
+    for edit point in reserved.points { point.hear(report, now, timing) }
+  }
+}
+
+// Handles a report from its signal.
+pub fn Post.hear_signal(
   edit self,
   report: Report,
   sections: Map<Text, Section>,
   now: Duration,
   timing: Timing,
   edit outbox: Outbox,
-) {
+) -> Outcome {
+  claim is_told_by(old self, self, result)
+
   // Only a confirmation of danger releases the route. It does if the route was given up or taken by
   // a train, and has no section to wait for.
   claim if (old self).stage() is :passing | :releasing and confirms_danger(old self, report, now) {
@@ -436,58 +490,85 @@ pub fn Post.hear(
         and is_bad_news(old @signal, report)
         and old @springs >= timing.attempts))
 
-  // A lost detection stops the route, and the next `advance` sends the signal to danger.
-  claim if loses_detection(old self, report) {
-    @stage() is :holding and identical(@signal, Device.new(old @signal.name, :shows(:danger)))
-  }
-
   claim if is_harmless(old outbox.unsent) { is_harmless(outbox.unsent) }
 
-  is_spring = @is_at_danger() and @signal.is_lost_by(report)
-  if edit @reservation is some(reserved)
-      and reserved.is_active()
-      and (@signal.is_lost_by(report) or reserved.points.any(point => point.is_lost_by(report))) {
-    reserved.stop(:holding, :lost(report.device), edit @signal, edit outbox)
-  } else if report.device == @signal.name {
-    @hear_signal(report, sections, now, timing, edit outbox)
-  } else if edit @reservation is some(reserved) and reserved.is_active() {
-    for edit point in reserved.points { point.hear(report, now, timing) }
+  if @signal.is_confirmed_by(report, now) {
+    @hear_confirmation(report, sections, now, timing, edit outbox)
+  } else if @is_at_danger() and @signal.is_lost_by(report) {
+    @hear_spring(report, now, timing, edit outbox)
+  } else {
+    hear_other_news(report, edit @signal, edit @reservation, now, timing, edit outbox)
+    :nothing
   }
-
-  if not is_spring { return }
-  @springs += 1
-  if @springs > timing.attempts { @raise_alarm(edit outbox) }
 }
 
-fn Post.hear_signal(
+// The signal has confirmed its latest command. That ends any alarm, and with it the count of
+// springs.
+fn Post.hear_confirmation(
   edit self,
   report: Report,
   sections: Map<Text, Section>,
   now: Duration,
   timing: Timing,
   edit outbox: Outbox,
-) {
-  proved require not (@is_setting_or_clear() and @signal.is_lost_by(report))
+) -> Outcome {
+  proved require @signal.is_confirmed_by(report, now)
 
-  is_confirmation = @signal.is_confirmed_by(report, now)
   @signal.hear(report, now, timing)
-  if not is_confirmation { return }
   if @has_alarm {
     outbox.end_alarm(@signal.name)
     @has_alarm = false
     @springs = 0
   }
 
-  reserved = @reservation else return
+  reserved = @reservation else return :nothing
   match reserved.stage {
     :setting => {}
     :cleared => outbox.tell(reserved.route.name, :clear)
     :holding => outbox.tell(reserved.route.name, :held)
     :passing | :releasing => {
       @first_fresh_check = outbox.next_number
-      @release(sections, now, timing, edit outbox)
-      if @reservation is some(left) { outbox.tell(left.route.name, :held) }
+      outcome = @release(sections, now, timing, edit outbox)
+      left = @reservation else return outcome
+      outbox.tell(left.route.name, :held)
+      return :held_for_sections
     }
+  }
+
+  :nothing
+}
+
+// The signal has left a confirmed danger unbidden. It's sent back, unless that's once too often.
+fn Post.hear_spring(
+  edit self,
+  report: Report,
+  now: Duration,
+  timing: Timing,
+  edit outbox: Outbox,
+) -> Outcome {
+  proved require @is_at_danger() and @signal.is_lost_by(report)
+
+  hear_other_news(report, edit @signal, edit @reservation, now, timing, edit outbox)
+  @springs += 1
+  if @springs <= timing.attempts { return :nothing }
+  @raise_alarm(edit outbox)
+  :alarm_raised
+}
+
+// Handles a signal's report that confirms nothing. If it takes a confirmation away, that stops a
+// route that's setting or clear.
+fn hear_other_news(
+  report: Report,
+  edit signal: Device,
+  edit reservation: Reservation?,
+  now: Duration,
+  timing: Timing,
+  edit outbox: Outbox,
+) {
+  if edit reservation is some(reserved) and reserved.is_active() and signal.is_lost_by(report) {
+    reserved.stop(:holding, :lost(signal.name), edit signal, edit outbox)
+  } else {
+    signal.hear(report, now, timing)
   }
 }
 
@@ -506,14 +587,6 @@ pub fn Post.sections_to_vacate_after(self, section: Str) -> [Text] {
   names[at + 1..]
 }
 
-// The last section of a route that has been given up. The release doesn't wait for it, so a train
-// may be there unreported.
-pub fn Post.section_to_doubt(self) -> Text? {
-  reserved = @reservation else return none
-  if reserved.stage is not :releasing { return none }
-  reserved.route.sections.last()
-}
-
 // Releases as much of a stopped route as its signal and its sections allow.
 pub fn Post.release(
   edit self,
@@ -521,7 +594,8 @@ pub fn Post.release(
   now: Duration,
   timing: Timing,
   edit outbox: Outbox,
-) {
+) -> Outcome {
+  claim is_told_by(old self, self, result) and result is :nothing | :released(_)
   claim releases_safely(old self, self, sections, now, timing)
   claim waits_only_for_sections(self)
   claim is_being_released(old self) or identical(self, old self)
@@ -540,21 +614,47 @@ pub fn Post.release(
 
   claim if is_harmless(old outbox.unsent) { is_harmless(outbox.unsent) }
 
-  if not @is_at_danger() { return }
-  edit reserved = @reservation else return
-  if reserved.stage is not :passing | :releasing { return }
-  if reserved.stage is :passing {
-    while reserved.route.sections.get(reserved.passed + 1) is some(next) {
-      name = reserved.route.sections[reserved.passed]
-      if not sections[name].is_vacant(now, timing) or not sections[next].was_entered { return }
-      outbox.tell(reserved.route.name, :passed(name))
-      reserved.passed += 1
-    }
-  } else if not @is_known_vacant(sections, now, timing) {
-    return
+  if not @is_at_danger() { return :nothing }
+  if edit @reservation is some(reserved) and reserved.stage is :passing {
+    reserved.pass_sections(sections, now, timing, edit outbox)
   }
 
-  if @reservation.take() is some(ended) { outbox.tell(ended.route.name, :released) }
+  reserved = @reservation else return :nothing
+  may_go = match reserved.stage {
+    :setting | :cleared | :holding => false
+    :passing => reserved.route.sections.size <= reserved.passed + 1
+    :releasing => @is_known_vacant(sections, now, timing)
+  }
+
+  if not may_go { return :nothing }
+  outbox.tell(reserved.route.name, :released)
+  outcome = reserved.outcome_of_release()
+  @reservation = none
+  outcome
+}
+
+fn Reservation.outcome_of_release(self) -> Outcome {
+  if @stage is :releasing and @route.sections.last() is some(last) {
+    :released(last)
+  } else {
+    :nothing
+  }
+}
+
+// Releases each section that the train has left for the next.
+fn Reservation.pass_sections(
+  edit self,
+  sections: Map<Text, Section>,
+  now: Duration,
+  timing: Timing,
+  edit outbox: Outbox,
+) {
+  while @route.sections.get(@passed + 1) is some(next) {
+    name = @route.sections[@passed]
+    if not sections[name].is_vacant(now, timing) or not sections[next].was_entered { return }
+    outbox.tell(@route.name, :passed(name))
+    @passed += 1
+  }
 }
 
 // Whether each section to vacate is vacant. A train may have passed the signal just before it went

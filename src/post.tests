@@ -11,7 +11,12 @@ fn Bench.sent(edit self) -> List<Text> {
 
 fn Bench.hear(edit self, words: Str) -> List<Text> {
   some(:report(report)) = messages.parse("report {words}") else panic("not a report")
-  @post.hear(report, Map(), @now, timing, edit @outbox)
+  if report.device == "S1" {
+    _ = @post.hear_signal(report, Map(), @now, timing, edit @outbox)
+  } else {
+    @post.hear_point(report, @now, timing, edit @outbox)
+  }
+
   @sent()
 }
 

@@ -18,7 +18,8 @@ pub type Section {
   pub readonly was_entered: Bool = false,
   // Its latest check, until that's answered.
   pub readonly awaited: Int? = none,
-  // Whether it has counted as occupied or lost, or been doubted, since its latest check went out.
+  // Whether it has counted as occupied or lost, or had its vacancy withdrawn, since its latest
+  // check went out.
   pub readonly is_overtaken: Bool = false,
   // How many checks have been sent since the last timely answer.
   pub readonly attempts: Int = 0,
@@ -107,8 +108,15 @@ pub fn Section.next_deadline(self, timing: Timing) -> Duration? {
   earlier(@due, @expiry(timing))
 }
 
-// Handles one of its own reports.
-pub fn Section.hear(edit self, report: Report, now: Duration, timing: Timing, edit outbox: Outbox) {
+// Handles one of its own reports, and returns whether that has turned it vacant.
+pub fn Section.hear(
+  edit self,
+  report: Report,
+  now: Duration,
+  timing: Timing,
+  edit outbox: Outbox,
+) -> Bool {
+  claim result == (old @occupancy is not :vacant and @occupancy is :vacant)
   claim shows_vacancy(old self, report, now) or gains_no_vacancy(old self, self)
   claim if shows_vacancy(old self, report, now) and not (old self).has_run_out(now, timing) {
     @occupancy is :vacant and @vacated_by == report.number and @vacated_at == now
@@ -131,13 +139,15 @@ pub fn Section.hear(edit self, report: Report, now: Duration, timing: Timing, ed
 
   is_stale = report.number is some(number) and @vacated_by is some(check) and number < check
   is_answer = @awaited is not none and report.number == @awaited and not @is_due(now)
+  var has_turned_vacant = false
   if report.state != :vacant {
-    if is_stale { return }
+    if is_stale { return false }
     @occupancy = if report.state == :occupied { :occupied } else { :lost }
     if @occupancy is :occupied { @was_entered = true }
     @is_overtaken = true
   } else if is_answer and not @is_overtaken and not @has_run_out(now, timing) {
-    if @occupancy is not :vacant { @vacant_from = outbox.next_number }
+    has_turned_vacant = @occupancy is not :vacant
+    if has_turned_vacant { @vacant_from = outbox.next_number }
     @occupancy = :vacant
     @vacated_by = @awaited
     @vacated_at = now
@@ -146,12 +156,13 @@ pub fn Section.hear(edit self, report: Report, now: Duration, timing: Timing, ed
     @is_said_to_be_vacant = true
   }
 
-  if not is_answer { return }
+  if not is_answer { return false }
   @awaited = none
   @attempts = 0
   @due = now + timing.check_every
   if @has_alarm { outbox.end_alarm(@name) }
   @has_alarm = false
+  has_turned_vacant
 }
 
 // Makes it lost if its vacancy has run out or its last check has gone unanswered, and returns
@@ -189,7 +200,7 @@ pub fn Section.retry(edit self) {
 pub fn Section.ask_again(edit self) { @needs_new_check = true }
 
 // Takes any vacancy away until a check that has yet to be sent, and brings that forward.
-pub fn Section.doubt(edit self, now: Duration, timing: Timing) {
+pub fn Section.withdraw_vacancy(edit self, now: Duration, timing: Timing) {
   if @has_run_out(now, timing) { @occupancy = :lost }
   if @occupancy is :vacant { @occupancy = :unknown }
   @is_overtaken = true

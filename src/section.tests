@@ -11,7 +11,7 @@ fn Bench.sent_at(edit self, now: Duration) -> List<Text> {
 
 fn Bench.hear(edit self, now: Duration, words: Str) -> List<Text> {
   some(:report(report)) = messages.parse("report T1 {words}") else panic("not a report")
-  @section.hear(report, now, timing, edit @outbox)
+  _ = @section.hear(report, now, timing, edit @outbox)
   @sent_at(now)
 }
 

@@ -7,7 +7,7 @@ import ./layout { Layout, Position, Route, is_beyond, runs_beyond, runs_over }
 import ./messages { Input, Output, Refusal, Report }
 import ./outbox { Outbox, is_harmless, needs_permission, orders }
 import ./post {
-  Post, awaits_only, calls_for, confirms_danger, has_just_stopped, has_silent_point,
+  Outcome, Post, awaits_only, calls_for, confirms_danger, has_just_stopped, has_silent_point,
   is_being_released, is_obstructed, is_route_vacant, is_set_over, keeps_count, keeps_round,
   keeps_track, loses_detection, owes_danger, releases_safely, trusts_only_fresh,
   waits_only_for_sections,
@@ -365,7 +365,7 @@ spec fn keeps_rule_for_releasing(was: Supervisor, after: Supervisor, now: Durati
 }
 
 // Each route that was given up and has now been released leaves its last section to a new check.
-spec fn doubts_last_sections(was: Supervisor, after: Supervisor) -> Bool {
+spec fn withdraws_last_vacancies(was: Supervisor, after: Supervisor) -> Bool {
   every signal, post in was.posts {
     if post.stage() is :releasing
         and route_from(after, signal) != post.route()
@@ -376,7 +376,7 @@ spec fn doubts_last_sections(was: Supervisor, after: Supervisor) -> Bool {
   }
 }
 
-// It records each time that the section turns vacant, even if a release then doubts it at once.
+// It records each time that the section turns vacant, even if a release withdraws that at once.
 spec fn keeps_record_of_turning(was: Section, section: Section, next_number: Int) -> Bool {
   records_turning_vacant(was, section, next_number)
     or (was.occupancy is not :vacant
@@ -413,7 +413,7 @@ pub fn Supervisor.handle(edit self, input: Input, now: Duration, edit outbox: Ou
   claim keeps_rule_for_releasing(old self, self, now)
 
   // A train may be in the last section unreported. That can't matter once a shutdown has begun.
-  claim @is_shutting_down or doubts_last_sections(old self, self)
+  claim @is_shutting_down or withdraws_last_vacancies(old self, self)
 
   // A confirmation of danger does reach a route that has been given up, and releases it unless it
   // has sections to wait for.
@@ -546,7 +546,7 @@ pub fn Supervisor.shut_down(edit self, now: Duration, edit outbox: Outbox) {
 
 fn Supervisor.hear(edit self, report: Report, now: Duration, edit outbox: Outbox) {
   claim keeps_rule_for_releasing(old self, self, now)
-  claim doubts_last_sections(old self, self)
+  claim withdraws_last_vacancies(old self, self)
   claim every signal, was in old @posts {
     if loses_detection(was, report) {
       succeeds and @posts[signal].stage() is :holding and owes_danger(@posts[signal])
@@ -577,7 +577,7 @@ fn Supervisor.hear(edit self, report: Report, now: Duration, edit outbox: Outbox
   } else if @moves.by_point.has(report.device) {
     @moves.hear(report, now, edit outbox)
   } else if @last_holder.get(report.device) is some(signal) {
-    @posts[signal].hear(report, @sections, now, @timing, edit outbox)
+    @posts[signal].hear_point(report, now, @timing, edit outbox)
   } else if not @layout.points.has(report.device) {
     fail Refusal.unknown_device
   }
@@ -585,7 +585,7 @@ fn Supervisor.hear(edit self, report: Report, now: Duration, edit outbox: Outbox
 
 fn Supervisor.hear_signal(edit self, report: Report, now: Duration, edit outbox: Outbox) {
   claim keeps_rule_for_releasing(old self, self, now)
-  claim doubts_last_sections(old self, self)
+  claim withdraws_last_vacancies(old self, self)
   claim every signal, was in old @posts {
     if was.stage() is :releasing and confirms_danger(was, report, now) {
       route_from(self, signal) is none or is_being_released(@posts[signal])
@@ -599,34 +599,13 @@ fn Supervisor.hear_signal(edit self, report: Report, now: Duration, edit outbox:
   claim every signal, was in old @posts { trusts_only_fresh(was, @posts[signal], report, now) }
   claim if is_harmless(old outbox.unsent) { is_harmless(outbox.unsent) }
 
-  edit post = @posts[report.device]
-  is_confirmation = post.signal.is_confirmed_by(report, now)
-  had_alarm = post.has_alarm
-  to_doubt = post.section_to_doubt()
-  post.hear(report, @sections, now, @timing, edit outbox)
-  if post.has_alarm and not had_alarm {
-    prove every signal, was in old @posts {
-      keeps_track(was, @posts[signal]) and trusts_only_fresh(was, @posts[signal], report, now)
-    }
-
-    stop_routes_beyond(Set.of([report.device]), @layout, edit @posts, edit outbox)
-    prove every signal, was in old @posts { keeps_track(was, @posts[signal]) }
-
-    prove keeps_rule_for_releasing(old self, self, now)
-  } else if post.reservation is none and to_doubt is some(last) {
-    @sections[last].doubt(now, @timing)
-    prove keeps_rule_for_releasing(old self, self, now)
-  } else if is_confirmation {
-    for name in post.sections_to_vacate() { @sections[name].ask_again() }
-
-    // Each branch keeps the rule for its own reason. Here no vacancy has changed.
-    prove keeps_rule_for_releasing(old self, self, now)
-  }
+  outcome = @posts[report.device].hear_signal(report, @sections, now, @timing, edit outbox)
+  follow_up(report.device, outcome, @layout, edit @posts, edit @sections, now, @timing, edit outbox)
 }
 
 fn Supervisor.hear_section(edit self, report: Report, now: Duration, edit outbox: Outbox) {
   claim keeps_rule_for_releasing(old self, self, now)
-  claim doubts_last_sections(old self, self)
+  claim withdraws_last_vacancies(old self, self)
   claim every name, was in old @sections {
     keeps_record_of_turning(was, @sections[name], old outbox.next_number)
   }
@@ -647,21 +626,83 @@ fn Supervisor.hear_section(edit self, report: Report, now: Duration, edit outbox
 
   claim if is_harmless(old outbox.unsent) { is_harmless(outbox.unsent) }
 
-  was_vacant = @sections[report.device].occupancy is :vacant
-  @sections[report.device].hear(report, now, @timing, edit outbox)
+  has_turned_vacant = @sections[report.device].hear(report, now, @timing, edit outbox)
   signal = @last_holder.get(report.device) else return
+  edit post = @posts[signal]
   if @sections[report.device].occupancy is not :vacant {
-    @posts[signal].stop_unless_vacant(@sections, edit outbox)
-  } else if not was_vacant {
-    for name in @posts[signal].sections_to_vacate_after(report.device) {
-      @sections[name].ask_again()
+    post.stop_unless_vacant(@sections, edit outbox)
+  }
+
+  var outcome = post.release(@sections, now, @timing, edit outbox)
+  if outcome is :nothing and has_turned_vacant { outcome = :turned_vacant(report.device) }
+  follow_up(signal, outcome, @layout, edit @posts, edit @sections, now, @timing, edit outbox)
+}
+
+// All that a report's outcome at one signal's post entails for the rest of the junction. It takes
+// the supervisor's fields, since the supervisor's claims may not hold until it's done.
+fn follow_up(
+  signal: Str,
+  outcome: Outcome,
+  junction: Layout,
+  edit posts: Map<Text, Post>,
+  edit sections: Map<Text, Section>,
+  now: Duration,
+  timing: Timing,
+  edit outbox: Outbox,
+) {
+  match outcome {
+    :nothing => {}
+
+    // A train could pass the signal, and run on to any track beyond it.
+    :alarm_raised => stop_routes_beyond(Set.of([signal]), junction, edit posts, edit outbox)
+
+    // A train may have passed the signal just before it went to danger.
+    :held_for_sections => for name in posts[signal].sections_to_vacate() {
+      sections[name].ask_again()
+    }
+
+    // A train may have moved on from that section, into one that has already answered.
+    :turned_vacant(section) => for name in posts[signal].sections_to_vacate_after(section) {
+      sections[name].ask_again()
+    }
+
+    // The release didn't wait for the last section, so a train may be there unreported.
+    :released(last_section) => sections[last_section].withdraw_vacancy(now, timing)
+  }
+}
+
+// Stops and holds each route that's setting or clear beyond these signals, whose alarms have just
+// been raised.
+fn stop_routes_beyond(
+  raised: Set<Text>,
+  junction: Layout,
+  edit posts: Map<Text, Post>,
+  edit outbox: Outbox,
+) {
+  claim every name, post in posts {
+    (old posts).get(name) is some(was)
+      and (identical(post, was) or (post.stage() is :holding and has_just_stopped(was, post)))
+  }
+
+  claim every _, post in posts {
+    if post.is_setting_or_clear() and post.route() is some(route) {
+      every signal in raised { not runs_beyond(junction, route, signal) }
     }
   }
 
-  edit post = @posts[signal]
-  to_doubt = post.section_to_doubt()
-  post.release(@sections, now, @timing, edit outbox)
-  if post.reservation is none and to_doubt is some(last) { @sections[last].doubt(now, @timing) }
+  claim if is_harmless(old outbox.unsent) { is_harmless(outbox.unsent) }
+
+  closed = junction.track_beyond(raised)
+  for _, edit post in posts {
+    invariant every name, other in posts {
+      identical(other, (old posts)[name])
+        or (other.stage() is :holding and has_just_stopped((old posts)[name], other))
+    }
+
+    invariant every name, other in posts { _rest.has(name) or not is_set_over(other, closed) }
+
+    post.stop_if_over(closed, edit outbox)
+  }
 }
 
 // Raises alarms, reserves the waiting routes that can go ahead, and sends every command that's due.
@@ -829,40 +870,6 @@ fn Supervisor.raise_alarms(edit self, now: Duration, edit outbox: Outbox) {
     if other.is_setting_or_clear() and other.route() is some(route) {
       every signal in raised { not runs_beyond(@layout, route, signal) }
     }
-  }
-}
-
-// Stops and holds each route that's setting or clear beyond these signals, whose alarms have just
-// been raised.
-fn stop_routes_beyond(
-  raised: Set<Text>,
-  junction: Layout,
-  edit posts: Map<Text, Post>,
-  edit outbox: Outbox,
-) {
-  claim every name, post in posts {
-    (old posts).get(name) is some(was)
-      and (identical(post, was) or (post.stage() is :holding and has_just_stopped(was, post)))
-  }
-
-  claim every _, post in posts {
-    if post.is_setting_or_clear() and post.route() is some(route) {
-      every signal in raised { not runs_beyond(junction, route, signal) }
-    }
-  }
-
-  claim if is_harmless(old outbox.unsent) { is_harmless(outbox.unsent) }
-
-  closed = junction.track_beyond(raised)
-  for _, edit post in posts {
-    invariant every name, other in posts {
-      identical(other, (old posts)[name])
-        or (other.stage() is :holding and has_just_stopped((old posts)[name], other))
-    }
-
-    invariant every name, other in posts { _rest.has(name) or not is_set_over(other, closed) }
-
-    post.stop_if_over(closed, edit outbox)
   }
 }
 
