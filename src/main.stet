@@ -9,6 +9,7 @@ import net
 import sockets
 import tasks
 import ./device { Attempts, Interval, Timing }
+import ./ending { max_stalled_write }
 import ./layout
 import ./outbox
 import ./session { Session }
@@ -111,7 +112,7 @@ fn finish(supervisor: Supervisor, failure: LogLine?) -> u8 {
 fn print_last_words(text: Str) {
   match Exec.standard_stream(:error) {
     :ok(stream) =>
-      _ = tasks.idle_write_timeout(session.patience, () => Net.write(stream, "{text}\n"))
+      _ = tasks.idle_write_timeout(max_stalled_write, () => Net.write(stream, "{text}\n"))
     :failed(_) => io.print_error(text)
   }
 }

@@ -4,6 +4,7 @@ import sockets { SignalQueue }
 import streams
 import system
 import tasks
+import ./ending { Ending, max_stalled_write }
 import ./messages { Refusal }
 import ./outbox { Outbox, is_harmless }
 import ./supervisor {
@@ -11,27 +12,22 @@ import ./supervisor {
   owes_nothing, protects_trains,
 }
 
-// How long a shutdown waits for a reader that has stopped taking the output.
-pub const patience = 5s
-
-// How long, in all, a shutdown that's otherwise finished goes on reading the input that's waiting.
-const max_overtime = 5s
-
 // How much is read before it's acted on. That's less than a pipe holds, so a full pipe whose writer
 // has more to say isn't taken for all there is.
 const batch_size = 32_768
 
-// A backlog can fill a pipe and block its writer, which on a busy machine may need this long to go
-// on. Until then, an empty pipe doesn't end a shutdown.
-const refill_time = 250ms
+// The shortest wait, which is enough to read the input that's already there.
+const moment = 1ms
+
+// The input that was read in one go, and the answer to the last of those reads.
+data Batch { bytes: List<u8>, last_read: Stdin.read }
 
 pub type Session {
   pub readonly supervisor: Supervisor,
   outbox: Outbox,
   started: MonotonicTime,
   lines: streams.LineReader,
-  // When the writer of the latest full batch has had its `refill_time`.
-  refilled_by: Duration = 0s,
+  ending: Ending = Ending.new(),
   has_input_ended: Bool = false,
   // Why the input wasn't read to its end, if it failed or was given up.
   pub readonly input_error: LogLine? = none,
@@ -60,7 +56,7 @@ pub fn Session.run(edit self, stop_requests: SignalQueue) {
     @input_error is not none or (Stdin.read returned :closed) or has_read_everything()
   }
 
-  var is_caught_up = false, overtime = 0s, finished_at: Duration? = none
+  var is_caught_up = false
   loop {
     invariant if is_caught_up { has_read_everything() }
     invariant not @has_input_ended or @input_error is not none or (Stdin.read returned :closed)
@@ -68,19 +64,19 @@ pub fn Session.run(edit self, stop_requests: SignalQueue) {
     text = @decide(is_caught_up)
     prove if is_caught_up { has_read_everything() }
     is_stop_requested = @send(text, stop_requests)
-    if finished_at is some(earlier) { overtime += @now() - earlier }
-    is_finished = @supervisor.is_finished()
-    finished_at = if is_finished { @now() } else { none }
+    if is_stop_requested {
+      @shut_down()
+      is_caught_up = false
+      continue
+    }
 
     // A write can stall, so more input may have come during one.
-    is_drained = is_caught_up and text.is_empty() and @now() >= @refilled_by
-    if is_finished and (@has_input_ended or is_drained) { return }
-    if is_stop_requested {
-      @supervisor.shut_down(@now(), edit @outbox)
-      is_caught_up = false
-    } else {
-      is_out_of_time = is_finished and overtime >= max_overtime
-      is_caught_up = @receive(@time_to_wait(is_caught_up), is_out_of_time, stop_requests)
+    is_all_read = is_caught_up and text.is_empty()
+    match @ending.next_step(@supervisor.is_finished(), @has_input_ended, is_all_read, @now()) {
+      :supervise => is_caught_up = @receive(@time_to_wait(is_caught_up), stop_requests)
+      :read_on => is_caught_up = @receive(moment, stop_requests)
+      :last_look => is_caught_up = @take_last_look(stop_requests)
+      :exit => return
     }
   }
 }
@@ -92,6 +88,8 @@ pub spec fn has_read_everything() -> Bool {
 }
 
 fn Session.now(self) -> Duration { Clock.monotonic() - @started }
+
+fn Session.shut_down(edit self) { @supervisor.shut_down(@now(), edit @outbox) }
 
 // Acts on what has been heard and on the time, and returns the lines to send.
 fn Session.decide(edit self, is_caught_up: Bool) -> Text {
@@ -141,7 +139,7 @@ fn Session.send(self, text: Str, stop_requests: SignalQueue) -> Bool {
     () => write(text),
     () => {
       is_requested = not is_shutting_down and stop_requests.next() is not none
-      _ = tasks.sleep(patience)
+      _ = tasks.sleep(max_stalled_write)
       is_requested
     },
   )
@@ -157,66 +155,68 @@ fn write(text: Str) -> io.Error? {
 
 fn Session.time_to_wait(self, is_caught_up: Bool) -> Duration {
   // Work that was held back for unread input goes ahead as soon as there turns out to be no more.
-  if not is_caught_up and not @supervisor.is_shutting_down { return 1ms }
+  if not is_caught_up and not @supervisor.is_shutting_down { return moment }
 
   // Even an overdue deadline waits a moment, so that input that's already there is read first.
-  if @supervisor.due() is some(due) { return max(due - @now(), 1ms) }
-
-  // A shutdown with no deadline left needs only the input that's already there.
-  if @supervisor.is_shutting_down { 1ms } else { forever }
+  if @supervisor.due() is some(due) { max(due - @now(), moment) } else { forever }
 }
 
-// Waits for the next event, and hands the supervisor a batch of what has come. Returns whether a
-// read then found nothing more waiting. Once it's out of time, it gives up any input that it finds.
-fn Session.receive(
-  edit self,
-  wait: Duration,
-  is_out_of_time: Bool,
-  stop_requests: SignalQueue,
-) -> Bool {
+// Waits for the next event, and hands it to the supervisor. Returns whether a read then found
+// nothing more waiting.
+fn Session.receive(edit self, wait: Duration, stop_requests: SignalQueue) -> Bool {
   // It never waits with a command for danger still to send.
   proved require @outbox.unsent.is_empty() and owes_nothing(@supervisor)
 
   claim if result { last Stdin.read returned :timed_out | :canceled }
-
-  // The input ends only when a read says so, or with an error that stays.
-  claim if old @has_input_ended { @input_error == old @input_error }
-  claim old @has_input_ended
-    or not @has_input_ended
-    or @input_error is not none
-    or (last Stdin.read returned :closed)
+  claim ends_input_truly(old self, self)
 
   // A request to stop is obeyed, whatever came with it.
   claim if SignalQueue.next returned some(_) { @supervisor.is_shutting_down }
 
   if @has_input_ended {
-    if stop_requests.next(wait) is not none { @supervisor.shut_down(@now(), edit @outbox) }
+    if stop_requests.next(wait) is not none { @shut_down() }
     return false
   }
 
-  (first, stop_request) = tasks.race(() => Stdin.read(batch_size), () => stop_requests.next(wait))
-  (bytes, last_read) = read_batch(first)
-  if is_out_of_time and not bytes.is_empty() {
-    @end_input("input was left unread")
-    return false
-  }
-
-  @handle_lines(bytes)
-  match last_read {
-    :ok(_) => @refilled_by = @now() + refill_time
-    :timed_out | :canceled => {}
-    :closed => @end_input(none)
-    :failed(e) => @end_input("can't read the input: {e}")
-    :malformed => @end_input("can't read the input: the read broke")
-  }
-
-  if stop_request is not none { @supervisor.shut_down(@now(), edit @outbox) }
-  last_read is :timed_out | :canceled
+  (batch, is_stop_requested) = wait_for_input(wait, stop_requests)
+  is_caught_up = @handle_batch(batch)
+  if is_stop_requested { @shut_down() }
+  is_caught_up
 }
 
-// Goes on from a first read until nothing is waiting or the batch is full. Returns all the bytes,
-// and the answer to the last read.
-fn read_batch(take first: Stdin.read) -> (List<u8>, Stdin.read) {
+// Gives up the input, unless none is waiting. Returns whether a read found nothing waiting.
+fn Session.take_last_look(edit self, stop_requests: SignalQueue) -> Bool {
+  proved require @outbox.unsent.is_empty() and owes_nothing(@supervisor)
+  proved require @supervisor.is_shutting_down and not @has_input_ended
+  claim if result { last Stdin.read returned :timed_out | :canceled }
+  claim ends_input_truly(old self, self)
+  claim @supervisor.is_shutting_down
+
+  (batch, _) = wait_for_input(moment, stop_requests)
+  if batch.bytes.is_empty() { return @handle_batch(batch) }
+  @end_input("input was left unread")
+  false
+}
+
+// The input ends only when a read says so, or with an error that stays.
+spec fn ends_input_truly(was: Session, session: Session) -> Bool {
+  if was.has_input_ended {
+    session.input_error == was.input_error
+  } else {
+    not session.has_input_ended
+      or session.input_error is not none
+      or (last Stdin.read returned :closed)
+  }
+}
+
+// Returns the input that has come by then, and whether a request to stop has come.
+fn wait_for_input(wait: Duration, stop_requests: SignalQueue) -> (Batch, Bool) {
+  (first, stop_request) = tasks.race(() => Stdin.read(batch_size), () => stop_requests.next(wait))
+  (read_batch(first), stop_request is not none)
+}
+
+// Goes on from a first read until nothing is waiting or the batch is full.
+fn read_batch(take first: Stdin.read) -> Batch {
   // Input may have come since a wait was canceled, as when the process was suspended.
   var answer = if first is :timed_out | :canceled { read_waiting() } else { first }
   var bytes = List<u8>()
@@ -226,7 +226,7 @@ fn read_batch(take first: Stdin.read) -> (List<u8>, Stdin.read) {
     answer = read_waiting()
   }
 
-  (bytes, answer)
+  Batch { bytes, last_read: answer }
 }
 
 // Reads what has already come. It's :canceled if that's nothing.
@@ -234,12 +234,27 @@ fn read_waiting() -> Stdin.read {
   tasks.race(() => Stdin.read(batch_size), () => tasks.sleep(0s)).0
 }
 
+// Hands the supervisor its lines, and returns whether its last read found nothing more waiting.
+fn Session.handle_batch(edit self, take batch: Batch) -> Bool {
+  Batch { bytes, last_read } = take batch
+  @handle_lines(bytes)
+  match last_read {
+    :ok(_) => @ending.note_backlog(@now())
+    :timed_out | :canceled => {}
+    :closed => @end_input(none)
+    :failed(e) => @end_input("can't read the input: {e}")
+    :malformed => @end_input("can't read the input: the read broke")
+  }
+
+  last_read is :timed_out | :canceled
+}
+
 // No confirmation can come now, but the signals are still sent to danger, with all their attempts.
 fn Session.end_input(edit self, error: LogLine?) {
   @has_input_ended = true
   @input_error = error
   if error is none { @handle_lines([]) }
-  @supervisor.shut_down(@now(), edit @outbox)
+  @shut_down()
 }
 
 fn Session.handle_lines(edit self, take bytes: List<u8>) {
