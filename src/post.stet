@@ -167,28 +167,29 @@ spec fn is_freshly_checked(
 
 // A round of attempts at the signal runs to its end. Its count starts again only with a
 // confirmation, at a new stage, or after the round has ended in an alarm.
-pub spec fn keeps_count(was: Post, now: Post) -> Bool {
-  now.signal.attempts >= was.signal.attempts
+pub spec fn keeps_count(was: Post, post: Post) -> Bool {
+  post.signal.attempts >= was.signal.attempts
     or was.signal.confirmed_by is not none
-    or now.signal.confirmed_by is not none
-    or now.stage() != was.stage()
+    or post.signal.confirmed_by is not none
+    or post.stage() != was.stage()
     or was.signal.has_given_up()
 }
 
 // Each time the signal leaves a confirmed danger with no new stage to call for that, it's counted.
 // The count starts again only when a route is reserved or an alarm is over.
-spec fn counts_springs(was: Post, now: Post) -> Bool {
-  has_sprung = was.is_at_danger() and now.signal.confirmed_by is none and now.stage() == was.stage()
-  now.springs >= was.springs + (if has_sprung { 1 } else { 0 })
-    or (was.reservation is none and now.stage() is :setting)
-    or (was.has_alarm and not now.has_alarm)
+spec fn counts_springs(was: Post, post: Post) -> Bool {
+  has_sprung =
+    was.is_at_danger() and post.signal.confirmed_by is none and post.stage() == was.stage()
+  post.springs >= was.springs + (if has_sprung { 1 } else { 0 })
+    or (was.reservation is none and post.stage() is :setting)
+    or (was.has_alarm and not post.has_alarm)
 }
 
 // No alarm has begun or ended, and a round of attempts at danger has only gone forward.
-pub spec fn keeps_round(was: Post, now: Post) -> Bool {
-  now.has_alarm == was.has_alarm
+pub spec fn keeps_round(was: Post, post: Post) -> Bool {
+  post.has_alarm == was.has_alarm
     and (was.is_setting_or_clear()
-      or (now.stage() == was.stage() and now.signal.attempts >= was.signal.attempts))
+      or (post.stage() == was.stage() and post.signal.attempts >= was.signal.attempts))
 }
 
 // The outcome tells of each new alarm, and of each release of a route that was given up and has

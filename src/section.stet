@@ -52,10 +52,11 @@ pub spec fn gains_no_vacancy(was: Section, section: Section) -> Bool {
     and section.vacant_from == was.vacant_from
 }
 
-// `vacant_from` becomes the next command's number when it turns vacant, and at no other time.
+// What a good answer leaves. A section that wasn't vacant has turned so, unless a release withdrew
+// that at once, and `vacant_from` has become the next command's number.
 pub spec fn records_turning_vacant(was: Section, section: Section, next_number: Int) -> Bool {
-  has_turned = was.occupancy is not :vacant and section.occupancy is :vacant
-  section.vacant_from == if has_turned { next_number } else { was.vacant_from }
+  if was.occupancy is :vacant { return section.vacant_from == was.vacant_from }
+  section.vacant_from == next_number and (section.occupancy is :vacant or awaits_new_check(section))
 }
 
 // A timely `vacant` that answers its latest check, with no bad news since that went out.
@@ -117,12 +118,15 @@ pub fn Section.hear(
   edit outbox: Outbox,
 ) -> Bool {
   claim result == (old @occupancy is not :vacant and @occupancy is :vacant)
-  claim shows_vacancy(old self, report, now) or gains_no_vacancy(old self, self)
+  claim if shows_vacancy(old self, report, now) {
+    records_turning_vacant(old self, self, old outbox.next_number)
+  } else {
+    gains_no_vacancy(old self, self)
+  }
+
   claim if shows_vacancy(old self, report, now) and not (old self).has_run_out(now, timing) {
     @occupancy is :vacant and @vacated_by == report.number and @vacated_at == now
   }
-
-  claim records_turning_vacant(old self, self, old outbox.next_number)
 
   // A vacancy that has run out isn't renewed, so it can't come back without that record.
   claim if (old self).has_run_out(now, timing) { gains_no_vacancy(old self, self) }

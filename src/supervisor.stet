@@ -273,9 +273,9 @@ pub spec fn orders_danger(supervisor: Supervisor, outputs: [Output], now: Durati
 }
 
 // Whether the messages send to danger the signal of each route that an alarm has just stopped.
-pub spec fn closes_track(was: Supervisor, now: Supervisor, outputs: [Output]) -> Bool {
+pub spec fn closes_track(was: Supervisor, after: Supervisor, outputs: [Output]) -> Bool {
   every signal, post in was.posts {
-    if post.is_setting_or_clear() and runs_beyond_alarm(now.layout, now.posts, post.route()) {
+    if post.is_setting_or_clear() and runs_beyond_alarm(after.layout, after.posts, post.route()) {
       orders(outputs, signal, :danger)
     }
   }
@@ -285,14 +285,13 @@ pub spec fn closes_track(was: Supervisor, now: Supervisor, outputs: [Output]) ->
 // all its sections are still vacant.
 pub spec fn protects_trains(
   was: Supervisor,
-  decided: Supervisor,
+  after: Supervisor,
   outputs: [Output],
   now: Duration,
 ) -> Bool {
   every signal, post in was.posts {
     if post.is_setting_or_clear() {
-      is_route_vacant(post, decided.sections, now, decided.timing)
-        or orders(outputs, signal, :danger)
+      is_route_vacant(post, after.sections, now, after.timing) or orders(outputs, signal, :danger)
     }
   }
 }
@@ -338,11 +337,11 @@ spec fn loses_vacancy(supervisor: Supervisor, post: Post, report: Report) -> Boo
 }
 
 // No section has become vacant or stopped being so.
-spec fn keeps_vacancies(was: Supervisor, now: Supervisor) -> Bool {
-  every name, section in was.sections {
-    now.sections.get(name) is some(after)
-      and after.occupancy == section.occupancy
-      and after.vacated_at == section.vacated_at
+spec fn keeps_vacancies(was: Supervisor, after: Supervisor) -> Bool {
+  every name, before in was.sections {
+    after.sections.get(name) is some(section)
+      and section.occupancy == before.occupancy
+      and section.vacated_at == before.vacated_at
   }
 }
 
@@ -350,10 +349,11 @@ spec fn route_from(supervisor: Supervisor, signal: Text) -> Route? {
   if supervisor.posts.get(signal) is some(post) { post.route() } else { none }
 }
 
-spec fn keeps_routes(was: Supervisor, now: Supervisor) -> Bool {
+spec fn keeps_routes(was: Supervisor, after: Supervisor) -> Bool {
   every signal, post in was.posts {
     post.route() is none
-      or (route_from(now, signal) == post.route() and now.posts[signal].passed() == post.passed())
+      or (route_from(after, signal) == post.route()
+        and after.posts[signal].passed() == post.passed())
   }
 }
 
@@ -376,18 +376,96 @@ spec fn withdraws_last_vacancies(was: Supervisor, after: Supervisor) -> Bool {
   }
 }
 
-// It records each time that the section turns vacant, even if a release withdraws that at once.
-spec fn keeps_record_of_turning(was: Section, section: Section, next_number: Int) -> Bool {
-  records_turning_vacant(was, section, next_number)
-    or (was.occupancy is not :vacant
-      and awaits_new_check(section)
-      and section.vacant_from == next_number)
+// All that a report may do, and all that it has to. The prover takes one function at a time, so
+// each function that a report passes through claims this.
+spec fn keeps_rules_for_report(
+  was: Supervisor,
+  after: Supervisor,
+  report: Report,
+  now: Duration,
+  next_number: Int,
+) -> Bool {
+  keeps_rule_for_releasing(was, after, now)
+    and withdraws_last_vacancies(was, after)
+    and releases_on_confirmation(was, after, report, now)
+    and ignores_stale_detections(was, after, report, now)
+    and stops_on_loss(was, after, report)
+    and vacates_only_by_answer(was, after, report, now, next_number)
+}
+
+// No route is released before its own signal's confirmation of danger. That confirmation does reach
+// a route that has been given up, and releases it unless it has sections to wait for.
+spec fn releases_on_confirmation(
+  was: Supervisor,
+  after: Supervisor,
+  report: Report,
+  now: Duration,
+) -> Bool {
+  every signal, post in was.posts {
+    if not confirms_danger(post, report, now) {
+      route_from(after, signal) == post.route() or is_being_released(post)
+    } else if post.stage() is :releasing {
+      route_from(after, signal) is none or is_being_released(after.posts[signal])
+    }
+  }
+}
+
+// A stale report gives no route a detection, and renews none.
+spec fn ignores_stale_detections(
+  was: Supervisor,
+  after: Supervisor,
+  report: Report,
+  now: Duration,
+) -> Bool {
+  every signal, post in was.posts { trusts_only_fresh(post, after.posts[signal], report, now) }
+}
+
+// A point's or a section's report reaches the route that holds it, so a loss always stops that
+// route.
+spec fn stops_on_loss(was: Supervisor, after: Supervisor, report: Report) -> Bool {
+  (every signal, post in was.posts {
+    if loses_detection(post, report) {
+      after.posts[signal].stage() is :holding and owes_danger(after.posts[signal])
+    }
+  })
+    and every signal, post in was.posts {
+      if loses_vacancy(was, post, report) { owes_danger(after.posts[signal]) }
+    }
+}
+
+// Nothing but a section's own good answer makes it vacant, or renews that.
+spec fn vacates_only_by_answer(
+  was: Supervisor,
+  after: Supervisor,
+  report: Report,
+  now: Duration,
+  next_number: Int,
+) -> Bool {
+  every name, section in was.sections {
+    if report.device == name and shows_vacancy(section, report, now) {
+      records_turning_vacant(section, after.sections[name], next_number)
+    } else {
+      gains_no_vacancy(section, after.sections[name])
+    }
+  }
+}
+
+// No route has gone, unless it was stopped and its signal had already confirmed danger.
+spec fn releases_only_confirmed(was: Supervisor, after: Supervisor) -> Bool {
+  every signal, post in was.posts {
+    route_from(after, signal) == post.route() or is_being_released(post)
+  }
+}
+
+// Whether the table has a signal, a section or a point of that name.
+spec fn is_device(supervisor: Supervisor, name: Text) -> Bool {
+  supervisor.posts.has(name) or supervisor.sections.has(name) or supervisor.layout.points.has(name)
 }
 
 // Only a post that has no route, and is confirmed at danger, may have changed.
-spec fn keeps_busy_posts(was: Supervisor, now: Supervisor) -> Bool {
-  every signal, post in was.posts {
-    now.posts.get(signal) is some(after) and (post.is_available() or identical(after, post))
+spec fn keeps_busy_posts(was: Supervisor, after: Supervisor) -> Bool {
+  every signal, before in was.posts {
+    after.posts.get(signal) is some(post) and (before.is_available() or identical(post, before))
   }
 }
 
@@ -403,58 +481,20 @@ pub fn Supervisor.new(take junction: Layout, timing: Timing) -> Supervisor {
 
 // Fails with a Refusal, and changes nothing, if the input makes no sense now.
 pub fn Supervisor.handle(edit self, input: Input, now: Duration, edit outbox: Outbox) {
-  // No input releases a route before its own signal's confirmation of danger.
-  claim every signal, post in old @posts {
-    route_from(self, signal) == post.route()
-      or is_being_released(post)
-      or (input is :report(report) and confirms_danger(post, report, now))
+  // No device's report is refused, and only a report can confirm danger or make a section vacant.
+  claim if input is :report(report) {
+    keeps_rules_for_report(old self, self, report, now, old outbox.next_number)
+      and (succeeds or not is_device(self, report.device))
+  } else {
+    keeps_rule_for_releasing(old self, self, now)
+      and releases_only_confirmed(old self, self)
+      and every name, was in old @sections { gains_no_vacancy(was, @sections[name]) }
   }
-
-  claim keeps_rule_for_releasing(old self, self, now)
 
   // A train may be in the last section unreported. That can't matter once a shutdown has begun.
   claim @is_shutting_down or withdraws_last_vacancies(old self, self)
 
-  // A confirmation of danger does reach a route that has been given up, and releases it unless it
-  // has sections to wait for.
-  claim every signal, post in old @posts {
-    if input is :report(report)
-        and post.stage() is :releasing
-        and confirms_danger(post, report, now) {
-      succeeds and (route_from(self, signal) is none or is_being_released(@posts[signal]))
-    }
-  }
-
-  // A stale report gives no route a detection, and renews none.
-  claim every signal, post in old @posts {
-    if input is :report(report) { trusts_only_fresh(post, @posts[signal], report, now) }
-  }
-
   claim if keeps_numbers_apart(old self, old outbox) { keeps_numbers_apart(self, outbox) }
-
-  // A point's report reaches the route that holds it, so a loss always stops that route.
-  claim every signal, post in old @posts {
-    if input is :report(report) and loses_detection(post, report) {
-      succeeds and @posts[signal].stage() is :holding and owes_danger(@posts[signal])
-    }
-  }
-
-  // So does a section's.
-  claim every signal, post in old @posts {
-    if input is :report(report) and loses_vacancy(old self, post, report) {
-      succeeds and owes_danger(@posts[signal])
-    }
-  }
-
-  // No input but a section's own good answer makes it vacant, or renews that.
-  claim every name, was in old @sections {
-    gains_no_vacancy(was, @sections[name])
-      or (input is :report(report) and report.device == name and shows_vacancy(was, report, now))
-  }
-
-  claim every name, was in old @sections {
-    keeps_record_of_turning(was, @sections[name], old outbox.next_number)
-  }
 
   // No input clears a signal or moves a point before `advance` has looked at them all.
   claim if is_harmless(old outbox.unsent) { is_harmless(outbox.unsent) }
@@ -530,10 +570,7 @@ pub fn Supervisor.shut_down(edit self, now: Duration, edit outbox: Outbox) {
   claim @is_shutting_down
   claim if keeps_numbers_apart(old self, old outbox) { keeps_numbers_apart(self, outbox) }
   claim keeps_rule_for_releasing(old self, self, now)
-  claim every signal, post in old @posts {
-    route_from(self, signal) == post.route() or is_being_released(post)
-  }
-
+  claim releases_only_confirmed(old self, self)
   claim if is_harmless(old outbox.unsent) { is_harmless(outbox.unsent) }
 
   if @is_shutting_down { return }
@@ -545,29 +582,8 @@ pub fn Supervisor.shut_down(edit self, now: Duration, edit outbox: Outbox) {
 }
 
 fn Supervisor.hear(edit self, report: Report, now: Duration, edit outbox: Outbox) {
-  claim keeps_rule_for_releasing(old self, self, now)
-  claim withdraws_last_vacancies(old self, self)
-  claim every signal, was in old @posts {
-    if loses_detection(was, report) {
-      succeeds and @posts[signal].stage() is :holding and owes_danger(@posts[signal])
-    }
-  }
-
-  claim every signal, was in old @posts {
-    route_from(self, signal) == was.route()
-      or is_being_released(was)
-      or confirms_danger(was, report, now)
-  }
-
-  claim every signal, was in old @posts { trusts_only_fresh(was, @posts[signal], report, now) }
-  claim every signal, was in old @posts {
-    if loses_vacancy(old self, was, report) { succeeds and owes_danger(@posts[signal]) }
-  }
-
-  claim every name, was in old @sections {
-    keeps_record_of_turning(was, @sections[name], old outbox.next_number)
-  }
-
+  claim keeps_rules_for_report(old self, self, report, now, old outbox.next_number)
+  claim succeeds or not is_device(self, report.device)
   claim if is_harmless(old outbox.unsent) { is_harmless(outbox.unsent) }
 
   if @posts.has(report.device) {
@@ -584,19 +600,11 @@ fn Supervisor.hear(edit self, report: Report, now: Duration, edit outbox: Outbox
 }
 
 fn Supervisor.hear_signal(edit self, report: Report, now: Duration, edit outbox: Outbox) {
-  claim keeps_rule_for_releasing(old self, self, now)
-  claim withdraws_last_vacancies(old self, self)
-  claim every signal, was in old @posts {
-    if was.stage() is :releasing and confirms_danger(was, report, now) {
-      route_from(self, signal) is none or is_being_released(@posts[signal])
-    }
-  }
-
+  claim keeps_rules_for_report(old self, self, report, now, old outbox.next_number)
   claim every signal, was in old @posts {
     route_from(self, signal) == was.route() or confirms_danger(was, report, now)
   }
 
-  claim every signal, was in old @posts { trusts_only_fresh(was, @posts[signal], report, now) }
   claim if is_harmless(old outbox.unsent) { is_harmless(outbox.unsent) }
 
   outcome = @posts[report.device].hear_signal(report, @sections, now, @timing, edit outbox)
@@ -604,26 +612,8 @@ fn Supervisor.hear_signal(edit self, report: Report, now: Duration, edit outbox:
 }
 
 fn Supervisor.hear_section(edit self, report: Report, now: Duration, edit outbox: Outbox) {
-  claim keeps_rule_for_releasing(old self, self, now)
-  claim withdraws_last_vacancies(old self, self)
-  claim every name, was in old @sections {
-    keeps_record_of_turning(was, @sections[name], old outbox.next_number)
-  }
-
-  claim every name, was in old @sections {
-    gains_no_vacancy(was, @sections[name])
-      or (report.device == name and shows_vacancy(was, report, now))
-  }
-
-  claim every signal, was in old @posts {
-    route_from(self, signal) == was.route() or is_being_released(was)
-  }
-
-  claim every signal, was in old @posts { trusts_only_fresh(was, @posts[signal], report, now) }
-  claim every signal, was in old @posts {
-    if loses_vacancy(old self, was, report) { owes_danger(@posts[signal]) }
-  }
-
+  claim keeps_rules_for_report(old self, self, report, now, old outbox.next_number)
+  claim releases_only_confirmed(old self, self)
   claim if is_harmless(old outbox.unsent) { is_harmless(outbox.unsent) }
 
   has_turned_vacant = @sections[report.device].hear(report, now, @timing, edit outbox)
@@ -731,7 +721,7 @@ pub fn Supervisor.advance(edit self, now: Duration, is_caught_up: Bool, edit out
   if not @is_shutting_down { @expire_sections(now, edit outbox) }
   if is_caught_up and not @waiting.is_empty() { @reserve_waiting(now, edit outbox) }
   prove every signal, was in old @posts {
-    was.is_available() or is_same_but_for_alarms(was, @posts[signal])
+    was.is_available() or is_same_but_for_stop_or_alarm(was, @posts[signal])
   }
 
   prove every signal, was in old @posts {
@@ -837,7 +827,7 @@ fn Supervisor.advance_moves(edit self, now: Duration, is_caught_up: Bool, edit o
 fn Supervisor.raise_alarms(edit self, now: Duration, edit outbox: Outbox) {
   claim is_no_alarm_due(self, now)
   claim if keeps_numbers_apart(old self, old outbox) { keeps_numbers_apart(self, outbox) }
-  claim every signal, was in old @posts { is_same_but_for_alarms(was, @posts[signal]) }
+  claim every signal, was in old @posts { is_same_but_for_stop_or_alarm(was, @posts[signal]) }
   claim if is_harmless(old outbox.unsent) { is_harmless(outbox.unsent) }
 
   var raised = Set<Text>()
@@ -873,8 +863,9 @@ fn Supervisor.raise_alarms(edit self, now: Duration, edit outbox: Outbox) {
   }
 }
 
-// The post is as it was, or has given up on its signal, or has had its route stopped and held.
-spec fn is_same_but_for_alarms(was: Post, post: Post) -> Bool {
+// The post is as it was, or has given up on its signal, or has had its route stopped and held, as
+// by an alarm or a lost section.
+spec fn is_same_but_for_stop_or_alarm(was: Post, post: Post) -> Bool {
   keeps_track(was, post)
     and (identical(post, was)
       or if was.is_setting_or_clear() {
