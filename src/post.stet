@@ -24,6 +24,11 @@ pub type Reservation {
   // How many of the route's sections have been released behind a train.
   pub readonly passed: Size = 0,
 }
+  claim are_points_of(@route, @points)
+  // Nothing of a route is released before it has been stopped.
+  claim if @stage is :setting | :cleared | :holding { @passed == 0 }
+  // Its last section goes only with the whole route.
+  claim @passed == 0 or @passed < @route.sections.size
 
 // What a report has done at a post that matters beyond it. The supervisor's `follow_up` acts on it.
 pub type Outcome =
@@ -50,11 +55,6 @@ pub type Post {
   claim if @stage() is :cleared {
     every point in @points() { point.is_confirmed() }
   }
-  claim if @route() is some(route) { are_points_of(route, @points()) }
-  // Nothing of a route is released before it has been stopped.
-  claim if @stage() is :setting | :cleared | :holding { @passed() == 0 }
-  // Its last section goes only with the whole route.
-  claim if @route() is some(route) { @passed() == 0 or @passed() < route.sections.size }
   // Points are moved only behind a signal that's confirmed at danger.
   claim if @stage() is :setting { @signal.is_confirmed() }
   claim every method {
@@ -429,6 +429,8 @@ fn Reservation.pass_sections(
   timing: Timing,
   edit outbox: Outbox,
 ) {
+  proved require @stage is :passing
+
   while @route.sections.get(@passed + 1) is some(next) {
     name = @route.sections[@passed]
     if not sections[name].is_vacant(now, timing) or not sections[next].was_entered { return }
@@ -602,9 +604,7 @@ pub fn Post.advance(
 
   @stop_if_exhausted(now, timing, edit outbox)
   if edit @reservation is some(reserved) and reserved.is_active() {
-    for edit point in reserved.points {
-      if is_caught_up or point.is_confirmed() { point.advance(now, timing, edit outbox) }
-    }
+    advance_points(edit reserved.points, now, timing, is_caught_up, edit outbox)
   }
 
   // A point that has just been told to move isn't detected, so the signal can't clear in this step.
@@ -630,6 +630,47 @@ pub fn Post.advance(
   }
 
   @signal.advance(now, timing, edit outbox)
+}
+
+// Sends the checks that are due, and the moves too unless input may be waiting.
+fn advance_points(
+  edit points: List<Device>,
+  now: Duration,
+  timing: Timing,
+  is_caught_up: Bool,
+  edit outbox: Outbox,
+) {
+  proved require every point in points {
+    point.wanted is :lies(_) and not point.is_exhausted(now, timing)
+  }
+
+  claim outbox.unsent.starts_with(old outbox.unsent)
+    and outbox.next_number >= old outbox.next_number
+  claim points.size == old points.size
+  claim every at, point in points {
+    was = (old points)[at]
+    point.name == was.name
+      and point.wanted == was.wanted
+      and point.confirmed_by == was.confirmed_by
+      and point.confirmed_at == was.confirmed_at
+      and (point.awaited == was.awaited
+        or (point.awaited is some(number)
+          and old outbox.next_number <= number < outbox.next_number))
+  }
+
+  claim every point in old points {
+    if point.is_confirmed() and point.is_due(now) { asks(outbox.unsent, point.name) }
+  }
+
+  claim every at in (old outbox.unsent).size..outbox.unsent.size {
+    if needs_permission(outbox.unsent[at]) {
+      is_caught_up and moves_undetected(old points, outbox.unsent[at])
+    }
+  }
+
+  for edit point in points {
+    if is_caught_up or point.is_confirmed() { point.advance(now, timing, edit outbox) }
+  }
 }
 
 fn Post.stop_if_exhausted(edit self, now: Duration, timing: Timing, edit outbox: Outbox) {

@@ -74,6 +74,11 @@ pub spec fn awaits_new_check(section: Section) -> Bool {
   section.occupancy is not :vacant and section.is_overtaken
 }
 
+// At most, its next check has been brought forward.
+pub spec fn is_same_but_for_hurry(was: Section, section: Section) -> Bool {
+  identical(section, Section { ..was, needs_new_check: section.needs_new_check })
+}
+
 // Anything but `vacant`, unless it's numbered before the check that last made the section vacant.
 pub spec fn ends_vacancy(section: Section, report: Report) -> Bool {
   report.state != :vacant

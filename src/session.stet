@@ -211,6 +211,13 @@ spec fn ends_input_truly(was: Session, session: Session) -> Bool {
 
 // Returns the input that has come by then, and whether a request to stop has come.
 fn wait_for_input(wait: Duration, stop_requests: SignalQueue) -> (Batch, Bool) {
+  claim if result.0.last_read is :timed_out | :canceled {
+    last Stdin.read returned :timed_out | :canceled
+  }
+
+  claim if result.0.last_read is :closed { last Stdin.read returned :closed }
+  claim if SignalQueue.next returned some(_) { result.1 }
+
   (first, stop_request) = tasks.race(() => Stdin.read(batch_size), () => stop_requests.next(wait))
   (read_batch(first), stop_request is not none)
 }
@@ -236,6 +243,11 @@ fn read_waiting() -> Stdin.read {
 
 // Hands the supervisor its lines, and returns whether its last read found nothing more waiting.
 fn Session.handle_batch(edit self, take batch: Batch) -> Bool {
+  proved require not @has_input_ended
+  claim result == (batch.last_read is :timed_out | :canceled)
+  claim not @has_input_ended or @input_error is not none or batch.last_read is :closed
+  claim if old @supervisor.is_shutting_down { @supervisor.is_shutting_down }
+
   Batch { bytes, last_read } = take batch
   @handle_lines(bytes)
   match last_read {

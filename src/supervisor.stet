@@ -18,13 +18,13 @@ import ./messages { Input, Output, Refusal, Report }
 import ./outbox { Outbox, is_harmless, needs_permission, orders }
 import ./post {
   Outcome, Post, awaits_only, calls_for, confirms_danger, has_just_stopped, has_silent_point,
-  is_being_released, is_obstructed, is_route_vacant, is_set_over, keeps_count, keeps_round,
-  keeps_track, loses_detection, owes_danger, releases_safely, trusts_only_fresh,
+  is_being_released, is_obstructed, is_route_vacant, is_set_over, is_told_by, keeps_count,
+  keeps_round, keeps_track, loses_detection, owes_danger, releases_safely, trusts_only_fresh,
   waits_only_for_sections,
 }
 import ./section {
   Section, awaits_new_check, counts_as_vacant, ends_vacancy, gains_no_vacancy,
-  records_turning_vacant, shows_vacancy,
+  is_same_but_for_hurry, records_turning_vacant, shows_vacancy,
 }
 
 pub type Supervisor {
@@ -149,6 +149,9 @@ pub fn Supervisor.handle(edit self, input: Input, now: Duration, edit outbox: Ou
   claim @is_shutting_down or withdraws_last_vacancies(old self, self)
 
   claim if keeps_numbers_apart(old self, old outbox) { keeps_numbers_apart(self, outbox) }
+
+  // No input undoes a shutdown.
+  claim if old @is_shutting_down { @is_shutting_down }
 
   // No input clears a signal or moves a point before `advance` has looked at them all.
   claim if is_harmless(old outbox.unsent) { is_harmless(outbox.unsent) }

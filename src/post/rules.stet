@@ -52,6 +52,13 @@ pub spec fn calls_for(post: Post, output: Output) -> Bool {
   }
 }
 
+// Whether it's the move for one of these points that isn't detected.
+spec fn moves_undetected(points: [Device], output: Output) -> Bool {
+  output is :set(name, state, _) and any point in points {
+    point.name == name and point.wanted == state and point.confirmed_by is none
+  }
+}
+
 // ---- Stopping ----
 
 // Whether the report takes a detection from a route that's setting or clear.
@@ -195,7 +202,7 @@ pub spec fn awaits_only(was: Post, post: Post, from: Int, to: Int) -> Bool {
 
 // The outcome tells of each new alarm, and of each release of a route that was given up and has
 // sections. It tells of neither otherwise.
-spec fn is_told_by(was: Post, post: Post, outcome: Outcome) -> Bool {
+pub spec fn is_told_by(was: Post, post: Post, outcome: Outcome) -> Bool {
   is_new_alarm = post.has_alarm and not was.has_alarm
   if (outcome is :alarm_raised) != is_new_alarm { return false }
   is_released = was.stage() is :releasing and post.reservation is none

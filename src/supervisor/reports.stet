@@ -38,6 +38,14 @@ fn Supervisor.hear_section(edit self, report: Report, now: Duration, edit outbox
 
   has_turned_vacant = @sections[report.device].hear(report, now, @timing, edit outbox)
   signal = @last_holder.get(report.device) else return
+  prove every holder, was in old @posts {
+    if loses_vacancy(old self, was, report) {
+      holder == signal
+        and is_obstructed(was, @sections)
+        and @sections[report.device].occupancy is not :vacant
+    }
+  }
+
   edit post = @posts[signal]
   if @sections[report.device].occupancy is not :vacant {
     post.stop_unless_vacant(@sections, edit outbox)
@@ -45,7 +53,26 @@ fn Supervisor.hear_section(edit self, report: Report, now: Duration, edit outbox
 
   var outcome = post.release(@sections, now, @timing, edit outbox)
   if outcome is :nothing and has_turned_vacant { outcome = :turned_vacant(report.device) }
+  prove keeps_rule_for_releasing(old self, self, now)
+  prove vacates_only_by_answer(old self, self, report, now, old outbox.next_number)
+  prove outcome is not :alarm_raised
+  prove is_told_by((old @posts)[signal], @posts[signal], outcome)
+  prove every other, was in old @posts { other == signal or identical(@posts[other], was) }
+  prove every holder, was in old @posts {
+    if loses_vacancy(old self, was, report) { owes_danger(@posts[holder]) }
+  }
+
+  prove every _, was in old @posts {
+    not confirms_danger(was, report, now) and not loses_detection(was, report)
+  }
+
   follow_up(signal, outcome, @layout, edit @posts, edit @sections, now, @timing, edit outbox)
+  prove withdraws_last_vacancies(old self, self)
+  prove releases_on_confirmation(old self, self, report, now)
+  prove ignores_stale_detections(old self, self, report, now)
+  prove stops_on_loss(old self, self, report)
+  prove vacates_only_by_answer(old self, self, report, now, old outbox.next_number)
+  prove keeps_rule_for_releasing(old self, self, now)
 }
 
 // All that a report's outcome at one signal's post entails for the rest of the junction. It takes
@@ -67,18 +94,25 @@ fn follow_up(
     :alarm_raised => stop_routes_beyond(Set.of([signal]), junction, edit posts, edit outbox)
 
     // A train may have passed the signal just before it went to danger.
-    :held_for_sections => for name in posts[signal].sections_to_vacate() {
-      sections[name].ask_again()
-    }
+    :held_for_sections => ask_again(posts[signal].sections_to_vacate(), edit sections)
 
     // A train may have moved on from that section, into one that has already answered.
-    :turned_vacant(section) => for name in posts[signal].sections_to_vacate_after(section) {
-      sections[name].ask_again()
-    }
+    :turned_vacant(section) =>
+      ask_again(posts[signal].sections_to_vacate_after(section), edit sections)
 
     // The release didn't wait for the last section, so a train may be there unreported.
     :released(last_section) => sections[last_section].withdraw_vacancy(now, timing)
   }
+}
+
+fn ask_again(names: [Text], edit sections: Map<Text, Section>) {
+  claim every name, was in old sections {
+    sections.get(name) is some(section) and is_same_but_for_hurry(was, section)
+  }
+
+  claim every name, _ in sections { (old sections).has(name) }
+
+  for name in names { sections[name].ask_again() }
 }
 
 // Stops and holds each route that's setting or clear beyond these signals, whose alarms have just
