@@ -1,3 +1,5 @@
+import ./wire { report_from }
+
 const timing = Timing { move_timeout: 5s, reply_timeout: 1s, check_every: 2s, attempts: 3 }
 
 type Bench { device: Device, outbox: Outbox = Outbox.new(1) }
@@ -9,8 +11,7 @@ fn Bench.sent_at(edit self, now: Duration) -> Text {
 
 // Hands it a report, and returns whether it's then confirmed.
 fn Bench.confirmed_after(edit self, now: Duration, words: Str) -> Bool {
-  some(:report(report)) = messages.parse("report {words}") else panic("not a report")
-  @device.hear(report, now, timing)
+  @device.hear(report_from(words), now, timing)
   @device.is_confirmed()
 }
 

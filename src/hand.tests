@@ -1,3 +1,5 @@
+import ./wire { lines_from, report_from }
+
 const timing = Timing { move_timeout: 5s, reply_timeout: 1s, check_every: 1s, attempts: 3 }
 
 type Bench { moves: HandMoves = HandMoves.new(), outbox: Outbox = Outbox.new(1) }
@@ -6,12 +8,11 @@ type Bench { moves: HandMoves = HandMoves.new(), outbox: Outbox = Outbox.new(1) 
 fn Bench.sent_at(edit self, now: Duration) -> List<Text> {
   @moves.expire(now, edit @outbox)
   for point in @moves.unsent() { @moves.send(point, now, timing, edit @outbox) }
-  @outbox.take_text().lines().map(line => copy line)
+  lines_from(edit @outbox)
 }
 
 fn Bench.hear(edit self, now: Duration, words: Str) -> List<Text> {
-  some(:report(report)) = messages.parse("report {words}") else panic("not a report")
-  @moves.hear(report, now, edit @outbox)
+  @moves.hear(report_from(words), now, edit @outbox)
   @sent_at(now)
 }
 

@@ -3,27 +3,20 @@ import sim
 import system
 import tasks
 import server/scenarios { CommandResult, HostProcess, run_command, start_command, wait, write_file }
+import ./tables
 
 const route_table = "west S1 P1=normal P2=reverse\neast S2 P3=normal\n"
-
-// P3 is beyond S1, whichever route is set from it.
-const junction = """
-  main    S1  P1=normal   P2=normal
-  branch  S1  P1=reverse  P3=reverse
-  siding  S2  P3=normal
-  """
-
-const station = """
-  main S1 [T1] P1=normal [T2] P2=normal [T3]
-  bay  S2 [T1] P1=reverse [T4]
-  back S3 [T2] P2=normal [T1] P1=normal [T4]
-  """
 
 fn with_tool(scene: fn()) {
   scenarios.run(
     main,
     autostart: false,
-    files: [("table", route_table), ("junction", junction), ("station", station)],
+    files: [
+      ("table", route_table),
+      ("junction", tables.junction),
+      ("station", tables.station),
+      ("crossing", tables.crossing),
+    ],
     scene,
   )
 }
@@ -108,7 +101,7 @@ fn with_slow_input(read_time: Duration, scene: fn()) {
   scenarios.run(
     () => with Stdin = SlowInput { read_time } { main() },
     autostart: false,
-    files: [("junction", junction)],
+    files: [("junction", tables.junction)],
     scene,
   )
 }
@@ -795,10 +788,6 @@ test "a move is refused if it's misspelled, names no point or comes in a shutdow
 
 test "a section can't be moved" with scenarios {
   with_tool(() => {
-    write_file(
-      "crossing",
-      "main S1 [T1] P1=normal [T2] P2=normal [T3]\ncross S4 [T2] P2=reverse [T5]\n",
-    )
     input = """
       report S1 danger 1
       report S4 danger 2
@@ -1009,10 +998,6 @@ test "a retry is refused for a point that has no alarm, as for a signal" with sc
 
 test "a retry is refused for a section that has no alarm, in a shutdown too" with scenarios {
   with_tool(() => {
-    write_file(
-      "crossing",
-      "main S1 [T1] P1=normal [T2] P2=normal [T3]\ncross S4 [T2] P2=reverse [T5]\n",
-    )
     retries = "retry T1\nretry P2\nretry T9\nshutdown\nretry T5\n"
     stdout = """
       set S1 danger 1

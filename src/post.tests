@@ -1,3 +1,5 @@
+import ./wire { lines_from, report_from }
+
 const timing = Timing { move_timeout: 5s, reply_timeout: 1s, check_every: 10s, attempts: 2 }
 
 type Bench { post: Post, outbox: Outbox = Outbox.new(1), now: Duration = 0s }
@@ -6,11 +8,11 @@ type Bench { post: Post, outbox: Outbox = Outbox.new(1), now: Duration = 0s }
 fn Bench.sent(edit self) -> List<Text> {
   if @post.is_alarm_due(@now, timing) { @post.raise_alarm(edit @outbox) }
   @post.advance(@now, timing, is_caught_up: true, edit @outbox)
-  @outbox.take_text().lines().map(line => copy line)
+  lines_from(edit @outbox)
 }
 
 fn Bench.hear(edit self, words: Str) -> List<Text> {
-  some(:report(report)) = messages.parse("report {words}") else panic("not a report")
+  report = report_from(words)
   if report.device == "S1" {
     _ = @post.hear_signal(report, Map(), @now, timing, edit @outbox)
   } else {

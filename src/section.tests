@@ -1,3 +1,5 @@
+import ./wire { lines_from, report_from }
+
 const timing = Timing { move_timeout: 5s, reply_timeout: 1s, check_every: 10s, attempts: 2 }
 
 type Bench { section: Section = Section.new("T1"), outbox: Outbox = Outbox.new(1) }
@@ -6,12 +8,11 @@ type Bench { section: Section = Section.new("T1"), outbox: Outbox = Outbox.new(1
 fn Bench.sent_at(edit self, now: Duration) -> List<Text> {
   _ = @section.expire(now, timing, edit @outbox)
   @section.send_check(now, timing, edit @outbox)
-  @outbox.take_text().lines().map(line => copy line)
+  lines_from(edit @outbox)
 }
 
 fn Bench.hear(edit self, now: Duration, words: Str) -> List<Text> {
-  some(:report(report)) = messages.parse("report T1 {words}") else panic("not a report")
-  _ = @section.hear(report, now, timing, edit @outbox)
+  _ = @section.hear(report_from("T1 {words}"), now, timing, edit @outbox)
   @sent_at(now)
 }
 

@@ -4,6 +4,7 @@ import ./layout
 import ./messages { Refusal }
 import ./outbox { Outbox }
 import ./supervisor { Supervisor }
+import ./tables
 
 type Station {
   supervisor: Supervisor,
@@ -127,12 +128,6 @@ test "an alarm stops a route over a section beyond its signal" {
     == ["alarm S1 raised", "route spur stopping alarm S1", "set S3 danger", "route spur held"]
 }
 
-const station_table = """
-  main S1 [T1] P1=normal [T2] P2=normal [T3]
-  bay  S2 [T1] P1=reverse [T4]
-  back S3 [T2] P2=normal [T1] P1=normal [T4]
-  """
-
 const main_is_set: List<Text> = [
   "route main setting", "set P1 normal", "set P2 normal", "set S1 clear", "route main clear",
 ]
@@ -142,7 +137,7 @@ const bay_is_set: List<Text> = [
 ]
 
 fn with_main_clear() -> Station {
-  var station = Station.new(station_table)
+  var station = Station.new(tables.station)
   expect station.say("request main")[1..] == main_is_set
   station
 }
@@ -158,7 +153,7 @@ fn main_is_held(reason: Str) -> List<Text> {
 }
 
 test "a train that's standing in a request's way is given a way out" {
-  var station = Station.new(station_table)
+  var station = Station.new(tables.station)
   expect station.say(each("report T3 occupied", "report T3 lost")) == []
   expect station.say("request main") == ["route main waiting"]
   expect station.say("request back") == [
@@ -175,7 +170,7 @@ test "a train that's standing in a request's way is given a way out" {
 }
 
 test "a request that has let others by keeps its place" {
-  var station = Station.new(station_table)
+  var station = Station.new(tables.station)
   for line in ["report T3 occupied", "request main", "request bay", "request back"] {
     _ = station.say(line)
   }
@@ -192,7 +187,7 @@ test "a request lets nobody by for a train that another route holds" {
 }
 
 test "a request lets nobody by for a section that has yet to answer, until that's lost" {
-  var station = Station.new(station_table, silent: ["T3"])
+  var station = Station.new(tables.station, silent: ["T3"])
   expect station.say("request main") == ["route main waiting"]
   expect station.say("request bay") == ["route bay waiting"]
   expect station.say("report T3 vacant") == [] and station.wait(2999ms) == []
@@ -200,7 +195,7 @@ test "a request lets nobody by for a section that has yet to answer, until that'
 }
 
 test "a section that's occupied while its route is setting keeps the points still" {
-  var station = Station.new(station_table, silent: ["P2"])
+  var station = Station.new(tables.station, silent: ["P2"])
   expect station.say("request main").last() == "set P2 normal"
   section = each("T1", "T2", "T3")
   expect station.say("report {section} occupied") == main_is_held("occupied {section}")
@@ -248,7 +243,7 @@ test "a cancel that comes just too late holds the route until the train has gone
 }
 
 test "a route that times out is held for a train too" {
-  var station = Station.new(station_table, attempts: 1)
+  var station = Station.new(tables.station, attempts: 1)
   station.silent.add("S1")
   expect station.wait(500ms) == [] and station.say("request main").last() == "set S1 clear"
   expect station.wait(999ms) == []
@@ -397,13 +392,8 @@ test "a train that stands in the last section keeps its points still" {
   expect station.wait(1m) == [] and station.say("report T1 vacant").has("set P1 reverse")
 }
 
-const crossing = """
-  main  S1 [T1] P1=normal [T2] P2=normal [T3]
-  cross S4 [T2] P2=reverse [T5]
-  """
-
 test "a train that moves on between a cancel's checks is found by a new one" {
-  var station = Station.new(crossing)
+  var station = Station.new(tables.crossing)
   expect station.say("request main")[1..] == main_is_set
   expect station.say("request cross") == ["route cross waiting"]
   expect station.say("report T1 occupied") == main_is_held("train")
@@ -457,7 +447,7 @@ test "a check that went out before an earlier section turned vacant releases not
 }
 
 test "a route that has timed out is checked again too" {
-  var station = Station.new(crossing, attempts: 1, silent: ["P1"])
+  var station = Station.new(tables.crossing, attempts: 1, silent: ["P1"])
   _ = station.say("request main")
   station.silent.add("S1")
   expect station.wait(5s) == ["route main stopping timeout P1", "set S1 danger"]
@@ -488,7 +478,7 @@ test "a shutdown doesn't wait for the sections ahead to be checked again" {
 const p1_is_reversed: List<Text> = ["set P1 reverse", "point P1 reverse"]
 
 test "a point is swung by hand, and sticks on the way back" {
-  var station = Station.new(crossing)
+  var station = Station.new(tables.crossing)
   expect station.say("move P1 reverse") == p1_is_reversed
   station.silent.add("P1")
   expect station.say("move P1 normal") == ["set P1 normal"]
@@ -499,7 +489,7 @@ test "a point is swung by hand, and sticks on the way back" {
 }
 
 test "a point can be moved by hand once its route has released it" {
-  var station = Station.new(crossing)
+  var station = Station.new(tables.crossing)
   expect station.say("request main")[1..] == main_is_set
   expect station.say("move P1 reverse") fails Refusal.point_reserved
   expect station.say("report T1 occupied") == main_is_held("train")
@@ -510,7 +500,7 @@ test "a point can be moved by hand once its route has released it" {
 }
 
 test "a route takes a point from a move by hand, whose answer isn't its detection" {
-  var station = Station.new(crossing, silent: ["P1"])
+  var station = Station.new(tables.crossing, silent: ["P1"])
   position = each("normal", "reverse")
   expect station.say("move P1 {position}") == ["set P1 {position}"]
   first = copy station.latest["P1"]
@@ -524,7 +514,8 @@ test "a route takes a point from a move by hand, whose answer isn't its detectio
 
 test "a point isn't moved by hand unless its section is vacant" {
   cause = each("occupied", "lost", "unknown", "run out")
-  var station = Station.new(crossing, silent: if cause == "unknown" { ["T1"] } else { ["T2"] })
+  var station =
+    Station.new(tables.crossing, silent: if cause == "unknown" { ["T1"] } else { ["T2"] })
   if cause is "occupied" | "lost" { _ = station.say("report T1 {cause}") }
   if cause == "run out" { station.now = 4s }
   expect station.say("move P1 reverse") fails Refusal.not_vacant
@@ -553,7 +544,7 @@ test "a point is moved by hand beyond a clear signal, but not beyond one that ow
 }
 
 test "a move by hand fails unsent if what's read with it rules it out" {
-  var station = Station.new(crossing)
+  var station = Station.new(tables.crossing)
   (line, shown) = each(
     ("report T1 occupied", "point P1 failed"),
     ("report S1 clear", "set S1 danger, point P1 failed"),
@@ -569,7 +560,7 @@ test "a move by hand fails unsent if what's read with it rules it out" {
 }
 
 test "a move that's refused leaves an earlier one under way" {
-  var station = Station.new(crossing, silent: ["P1"])
+  var station = Station.new(tables.crossing, silent: ["P1"])
   expect station.say("move P1 reverse") == ["set P1 reverse"]
   expect station.say("report T1 occupied") == []
   expect station.say("move P1 normal") fails Refusal.not_vacant
@@ -577,7 +568,7 @@ test "a move that's refused leaves an earlier one under way" {
 }
 
 test "a shutdown fails a move by hand, and is the reason for refusing a reserved point" {
-  var station = Station.new(crossing, silent: ["P1"])
+  var station = Station.new(tables.crossing, silent: ["P1"])
   for line in ["move P1 reverse", "request cross"] { _ = station.say(line) }
   station.silent.add("S4")
   expect station.say("shutdown")
@@ -585,14 +576,8 @@ test "a shutdown fails a move by hand, and is the reason for refusing a reserved
   expect station.say("move P2 normal") fails Refusal.shutting_down
 }
 
-const junction = """
-  main    S1  P1=normal   P2=normal
-  branch  S1  P1=reverse  P3=reverse
-  siding  S2  P3=normal
-  """
-
 test "a signal that keeps springing back raises its alarm, which stops a route beyond it" {
-  var station = Station.new(junction)
+  var station = Station.new(tables.junction)
   expect station.say("request siding").last() == "route siding clear"
   for _ in 0..3 { expect station.say("report S1 clear") == ["set S1 danger"] }
   expect station.say("report S1 clear")
@@ -603,7 +588,7 @@ test "a signal that keeps springing back raises its alarm, which stops a route b
 
 // S1 has been sent back to danger as often as it may be, with `siding` clear beyond it.
 fn with_s1_worn_out(main_lines: [Str]) -> Station {
-  var station = Station.new(junction)
+  var station = Station.new(tables.junction)
   for line in main_lines { _ = station.say(line) }
   _ = station.say("request siding")
   for _ in 0..3 { expect station.say("report S1 lost")[0] == "set S1 danger" }
@@ -629,7 +614,7 @@ test "neither time, a cancel nor a shutdown starts that count again" {
 
 test "a spring that stops a route that's setting counts, and a fall from clear doesn't" {
   (silent, allowed) = each(("P1", 2), ("P3", 3))
-  var station = Station.new(junction, silent: [silent])
+  var station = Station.new(tables.junction, silent: [silent])
   _ = station.say("request main")
   expect station.say("report S1 lost") == main_is_held("lost S1")
   for _ in 0..allowed {

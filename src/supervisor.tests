@@ -1,3 +1,5 @@
+import ./wire { lines_from }
+
 const timing = Timing { move_timeout: 5s, reply_timeout: 1s, check_every: 1h, attempts: 1 }
 
 // `both` competes with `west` and `east`, which don't compete with each other. `bay` shares only
@@ -18,7 +20,7 @@ fn Bench.say(edit self, lines: [Str]) -> List<Text> {
   }
 
   @supervisor.advance(@now, is_caught_up: true, edit @outbox)
-  @outbox.take_text().lines().map(line => copy line)
+  lines_from(edit @outbox)
 }
 
 fn Bench.wait_until_due(edit self) -> List<Text> {
