@@ -7,9 +7,19 @@ import ./tables
 
 const route_table = "west S1 P1=normal P2=reverse\neast S2 P3=normal\n"
 
-fn with_tool(scene: fn()) {
+// One way for the program's input or output to be odd. Each has its provider below.
+type Quirk =
+  | slow_reader(stall: Duration)
+  | brittle_input(failure: Stdin.read)
+  | narrow_input(piece_size: Int)
+  | slow_input(read_time: Duration)
+  | counted_input
+
+fn run_scene(scene: fn()) { run_scene_with(none, scene) }
+
+fn run_scene_with(quirk: Quirk?, scene: fn()) {
   scenarios.run(
-    main,
+    () => main_with(quirk),
     autostart: false,
     files: [
       ("table", route_table),
@@ -19,6 +29,17 @@ fn with_tool(scene: fn()) {
     ],
     scene,
   )
+}
+
+fn main_with(quirk: Quirk?) -> u8 {
+  match quirk {
+    none => main()
+    :slow_reader(stall) => with Stdout = SlowReader { stall } { main() }
+    :brittle_input(failure) => with Stdin = BrittleInput { failure } { main() }
+    :narrow_input(piece_size) => with Stdin = NarrowInput { piece_size } { main() }
+    :slow_input(read_time) => with Stdin = SlowInput { read_time } { main() }
+    :counted_input => with Stdin = CountedInput {} { main() }
+  }
 }
 
 // A reader that's slow to take a refusal, so that a test can stall the output with a bad line.
@@ -33,15 +54,6 @@ SlowReader is Stdout {
   }
 }
 
-fn with_slow_reader(stall: Duration, scene: fn()) {
-  scenarios.run(
-    () => with Stdout = SlowReader { stall } { main() },
-    autostart: false,
-    files: [("table", route_table)],
-    scene,
-  )
-}
-
 // An input whose read goes wrong when a test types "break".
 type BrittleInput { failure: Stdin.read }
 
@@ -54,15 +66,6 @@ BrittleInput is Stdin {
   }
 }
 
-fn with_brittle_input(failure: Stdin.read, scene: fn()) {
-  scenarios.run(
-    () => with Stdin = BrittleInput { failure } { main() },
-    autostart: false,
-    files: [("table", route_table)],
-    scene,
-  )
-}
-
 // An input that hands over only so much in each read, as a terminal does with a line at a time.
 type NarrowInput { piece_size: Int }
 
@@ -70,15 +73,6 @@ NarrowInput is Stdin {
   forward read_into, open_file, stat_file
 
   fn read(self, max_bytes: Int) -> Stdin.read { Stdin.read(min(max_bytes, @piece_size)) }
-}
-
-fn with_narrow_input(piece_size: Int, scene: fn()) {
-  scenarios.run(
-    () => with Stdin = NarrowInput { piece_size } { main() },
-    autostart: false,
-    files: [("table", route_table)],
-    scene,
-  )
 }
 
 // An input that takes time to hand over a full read, so that a backlog can last.
@@ -97,15 +91,6 @@ SlowInput is Stdin {
   }
 }
 
-fn with_slow_input(read_time: Duration, scene: fn()) {
-  scenarios.run(
-    () => with Stdin = SlowInput { read_time } { main() },
-    autostart: false,
-    files: [("junction", tables.junction)],
-    scene,
-  )
-}
-
 // An input that logs a line for each read, so that a test can count them.
 type CountedInput {}
 
@@ -116,15 +101,6 @@ CountedInput is Stdin {
     Log.line("read")
     Stdin.read(max_bytes)
   }
-}
-
-fn with_counted_input(scene: fn()) {
-  scenarios.run(
-    () => with Stdin = CountedInput {} { main() },
-    autostart: false,
-    files: [("table", route_table)],
-    scene,
-  )
 }
 
 type Desk { process: HostProcess, lines_seen: Size = 0 }
@@ -164,7 +140,7 @@ fn with_west_clear(options: Str = "--check-every 1h") -> Desk {
 }
 
 test "a table that can't be used is refused before any command is sent" with scenarios {
-  with_tool(() => {
+  run_scene(() => {
     write_file("bad", "main S1\nloop S1 P1=left\n")
     write_file("empty", "# Nothing yet\n")
     expect run_command("missing")
@@ -180,7 +156,7 @@ test "a table that can't be used is refused before any command is sent" with sce
 }
 
 test "a setting out of range is refused" with scenarios {
-  with_tool(() => {
+  run_scene(() => {
     option = each(
       "--attempts 0",
       "--reply-timeout 0s",
@@ -194,7 +170,7 @@ test "a setting out of range is refused" with scenarios {
 }
 
 test "a shutdown waits for danger before it releases a route" with scenarios {
-  with_tool(() => {
+  run_scene(() => {
     var desk = with_west_clear()
     match each("term", "int", "hup", "message") {
       "term" => desk.process.signal(:term)
@@ -213,7 +189,7 @@ test "a shutdown waits for danger before it releases a route" with scenarios {
 }
 
 test "when the input ends, the signal is sent to danger and an alarm is raised" with scenarios {
-  with_tool(() => {
+  run_scene(() => {
     var desk = with_west_clear()
     desk.process.close_input()
     expect desk.after(4s) == [
@@ -230,7 +206,7 @@ test "when the input ends, the signal is sent to danger and an alarm is raised" 
 }
 
 test "when the output is closed, the alarm goes to standard error" with scenarios {
-  with_tool(() => {
+  run_scene(() => {
     desk = with_west_clear()
     desk.process.close_output()
     desk.process.type_text("cancel west\n")
@@ -241,7 +217,7 @@ test "when the output is closed, the alarm goes to standard error" with scenario
 }
 
 test "when the output is closed, a signal that's left clear is named too" with scenarios {
-  with_tool(() => {
+  run_scene(() => {
     desk = with_west_clear()
     desk.process.close_output()
     desk.process.type_text("request east\n")
@@ -254,7 +230,7 @@ test "when the output is closed, a signal that's left clear is named too" with s
 }
 
 test "when the input fails, the signal is sent to danger and the exit code is 3" with scenarios {
-  with_brittle_input(:failed(:other), () => {
+  run_scene_with(:brittle_input(:failed(:other)), () => {
     var desk = with_west_clear("--check-every 1h --attempts 1")
     expect desk.say("break") == ["route west stopping shutdown", "set S1 danger 6"]
     expect desk.only_after(1s) == ["alarm S1 raised"] and desk.process.exit_code() == 3
@@ -266,7 +242,7 @@ test "when the input fails, the signal is sent to danger and the exit code is 3"
 }
 
 test "a failed input exits with 3 even if every signal is at danger" with scenarios {
-  with_brittle_input(each(:failed(:other), :malformed), () => {
+  run_scene_with(:brittle_input(each(:failed(:other), :malformed)), () => {
     var desk = Desk { process: start_command("table") }
     _ = desk.after(50ms)
     expect desk.say("report S1 danger 1\nreport S2 danger 2") == []
@@ -279,7 +255,7 @@ test "a failed input exits with 3 even if every signal is at danger" with scenar
 }
 
 test "silent points send a clear signal back to danger" with scenarios {
-  with_tool(() => {
+  run_scene(() => {
     var desk = with_west_clear("--check-every 2s --reply-timeout 500ms --attempts 1")
     expect desk.after(2s) == ["check P1 6", "check P2 7"]
     expect desk.after(500ms) == ["route west stopping lost P1", "set S1 danger 8"]
@@ -288,7 +264,7 @@ test "silent points send a clear signal back to danger" with scenarios {
 }
 
 test "by default, silent points keep a signal clear for four seconds" with scenarios {
-  with_tool(() => {
+  run_scene(() => {
     var desk = with_west_clear("")
     expect desk.only_after(950ms) == ["check P1 6", "check P2 7"]
     expect desk.only_after(1s) == ["check P1 8", "check P2 9"]
@@ -298,7 +274,7 @@ test "by default, silent points keep a signal clear for four seconds" with scena
 }
 
 test "a clear isn't sent again while a point has missed a check" with scenarios {
-  with_tool(() => {
+  run_scene(() => {
     var desk = with_west_setting("")
     expect desk.say("report P2 reverse 4\nreport P1 normal 3") == ["set S1 clear 5"]
     expect desk.only_after(1s) == ["check P1 6", "check P2 7", "set S1 clear 8"]
@@ -308,7 +284,7 @@ test "a clear isn't sent again while a point has missed a check" with scenarios 
 }
 
 test "a clear is sent again once the point that missed a check has answered" with scenarios {
-  with_tool(() => {
+  run_scene(() => {
     var desk = with_west_setting("--attempts 4")
     expect desk.say("report P2 reverse 4\nreport P1 normal 3") == ["set S1 clear 5"]
     expect desk.after(2s).last_items(2) == ["check P1 9", "check P2 10"]
@@ -319,7 +295,7 @@ test "a clear is sent again once the point that missed a check has answered" wit
 }
 
 test "by default, stuck points get three attempts of five seconds" with scenarios {
-  with_tool(() => {
+  run_scene(() => {
     var desk = with_west_setting("")
     expect desk.only_after(5s) == ["set P1 normal 5", "set P2 reverse 6"]
     expect desk.only_after(5s) == ["set P1 normal 7", "set P2 reverse 8"]
@@ -328,7 +304,7 @@ test "by default, stuck points get three attempts of five seconds" with scenario
 }
 
 test "one route is set while another's point is stuck" with scenarios {
-  with_tool(() => {
+  run_scene(() => {
     var desk = Desk {
       process: start_command("table --move-timeout 2s --attempts 2 --check-every 1h"),
     }
@@ -344,7 +320,7 @@ test "one route is set while another's point is stuck" with scenarios {
 }
 
 test "a bad line is refused, and a line may come in pieces" with scenarios {
-  with_tool(() => {
+  run_scene(() => {
     var desk = with_west_clear()
     desk.process.type_bytes([0xff, '\n'])
     expect desk.say("\nhello\ncancel east") == [
@@ -359,7 +335,7 @@ test "a bad line is refused, and a line may come in pieces" with scenarios {
 }
 
 test "an earlier run's replies don't count if the numbers start above them" with scenarios {
-  with_tool(() => {
+  run_scene(() => {
     input = "report S1 danger 1\nreport S2 danger 101"
     expect run_command("table --first-number 100 --attempts 1", input: input) == CommandResult {
       exit_code: 1,
@@ -370,7 +346,7 @@ test "an earlier run's replies don't count if the numbers start above them" with
 }
 
 test "the numbers can start from the clock in microseconds" with scenarios {
-  with_tool(() => {
+  run_scene(() => {
     command = "junction --first-number 1799226910000000"
     opening = "set S1 danger 1799226910000000\nset S2 danger 1799226910000001\n"
     rest = "report S2 danger 1799226910000001\nshutdown\n"
@@ -386,7 +362,7 @@ test "the numbers can start from the clock in microseconds" with scenarios {
 }
 
 test "the numbers count on from the highest start, and a higher one is refused" with scenarios {
-  with_tool(() => {
+  run_scene(() => {
     highest = "1000000000000000000"
     input = "report S1 danger {highest}\nreport S2 danger {highest}\nshutdown\n"
     expect run_command("junction --first-number {highest} --attempts 1", input: input)
@@ -407,7 +383,7 @@ type AllowedStart = Int where 0 <= it <= 1_000_000_000_000_000_000
 test "from any allowed start, the numbers count on and only the exact one confirms" (
   first: AllowedStart,
 ) with scenarios {
-  with_tool(() => {
+  run_scene(() => {
     input = "report S1 danger {first}\nreport S2 danger {first}"
     expect run_command("table --first-number {first} --attempts 2", input: input).stdout.lines()
       == [
@@ -421,7 +397,7 @@ test "from any allowed start, the numbers count on and only the exact one confir
 
 test "a reply that's read after its deadline doesn't count, however early it was sent"
     with scenarios {
-  with_slow_reader(6s, () => {
+  run_scene_with(:slow_reader(6s), () => {
     var desk = with_west_setting("--check-every 1h")
     expect desk.say("stall") == [] and desk.say("report P1 normal 3\nreport P2 reverse 4") == []
     expect desk.after(6s)
@@ -431,7 +407,7 @@ test "a reply that's read after its deadline doesn't count, however early it was
 }
 
 test "a confirmation of danger that's read after its deadline releases nothing" with scenarios {
-  with_slow_reader(2s, () => {
+  run_scene_with(:slow_reader(2s), () => {
     var desk = with_west_clear()
     expect desk.say("cancel west") == ["route west stopping canceled", "set S1 danger 6"]
     expect desk.say("stall") == [] and desk.say("report S1 danger 6") == []
@@ -440,7 +416,7 @@ test "a confirmation of danger that's read after its deadline releases nothing" 
 }
 
 test "a loss that came during a stall is heard before the signal can clear" with scenarios {
-  with_slow_reader(2s, () => {
+  run_scene_with(:slow_reader(2s), () => {
     var desk = with_west_setting("--check-every 1h")
     expect desk.say("report P1 normal 3\nstall") == []
     expect desk.say("report P2 reverse 4") == []
@@ -455,7 +431,7 @@ fn chatter() -> Text { "report P3 lost\n".repeat(10_000) }
 
 test "a loss that's waiting to be read keeps the signal from clearing" with scenarios {
   (piece_size, between) = if each(true, false) { (18, "") } else { (65_536, chatter()) }
-  with_narrow_input(piece_size, () => {
+  run_scene_with(:narrow_input(piece_size), () => {
     var desk = with_west_setting("")
     expect desk.say("report P1 normal 3\nreport P2 reverse 4\n{between}report P1 lost")
       == ["route west stopping lost P1", "set S1 danger 5"]
@@ -463,7 +439,7 @@ test "a loss that's waiting to be read keeps the signal from clearing" with scen
 }
 
 test "a signal's bad news that's waiting to be read keeps its points still" with scenarios {
-  with_tool(() => {
+  run_scene(() => {
     var desk = with_west_setting("")
     expect desk.say("request east\n{chatter()}report S2 clear")
       == ["route east waiting", "set S2 danger 5"]
@@ -471,7 +447,7 @@ test "a signal's bad news that's waiting to be read keeps its points still" with
 }
 
 test "a clear goes out once a backlog has been read, wherever that ends" with scenarios {
-  with_tool(() => {
+  run_scene(() => {
     var desk = with_west_setting("--check-every 1h")
     replies = "report P1 normal 3\nreport P2 reverse 4"
     size = each(32_767, 32_768, 32_769, 65_536, 150_000)
@@ -480,7 +456,7 @@ test "a clear goes out once a backlog has been read, wherever that ends" with sc
 }
 
 test "with nothing to do, it sleeps, even after a backlog" with scenarios {
-  with_counted_input(() => {
+  run_scene_with(:counted_input, () => {
     var desk = with_west_clear()
     expect desk.say(chatter()) == []
     reads = desk.process.stderr().lines().size
@@ -489,7 +465,7 @@ test "with nothing to do, it sleeps, even after a backlog" with scenarios {
 }
 
 test "a request to stop that comes during a stall is obeyed when it ends" with scenarios {
-  with_slow_reader(1m, () => {
+  run_scene_with(:slow_reader(1m), () => {
     var desk = with_west_clear()
     expect desk.say("stall") == [] and desk.after(56s) == []
     desk.process.signal(:term)
@@ -501,7 +477,7 @@ test "a request to stop that comes during a stall is obeyed when it ends" with s
 }
 
 test "a shutdown waits five seconds for a stalled reader" with scenarios {
-  with_slow_reader(1h, () => {
+  run_scene_with(:slow_reader(1h), () => {
     var desk = with_west_clear()
     if each(true, false) {
       expect desk.say("stall\nshutdown") == []
@@ -519,7 +495,7 @@ test "a shutdown waits five seconds for a stalled reader" with scenarios {
 }
 
 test "a detection that has run out during a stall doesn't clear the signal" with scenarios {
-  with_slow_reader(1m, () => {
+  run_scene_with(:slow_reader(1m), () => {
     var desk = with_west_setting("--move-timeout 10m")
     expect desk.say("report P1 normal 3\nstall") == [] and desk.say("report P2 reverse 4") == []
     expect desk.after(1m)
@@ -529,7 +505,7 @@ test "a detection that has run out during a stall doesn't clear the signal" with
 
 test "input that came during a stall is read before an overdue deadline is acted on"
     with scenarios {
-  with_slow_reader(2s, () => {
+  run_scene_with(:slow_reader(2s), () => {
     var desk = with_west_clear("--check-every 1s")
     expect desk.say("stall") == [] and desk.say("report P2 lost") == []
     expect desk.after(2s)
@@ -538,7 +514,7 @@ test "input that came during a stall is read before an overdue deadline is acted
 }
 
 test "a line and a request to stop that come together are both obeyed" with scenarios {
-  with_tool(() => {
+  run_scene(() => {
     var desk = with_west_clear()
     desk.process.type_text("request north\n")
     desk.process.signal(:term)
@@ -548,7 +524,7 @@ test "a line and a request to stop that come together are both obeyed" with scen
 }
 
 test "every signal that's left unconfirmed is named" with scenarios {
-  with_tool(() => {
+  run_scene(() => {
     result = run_command("table --attempts 1")
     expect result.exit_code == 1
       and result.stderr.lines() == [
@@ -559,7 +535,7 @@ test "every signal that's left unconfirmed is named" with scenarios {
 }
 
 test "in a shutdown, a request is refused but an alarm can still be retried" with scenarios {
-  with_tool(() => {
+  run_scene(() => {
     var desk = Desk { process: start_command("table --attempts 1 --check-every 1h") }
     _ = desk.after(50ms)
     _ = desk.say("report S1 danger 1\nreport S2 danger 2\nrequest west\nrequest east")
@@ -590,7 +566,7 @@ fn Desk.clear_main(edit self) {
 }
 
 test "a request waits until the signal that leads to its points confirms danger" with scenarios {
-  with_tool(() => {
+  run_scene(() => {
     var desk = at_junction()
     desk.clear_main()
     expect desk.say("report P1 reverse") == ["route main stopping lost P1", "set S1 danger 6"]
@@ -613,7 +589,7 @@ fn with_main_and_siding_clear() -> Desk {
 }
 
 test "an alarm stops and holds a clear route beyond its signal" with scenarios {
-  with_tool(() => {
+  run_scene(() => {
     var desk = with_main_and_siding_clear()
     expect desk.say("report P1 reverse") == ["route main stopping lost P1", "set S1 danger 8"]
     expect desk.only_after(1s)
@@ -626,7 +602,7 @@ test "an alarm stops and holds a clear route beyond its signal" with scenarios {
 }
 
 test "a route beyond a signal that confirms danger in time stays clear" with scenarios {
-  with_tool(() => {
+  run_scene(() => {
     var desk = with_main_and_siding_clear()
     expect desk.say("report P1 reverse") == ["route main stopping lost P1", "set S1 danger 8"]
     expect desk.say("report S1 danger 8") == ["route main held"] and desk.after(1m) == []
@@ -634,7 +610,7 @@ test "a route beyond a signal that confirms danger in time stays clear" with sce
 }
 
 test "the alarm of a signal with no route closes the track beyond it too" with scenarios {
-  with_tool(() => {
+  run_scene(() => {
     var desk = at_junction()
     expect desk.say("request siding").last() == "set P3 normal 3"
     expect desk.say("report P3 normal 3") == ["set S2 clear 4"]
@@ -652,7 +628,7 @@ test "the alarm of a signal with no route closes the track beyond it too" with s
 test "points are checked on time during a flood of input, so their route stays clear"
     with scenarios {
   sim.set_max_delay(0ms)  // Slower reads would let the backlog grow, and the replies fall behind.
-  with_slow_input(50ms, () => {
+  run_scene_with(:slow_input(50ms), () => {
     var desk = at_junction("")
     desk.clear_main()
 
@@ -678,7 +654,7 @@ test "points are checked on time during a flood of input, so their route stays c
 }
 
 test "a table that disagrees on a point's section is refused" with scenarios {
-  with_tool(() => {
+  run_scene(() => {
     main_line = "main S1 [T1] P1=normal [T2] P2=normal [T3]"
     (text, line_number) = each(
       ("{main_line}\nbay S2 [T4] P1=reverse [T5]\n", 2),
@@ -702,7 +678,7 @@ const station_opening = """
   """
 
 test "every section is checked at the start, after the signals" with scenarios {
-  with_tool(() => {
+  run_scene(() => {
     input = """
       report S1 danger 1
       report S2 danger 2
@@ -722,7 +698,7 @@ test "every section is checked at the start, after the signals" with scenarios {
 }
 
 test "a shutdown checks no section, and raises no alarm for one" with scenarios {
-  with_tool(() => {
+  run_scene(() => {
     input = "report S1 danger 1\nreport S2 danger 2\nshutdown\n"
     expect run_command("station --attempts 2", input: input) == CommandResult {
       exit_code: 1,
@@ -733,7 +709,7 @@ test "a shutdown checks no section, and raises no alarm for one" with scenarios 
 }
 
 test "a silent section's alarm can be retried, and doesn't change the exit code" with scenarios {
-  with_tool(() => {
+  run_scene(() => {
     write_file("spur", "spur S1 [T1]\n")
     var desk = Desk { process: start_command("spur --attempts 1") }
     expect desk.after(50ms) == ["set S1 danger 1", "check T1 2"]
@@ -749,7 +725,7 @@ test "a silent section's alarm can be retried, and doesn't change the exit code"
 }
 
 test "a shutdown waits for no train, and a route that ends held exits with 0" with scenarios {
-  with_tool(() => {
+  run_scene(() => {
     write_file("line", "up S1 [T1] [T2]\n")
     var desk = Desk { process: start_command("line --check-every 1h") }
     _ = desk.after(50ms)
@@ -764,7 +740,7 @@ test "a shutdown waits for no train, and a route that ends held exits with 0" wi
 }
 
 test "a move is refused if it's misspelled, names no point or comes in a shutdown" with scenarios {
-  with_tool(() => {
+  run_scene(() => {
     write_file("fork", "main S1 P1=normal P2=normal\nbranch S2 P2=reverse\n")
     (lines, first_line, reasons) = each(
       (
@@ -787,7 +763,7 @@ test "a move is refused if it's misspelled, names no point or comes in a shutdow
 }
 
 test "a section can't be moved" with scenarios {
-  with_tool(() => {
+  run_scene(() => {
     input = """
       report S1 danger 1
       report S4 danger 2
@@ -805,7 +781,7 @@ test "a section can't be moved" with scenarios {
 }
 
 test "by default, a move by hand has five seconds, and any shutdown fails it" with scenarios {
-  with_tool(() => {
+  run_scene(() => {
     var desk = at_junction("")
     expect desk.say("move P1 reverse") == ["set P1 reverse 3"]
     expect desk.say("report P1 reverse 3") == ["point P1 reverse"] and desk.after(1m) == []
@@ -820,7 +796,7 @@ test "by default, a move by hand has five seconds, and any shutdown fails it" wi
 
 test "a move by hand waits for a backlog to be read, and fails if bad news is in it"
     with scenarios {
-  with_tool(() => {
+  run_scene(() => {
     var desk = at_junction()
     expect desk.say("move P1 reverse\n{chatter()}") == ["set P1 reverse 3"]
     expect desk.say("move P2 reverse\n{chatter()}report S1 clear")
@@ -831,7 +807,7 @@ test "a move by hand waits for a backlog to be read, and fails if bad news is in
 }
 
 test "a shutdown ends in an alarm if a signal keeps springing back" with scenarios {
-  with_tool(() => {
+  run_scene(() => {
     state = each("clear", "lost")
     var desk = Desk { process: start_command("junction") }
     expect desk.after(50ms) == ["set S1 danger 1", "set S2 danger 2"]
@@ -851,7 +827,7 @@ const s1_is_given_up: List<Text> = [
 const s1_is_named = "routes: alarm: S1 isn't confirmed at danger\n"
 
 test "a shutdown reads bad news that's behind a backlog" with scenarios {
-  with_tool(() => {
+  run_scene(() => {
     backlog = "report P3 normal\n".repeat(each(1000, 2000))
     input = "report S1 danger 1\nreport S2 danger 2\nshutdown\n{backlog}report S1 clear\n"
     expect run_command("junction", input: input) == CommandResult {
@@ -863,7 +839,7 @@ test "a shutdown reads bad news that's behind a backlog" with scenarios {
 }
 
 test "a request to stop doesn't overtake bad news that's behind a backlog" with scenarios {
-  with_tool(() => {
+  run_scene(() => {
     var desk = at_junction("")
     desk.process.type_text("{chatter()}report S1 clear\n")
     desk.process.signal(:term)
@@ -873,7 +849,7 @@ test "a request to stop doesn't overtake bad news that's behind a backlog" with 
 }
 
 test "a shutdown reads bad news that came while its output was stalled" with scenarios {
-  with_slow_reader(2s, () => {
+  run_scene_with(:slow_reader(2s), () => {
     var desk = Desk { process: start_command("table") }
     _ = desk.after(50ms)
     is_signal = each(true, false)
@@ -901,7 +877,7 @@ const input_is_left = "routes: input was left unread\n"
 
 test "a shutdown reads a flood for five seconds, and then says that it left input unread"
     with scenarios {
-  with_slow_input(500ms, () => {
+  run_scene_with(:slow_input(500ms), () => {
     desk = with_backlog_after_shutdown(20)
 
     // The read that has the shutdown in it takes half a second, and so does the last look.
@@ -911,7 +887,7 @@ test "a shutdown reads a flood for five seconds, and then says that it left inpu
 }
 
 test "a backlog that's read just as the five seconds are up leaves nothing unread" with scenarios {
-  with_slow_input(500ms, () => {
+  run_scene_with(:slow_input(500ms), () => {
     sim.set_max_delay(0ms)
     desk = at_junction("")
     desk.process.type_text("shutdown".pad_end(32_767) + "\n" + full_reads(10))
@@ -921,7 +897,7 @@ test "a backlog that's read just as the five seconds are up leaves nothing unrea
 }
 
 test "the five seconds are in all, and leave out the wait for a signal" with scenarios {
-  with_slow_input(500ms, () => {
+  run_scene_with(:slow_input(500ms), () => {
     var desk = with_backlog_after_shutdown(6, "--attempts 1 --reply-timeout 1m")
     desk.process.type_text("report S1 clear\n")
     expect desk.after(10s) == ["set S1 danger 3"]
@@ -933,7 +909,7 @@ test "the five seconds are in all, and leave out the wait for a signal" with sce
 }
 
 test "a signal that's unconfirmed is named when input is left unread too" with scenarios {
-  with_slow_input(500ms, () => {
+  run_scene_with(:slow_input(500ms), () => {
     desk = with_backlog_after_shutdown(2)
     desk.process.type_text("report S1 clear\n{full_reads(40)}")
     expect desk.process.wait_for_exit(11s) == 3
@@ -942,7 +918,7 @@ test "a signal that's unconfirmed is named when input is left unread too" with s
 }
 
 test "lines that keep coming during slow writes can't keep a shutdown running" with scenarios {
-  with_slow_reader(1s, () => {
+  run_scene_with(:slow_reader(1s), () => {
     var desk = Desk { process: start_command("table") }
     _ = desk.after(50ms)
     _ = desk.say("report S1 danger 1\nreport S2 danger 2\nshutdown\nstall")
@@ -955,7 +931,7 @@ test "lines that keep coming during slow writes can't keep a shutdown running" w
 }
 
 test "after a backlog, a shutdown gives its writer a moment to go on, and no more" with scenarios {
-  with_tool(() => {
+  run_scene(() => {
     var desk = at_junction("")
     expect desk.say("shutdown\n{chatter()}") == [] and desk.after(100ms) == []
     if each(true, false) {
@@ -967,7 +943,7 @@ test "after a backlog, a shutdown gives its writer a moment to go on, and no mor
 }
 
 test "a table with a signal or a space left out is refused" with scenarios {
-  with_tool(() => {
+  run_scene(() => {
     (text, line_number) = each(
       ("bay S2 [T4] P1=reverse [T5]\nmain [T1] [T2] P2=normal [T3]\n", 2),
       ("main S1 [T1] P1=normal [T2]P2=normal [T3]\n", 1),
@@ -980,7 +956,7 @@ test "a table with a signal or a space left out is refused" with scenarios {
 }
 
 test "a retry is refused for a point that has no alarm, as for a signal" with scenarios {
-  with_tool(() => {
+  run_scene(() => {
     retries = "retry P1\nretry S1\nretry P9\nretry main\n"
     stdout = """
       set S1 danger 1
@@ -997,7 +973,7 @@ test "a retry is refused for a point that has no alarm, as for a signal" with sc
 }
 
 test "a retry is refused for a section that has no alarm, in a shutdown too" with scenarios {
-  with_tool(() => {
+  run_scene(() => {
     retries = "retry T1\nretry P2\nretry T9\nshutdown\nretry T5\n"
     stdout = """
       set S1 danger 1
@@ -1018,7 +994,7 @@ test "a retry is refused for a section that has no alarm, in a shutdown too" wit
 
 test "requests that are read together with a shutdown are answered, and set no route"
     with scenarios {
-  with_tool(() => {
+  run_scene(() => {
     input = """
       report S1 danger 1
       report S2 danger 2
@@ -1052,7 +1028,7 @@ test "requests that are read together with a shutdown are answered, and set no r
 }
 
 test "bad news from a signal counts unless it's older than the confirmation" with scenarios {
-  with_tool(() => {
+  run_scene(() => {
     reports = "report S1 danger 1\nreport S2 danger 2\nreport S2 clear 1\nreport S1 lost 1\n"
     expect run_command("junction --attempts 1", input: "{reports}shutdown\n") == CommandResult {
       exit_code: 1,
@@ -1064,7 +1040,7 @@ test "bad news from a signal counts unless it's older than the confirmation" wit
 
 test "a move needs its section vacant and its signals at danger, and each accepted one ends"
     with scenarios {
-  with_tool(() => {
+  run_scene(() => {
     input = """
       report S1 danger 1
       report S2 danger 2
@@ -1088,14 +1064,14 @@ test "a move needs its section vacant and its signals at danger, and each accept
 }
 
 test "a line may end with CR LF, and the last needs no ending" with scenarios {
-  with_tool(() => {
+  run_scene(() => {
     expect run_command("junction", input: "report S1 danger 1\r\nreport S2 danger 2")
       == CommandResult { exit_code: 0, stdout: "set S1 danger 1\nset S2 danger 2\n" }
   })
 }
 
 test "a bracket later in a name is part of the name" with scenarios {
-  with_tool(() => {
+  run_scene(() => {
     write_file(
       "joined",
       "# A bracket later in a name is part of the name.\n\nmain S1[T1] [T2]  # no points\n",
@@ -1109,7 +1085,7 @@ test "a bracket later in a name is part of the name" with scenarios {
 }
 
 test "comments and blank lines count toward a bad line's number, and aren't routes" with scenarios {
-  with_tool(() => {
+  run_scene(() => {
     write_file("bad", "# A point has to follow its section.\n\nmain S1 P1=normal [T1]\n")
     write_file("empty", "# Nothing yet\n\n")
     expect run_command("bad") == CommandResult {
