@@ -16,6 +16,23 @@ const points = ["P1", "P2", "P3", "P4"]
 // If the table has sections, each point is in the one with its number.
 const sections = ["T1", "T2", "T3", "T4", "T5"]
 
+// What can happen in one step, and how often compared with the rest. With sections there are many
+// more replies to deliver, since each is checked.
+table Step        | weight: Int | weight_with_sections: Int {
+  request         | 3           | 3
+  cancel          | 2           | 2
+  retry_signal    | 1           | 1
+  disturb_point   | 1           | 1
+  disturb_signal  | 1           | 1
+  wait            | 4           | 4
+  deliver_some    | 8           | 8
+  stall           | 1           | 1
+  move_train      | 0           | 6
+  retry_section   | 0           | 1
+  disturb_section | 0           | 1
+  deliver_all     | 0           | 7
+}
+
 // It stands in the first `length` sections of what's left of its path.
 data Train { path: List<Text>, length: Size }
 
@@ -238,35 +255,41 @@ fn Railway.stall(edit self, time: Duration) {
   @deliver(@replies.size)
 }
 
-fn Railway.take_random_step(edit self) {
+fn Railway.pick_step(edit self) -> Step {
   has_sections = @plans.any(plan => not plan.sections.is_empty())
+  steps = Step.all.flat_map(
+    step => List.filled(if has_sections { step.weight_with_sections } else { step.weight }, step)
+  )
+  steps[@rng.below(steps.size)]
+}
 
+fn Railway.take_random_step(edit self) {
   // A move is read together with whatever comes next, which may rule it out.
   if @rng.below(6) == 0 { @move_by_hand() }
-  match @rng.below(if has_sections { 36 } else { 21 }) {
-    0..=2 => @tell("request r{@rng.below(6)}")
-    3..=4 => @tell("cancel r{@rng.below(6)}")
-    5 => @tell("retry {@pick(signals)}")
-    6 => if @is_faulty() {
+  match @pick_step() {
+    :request => @tell("request r{@rng.below(6)}")
+    :cancel => @tell("cancel r{@rng.below(6)}")
+    :retry_signal => @tell("retry {@pick(signals)}")
+    :disturb_point => if @is_faulty() {
       point = @pick(points)
       @actual[point] = @pick(["lost", "normal", "reverse"])
       if not @is_faulty() { @tell("report {point} {@actual[point]}") }
     }
-    7 => if @is_faulty() {
+    :disturb_signal => if @is_faulty() {
       @tell("report {@pick(signals)} {@pick(["lost", "clear", "danger"])}")
     }
-    8..=11 => {
+    :wait => {
       @advance()
       @wait(250ms * @rng.below(5))
     }
-    20 => if @is_faulty() { @stall(250ms * @rng.below(28)) }
-    21..=26 => @move_train()
-    27 => @tell("retry {@pick(sections)}")
-    28 => if @is_faulty() {
+    :deliver_some => @deliver(1 + @rng.below(4))
+    :stall => if @is_faulty() { @stall(250ms * @rng.below(28)) }
+    :move_train => @move_train()
+    :retry_section => @tell("retry {@pick(sections)}")
+    :disturb_section => if @is_faulty() {
       @tell("report {@pick(sections)} {@pick(["lost", "occupied", "vacant", "normal"])}")
     }
-    29..=35 => @deliver(@replies.size)  // The sections' checks take many more replies.
-    else => @deliver(1 + @rng.below(4))
+    :deliver_all => @deliver(@replies.size)
   }
 
   @advance()
