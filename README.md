@@ -1,22 +1,33 @@
 # routes
-A route supervisor for a railway training simulator. It reserves a requested route's points, moves
-them in parallel, and clears the signal once all are detected. It restores danger before it releases
-anything. Several routes can be under way at once. With track sections, it follows each train and
-releases the route behind it. A free point can also be moved by hand.
+This program sets routes for trains in a railway training simulator. A signaler asks for a route,
+which is a path through a junction. The program reserves that track, lines it up, and only then lets
+a train in. It handles several routes at once, and expects the equipment to stick, answer late or
+fall silent.
 
-## Running it
-    stet build
-    tmp/main junction.txt
+These railway words are used throughout:
+- A **point** is a pair of movable rails that steers a train. It lies `normal` or `reverse`.
+- A **detection** is a sensor's report that a point really lies where it was told to go.
+- A **signal** stands at the start of each route. It shows **danger**, which means stop, or
+  **clear**, which means go. It's *confirmed* there once it has answered the command for that.
+- A **section** is a stretch of track whose sensor says whether it's `vacant` or `occupied`.
+- The points and sections **beyond** a signal are all those of every route from it.
+- A route **holds** its signal, points and sections from when it's reserved until they're released.
 
-The table has a line for each route: its name, its entry signal, and `POINT=normal` or
-`POINT=reverse` for each of its points. `#` starts a comment. A route may have
-[sections](#following-trains) too, and no other name can begin with `[`. The points and sections
-*beyond* a signal are all those of every route from it.
+## Setting a route
+The program reads its routes from a table. Each line has a route's name, its signal, and the
+position that it needs for each of its points. `#` starts a comment. This is junction.txt:
+
+    main     S1      P1=normal   P2=normal
+    branch   S1      P1=reverse  P3=reverse
+    siding   S2      P3=normal
 
 The simulator writes the signaler's requests and the equipment's reports to standard input, and
-reads commands and news from standard output as they come, one on each line. To play both parts by
-hand, give yourself time, and type the lines that are marked `>`:
+reads commands and news from standard output as they come, one on each line. Each command ends with
+a number, which its answer repeats. To play both parts yourself, build the program, give yourself
+time to answer, and type the lines that are marked `>`. Here `main` is set, and then loses a
+detection:
 
+    stet build
     tmp/main junction.txt --move-timeout 10m --reply-timeout 10m --check-every 1h
       set S1 danger 1
       set S2 danger 2
@@ -43,30 +54,75 @@ hand, give yourself time, and type the lines that are marked `>`:
     > report S1 danger 7
       route main released
 
-| Option | Default | What it sets |
-|-|-|-|
-| `--move-timeout` | 5s | How long a point has to move and answer |
-| `--reply-timeout` | 1s | How long any other command has to be answered |
-| `--check-every` | 1s | How soon a section or a detected point is asked again |
-| `--attempts` | 3 | How many times a command is sent, in all, and how many times a signal that springs back from danger is sent there again |
-| `--first-number` | 1 | The first command's number, from 0 to 1000000000000000000 |
+**Piping in a short, finished file of requests sets no route.** The end of the input is a shutdown,
+which withdraws every request. So keep the input open, and answer the commands as they come.
 
-With the default, every run uses the same numbers, so an earlier run's reply can confirm a new
-command. Unless the equipment has restarted too, start above the earlier run's numbers. The clock in
-microseconds does that, so long as it hasn't been set back:
+## What's proved
+The compiler proves these promises for every input. They're about one run, and go by the reports
+that the program has read when it decides on a line, so see the [limits](#limits) too. An answer is
+*recent* for `--check-every` plus `--attempts` times `--reply-timeout` after it's read, which is 4
+seconds by default.
 
-    tmp/main junction.txt --first-number "$(date +%s%6N)"
+1. **A signal clears only on full confirmation.** It's told to clear only while recent answers show
+   every point of its route in place and every section vacant.
+2. **A loss sends it back to danger.** A report that takes a detection or a vacancy from a route
+   that's setting or clear stops that route. The command for danger is printed before any more input
+   is read, unless the output fails. The route doesn't clear again while it stays reserved.
+3. **Stale replies never count.** Only a timely answer to a device's latest command confirms a point
+   or a signal, or makes a section vacant.
+4. **Danger comes before any release.** Nothing of a route is released unless its signal is
+   confirmed at danger. If the program gives up on a signal, it raises an alarm.
+5. **Two routes never hold the same point, section or signal.**
+6. **A point moves only for its route, or while it's free.** The route that holds it has to need it
+   there, with its signal confirmed at danger and its sections vacant. For a move by hand, no route
+   may hold the point or its section, and that section has to be vacant.
+7. **Exit code 0 means that every signal is confirmed at danger,** and that the program found its
+   input ended or nothing more waiting. This covers a run that has begun to supervise.
 
-It exits with 0 if every signal is confirmed at danger, 1 if one isn't, 2 for a bad table or option,
-and 3 if its input or output fails. Signals that aren't confirmed are named on standard error.
+These smaller promises are proved too, and `stet prove --list-claims` prints the exact claims.
+- No point is told to move and no signal to clear unless the latest read found no more input
+  waiting.
+- No route is reserved, and no point is moved by hand, beyond a signal that has been sent to danger
+  and hasn't confirmed it. Under that signal's alarm, no point beyond it is told to move, no signal
+  is told to clear over that track, and the routes that were setting or clear there are stopped.
+- Whenever the program wakes, it sends a clear signal to danger if a
+  detection or a vacancy of its route is no longer recent.
+- A section is released only while it and each earlier one that its route holds are vacant, though
+  the route's last section needn't be vacant itself. Outside a shutdown, the last section of a route
+  that has been given up needs a check sent after the release to be vacant again.
+- One round of attempts sends at most `--attempts` commands, and a signal that has been counted as
+  springing back from danger more often than that is under an alarm.
+- The answer to a move by hand never gives a route a detection.
 
-Before a shutdown ends, it reads the input that's waiting, and acts on it. It spends five seconds in
-all on that. If input is still waiting then, it says on standard error that input was left unread,
-and exits with 3.
+The proofs rely on the clock never reading earlier than the start, which is checked at run time.
+
+## What's only tested
+The proofs mostly say what can't happen. These things are tested, and not proved:
+- The table, the options and the messages are read correctly, each line that's read is acted on,
+  and each printed line has the right words.
+- A request is served at all, and in its turn. A move by hand is made whenever it may be, only once
+  and to the right position, and is refused for the right reason.
+- A cancel or a timeout gives the route up. Either of those, or bad news from the signal itself,
+  sends the signal to danger.
+- Sections are checked on time, and are released as soon as they may be. It's proved that a release
+  goes by the records of the train's progress and of new checks, but keeping those is only tested.
+- Each deadline has the right length, the program wakes for it, and checks keep going out
+  during a flood of input.
+- An alarm stops no route outside the track beyond its signal, and a spring counts even when it
+  stops a route. No new round of attempts starts without cause, so no device is commanded without
+  limit.
+- Each way to ask for a shutdown starts one, and it ends. The other exit codes and the messages on
+  standard error are right.
+
+src/railway.tests plays a random signaler, trains, faulty equipment and stalls, while an independent
+inspector checks the rules. The tests in src/station/ follow single trains and faults, those in
+src/scenes/ run the whole program in simulated time, and test/run.py runs the built one over real
+pipes and a terminal. `stet prove` checks the proofs, and `stet test --scripts` runs all the tests.
 
 ## Following trains
 A route's track sections go in brackets, in running order, each followed by its points. Every line
-has to agree on which section, if any, a point is in. This is station.txt:
+has to agree on which section, if any, a point is in, and no other name can begin with `[`. This is
+station.txt:
 
     main  S1  [T1] P1=normal   [T2] P2=normal  [T3]
     bay   S2  [T1] P1=reverse  [T4]
@@ -121,17 +177,7 @@ Here a train passes along `main`, and `bay` is set behind it:
       route main released
 
 The train may still be standing in T3, and no route is set over it until it's vacant. A route that's
-canceled or times out is held until new checks find each of its sections but the last vacant. When
-one of them turns vacant, those ahead of it are checked again, since the train may have moved on.
-Its last section is checked after the release, and isn't vacant until it has answered. A shutdown
-sends no such checks and waits for no train, so a route may end `held`. NOTES.md has the exact
-rules.
-
-**How old a vacancy can be.** Only an answer to a check makes a section vacant. That lasts for
-`--check-every` plus `--attempts` times `--reply-timeout` from when the answer was read, which is 4
-seconds by default. The answer may have been on its way for one more `--reply-timeout`. So if a
-report of `occupied` goes missing, a section can count as vacant for up to 5 seconds after a train
-has entered it.
+canceled or times out waits for new checks of its sections instead, as [NOTES.md](NOTES.md) says.
 
 ## Moving a point by hand
 `move` tries a point without setting a route. Here P1 is swung, and sticks on the way back:
@@ -185,111 +231,37 @@ and is refused with the first of these that applies:
 | `refused line N: WHY` | That line of input changed nothing |
 
 Every command has a new number, even a retry. Only a reply with a device's latest number confirms
-it, and only before the timeout. The equipment may lose commands, and lose, repeat, delay or reorder
-replies. But its reports have to be true, and a device must never obey a command after one with a
-higher number. The simulator has to keep reading while it writes, or each could wait for the other.
+it, and only before the timeout.
+
+## Options and exit codes
+| Option | Default | What it sets |
+|-|-|-|
+| `--move-timeout` | 5s | How long a point has to move and answer |
+| `--reply-timeout` | 1s | How long any other command has to be answered |
+| `--check-every` | 1s | How soon a section or a detected point is asked again |
+| `--attempts` | 3 | How many times a command is sent, in all, and how many times a signal that springs back from danger is sent there again |
+| `--first-number` | 1 | The first command's number, from 0 to 1000000000000000000 |
+
+The program exits with 0 if every signal is confirmed at danger, 1 if one isn't, 2 for a bad table
+or option, and 3 if its input or output fails. Signals that aren't confirmed are named on standard
+error.
+
+Before a shutdown ends, the program reads the input that's waiting, and acts on it. It spends five
+seconds in all on that. If input is still waiting then, it says on standard error that input was
+left unread, and exits with 3.
 
 ## Limits
+- The equipment may lose commands, and lose, repeat, delay or reorder replies. But its reports have
+  to be true, and a device must never obey a command after one with a higher number.
+- The simulator has to keep reading while it writes, or each could wait for the other. The proofs
+  don't cover how long a reply took to be read, or how long a line waits for its reader.
 - Signals aren't checked, so a confirmation can be as old as the run.
-- A missing report can still let a point move under a train, while its section counts as vacant.
+- A missing report can still let a point move under a train. A section counts as vacant while its
+  last answer is recent, and that answer may have been on its way for one more `--reply-timeout`. By
+  default, that's up to 5 seconds after a train has entered it.
 - A restart forgets the routes ahead of moving trains.
+- By default every run uses the same numbers, so an earlier run's reply can confirm a new command.
+  Unless the equipment has restarted too, start above the earlier run's numbers.
+  `--first-number "$(date +%s%6N)"` does that, so long as the clock hasn't been set back.
 - A bracket later in a name is part of that name, so a missing space can hide a section. The line
   `main S1[T1] [T2]` has a signal named `S1[T1]`, and no section T1.
-
-## What's proved
-These rules are about one run, and go by the reports that it has read. So a section that *counts as*
-vacant may hold a train whose report is missing or still unread. An answer is *recent* for
-`--check-every` plus `--attempts` times `--reply-timeout` after it's read.
-
-Of all that the program prints, at the moment when it decides on the line:
-- A signal is told to clear only while every point that the table gives for its route is detected in
-  place by a recent answer, and has missed no check since.
-- Except by hand, a point is told to move only to where a route that holds it needs it, and while
-  that route's signal is confirmed at danger.
-- A move by hand commands a point only while no route holds it or its section, that section counts
-  as vacant, and the point isn't beyond a signal that has been sent to danger and hasn't confirmed.
-- A route sends no clear or move once it has been stopped, or unless each of its sections counts as
-  vacant by a recent answer.
-- No clear or move goes out, even by hand, unless the latest read found no more input waiting.
-- While a signal is under an alarm, no point beyond it is told to move, and no signal is told to
-  clear over a point or section beyond it. Each route that was setting or clear over one is stopped,
-  and the command for danger is printed with the alarm.
-- A report that takes a detection or a vacancy from a route that's setting or clear stops that
-  route. The command for danger is then printed before any more input is read, unless the output
-  fails.
-- When the supervisor wakes, it prints the command for danger for each clear route with a detection
-  that's no longer recent. It does the same for each setting or clear route with a section that no
-  longer counts as vacant.
-
-They don't cover how long a reply took to be read, or how long a line waits for its reader.
-
-Of the supervisor's decisions:
-- Two routes never hold the same point, section or signal.
-- No route is reserved over a point or section beyond a signal that has been sent to danger and
-  hasn't confirmed it.
-- A stopped route doesn't clear again while it stays reserved.
-- A point or a signal is confirmed only by a reply to its latest command that shows the wanted state
-  and is read in time. Any other reply with that state changes nothing in it.
-- The answer to a move by hand never gives a route a detection, even after that move has failed. No
-  move by hand is under way for a point that a route holds, or in a shutdown.
-- No input makes a section vacant, or renews that, except a timely `vacant` that answers its latest
-  check, with no `occupied` or `lost` counted since that check went out.
-- Nothing of a route is released unless its own signal is confirmed at danger, and no deadline
-  releases anything. That confirmation always releases a route that has been given up, unless it
-  holds more than one section.
-- A section and its points are released only while it and every earlier section that the route holds
-  count as vacant. But the route's last section needn't be vacant itself.
-- Outside a shutdown, a route that has been given up counts a section's vacancy toward its release
-  only by a check sent after each earlier section that it holds last turned vacant.
-- Outside a shutdown, once a route that has been given up is released, its last section doesn't
-  count as vacant, and no check that was sent before then can make it so.
-- Each time the supervisor gives up on a signal, it raises an alarm. A section whose checks have
-  stopped for want of an answer is under an alarm, and doesn't count as vacant.
-- A round of attempts sends no more commands than `--attempts`. A signal gets a new round only after
-  a confirmation or an alarm, or when its route reaches a new stage. So repeating `retry` or
-  `cancel` earns nothing in the middle of a round.
-- A signal that has sprung back from danger more than `--attempts` times is under an alarm. That
-  count starts again only when a route from it is reserved or its alarm is over. That a spring
-  counts when it stops a route that's setting is only tested.
-- It asks to wake in time for every deadline of a signal, of a move by hand, and of a point whose
-  route is setting or clear. Until a shutdown, that goes for sections too.
-- Unless the output fails, it ends only when each signal is under an alarm or counts as confirmed at
-  danger. A confirmed signal's route has been released by then, unless it holds more than one
-  section. The list of signals to name on standard error has all that don't count as confirmed.
-
-Once it has begun to supervise, the program exits with 0 only if every signal counts as confirmed at
-danger, and a read has found the end of the input, or the latest found nothing waiting and nothing
-has been written since.
-
-The proofs rely on the clock never reading earlier than the start, which is checked at run time.
-
-## What's only tested
-- Reading the table, with the section that each point is in, and the messages, handing each message
-  to the supervisor, and the wording of each line that's printed.
-- That a move by hand is made whenever it may be, to the position that was asked for, and sent only
-  once. Also which reason refuses it, which answer ends it, and that its outcome is printed.
-- That a request is served at all: its points are commanded, their good replies reach it, and its
-  signal clears. Also the order of waiting requests, and when one lets others by.
-- That sections are released as soon as they may be, in a shutdown too.
-- That a section behind a train waits for the next to be occupied, and that a canceled route waits
-  for checks sent after danger was confirmed. It's proved that each release goes by the records of
-  those, but keeping the records from one report to the next is only tested.
-- When sections are checked, what a last section counts as until its new check, and that a shutdown
-  checks none and raises no alarm for one.
-- The options and their defaults, how long each deadline is, and really waking at it.
-- That an alarm stops no other route, and that the routes it stops are held and name that signal.
-- That a cancel or a timeout gives the route up, and so brings it under the proved rules for such a
-  route. Also that either of those, or bad news from its signal, sends that signal to danger.
-- That a point's or a section's count of attempts isn't started again in the middle of a round.
-- That only the signaler or a shutdown starts a new round after an alarm, and so that reports alone
-  can't have a signal commanded without limit.
-- That checks keep going out during a flood of input. It's proved only that each route sends the
-  checks that are due whenever it gets its turn.
-- That each way to ask for a shutdown starts one, even during a stalled output, and that it ends.
-- That each line that's read is acted on before the end, and the five seconds for waiting input.
-- The other exit codes, and what's written to standard error, or dropped if nobody reads it.
-
-src/railway.tests plays a random signaler, trains, faulty equipment and stalls, while an independent
-inspector checks the rules in NOTES.md. src/station.tests follows single trains. src/main.tests runs
-the whole program in simulated time, also with a slow reader, a flood and a failing input, and
-test/run.py runs the built one over real pipes and a terminal.

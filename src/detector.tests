@@ -1,5 +1,5 @@
-// What the inspector makes of one section, from the rules in NOTES.md. It shares no code with
-// section.stet.
+// What the inspector makes of one section, from the rules in README.md and NOTES.md. It shares no
+// code with section.stet.
 
 data Check {
   number: Int,

@@ -102,7 +102,7 @@ pub spec fn is_bad_news(device: Device, report: Report) -> Bool {
     and not (report.number is some(number) and number < confirmation)
 }
 
-// A point's detection that's older than NOTES.md allows for a point that has fallen silent.
+// A point's detection that's no longer recent, as README.md defines that.
 pub spec fn is_too_old(device: Device, now: Duration, timing: Timing) -> Bool {
   device.wanted is :lies(_)
     and device.confirmed_by is not none

@@ -1,5 +1,5 @@
-// Checks the rules in NOTES.md from the outside. It sees only the lines that go in and out, and
-// shares no code with the supervisor.
+// Checks the rules in README.md and NOTES.md from the outside. It sees only the lines that go in
+// and out, and shares no code with the supervisor.
 import ./detector { Detector }
 
 pub data Plan {

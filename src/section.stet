@@ -39,7 +39,7 @@ pub type Section {
   // Only a new check can outrank bad news.
   claim every method except [send_check] { @is_overtaken or not old @is_overtaken }
 
-// It's vacant by an answer that's no older than NOTES.md allows.
+// It's vacant by an answer that's recent, as README.md defines that.
 pub spec fn counts_as_vacant(section: Section, now: Duration, timing: Timing) -> Bool {
   section.occupancy is :vacant
     and now < section.vacated_at + timing.check_every + timing.reply_timeout * timing.attempts
