@@ -352,6 +352,35 @@ fn hear_other_news(
   }
 }
 
+// Acts on a section that has just had a report, and that a route from here reserved last.
+pub fn Post.hear_section(
+  edit self,
+  name: Str,
+  has_turned_vacant: Bool,
+  sections: Map<Text, Section>,
+  now: Duration,
+  timing: Timing,
+  edit outbox: Outbox,
+) -> Outcome {
+  claim is_told_by(old self, self, result) and @has_alarm == old @has_alarm
+  claim releases_safely(old self, self, sections, now, timing)
+
+  // It stops a route that's obstructed, and otherwise at most releases one that has been stopped.
+  claim if sections[name].occupancy is not :vacant and is_obstructed(old self, sections) {
+    has_just_stopped(old self, self)
+  } else if is_being_released(old self) {
+    only_releases(old self, self)
+  } else {
+    identical(self, old self)
+  }
+
+  claim if is_harmless(old outbox.unsent) { is_harmless(outbox.unsent) }
+
+  if sections[name].occupancy is not :vacant { @stop_unless_vacant(sections, edit outbox) }
+  outcome = @release(sections, now, timing, edit outbox)
+  if outcome is :nothing and has_turned_vacant { :turned_vacant(name) } else { outcome }
+}
+
 // The sections that have to be vacant before a route that has been given up can go. A train may
 // stand in the last.
 pub fn Post.sections_to_vacate(self) -> [Text] {
@@ -368,7 +397,7 @@ pub fn Post.sections_to_vacate_after(self, section: Str) -> [Text] {
 }
 
 // Releases as much of a stopped route as its signal and its sections allow.
-pub fn Post.release(
+fn Post.release(
   edit self,
   sections: Map<Text, Section>,
   now: Duration,
@@ -379,19 +408,7 @@ pub fn Post.release(
   claim releases_safely(old self, self, sections, now, timing)
   claim waits_only_for_sections(self)
   claim is_being_released(old self) or identical(self, old self)
-  claim identical(@signal, old @signal) and @has_alarm == old @has_alarm
-
-  // A route that stays has at most passed some more sections, and only behind a train.
-  claim if @reservation is some(left) {
-    old @reservation is some(reserved)
-      and identical(self, Post {
-        ..old self,
-        reservation: Reservation { ..reserved, passed: left.passed },
-      })
-      and left.passed >= reserved.passed
-      and (reserved.stage is :passing or left.passed == reserved.passed)
-  }
-
+  claim only_releases(old self, self)
   claim if is_harmless(old outbox.unsent) { is_harmless(outbox.unsent) }
 
   if not @is_at_danger() { return :nothing }

@@ -62,7 +62,6 @@ pub fn Session.run(edit self, stop_requests: SignalQueue) {
     invariant not @has_input_ended or @input_error is not none or (Stdin.read returned :closed)
 
     text = @decide(is_caught_up)
-    prove if is_caught_up { has_read_everything() }
     is_stop_requested = @send(text, stop_requests)
     if is_stop_requested {
       @shut_down()

@@ -18,8 +18,8 @@ import ./messages { Input, Output, Refusal, Report }
 import ./outbox { Outbox, is_harmless, needs_permission, orders }
 import ./post {
   Outcome, Post, awaits_only, calls_for, confirms_danger, has_just_stopped, has_silent_point,
-  is_being_released, is_obstructed, is_route_vacant, is_set_over, is_told_by, keeps_count,
-  keeps_round, keeps_track, loses_detection, owes_danger, releases_safely, trusts_only_fresh,
+  is_being_released, is_obstructed, is_route_vacant, is_set_over, keeps_count, keeps_round,
+  keeps_track, loses_detection, owes_danger, releases_safely, trusts_only_fresh,
   waits_only_for_sections,
 }
 import ./section {

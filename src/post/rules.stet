@@ -157,6 +157,17 @@ spec fn is_freshly_checked(
     }
 }
 
+// At most, its route has gone, or has passed some more sections behind a train.
+pub spec fn only_releases(was: Post, post: Post) -> Bool {
+  identical(post, Post { ..was, reservation: post.reservation })
+    and if post.reservation is some(left) {
+      was.reservation is some(reserved)
+        and identical(left, Reservation { ..reserved, passed: left.passed })
+        and left.passed >= reserved.passed
+        and (reserved.stage is :passing or left.passed == reserved.passed)
+    }
+}
+
 // Nothing has been reserved or released.
 pub spec fn keeps_track(was: Post, post: Post) -> Bool {
   post.route() == was.route() and post.passed() == was.passed()
@@ -202,7 +213,7 @@ pub spec fn awaits_only(was: Post, post: Post, from: Int, to: Int) -> Bool {
 
 // The outcome tells of each new alarm, and of each release of a route that was given up and has
 // sections. It tells of neither otherwise.
-pub spec fn is_told_by(was: Post, post: Post, outcome: Outcome) -> Bool {
+spec fn is_told_by(was: Post, post: Post, outcome: Outcome) -> Bool {
   is_new_alarm = post.has_alarm and not was.has_alarm
   if (outcome is :alarm_raised) != is_new_alarm { return false }
   is_released = was.stage() is :releasing and post.reservation is none

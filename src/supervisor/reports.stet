@@ -46,32 +46,18 @@ fn Supervisor.hear_section(edit self, report: Report, now: Duration, edit outbox
     }
   }
 
-  edit post = @posts[signal]
-  if @sections[report.device].occupancy is not :vacant {
-    post.stop_unless_vacant(@sections, edit outbox)
-  }
-
-  var outcome = post.release(@sections, now, @timing, edit outbox)
-  if outcome is :nothing and has_turned_vacant { outcome = :turned_vacant(report.device) }
+  outcome = @posts[signal].hear_section(
+    report.device,
+    has_turned_vacant,
+    @sections,
+    now,
+    @timing,
+    edit outbox,
+  )
   prove keeps_rule_for_releasing(old self, self, now)
-  prove vacates_only_by_answer(old self, self, report, now, old outbox.next_number)
-  prove outcome is not :alarm_raised
-  prove is_told_by((old @posts)[signal], @posts[signal], outcome)
-  prove every other, was in old @posts { other == signal or identical(@posts[other], was) }
-  prove every holder, was in old @posts {
-    if loses_vacancy(old self, was, report) { owes_danger(@posts[holder]) }
-  }
-
-  prove every _, was in old @posts {
-    not confirms_danger(was, report, now) and not loses_detection(was, report)
-  }
-
   follow_up(signal, outcome, @layout, edit @posts, edit @sections, now, @timing, edit outbox)
   prove withdraws_last_vacancies(old self, self)
-  prove releases_on_confirmation(old self, self, report, now)
-  prove ignores_stale_detections(old self, self, report, now)
   prove stops_on_loss(old self, self, report)
-  prove vacates_only_by_answer(old self, self, report, now, old outbox.next_number)
   prove keeps_rule_for_releasing(old self, self, now)
 }
 
