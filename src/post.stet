@@ -5,7 +5,7 @@ import ./device {
   Device, Timing, has_missed_check, is_bad_news, is_fresh_answer, is_in_time_for, is_too_old,
 }
 import ./layout { Route }
-import ./messages { Output, Progress, Reason, Report }
+import ./messages { Output, Reason, Report }
 import ./outbox { Outbox, asks, is_harmless, needs_permission, orders }
 import ./section { Section, counts_as_vacant }
 
@@ -36,8 +36,7 @@ pub type Outcome =
   | alarm_raised                  // Its signal has sprung back once too often.
   | held_for_sections             // Danger is confirmed, but that hasn't released the route.
   | turned_vacant(section: Text)  // A section has turned vacant, and that hasn't released it.
-  // A route that was given up has gone, whatever is in that section.
-  | released(last_section: Text)
+  | released(last_section: Text)  // A route that was given up has gone.
 
 pub type Post {
   pub readonly signal: Device,

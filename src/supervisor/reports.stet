@@ -102,7 +102,7 @@ fn ask_again(names: [Text], edit sections: Map<Text, Section>) {
 }
 
 // Stops and holds each route that's setting or clear beyond these signals, whose alarms have just
-// been raised.
+// been raised. That's all that an alarm entails, whether a report or a deadline raised it.
 fn stop_routes_beyond(
   raised: Set<Text>,
   junction: Layout,
