@@ -85,8 +85,8 @@ These smaller promises are proved too, and `stet prove --list-claims` prints the
 - No route is reserved, and no point is moved by hand, beyond a signal that has been sent to danger
   and hasn't confirmed it. Under that signal's alarm, no point beyond it is told to move, no signal
   is told to clear over that track, and the routes that were setting or clear there are stopped.
-- Whenever the program wakes, it sends a clear signal to danger if a
-  detection or a vacancy of its route is no longer recent.
+- Whenever the program wakes, it sends a clear signal to danger if a detection or a vacancy of its
+  route is no longer recent.
 - A section is released only while it and each earlier one that its route holds are vacant, though
   the route's last section needn't be vacant itself. Outside a shutdown, the last section of a route
   that has been given up needs a check sent after the release to be vacant again.
@@ -106,8 +106,8 @@ The proofs mostly say what can't happen. These things are tested, and not proved
   sends the signal to danger.
 - Sections are checked on time, and are released as soon as they may be. It's proved that a release
   goes by the records of the train's progress and of new checks, but keeping those is only tested.
-- Each deadline has the right length, the program wakes for it, and checks keep going out
-  during a flood of input.
+- Each deadline has the right length, the program wakes for it, and checks keep going out during a
+  flood of input.
 - An alarm stops no route outside the track beyond its signal, and a spring counts even when it
   stops a route. No new round of attempts starts without cause, so no device is commanded without
   limit.
